@@ -4,11 +4,12 @@
 // The pixels of row `y` from `left` up to, but not including, `right`.
 pub data Run { y: Size, left: Size, right: Size } where left < right
 
-pub type Bitmap { pub readonly width: Size, pixels: List<List<Bool>> }
+pub type Bitmap { pub readonly width: Size, pub readonly rows: Size, pixels: List<List<Bool>> }
+  claim @pixels.size == 2 * @rows and every row in @pixels { row.size == @width }
 
 // A blank picture that covers this many columns and rows of text.
 pub fn Bitmap.new(columns: Size, rows: Size) -> Bitmap {
-  Bitmap { width: columns, pixels: List.filled(2 * rows, List.filled(columns, false)) }
+  Bitmap { width: columns, rows, pixels: List.filled(2 * rows, List.filled(columns, false)) }
 }
 
 pub fn Bitmap.fill(edit self, left: Int, top: Int, width: Int, height: Int) {
@@ -18,6 +19,8 @@ pub fn Bitmap.fill(edit self, left: Int, top: Int, width: Int, height: Int) {
 }
 
 pub fn Bitmap.runs(self) -> List<Run> {
+  claim every run in result { run.right <= @width and run.y < 2 * @rows }
+
   var runs = List<Run>()
   for y, row in @pixels {
     var left = 0
@@ -42,7 +45,7 @@ table cell(upper: Bool, lower: Bool) -> Char {
 
 // The picture as rows of text, each of its full width.
 pub fn Bitmap.lines(self) -> List<Text> {
-  List.filled_by(@pixels.size / 2, row => {
+  List.filled_by(@rows, row => {
     var line = ""
     for x in 0..@width {
       line.push_char(cell(@pixels[2 * row][x], @pixels[2 * row + 1][x]))

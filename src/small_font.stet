@@ -6,7 +6,7 @@ pub const rows = 3
 
 // Each word is a row of pixels, from the top.
 table pattern(symbol: Symbol) -> Str {
-  :space         => ".. .. .. .. .."
+  :space         => ". . . . ."
   :a             => ".#. #.# ### #.# #.#"
   :b             => "##. #.# ##. #.# ##."
   :c             => ".## #.. #.. #.. .##"

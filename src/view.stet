@@ -2,7 +2,10 @@
 import extra/term_ui as ui
 import extra/tui { Frame, Style }
 import ./app { App }
+import ./bitmap { Bitmap }
+import ./glyph { Glyph }
 import ./small_font
+import ./strip { Strip }
 
 // This runs again after every key, so the state changes only inside a handler.
 pub fn show(edit app: App) {
@@ -19,10 +22,9 @@ pub fn show(edit app: App) {
 }
 
 fn draw_name(edit frame: Frame, app: App) {
-  var left = 0
-  for letter in app.name {
-    bitmap = small_font.draw(letter.symbol)
-    for row, line in bitmap.lines() { frame.put(left, row, line, Style {}) }
-    left += bitmap.width + 1
-  }
+  var strip = Strip.new(small_font.rows, 1)
+  for letter in app.name { strip.add(Glyph.new(letter, small_font.draw(letter.symbol))) }
+  var picture = Bitmap.new(strip.width, strip.rows)
+  strip.paint(edit picture, 0, 0)
+  for row, line in picture.lines() { frame.put(0, row, line, Style {}) }
 }

@@ -1,0 +1,19 @@
+// A letter as it's drawn at one size.
+import ./alphabet { Letter }
+import ./bitmap { Bitmap, Run }
+
+// A glyph's box is `width` columns by `rows` rows of text.
+pub type Glyph {
+  pub readonly letter: Letter,
+  pub readonly width: Size,
+  pub readonly rows: Size,
+  pub readonly runs: List<Run>,
+}
+  // All of the ink is inside the box.
+  claim every run in @runs { run.right <= @width and run.y < 2 * @rows }
+
+pub fn Glyph.new(letter: Letter, picture: Bitmap) -> Glyph {
+  claim result.letter == letter and result.rows == picture.rows
+
+  Glyph { letter, width: picture.width, rows: picture.rows, runs: picture.runs() }
+}

@@ -1,0 +1,106 @@
+// One line of lettering. Each new letter slides to the left until its outline is a small gap away
+// from the outlines of those before it, so the arm of a T can hang over the foot of an L.
+import ./alphabet { Letter }
+import ./bitmap { Bitmap }
+import ./glyph { Glyph }
+
+// The pixels of paper to leave between two letters.
+pub type Gap = Int where 1 <= it <= 4
+
+pub data Placed { left: Size, glyph: Glyph }
+
+pub fn Placed.right(self) -> Int { @left + @glyph.width }
+
+pub type Strip {
+  pub readonly rows: Size,
+  gap: Gap,
+  pub readonly placed: List<Placed> = [],
+  // Spaces at the end don't count toward the width.
+  pub readonly width: Size = 0,
+  // For each row of pixels, the first column that a new letter may ink. It remembers every letter,
+  // since one that's narrow doesn't shield the one before it.
+  free_from: List<Size>,
+}
+  // **No overwriting.** No two letters share a pixel, or even touch at a corner.
+  claim every j in 0..@placed.size {
+    every i in 0..j { is_clear_of(@placed[i], @placed[j]) }
+  }
+
+  // All of the ink is inside the strip.
+  claim every each in @placed {
+    each.glyph.rows == @rows and (each.glyph.letter.is_space() or each.right() <= @width)
+  }
+
+  claim @free_from.size == 2 * @rows
+  claim every each in @placed { is_behind(each, @free_from) }
+
+spec fn is_clear_of(earlier: Placed, later: Placed) -> Bool {
+  every a in earlier.glyph.runs {
+    every b in later.glyph.runs {
+      if a.y - 1 <= b.y <= a.y + 1 { earlier.left + a.right < later.left + b.left }
+    }
+  }
+}
+
+spec fn is_behind(letter: Placed, free_from: [Size]) -> Bool {
+  every run in letter.glyph.runs {
+    every y in 0..free_from.size {
+      if run.y - 1 <= y <= run.y + 1 { letter.left + run.right < free_from[y] }
+    }
+  }
+}
+
+pub fn Strip.new(rows: Size, gap: Gap) -> Strip {
+  Strip { rows, gap, free_from: List.filled(2 * rows, 0) }
+}
+
+pub fn Strip.letters(self) -> List<Letter> { @placed.map(each => each.glyph.letter) }
+
+// Outlines that have no rows in common, such as an apostrophe and a period, would slide past each
+// other. So a letter tucks in by at most half of the narrower one, and never into a space.
+fn Strip.deepest_tuck(self, glyph: Glyph) -> Size {
+  previous = @placed.last() else return 0
+  if previous.glyph.letter.is_space() or glyph.letter.is_space() { return previous.right() + @gap }
+  previous.right() - min(previous.glyph.width, glyph.width) / 2
+}
+
+// The column at which this glyph would come to rest.
+pub fn Strip.resting_place(self, glyph: Glyph) -> Size {
+  require glyph.rows == @rows
+  claim every run in glyph.runs { result + run.left >= @free_from[run.y] }
+
+  var left = @deepest_tuck(glyph)
+  for run in glyph.runs { left = max(left, @free_from[run.y] - run.left) }
+  left
+}
+
+pub fn Strip.add(edit self, take glyph: Glyph) {
+  require glyph.rows == @rows
+  claim @rows == old @rows and @letters() == (old self).letters() + [(old glyph).letter]
+
+  letter = Placed { left: @resting_place(glyph), glyph }
+  fence_off(edit @free_from, letter, @gap)
+  if not letter.glyph.letter.is_space() { @width = max(@width, letter.right()) }
+  @placed.push(letter)
+}
+
+// Keeps later letters `gap` pixels away from this one, above and below it as well as beside it.
+fn fence_off(edit free_from: List<Size>, letter: Placed, gap: Gap) {
+  claim free_from.size == (old free_from).size and is_behind(letter, free_from)
+  claim every y in 0..free_from.size { free_from[y] >= (old free_from)[y] }
+
+  for run in letter.glyph.runs {
+    for y in max(run.y - gap, 0)..min(run.y + gap + 1, free_from.size) {
+      free_from[y] = max(free_from[y], letter.left + run.right + gap)
+    }
+  }
+}
+
+// Paints the strip with its top left corner at this column and row of text.
+pub fn Strip.paint(self, edit picture: Bitmap, column: Int, row: Int) {
+  for each in @placed {
+    for run in each.glyph.runs {
+      picture.fill(column + each.left + run.left, 2 * row + run.y, run.right - run.left, 1)
+    }
+  }
+}

@@ -16,7 +16,7 @@ test "Esc quits, and the terminal is put back" {
   Stdin.after(1s, "h")
   Stdin.after(2s, "\x1b")
   expect main() == 0 and Terminal.mode is :normal
-  expect Stdout.out.contains("█▄█")
+  expect Stdout.out.contains("██████")
 }
 
 test "Ctrl-C isn't a success" {

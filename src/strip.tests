@@ -1,13 +1,8 @@
 import ./alphabet
-import ./small_font
+import ./face
 
 fn small(text: Str) -> Strip {
-  var strip = Strip.new(small_font.rows, 1)
-  for letter in alphabet.spell(text).letters {
-    strip.add(Glyph.new(letter, small_font.draw(letter.symbol)))
-  }
-
-  strip
+  face.faces(face.shortest)[0].set(alphabet.spell(text).letters)
 }
 
 fn Strip.lines(self) -> List<Text> {
@@ -31,4 +26,21 @@ test "marks with no rows in common stay in order" {
 test "nothing tucks into a space, and one at the end takes no room" {
   expect small("L T").width == 9
   expect small("L  ").width == 3
+}
+
+test "the slopes of A and V share columns" {
+  strip = face.faces(7)[2].set(alphabet.spell("AV").letters)
+  expect strip.placed[1].left < strip.placed[0].right()
+}
+
+// Ink that was painted twice, or left out, would make the whole less than its parts.
+test "a painted line has all of its letters' ink" (letters: List<Letter>, height: face.Height) {
+  for each in face.faces(height) {
+    parts = letters.sum(letter => ink(each.set([letter]).lines()))
+    expect ink(each.set(letters).lines()) == parts
+  }
+}
+
+fn ink(lines: [Text]) -> Int {
+  lines.sum(line => line.count("▀") + line.count("▄") + 2 * line.count("█"))
 }

@@ -3,9 +3,7 @@ import extra/term_ui as ui
 import extra/tui { Frame, Style }
 import ./app { App }
 import ./bitmap { Bitmap }
-import ./glyph { Glyph }
-import ./small_font
-import ./strip { Strip }
+import ./face
 
 // This runs again after every key, so the state changes only inside a handler.
 pub fn show(edit app: App) {
@@ -22,8 +20,12 @@ pub fn show(edit app: App) {
 }
 
 fn draw_name(edit frame: Frame, app: App) {
-  var strip = Strip.new(small_font.rows, 1)
-  for letter in app.name { strip.add(Glyph.new(letter, small_font.draw(letter.symbol))) }
+  var strip = face.faces(face.shortest)[0].set(app.name)
+  for height in face.shortest..=min(face.tallest, frame.rows) {
+    taller = face.faces(height)[0].set(app.name)
+    if taller.width <= frame.columns { strip = taller }
+  }
+
   var picture = Bitmap.new(strip.width, strip.rows)
   strip.paint(edit picture, 0, 0)
   for row, line in picture.lines() { frame.put(0, row, line, Style {}) }

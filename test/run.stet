@@ -30,7 +30,7 @@ fn main() {
   var screen = tui.Pane.new(80, 24, 0)
   wait_for(terminal, edit screen, "quit")
   terminal.add("h".bytes)
-  wait_for(terminal, edit screen, "█▄█")
+  wait_for(terminal, edit screen, "██████")
   terminal.add("\x1b".bytes)
 
   // Read to the end, since it can't end while the terminal's buffer is full.

@@ -1,0 +1,57 @@
+// The sizes that the alphabet comes in. Each height has a few cuts, from condensed to wide, as a
+// printer's wood type does.
+import ./alphabet { Letter }
+import ./glyph { Glyph }
+import ./outlines
+import ./pen { Pen }
+import ./small_font
+import ./strip { Gap, Strip }
+
+pub const shortest = 3
+pub const tallest = 24
+
+// A height of lettering, in rows of text.
+pub type Height = Int where shortest <= it <= tallest
+
+// An ordinary letter is `reach + stem` pixels wide, and `stem` is the thickness of its uprights. A
+// cut is made in the heights `from` to `to`. They're listed from the narrowest.
+pub table Cut | reach: Size | stem: Size | gap: Gap | from: Height | to: Height {
+  small       | 2           | 1          | 1        | 3            | 3
+  wide_4      | 3           | 1          | 1        | 4            | 5
+  wide_5      | 4           | 1          | 1        | 4            | 7
+  wide_6      | 4           | 2          | 1        | 5            | 10
+  wide_8      | 6           | 2          | 1        | 4            | 14
+  wide_10     | 8           | 2          | 1        | 6            | 8
+  wide_11     | 8           | 3          | 1        | 8            | 19
+  wide_13     | 10          | 3          | 2        | 7            | 24
+  wide_16     | 12          | 4          | 2        | 9            | 24
+  wide_21     | 16          | 5          | 2        | 12           | 24
+  wide_26     | 20          | 6          | 3        | 15           | 24
+  wide_34     | 26          | 8          | 3        | 19           | 24
+}
+
+pub type Face { pub readonly height: Height, pub readonly cut: Cut }
+
+// The faces of this height, from the narrowest.
+pub fn faces(height: Height) -> List<Face> {
+  claim every face in result { face.height == height }
+
+  Cut.all.filter(cut => cut.from <= height <= cut.to).map(cut => Face { height, cut })
+}
+
+pub fn Face.glyph(self, letter: Letter) -> Glyph {
+  if @cut is :small { return Glyph.new(letter, small_font.draw(letter.symbol)) }
+
+  // An E has three level strokes and two gaps, so a level stroke gets at most a fifth of the
+  // height.
+  pen = Pen { width: @cut.stem, height: min(@cut.stem, (2 * @height - 1) / 5) }
+  outline = outlines.outline(letter.symbol, is_cramped: @cut.reach < 3 * @cut.stem)
+  Glyph.new(letter, pen.draw(outline, @cut.reach, @height, top: 1))
+}
+
+// Sets the letters on one line, however long that makes it.
+pub fn Face.set(self, letters: [Letter]) -> Strip {
+  var strip = Strip.new(@height, @cut.gap)
+  for letter in letters { strip.add(@glyph(letter)) }
+  strip
+}

@@ -1,0 +1,48 @@
+import ./alphabet { Symbol }
+import ./bitmap
+
+fn all_faces() -> List<Face> {
+  (List.filled_by(tallest - shortest + 1, i => faces(shortest + i))).join([])
+}
+
+test "every height has a face, and its cuts get wider" {
+  widths = faces(each(shortest..=tallest)).map(face => face.set(alphabet.spell("HO").letters).width)
+  expect not widths.is_empty() and widths.is_sorted()
+}
+
+test "in every face, each symbol can be drawn and looks like no other" {
+  for face in all_faces() {
+    var seen = Map<List<bitmap.Run>, Symbol>()
+    for symbol in Symbol.all {
+      glyph = face.glyph(Letter { symbol })
+      expect glyph.runs.is_empty() == (symbol is :space)
+      expect seen.get_or_insert(glyph.runs, symbol) == symbol
+    }
+  }
+}
+
+test "capitals and digits reach from the top of their line to the bottom" {
+  for face in all_faces() {
+    for letter in alphabet.spell("ABCDEFGHIJKLMNOPQRSTUVWXYZÆØ0123456789").letters {
+      runs = face.glyph(letter).runs
+      expect runs[0].y == 1 and runs[runs.size - 1].y == 2 * face.height - 1
+    }
+  }
+}
+
+test "symmetrical letters are symmetrical" {
+  for face in all_faces() {
+    for letter in alphabet.spell("AHMOTUVWXY8").letters {
+      glyph = face.glyph(letter)
+      for run in glyph.runs {
+        mirrored = bitmap.Run {
+          y: run.y,
+          left: glyph.width - run.right,
+          right: glyph.width - run.left,
+        }
+
+        expect glyph.runs.has(mirrored)
+      }
+    }
+  }
+}

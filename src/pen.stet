@@ -1,0 +1,89 @@
+// Draws an outline in pixels, at any size.
+import ./bitmap { Bitmap }
+import ./outlines { Outline }
+
+// The nib is a rectangle. It makes upright strokes `width` pixels thick, and level ones `height`.
+pub data Pen { width: Size, height: Size }
+
+// Where the top left corner of the nib is.
+data Point { x: Int, y: Int }
+
+data Stop { at: Point, is_cut_off: Bool }
+
+// `reach` is how far the pen travels across an ordinary letter. The letter goes from the pixel row
+// `top` to the bottom of a picture that has `rows` rows of text.
+pub fn Pen.draw(self, outline: Outline, reach: Size, rows: Size, top: Size) -> Bitmap {
+  across = travel(outline, reach)
+  down = 2 * rows - top - @height
+  var bitmap = Bitmap.new(across + @width, rows)
+  for path in outline.paths.split(',') {
+    stops = path.words().map(word => Stop {
+      at: Point { x: scale(word[0] - '0', across), y: top + scale(word[1] - '0', down) },
+      is_cut_off: word.ends_with("~"),
+    })
+
+    points = cut_corners(stops, max((reach + 2) / 5, 1))
+    for i, point in points { @stroke(edit bitmap, points[max(i - 1, 0)], point) }
+  }
+
+  bitmap
+}
+
+// A letter with a point in its middle, such as T, needs an even distance to be symmetrical.
+fn travel(outline: Outline, reach: Size) -> Size {
+  distance = (outline.width * reach + 4) / 8
+  has_middle = outline.paths.words().any(word => word[0] == '4')
+  if has_middle { distance.round_up(2) } else { distance }
+}
+
+// Turns eighths into pixels. The far half mirrors the near half, so that both round alike.
+fn scale(eighths: Int, distance: Int) -> Int {
+  if eighths <= 4 {
+    (eighths * distance + 3) / 8
+  } else {
+    distance - ((8 - eighths) * distance + 3) / 8
+  }
+}
+
+// Replaces each corner that's cut off by two points, up to `depth` pixels before and after it.
+fn cut_corners(stops: [Stop], depth: Int) -> List<Point> {
+  var points = List<Point>()
+  for i, stop in stops {
+    if not stop.is_cut_off {
+      points.push(stop.at)
+      continue
+    }
+
+    (before, after) = (stops[i - 1], stops[i + 1])
+    cut = min(depth, min(room(stop, before), room(stop, after)))
+    points.extend([stop.at.toward(before.at, cut), stop.at.toward(after.at, cut)])
+  }
+
+  points
+}
+
+// Two corners that are both cut off share the edge between them. A path that ends right at a corner
+// still has it cut by a pixel, or a small S would look like a 5.
+fn room(corner: Stop, neighbor: Stop) -> Int {
+  length = corner.at.steps_to(neighbor.at)
+  max(if neighbor.is_cut_off { length / 2 } else { length }, 1)
+}
+
+fn Point.steps_to(self, other: Point) -> Int { max((other.x - @x).abs(), (other.y - @y).abs()) }
+
+fn Point.toward(self, other: Point, steps: Int) -> Point {
+  Point { x: @x + steps * (other.x - @x).sign(), y: @y + steps * (other.y - @y).sign() }
+}
+
+// A slanting stroke is a staircase of even steps. It's always drawn downward, so that two strokes
+// that mirror each other, as in a V, have their steps in the same rows.
+fn Pen.stroke(self, edit bitmap: Bitmap, from: Point, to: Point) {
+  (start, end) = if from.y <= to.y { (from, to) } else { (to, from) }
+  steps = start.steps_to(end) + 1
+  (across, down) = (end.x - start.x, end.y - start.y)
+  for step in 0..steps {
+    x = start.x + across.sign() * ((across.abs() + 1) * step / steps)
+    y = start.y + (down + 1) * step / steps
+    bitmap.fill(x, y, @width, @height)
+  }
+}

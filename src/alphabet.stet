@@ -65,7 +65,21 @@ pub table Symbol | char: Char {
   percent        | '%'
 }
 
-pub data Letter { symbol: Symbol }
+// `mark` is the accent's combining character in Unicode.
+pub table Accent | mark: Char {
+  grave          | '\u{300}'
+  acute          | '\u{301}'
+  circumflex     | '\u{302}'
+  tilde          | '\u{303}'
+  umlaut         | '\u{308}'
+  ring           | '\u{30a}'
+  caron          | '\u{30c}'
+}
+
+pub data Letter { symbol: Symbol, accent: Accent? = none }
+  where accent is none or takes_accents(symbol)
+
+fn takes_accents(symbol: Symbol) -> Bool { symbol.char is 'A'..='Z' }
 
 pub fn Letter.is_space(self) -> Bool { @symbol is :space }
 
@@ -74,21 +88,59 @@ pub data Spelling { letters: List<Letter> = [], missing: Text = "" }
 
 pub fn spell(text: Str) -> Spelling {
   var spelling = Spelling {}
-  for char in unicode.upper(text).chars {
-    if Symbol.all.first_where(each => each.char == char) is some(symbol) {
-      spelling.letters.push(Letter { symbol })
+  capitals = unicode.nfc(unicode.upper(text))
+  for character in unicode.graphemes(capitals) {
+    if letter_for(character) is some(letter) {
+      spelling.letters.push(letter)
     } else {
-      spelling.missing.push_char(char)
+      spelling.missing.add(character)
     }
   }
 
   spelling
 }
 
-pub fn plain_text(letters: [Letter]) -> Text {
-  letters.map(letter => "{letter.symbol.char}").join("")
+fn letter_for(character: Str) -> Letter? {
+  if character.char_list() is [char] and symbol_for(char) is some(symbol) {
+    return Letter { symbol }
+  }
+
+  [base, mark] = unicode.nfd(character).char_list() else return none
+  symbol = try symbol_for(base)
+  accent = try Accent.all.first_where(each => each.mark == mark)
+  if takes_accents(symbol) { Letter { symbol, accent } } else { none }
 }
 
+fn symbol_for(char: Char) -> Symbol? {
+  plain = without_typography(char)
+  Symbol.all.first_where(each => each.char == plain)
+}
+
+// Names that are pasted from a web page or a message often have these.
+table without_typography(char: Char) -> Char {
+  '‘' or '’'       => '\''
+  '“' or '”'       => '"'
+  '–' or '—'       => '-'
+  '\t' or '\u{a0}' => ' '
+  else             => char
+}
+
+pub fn plain_text(letters: [Letter]) -> Text {
+  var text = ""
+  for letter in letters {
+    text.push_char(letter.symbol.char)
+    if letter.accent is some(accent) { text.push_char(accent.mark) }
+  }
+
+  unicode.nfc(text)
+}
+
+expect plain_text(spell("Motörhead, Sigur Ro\u{301}s, Françoiz").letters)
+  == "MOTÖRHEAD, SIGUR RÓS, FRANÇOIZ"
+
+expect plain_text(spell("Jane’s").letters) == "JANE'S"
+expect spell(" \u{30c}").letters.is_empty()
+expect spell("ąǘ").missing == "ĄǗ"
 expect plain_text(spell("Ac/dc & the B-52's").letters) == "AC/DC & THE B-52'S"
 expect plain_text(spell("Straße").letters) == "STRASSE"
 expect spell("a♥b") == Spelling { letters: spell("ab").letters, missing: "♥" }

@@ -1,9 +1,10 @@
 // The sizes that the alphabet comes in. Each height has a few cuts, from condensed to wide, as a
 // printer's wood type does.
 import ./alphabet { Letter }
+import ./bitmap { Bitmap }
 import ./glyph { Glyph }
 import ./outlines
-import ./pen { Pen }
+import ./pen { Area, Pen }
 import ./small_font
 import ./strip { Gap, Strip }
 
@@ -40,13 +41,31 @@ pub fn faces(height: Height) -> List<Face> {
 }
 
 pub fn Face.glyph(self, letter: Letter) -> Glyph {
-  if @cut is :small { return Glyph.new(letter, small_font.draw(letter.symbol)) }
+  Glyph.new(letter, if @cut is :small { small_font.draw(letter) } else { @draw(letter) })
+}
+
+// The top row of pixels is left blank, to keep the letter clear of the line above. A letter with an
+// accent is squashed to make room for it, so that the two stay within the line.
+fn Face.draw(self, letter: Letter) -> Bitmap {
+  outline = outlines.outline(letter.symbol, is_cramped: @cut.reach < 3 * @cut.stem)
+  width = outline.travel(@cut.reach) + @cut.stem
+  band = max(@height / 3, 2)
+  top = if letter.accent is none { 1 } else { band + max(band / 3, 1) }
+  margin = if letter.accent is not none and outline.width == 0 { @cut.stem } else { 0 }
+  body = Area { left: margin, top, width, height: 2 * @height - top }
 
   // An E has three level strokes and two gaps, so a level stroke gets at most a fifth of the
   // height.
-  pen = Pen { width: @cut.stem, height: min(@cut.stem, (2 * @height - 1) / 5) }
-  outline = outlines.outline(letter.symbol, is_cramped: @cut.reach < 3 * @cut.stem)
-  Glyph.new(letter, pen.draw(outline, @cut.reach, @height, top: 1))
+  pen = Pen { width: @cut.stem, height: min(@cut.stem, body.height / 5) }
+  var bitmap = Bitmap.new(width + 2 * margin, @height)
+  pen.trace(edit bitmap, outline.paths, body, corner: max((@cut.reach + 2) / 5, 1))
+  if letter.accent is some(accent) {
+    area = Area { left: 0, top: 0, width: bitmap.width, height: band }
+    fine_pen = Pen { ..pen, height: min(pen.height, band / 2) }
+    fine_pen.trace(edit bitmap, outlines.accent_paths(accent), area, corner: 0)
+  }
+
+  bitmap
 }
 
 // Sets the letters on one line, however long that makes it.

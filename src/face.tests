@@ -1,4 +1,4 @@
-import ./alphabet { Symbol }
+import ./alphabet { Accent, Symbol }
 import ./bitmap
 
 fn all_faces() -> List<Face> {
@@ -43,6 +43,16 @@ test "symmetrical letters are symmetrical" {
 
         expect glyph.runs.has(mirrored)
       }
+    }
+  }
+}
+
+test "every accent can be drawn on every letter, and shows above it" {
+  accent = each(Accent.all)
+  for face in all_faces() {
+    for letter in alphabet.spell("ABCDEFGHIJKLMNOPQRSTUVWXYZ").letters {
+      expect face.glyph(Letter { ..letter, accent }).runs[0].y <= 1
+      expect face.glyph(Letter { ..letter, accent }).runs != face.glyph(letter).runs
     }
   }
 }

@@ -17,3 +17,5 @@ pub fn Glyph.new(letter: Letter, picture: Bitmap) -> Glyph {
 
   Glyph { letter, width: picture.width, rows: picture.rows, runs: picture.runs() }
 }
+
+pub fn Glyph.is_blank(self) -> Bool { @runs.is_empty() }

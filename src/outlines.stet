@@ -1,5 +1,5 @@
 // The larger sizes of the alphabet, as paths for a pen to follow.
-import ./alphabet { Symbol }
+import ./alphabet { Accent, Symbol }
 
 // `width` is 8 for an ordinary letter. In `paths`, a point is two digits, across and then down, and
 // each runs from 0 to 8 over the letter's box. A comma lifts the pen, and ~ cuts off a corner.
@@ -84,4 +84,23 @@ table upright(symbol: Symbol) -> (Size, Str)? {
 pub fn outline(symbol: Symbol, is_cramped: Bool) -> Outline {
   (width, paths) = if is_cramped and upright(symbol) is some(form) { form } else { slanted(symbol) }
   Outline { width, paths }
+}
+
+// An accent's box is a shallow band across the top of its letter.
+pub table accent_paths(accent: Accent) -> Str {
+  :grave      => "20 48"
+  :acute      => "60 48"
+  :circumflex => "18 40 78"
+  :tilde      => "08 20 68 80"
+  :umlaut     => "10 15, 70 75"
+  :ring       => "30 50 58 38 30"
+  :caron      => "10 48 70"
+}
+
+// How far the pen travels across this outline, if it travels `reach` across an ordinary letter. One
+// with a point in its middle, such as T, needs an even distance to be symmetrical.
+pub fn Outline.travel(self, reach: Size) -> Size {
+  distance = (@width * reach + 4) / 8
+  has_middle = @paths.words().any(word => word[0] == '4')
+  if has_middle { distance.round_up(2) } else { distance }
 }

@@ -1,6 +1,5 @@
 // Draws an outline in pixels, at any size.
 import ./bitmap { Bitmap }
-import ./outlines { Outline }
 
 // The nib is a rectangle. It makes upright strokes `width` pixels thick, and level ones `height`.
 pub data Pen { width: Size, height: Size }
@@ -10,30 +9,23 @@ data Point { x: Int, y: Int }
 
 data Stop { at: Point, is_cut_off: Bool }
 
-// `reach` is how far the pen travels across an ordinary letter. The letter goes from the pixel row
-// `top` to the bottom of a picture that has `rows` rows of text.
-pub fn Pen.draw(self, outline: Outline, reach: Size, rows: Size, top: Size) -> Bitmap {
-  across = travel(outline, reach)
-  down = 2 * rows - top - @height
-  var bitmap = Bitmap.new(across + @width, rows)
-  for path in outline.paths.split(',') {
+// A rectangle of pixels.
+pub data Area { left: Size, top: Size, width: Size, height: Size }
+
+// Follows the paths of an outline, stretched to fill the area. Corners are cut by `corner` pixels.
+pub fn Pen.trace(self, edit bitmap: Bitmap, paths: Str, area: Area, corner: Size) {
+  for path in paths.split(',') {
     stops = path.words().map(word => Stop {
-      at: Point { x: scale(word[0] - '0', across), y: top + scale(word[1] - '0', down) },
+      at: Point {
+        x: area.left + scale(word[0] - '0', area.width - @width),
+        y: area.top + scale(word[1] - '0', area.height - @height),
+      },
       is_cut_off: word.ends_with("~"),
     })
 
-    points = cut_corners(stops, max((reach + 2) / 5, 1))
+    points = cut_corners(stops, corner)
     for i, point in points { @stroke(edit bitmap, points[max(i - 1, 0)], point) }
   }
-
-  bitmap
-}
-
-// A letter with a point in its middle, such as T, needs an even distance to be symmetrical.
-fn travel(outline: Outline, reach: Size) -> Size {
-  distance = (outline.width * reach + 4) / 8
-  has_middle = outline.paths.words().any(word => word[0] == '4')
-  if has_middle { distance.round_up(2) } else { distance }
 }
 
 // Turns eighths into pixels. The far half mirrors the near half, so that both round alike.

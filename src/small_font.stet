@@ -1,5 +1,5 @@
 // The smallest size of the alphabet. At five pixels tall, each pixel has to be placed by hand.
-import ./alphabet { Symbol }
+import ./alphabet { Accent, Letter, Symbol }
 import ./bitmap { Bitmap }
 
 pub const rows = 3
@@ -69,20 +69,50 @@ table pattern(symbol: Symbol) -> Str {
   :percent       => "#.# ..# .#. #.. #.#"
 }
 
-// The top row of pixels is left blank, to keep the letter clear of the line above.
-pub fn draw(symbol: Symbol) -> Bitmap {
-  pixel_rows = pattern(symbol).words().list()
+// An accent has one row of pixels. These are its left end, its middle and its right end.
+table accent_pattern(accent: Accent) -> Str {
+  :grave                          => "#.."
+  :acute                          => "..#"
+  :umlaut                         => "#.#"
+  :ring                           => ".#."
+  :circumflex or :tilde or :caron => "###"
+}
+
+// The top row of pixels is for an accent, and otherwise keeps the letter clear of the line above.
+pub fn draw(letter: Letter) -> Bitmap {
+  var pixel_rows: List<Text> = pattern(letter.symbol).words().map(row => "{row}")
+  if letter.accent is some(accent) { add_accent(edit pixel_rows, accent) }
+
   var bitmap = Bitmap.new(pixel_rows[0].size, rows)
+  top = 2 * rows - pixel_rows.size
   for y, row in pixel_rows {
     for x, pixel in row.bytes {
-      if pixel == '#' { bitmap.fill(x, y + 1, 1, 1) }
+      if pixel == '#' { bitmap.fill(x, top + y, 1, 1) }
     }
   }
 
   bitmap
 }
 
-expect draw(:a).lines() == [" ▄ ", "█▄█", "█ █"]
+fn add_accent(edit pixel_rows: List<Text>, accent: Accent) {
+  if pixel_rows[0].size < 3 { pixel_rows = pixel_rows.map(row => ".{row}.") }
+  middle = pixel_rows[0].size - 2
+
+  // A letter that repeats a row gives it up, to leave a gap below the accent.
+  for y in reverse 1..pixel_rows.size {
+    if pixel_rows[y] == pixel_rows[y - 1] {
+      pixel_rows.remove(y)
+      pixel_rows.insert(0, ".".repeat(middle + 2))
+      break
+    }
+  }
+
+  parts = accent_pattern(accent)
+  pixel_rows.insert(0, "{parts[..1]}{parts[1..2].repeat(middle)}{parts[2..]}")
+}
+
+expect draw(Letter { symbol: :u, accent: :umlaut }).lines() == ["▀ ▀", "█ █", "█▄█"]
+expect draw(Letter { symbol: :a }).lines() == [" ▄ ", "█▄█", "█ █"]
 
 test "every pattern is a rectangle five pixels tall, and unlike the others" {
   symbol = each(Symbol.all)

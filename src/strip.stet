@@ -28,7 +28,7 @@ pub type Strip {
 
   // All of the ink is inside the strip.
   claim every each in @placed {
-    each.glyph.rows == @rows and (each.glyph.letter.is_space() or each.right() <= @width)
+    each.glyph.rows == @rows and (each.glyph.is_blank() or each.right() <= @width)
   }
 
   claim @free_from.size == 2 * @rows
@@ -60,7 +60,7 @@ pub fn Strip.letters(self) -> List<Letter> { @placed.map(each => each.glyph.lett
 // other. So a letter tucks in by at most half of the narrower one, and never into a space.
 fn Strip.deepest_tuck(self, glyph: Glyph) -> Size {
   previous = @placed.last() else return 0
-  if previous.glyph.letter.is_space() or glyph.letter.is_space() { return previous.right() + @gap }
+  if previous.glyph.is_blank() or glyph.is_blank() { return previous.right() + @gap }
   previous.right() - min(previous.glyph.width, glyph.width) / 2
 }
 
@@ -80,7 +80,7 @@ pub fn Strip.add(edit self, take glyph: Glyph) {
 
   letter = Placed { left: @resting_place(glyph), glyph }
   fence_off(edit @free_from, letter, @gap)
-  if not letter.glyph.letter.is_space() { @width = max(@width, letter.right()) }
+  if not letter.glyph.is_blank() { @width = max(@width, letter.right()) }
   @placed.push(letter)
 }
 

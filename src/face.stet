@@ -70,6 +70,8 @@ fn Face.draw(self, letter: Letter) -> Bitmap {
 
 // Sets the letters on one line, however long that makes it.
 pub fn Face.set(self, letters: [Letter]) -> Strip {
+  claim result.rows == @height and result.letters() == letters
+
   var strip = Strip.new(@height, @cut.gap)
   for letter in letters { strip.add(@glyph(letter)) }
   strip

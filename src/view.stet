@@ -4,6 +4,7 @@ import extra/tui { Frame, Style }
 import ./app { App }
 import ./bitmap { Bitmap }
 import ./face
+import ./paragraph
 
 // This runs again after every key, so the state changes only inside a handler.
 pub fn show(edit app: App) {
@@ -20,13 +21,15 @@ pub fn show(edit app: App) {
 }
 
 fn draw_name(edit frame: Frame, app: App) {
-  var strip = face.faces(face.shortest)[0].set(app.name)
-  for height in face.shortest..=min(face.tallest, frame.rows) {
-    taller = face.faces(height)[0].set(app.name)
-    if taller.width <= frame.columns { strip = taller }
+  var best = paragraph.wrap(app.name, face.faces(face.shortest)[0], frame.columns)
+  for height in face.shortest..=face.tallest {
+    taller = paragraph.wrap_evenly(app.name, face.faces(height)[0], frame.columns)
+    if not taller.is_chopped and taller.rows() <= frame.rows { best = taller }
   }
 
-  var picture = Bitmap.new(strip.width, strip.rows)
-  strip.paint(edit picture, 0, 0)
-  for row, line in picture.lines() { frame.put(0, row, line, Style {}) }
+  for index, strip in best.lines {
+    var picture = Bitmap.new(strip.width, strip.rows)
+    strip.paint(edit picture, 0, 0)
+    for row, line in picture.lines() { frame.put(0, best.line_top(index) + row, line, Style {}) }
+  }
 }

@@ -1,0 +1,48 @@
+import ./alphabet
+
+fn small_face() -> Face { face.faces(face.shortest)[0] }
+
+fn Paragraph.texts(self) -> List<Text> { @lines.map(line => alphabet.plain_text(line.letters())) }
+
+fn wrapped(text: Str, width: Int) -> Paragraph {
+  wrap(alphabet.spell(text).letters, small_face(), width)
+}
+
+test "a line ends at the last space that fits" {
+  expect wrapped("HH HH HH", 17).texts() == ["HH HH ", "HH"]
+  expect wrapped("HH HH HH", 16).texts() == ["HH ", "HH ", "HH"]
+  expect not wrapped("HH HH HH", 7).is_chopped
+}
+
+test "an empty name has one line" { expect wrapped("", 10).texts() == [""] }
+
+test "a long name can be broken at its hyphen, but a short one can't" {
+  expect wrapped("Sleater-Kinney", 40).texts() == ["SLEATER-", "KINNEY"]
+  expect not wrapped("Sleater-Kinney", 40).is_chopped
+  expect wrapped("A-ha", 10).is_chopped
+}
+
+test "a word that's too wide is chopped, and loses nothing" {
+  expect wrapped("HHHHH", 8).texts() == ["HH", "HH", "H"]
+  expect wrapped("HHHHH", 8).is_chopped
+}
+
+test "even lines don't leave a word stranded" {
+  name = alphabet.spell("Echo and the Bunny Men").letters
+  expect wrap(name, small_face(), 70).texts() == ["ECHO AND THE BUNNY ", "MEN"]
+  expect wrap_evenly(name, small_face(), 70).texts() == ["ECHO AND THE ", "BUNNY MEN"]
+}
+
+type Word = List<Letter> where it.size <= 6
+type Width = Int where 12 <= it <= 80
+
+test "lines stay within the width, and evening them out adds none" (
+  words: List<Word>,
+  width: Width,
+) {
+  name = words.flat_map(word => word + [Letter { symbol: :space }])
+  plain = wrap(name, small_face(), width)
+  even = wrap_evenly(name, small_face(), width)
+  expect (plain.lines + even.lines).all(line => line.width <= width)
+  expect even.lines.size == plain.lines.size and even.is_chopped == plain.is_chopped
+}

@@ -2,9 +2,11 @@
 import extra/term_ui as ui
 import extra/tui { Frame, Style }
 import ./app { App }
+import ./bill { Act }
 import ./bitmap { Bitmap }
 import ./face
 import ./paragraph
+import ./sizing
 
 // This runs again after every key, so the state changes only inside a handler.
 pub fn show(edit app: App) {
@@ -21,12 +23,8 @@ pub fn show(edit app: App) {
 }
 
 fn draw_name(edit frame: Frame, app: App) {
-  var best = paragraph.wrap(app.name, face.faces(face.shortest)[0], frame.columns)
-  for height in face.shortest..=face.tallest {
-    taller = paragraph.wrap_evenly(app.name, face.faces(height)[0], frame.columns)
-    if not taller.is_chopped and taller.rows() <= frame.rows { best = taller }
-  }
-
+  heights = sizing.choose([Act { name: app.name, billing: :headliner }], frame.columns, frame.rows)
+  best = paragraph.wrap_evenly(app.name, face.faces(heights.of(:headliner))[0], frame.columns)
   for index, strip in best.lines {
     var picture = Bitmap.new(strip.width, strip.rows)
     strip.paint(edit picture, 0, 0)

@@ -1,0 +1,35 @@
+import ./alphabet
+
+fn act(name: Str, billing: Billing) -> Act { Act { name: alphabet.spell(name).letters, billing } }
+
+fn heights_of(acts: [Act], columns: Int, rows: Int) -> List<Int> {
+  heights = choose(acts, columns, rows)
+  acts.map(each => Int(heights.of(each.billing)))
+}
+
+test "an act on its own takes all the rows, whatever its billing" {
+  expect heights_of([act("U2", each(Billing.all))], 76, 20) == [20]
+}
+
+test "a long word is held back by the width" {
+  expect heights_of([act("Stereophonics", :headliner)], 76, 20) == [7]
+}
+
+test "the headliner gets the most, and support isn't starved" {
+  expect heights_of([act("Low", :headliner), act("Ivy", :support)], 76, 20) == [11, 8]
+}
+
+test "a short name is no taller than a long one with the same billing" {
+  expect heights_of([act("Stereophonics", :equal), act("U2", :equal)], 76, 50) == [7, 7]
+}
+
+test "support stays below a headliner that can't grow, though there's room" {
+  expect heights_of([act("Stereophonics", :headliner), act("U2", :support)], 76, 50) == [7, 5]
+}
+
+test "billings share a height only when nothing else fits" {
+  acts = [act("A", :headliner), act("B", :equal), act("C", :support)]
+  expect heights_of(acts, 76, 14) == [5, 4, 3]
+  expect heights_of(acts, 76, 13) == [5, 3, 3]
+  expect heights_of(acts, 76, 11) == [3, 3, 3]
+}

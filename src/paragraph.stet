@@ -20,6 +20,11 @@ pub fn Paragraph.line_top(self, line: Size) -> Size { line * (@height + @leading
 
 pub fn Paragraph.rows(self) -> Size { @line_top(@lines.size - 1) + @height }
 
+// Whether any word is wider than this, or was chopped because it would have been.
+pub fn Paragraph.is_wider_than(self, width: Int) -> Bool {
+  @is_chopped or @lines.any(line => line.width > width)
+}
+
 // Letters on different lines can't overwrite one another, since the lines share no rows.
 pub proof fn lines_are_apart(paragraph: Paragraph, upper: Size, lower: Size) {
   require upper < lower < paragraph.lines.size

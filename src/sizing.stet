@@ -69,7 +69,7 @@ fn rows_needed(acts: [Act], height: Height, columns: Int, budget: Int) -> Int? {
   for act in acts {
     lettering = condensed(act, height, columns)
     rows += lettering.rows() + rows_between_acts
-    if lettering.is_chopped or rows > budget { return none }
+    if lettering.is_wider_than(columns) or rows > budget { return none }
   }
 
   rows

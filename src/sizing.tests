@@ -1,6 +1,4 @@
-import ./alphabet
-
-fn act(name: Str, billing: Billing) -> Act { Act { name: alphabet.spell(name).letters, billing } }
+import ./fixtures { act }
 
 fn heights_of(acts: [Act], columns: Int, rows: Int) -> List<Int> {
   heights = choose(acts, columns, rows)

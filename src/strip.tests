@@ -1,5 +1,6 @@
 import ./alphabet
 import ./face
+import ./fixtures { ink }
 
 fn small(text: Str) -> Strip {
   face.faces(face.shortest)[0].set(alphabet.spell(text).letters)
@@ -39,8 +40,4 @@ test "a painted line has all of its letters' ink" (letters: List<Letter>, height
     parts = letters.sum(letter => ink(each.set([letter]).lines()))
     expect ink(each.set(letters).lines()) == parts
   }
-}
-
-fn ink(lines: [Text]) -> Int {
-  lines.sum(line => line.count("▀") + line.count("▄") + 2 * line.count("█"))
 }

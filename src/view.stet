@@ -3,10 +3,7 @@ import extra/term_ui as ui
 import extra/tui { Frame, Style }
 import ./app { App }
 import ./bill { Act }
-import ./bitmap { Bitmap }
-import ./face
-import ./paragraph
-import ./sizing
+import ./poster { Sheet }
 
 // This runs again after every key, so the state changes only inside a handler.
 pub fn show(edit app: App) {
@@ -23,11 +20,11 @@ pub fn show(edit app: App) {
 }
 
 fn draw_name(edit frame: Frame, app: App) {
-  heights = sizing.choose([Act { name: app.name, billing: :headliner }], frame.columns, frame.rows)
-  best = paragraph.wrap_evenly(app.name, face.faces(heights.of(:headliner))[0], frame.columns)
-  for index, strip in best.lines {
-    var picture = Bitmap.new(strip.width, strip.rows)
-    strip.paint(edit picture, 0, 0)
-    for row, line in picture.lines() { frame.put(0, best.line_top(index) + row, line, Style {}) }
+  sheet = Sheet {
+    columns: max(frame.columns, poster.min_columns),
+    rows: max(frame.rows, poster.min_rows),
   }
+
+  picture = poster.lay_out([Act { name: app.name, billing: :headliner }], sheet).picture()
+  for row, line in picture.lines() { frame.put(0, row, line, Style {}) }
 }

@@ -8,6 +8,8 @@ fn screen_after(keys: Str) -> Text {
   frame.text()
 }
 
-test "what's typed appears in large letters" { expect screen_after("hi").contains("██████ ██") }
+test "what's typed appears in large letters" {
+  expect screen_after("hi").contains("█████████████  ███")
+}
 
 test "Backspace takes a letter off" { expect screen_after("hix\x7f") == screen_after("hi") }

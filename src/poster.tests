@@ -1,0 +1,82 @@
+import ./alphabet
+import ./fixtures { AnyBill, AnySheet, act, acts_of, ink }
+
+const screen = Sheet { columns: 80, rows: 22 }
+
+fn Block.texts(self) -> List<Text> {
+  @paragraph.lines.map(line => alphabet.plain_text(line.letters()))
+}
+
+test "a name is broken where that lets it be taller" {
+  poster = lay_out([act("Paper Lanterns", :headliner)], screen)
+  expect poster.blocks[0].texts() == ["PAPER ", "LANTERNS"]
+  expect poster.blocks[0].paragraph.height == 9 and poster.misfit() is none
+}
+
+test "a short name is set wide, to fill its line" {
+  poster = lay_out([act("Stereolab", :equal), act("Low", :equal)], screen)
+  expect poster.blocks[1].paragraph.lines[0].width > 50
+}
+
+test "support is never set in a wider cut than its headliner" {
+  poster = lay_out([act("Stereophonics", :headliner), act("O", :support)], screen)
+  expect poster.blocks[1].paragraph.lines[0].width == 5
+}
+
+test "spare rows are shared out" {
+  expect spread([3, 3], 13) == [2, 8]
+  expect spread([3, 3], 9) == [0, 5]
+  expect spread([3, 3], 5) == [0, 4]
+}
+
+test "too many acts run on past the sheet" {
+  expect lay_out(List.filled(5, act("Low", :support)), screen).misfit() is none
+  expect lay_out(List.filled(6, act("Low", :support)), screen).misfit() == :too_tall(3)
+}
+
+test "a word that's wider than the sheet doesn't fit" {
+  expect lay_out([act("H".repeat(19), :headliner)], screen).misfit() is none
+  expect lay_out([act("H".repeat(20), :headliner)], screen).misfit() == :too_wide
+}
+
+test "a letter on its own isn't made wider than the sheet" {
+  sheet = Sheet { columns: 16, rows: each(14, 40) }
+  expect lay_out([act(each("K", "W"), :equal)], sheet).misfit() is none
+}
+
+// This sets whole words in the smallest letters, and knows nothing of hyphens.
+fn fits_in_smallest_letters(acts: [Act], sheet: Sheet) -> Bool {
+  small = face.faces(3)[0]
+  var rows = 1
+  for each in acts {
+    rows += 4
+    var line = List<alphabet.Letter>()
+    for index, word in each.name.split_where(letter => letter.is_space()) {
+      if index > 0 { line.push(alphabet.Letter { symbol: :space }) }
+      line.extend(word)
+      if small.set(word).width > sheet.columns - 4 { return false }
+      if small.set(line).width > sheet.columns - 4 { (rows, line) = (rows + 3, copy word) }
+    }
+  }
+
+  rows <= sheet.rows
+}
+
+test "names are only said not to fit if the smallest letters don't" (
+  bill: AnyBill,
+  size: AnySheet,
+) {
+  acts = acts_of(bill)
+  poster = lay_out(acts, size.sheet())
+  if fits_in_smallest_letters(acts, size.sheet()) { expect poster.misfit() is none }
+  if poster.misfit() is not none {
+    expect poster.blocks.all(block => block.paragraph.height == 3)
+  }
+}
+
+test "the picture has all the ink of every letter" (bill: AnyBill, size: AnySheet) {
+  poster = lay_out(acts_of(bill), size.sheet())
+  placed = poster.blocks.flat_map(block => block.paragraph.lines.flat_map(line => line.placed))
+  runs = placed.flat_map(each => each.glyph.runs)
+  expect ink(poster.picture().lines()) == runs.sum(run => run.right - run.left)
+}

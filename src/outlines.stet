@@ -76,7 +76,6 @@ table upright(symbol: Symbol) -> (Size, Str)? {
   :v   => (8, "00 04 48 84 80")
   :w   => (14, "00 08 43 88 80")
   :m   => (14, "08 00 45 80 88")
-  :r   => (8, "08 00 80~ 84~ 04, 04 84~ 88")
   :k   => (9, "00 08, 80 81 34 87 88, 04 34")
   else => none
 }

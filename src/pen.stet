@@ -67,15 +67,19 @@ fn Point.toward(self, other: Point, steps: Int) -> Point {
   Point { x: @x + steps * (other.x - @x).sign(), y: @y + steps * (other.y - @y).sign() }
 }
 
-// A slanting stroke is a staircase of even steps. It's always drawn downward, so that two strokes
+// A slanting stroke is a staircase. It's always drawn downward, so that two strokes
 // that mirror each other, as in a V, have their steps in the same rows.
 fn Pen.stroke(self, edit bitmap: Bitmap, from: Point, to: Point) {
   (start, end) = if from.y <= to.y { (from, to) } else { (to, from) }
-  steps = start.steps_to(end) + 1
-  (across, down) = (end.x - start.x, end.y - start.y)
-  for step in 0..steps {
-    x = start.x + across.sign() * ((across.abs() + 1) * step / steps)
-    y = start.y + (down + 1) * step / steps
+  steps = max(start.steps_to(end), 1)
+  for step in 0..=steps {
+    x = start.x + part_of(end.x - start.x, step, steps)
+    y = start.y + part_of(end.y - start.y, step, steps)
     bitmap.fill(x, y, @width, @height)
   }
+}
+
+// The nearest whole number to this share of a distance, rounded alike to the left and the right.
+fn part_of(distance: Int, step: Int, steps: Int) -> Int {
+  distance.sign() * ((2 * distance.abs() * step + steps) / (2 * steps))
 }

@@ -4,6 +4,7 @@ import extra/tui { Frame, Style }
 import ./app { App }
 import ./bill { Act }
 import ./poster { Sheet }
+import ./printout
 
 // This runs again after every key, so the state changes only inside a handler.
 pub fn show(edit app: App) {
@@ -25,6 +26,6 @@ fn draw_name(edit frame: Frame, app: App) {
     rows: max(frame.rows, poster.min_rows),
   }
 
-  picture = poster.lay_out([Act { name: app.name, billing: :headliner }], sheet).picture()
-  for row, line in picture.lines() { frame.put(0, row, line, Style {}) }
+  laid_out = poster.lay_out([Act { name: app.name, billing: :headliner }], sheet)
+  for row, line in printout.lines(laid_out) { frame.put(0, row, line, Style {}) }
 }

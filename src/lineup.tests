@@ -1,0 +1,108 @@
+import ./alphabet { plain_text, spell }
+
+// The names on lines of their own, with | for the caret.
+fn Lineup.shown(self) -> Text {
+  names = List.filled_by(@acts.size, i => {
+    name = @acts[i].name
+    if i != @caret.act { return plain_text(name) }
+    "{plain_text(name[..@caret.at])}|{plain_text(name[@caret.at..])}"
+  })
+
+  names.join("\n")
+}
+
+fn Lineup.billings(self) -> List<Billing> { @acts.map(act => act.billing) }
+
+fn typed(names: [Str]) -> Lineup {
+  var lineup = Lineup.new()
+  for index, name in names {
+    if index > 0 { lineup.split_act() }
+    lineup.insert(spell(name).letters)
+  }
+
+  lineup
+}
+
+test "the first act is the headliner, and those after it are support" {
+  expect typed(["a", "b", "c"]).billings() == [:headliner, :support, :support]
+}
+
+test "an equal is followed by another" {
+  var lineup = typed(["a"])
+  lineup.cycle_billing(1)
+  lineup.split_act()
+  expect lineup.billings() == [:equal, :equal]
+}
+
+test "billings go round in both directions" {
+  var lineup = typed(["a"])
+  lineup.cycle_billing(-1)
+  expect lineup.billings() == [:support]
+  lineup.cycle_billing(1)
+  expect lineup.billings() == [:headliner]
+}
+
+test "a headliner that's pushed down is still the headliner, and so is one that's pulled back" {
+  var lineup = typed(["a"])
+  lineup.go_home()
+  lineup.split_act()
+  expect lineup.shown() == "\n|A" and lineup.current().billing is :headliner
+  lineup.go_left()
+  lineup.cycle_billing(1)
+  lineup.delete()
+  expect lineup.shown() == "|A" and lineup.billings() == [:headliner]
+}
+
+test "an act moves with its billing and the caret, and stops at the top" {
+  var lineup = typed(["a", "b"])
+  lineup.move_act(-1)
+  lineup.move_act(-1)
+  expect lineup.shown() == "B|\nA" and lineup.billings() == [:support, :headliner]
+}
+
+type Step = type_a | type_b | enter | backspace | delete | left | right | home | end
+
+test "editing agrees with a plain text" (steps: List<Step>) {
+  var lineup = Lineup.new(), before = "", after = ""
+  for step in steps {
+    match step {
+      :type_a => {
+        lineup.insert(spell("a").letters)
+        before.add("A")
+      }
+      :type_b => {
+        lineup.insert(spell("b c").letters)
+        before.add("B C")
+      }
+      :enter => {
+        lineup.split_act()
+        before.add("\n")
+      }
+      :backspace => {
+        lineup.backspace()
+        _ = before.pop()
+      }
+      :delete => {
+        lineup.delete()
+        after = after[min(after.size, 1)..]
+      }
+      :left => lineup.go_left()
+      :right => lineup.go_right()
+      :home => lineup.go_home()
+      :end => lineup.go_to_end()
+    }
+
+    whole = before + after
+    at = match step {
+      :left => max(before.size - 1, 0)
+      :right => min(before.size + 1, whole.size)
+      :home => (before.find_last('\n') else -1) + 1
+      :end => before.size + after.find_or_end('\n')
+      else => before.size
+    }
+
+    before = whole[..at]
+    after = whole[at..]
+    expect lineup.shown() == "{before}|{after}"
+  }
+}

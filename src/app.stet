@@ -1,6 +1,10 @@
 // The state of the editor. This module knows nothing about the screen.
 import ./alphabet
+import ./caret
 import ./lineup { Lineup }
+import ./poster { Poster, Sheet, min_columns, min_rows }
+
+const line_ends = ascii_set("\r\n")
 
 pub data App {
   lineup: Lineup = Lineup.new(),
@@ -24,4 +28,14 @@ pub fn App.type_text(edit self, text: Str) {
   }
 }
 
-const line_ends = ascii_set("\r\n")
+// `window` is the columns and rows that the screen has for the poster.
+pub fn App.poster(self, window: (Int, Int)) -> Poster {
+  sheet = Sheet { columns: max(window.0, min_columns), rows: max(window.1, min_rows) }
+  poster.lay_out(@lineup.acts, sheet)
+}
+
+pub fn App.change_line(edit self, step: Int, window: (Int, Int)) {
+  if caret.on_next_line(@poster(window), @lineup.caret, step) is some(place) {
+    @lineup.go_to(place)
+  }
+}

@@ -3,7 +3,7 @@ import extra/tui { Event, Key }
 import ./app { App }
 
 // Returns false for an event that means nothing to the editor.
-pub fn handle(edit app: App, event: Event) -> Bool {
+pub fn handle(edit app: App, event: Event, window: (Int, Int)) -> Bool {
   if event is :key(_, _) | :paste(_) { app.message.clear() }
   match event {
     :key(:char(char), :plain) => app.type_text("{char}")
@@ -13,6 +13,8 @@ pub fn handle(edit app: App, event: Event) -> Bool {
     :key(:delete, _) => app.lineup.delete()
     :key(:left, _) => app.lineup.go_left()
     :key(:right, _) => app.lineup.go_right()
+    :key(:up, _) => app.change_line(-1, window)
+    :key(:down, _) => app.change_line(1, window)
     :key(:home, _) => app.lineup.go_home()
     :key(:end, _) => app.lineup.go_to_end()
     :key(:tab, :plain) => app.lineup.cycle_billing(1)

@@ -1,25 +1,122 @@
-// What the screen shows.
+// What the screen shows: the poster, a status line and a line of help.
 import extra/term_ui as ui
-import extra/tui { Frame, Style }
+import extra/tui { Color, Frame, Style }
 import ./app { App }
+import ./bill { Billing }
+import ./caret
 import ./keys
-import ./poster { Sheet }
+import ./poster { Poster }
 import ./printout
+
+const rows_below_poster = 2
+
+const help = [("Enter", "new act"), ("Tab", "billing"), ("PgUp/Dn", "move act"), ("Esc", "quit")]
+
+table color_of(billing: Billing) -> Color {
+  :headliner => :red
+  :equal     => :magenta
+  :support   => :cyan
+}
 
 // This runs again after every key, so the state changes only inside a handler.
 pub fn show(edit app: App) {
-  ui.canvas((edit frame) => draw_poster(edit frame, app))
-  ui.intercept_keys(event => keys.handle(edit app, event))
-  if ui.is_pressed(:escape, help: "quit") { ui.quit() }
-  if app.message.is_empty() { ui.key_help() } else { ui.label(app.message) }
+  ui.with_size((columns, rows) => {
+    window = (columns, max(rows - rows_below_poster, 0))
+    ui.intercept_keys(event => keys.handle(edit app, event, window))
+    ui.canvas((edit frame) => draw(edit frame, app, window))
+  })
+
+  if ui.is_pressed(:escape) { ui.quit() }
 }
 
-fn draw_poster(edit frame: Frame, app: App) {
-  sheet = Sheet {
-    columns: max(frame.columns, poster.min_columns),
-    rows: max(frame.rows, poster.min_rows),
+fn draw(edit frame: Frame, app: App, window: (Int, Int)) {
+  poster = app.poster(window)
+  var pane = Frame.new(window)
+  draw_poster(edit pane, app, poster)
+  frame.put_frame(0, 0, pane)
+  draw_status(edit frame, pane.rows, app, poster)
+  draw_help(edit frame, pane.rows + 1)
+}
+
+// Where a poster's edge goes, along one direction of the window. One that fits is centered, and one
+// that doesn't is scrolled to keep `focus` as near to the middle as it can be.
+fn origin(length: Int, window: Int, focus: Int) -> Int {
+  if length <= window {
+    (window - length) / 2
+  } else {
+    (window / 2 - focus).clamp(window - length, 0)
+  }
+}
+
+fn draw_poster(edit pane: Frame, app: App, poster: Poster) {
+  lines = printout.lines(poster)
+  bar = caret.bar(poster, app.lineup.caret)
+  left = origin(poster.sheet.columns, pane.columns, bar.column)
+  top = origin(lines.size, pane.rows, bar.top + bar.height / 2)
+  border = if poster.misfit() is none {
+    Style { dim: true }
+  } else {
+    Style { color: :red, bold: true }
   }
 
-  laid_out = poster.lay_out(app.lineup.acts, sheet)
-  for row, line in printout.lines(laid_out) { frame.put(0, row, line, Style {}) }
+  for row in max(-top, 0)..min(lines.size, pane.rows - top) {
+    cells = lines[row].char_list()
+    act = poster.blocks.find_where(each => each.top <= row < each.bottom())
+    ink = if act is some(at) {
+      Style { color: color_of(poster.blocks[at].billing) }
+    } else {
+      border
+    }
+
+    for column, cell in cells {
+      is_edge = column == 0 or column == cells.size - 1
+      pane.put(left + column, top + row, "{cell}", if is_edge { border } else { ink })
+    }
+
+    if bar.top <= row < bar.top + bar.height {
+      draw_caret(edit pane, left + bar.column, top + row, cells[bar.column])
+    }
+  }
+
+  // Each act has its billing's initial in the border, which doesn't depend on seeing colors.
+  for block in poster.blocks {
+    initial = block.billing.name[..1].upper_ascii()
+    style = Style { color: color_of(block.billing), reverse: true }
+    pane.put(left, top + block.top + block.paragraph.height / 2, initial, style)
+  }
+
+  if app.lineup.current().name.is_empty() {
+    pane.put(left + bar.column + 2, top + bar.top + bar.height / 2, "type a name", Style {
+      dim: true,
+    })
+  }
+}
+
+// Where the caret crosses a letter that's tucked in, it lights the stroke up and doesn't hide it.
+fn draw_caret(edit pane: Frame, column: Int, row: Int, cell: Char) {
+  pane.put(column, row, if cell == ' ' { "┃" } else { "{cell}" }, Style { bold: true })
+}
+
+fn draw_status(edit frame: Frame, row: Int, app: App, poster: Poster) {
+  if not app.message.is_empty() { return frame.put(1, row, app.message, Style { bold: true }) }
+
+  frame.put(0, row, " ", Style {})
+  for billing in Billing.all {
+    is_current = billing == app.lineup.current().billing
+    style = Style { color: color_of(billing), reverse: is_current }
+    frame.append(if is_current { "[{billing.name}]" } else { " {billing.name} " }, style)
+  }
+
+  // The border says this too, but it may have scrolled out of sight.
+  if poster.misfit() is some(misfit) {
+    frame.append("  Doesn't fit: {printout.advice(misfit)}", Style { color: :red, bold: true })
+  }
+}
+
+fn draw_help(edit frame: Frame, row: Int) {
+  frame.put(0, row, "", Style {})
+  for (key, action) in help {
+    frame.append(" {key}", Style { bold: true })
+    frame.append(" {action} ", Style { dim: true })
+  }
 }

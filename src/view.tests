@@ -1,8 +1,14 @@
 // A Session runs the view with no terminal.
 
+import ./fixtures { ink }
+
+const up = "\x1b[A"
+const left = "\x1b[D"
+const page_up = "\x1b[5~"
+
 // Returns the text on the screen after these keys are typed.
-fn screen_after(keys: Str) -> Text {
-  var app = App {}, session = ui.Session.new((80, 12))
+fn screen_after(keys: Str, size: (Int, Int) = (80, 14)) -> Text {
+  var app = App {}, session = ui.Session.new(size)
   session.send_keys(keys)
   frame = session.render((edit provider) => with ui.View = edit provider { show(edit app) })
   frame.text()
@@ -25,4 +31,27 @@ test "Tab and Shift-Tab change the billing" {
 test "a character that isn't in the alphabet is reported until the next key" {
   expect screen_after("h♥").contains("♥")
   expect screen_after("h♥i") == screen_after("hi")
+}
+
+test "an empty poster has a caret as tall as the sheet allows, and asks for a name" {
+  expect screen_after("").count("┃") == 10 and screen_after("").contains("type a name")
+}
+
+test "the caret hides no ink between two letters that are tucked together" {
+  expect ink([screen_after("av{left}")]) == ink([screen_after("av")])
+}
+
+test "Up goes to the line above, and Page Up takes the act there" {
+  expect screen_after("hi\rho{up}").contains("[headliner]")
+  expect screen_after("hi\rho{page_up}") == screen_after("ho\t\t\rhi\t{up}\x1b[F")
+}
+
+test "a poster that doesn't fit says so, and scrolls to follow the caret" {
+  screen = screen_after("a\rb\rc\rd\re\rf")
+  expect screen.contains("Doesn't fit: needs 13 more rows") and screen.count("┃") == 3
+  expect screen.contains("╚") and not screen.contains("╔")
+}
+
+test "a screen of any size can be drawn" (columns: u8, rows: u8) {
+  _ = screen_after("The Wedding Present\rIvy{up}", (Int(columns), Int(rows)))
 }

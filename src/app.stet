@@ -1,15 +1,36 @@
 // The state of the editor. This module knows nothing about the screen.
 import ./alphabet
+import ./bill { Act }
 import ./caret
 import ./lineup { Lineup }
 import ./poster { Poster, Sheet, min_columns, min_rows }
 
 const line_ends = ascii_set("\r\n")
 
+pub type Question = replace_file(then_quit: Bool) | save_before_quitting
+
+// What the last save wrote, and what it was made from.
+pub data Saved { acts: List<Act>, text: Text }
+
 pub data App {
   lineup: Lineup = Lineup.new(),
   // This is shown until the next key.
   message: Text = "",
+  question: Question? = none,
+  saved: Saved? = none,
+}
+
+pub fn App.named_acts(self) -> List<Act> { @lineup.acts.filter(act => not act.is_blank()) }
+
+pub fn App.mark_saved(edit self, text: Str) { @saved = Saved { acts: @named_acts(), text } }
+
+pub fn App.has_written(self, contents: [u8]) -> Bool {
+  @saved is some(saved) and saved.text.bytes == contents
+}
+
+pub fn App.has_unsaved_work(self) -> Bool {
+  acts = @named_acts()
+  not acts.is_empty() and not (@saved is some(saved) and saved.acts == acts)
 }
 
 // Takes a typed character or a paste. Each line of a paste that isn't empty is an act.

@@ -9,3 +9,5 @@ pub table Billing | rank: Int {
 }
 
 pub data Act { name: List<Letter> = [], billing: Billing }
+
+pub fn Act.is_blank(self) -> Bool { @name.all(letter => letter.is_space()) }

@@ -1,9 +1,12 @@
 // What each key does.
-import extra/tui { Event, Key }
-import ./app { App }
+import extra/term_ui as ui
+import extra/tui { Event }
+import ./app { App, Question }
+import ./saving
 
-// Returns false for an event that means nothing to the editor.
-pub fn handle(edit app: App, event: Event, window: (Int, Int)) -> Bool {
+// Returns false for an event that means nothing to the editor. The poster is saved to `path`.
+pub fn handle(edit app: App, event: Event, window: (Int, Int), path: Path) -> Bool {
+  if app.question is some(question) { return answer(edit app, question, event, window, path) }
   if event is :key(_, _) | :paste(_) { app.message.clear() }
   match event {
     :key(:char(char), :plain) => app.type_text("{char}")
@@ -21,8 +24,38 @@ pub fn handle(edit app: App, event: Event, window: (Int, Int)) -> Bool {
     :key(:tab, :shift) => app.lineup.cycle_billing(-1)
     :key(:page_up, _) => app.lineup.move_act(-1)
     :key(:page_down, _) => app.lineup.move_act(1)
+    :key(:char('s'), :ctrl) => save(edit app, window, path, may_replace: false, then_quit: false)
+    :key(:escape, _) | :key(:char('q'), :ctrl) => {
+      if app.has_unsaved_work() { app.question = :save_before_quitting } else { ui.quit() }
+    }
     else => return false
   }
 
   true
+}
+
+// A question takes y, n or Esc, and waits through any other key.
+fn answer(edit app: App, question: Question, event: Event, window: (Int, Int), path: Path) -> Bool {
+  if event is not :key(:char('y' | 'Y' | 'n' | 'N') | :escape, :plain) { return false }
+
+  is_yes = event is :key(:char('y' | 'Y'), _)
+  app.question = none
+  match question {
+    _ if event is :key(:escape, _) => {}
+    :save_before_quitting if is_yes =>
+      save(edit app, window, path, may_replace: false, then_quit: true)
+    :save_before_quitting => ui.quit()
+    :replace_file(then_quit) if is_yes => save(edit app, window, path, may_replace: true, then_quit)
+    :replace_file(_) => app.message = "Not saved."
+  }
+
+  true
+}
+
+fn save(edit app: App, window: (Int, Int), path: Path, may_replace: Bool, then_quit: Bool) {
+  match saving.save(edit app, path, window, may_replace) {
+    :saved => if then_quit { ui.quit() }
+    :needs_permission => app.question = :replace_file(then_quit)
+    :not_saved => {}
+  }
 }

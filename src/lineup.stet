@@ -91,3 +91,22 @@ pub fn Lineup.move_act(edit self, step: Int) {
   @acts.swap(@caret.act, to)
   @caret.act = to
 }
+
+// Removes the acts that have no name, unless that's all of them. If the caret's act goes, the caret
+// moves to the end of the name above, or else to the start of the first.
+pub fn Lineup.drop_blank_acts(edit self) {
+  named = @acts.filter(act => not act.is_blank())
+  if named.is_empty() { return }
+
+  above = @acts[..@caret.act].count(act => not act.is_blank())
+  caret = if not @current().is_blank() {
+    Caret { act: above, at: @caret.at }
+  } else if above > 0 {
+    Caret { act: above - 1, at: named[above - 1].name.size }
+  } else {
+    Caret { act: 0, at: 0 }
+  }
+
+  self = Lineup { acts: named, caret: Caret { act: 0, at: 0 } }
+  @go_to(caret)
+}

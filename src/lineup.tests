@@ -60,6 +60,18 @@ test "an act moves with its billing and the caret, and stops at the top" {
   expect lineup.shown() == "B|\nA" and lineup.billings() == [:support, :headliner]
 }
 
+test "blank acts are dropped, and the caret stays near" {
+  var lineup = typed(["", "a", " ", "b", ""])
+  lineup.go_to(each(Caret { act: 4, at: 0 }, Caret { act: 3, at: 1 }))
+  lineup.drop_blank_acts()
+  expect lineup.shown() == "A\nB|"
+
+  lineup = typed(["", "a"])
+  lineup.go_to(Caret { act: 0, at: 0 })
+  lineup.drop_blank_acts()
+  expect lineup.shown() == "|A"
+}
+
 type Step = type_a | type_b | enter | backspace | delete | left | right | home | end
 
 test "editing agrees with a plain text" (steps: List<Step>) {

@@ -1,4 +1,4 @@
-// gigposter
+// gigposter [FILE]
 //
 // An editor for gig posters, in which band names are typed in giant letters.
 import cli
@@ -6,21 +6,27 @@ import io
 import screen_io { ScreenIo }
 import terminal
 import extra/term_ui as ui
+import ./alphabet
 import ./app { App }
 import ./view
 
-// Makes a gig poster in giant letters.
-data Options is cli.Cli {}
+// Makes a gig poster in giant letters, and saves it as plain text in FILE, or else in poster.txt.
+data Options { file: cli.File? }
+
+Options is cli.Cli { file as "FILE" }
 
 // How long the program has to finish after a signal such as SIGTERM.
 const time_to_stop = 5s
 
 // Takes over the terminal, runs the view until it ends, and then puts the terminal back.
-fn run_on_screen(edit app: App) -> ui.Ending {
+fn run_on_screen(edit app: App, path: Path) -> ui.Ending {
   (ending, received) = terminal.full_screen(time_to_stop, screen => with ScreenIo = screen.io() {
-    ui.run(edit app, (edit draft, edit provider) => with ui.View = edit provider {
-      view.show(edit draft)
-    })
+    // With the mouse left to the terminal, the poster can be selected and copied.
+    ui.run(
+      edit app,
+      ui.Options { uses_mouse: false },
+      (edit draft, edit provider) => with ui.View = edit provider { view.show(edit draft, path) },
+    )
   })
 
   // If a signal stopped the program, it exits by that signal once main has returned.
@@ -29,15 +35,19 @@ fn run_on_screen(edit app: App) -> ui.Ending {
 }
 
 fn main() -> u8 {
-  _ = cli.read<Options>("gigposter") catch e { return cli.report(e) }
+  options = cli.read<Options>("gigposter") catch e { return cli.report(e) }
+  path: Path = if options.file is some(file) { file.path() } else { "poster.txt" }
   var app = App {}
-  ending = run_on_screen(edit app) catch e {
+  ending = run_on_screen(edit app, path) catch e {
     return io.report(1, "gigposter: can't use the terminal: {e}")
   }
 
-  // Save the user's work however it ended, but act on what they chose only after a quit.
-  match ending {
-    :quit => 0
-    :interrupted => 130  // as a shell reports Ctrl-C
+  if ending is :quit { return 0 }
+
+  // There was no chance to ask about saving, so the names are left where they can be pasted back.
+  if app.has_unsaved_work() {
+    for act in app.named_acts() { Console.print(alphabet.plain_text(act.name)) }
   }
+
+  130  // as a shell reports Ctrl-C
 }

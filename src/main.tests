@@ -1,28 +1,67 @@
 // These tests run the real main on a fake terminal. Time is simulated, so waiting takes no time.
 import sockets { FakeSignals }
-import system { FakeEnv, FakeLog, FakeStdin, FakeStdout }
+import system { FakeDisk, FakeEnv, FakeLog, FakeStdin, FakeStdout }
 import unix { FakeTerminal }
 
 with Env = FakeEnv.new(),
+  Fs, Disk, FileInfo, FileControl = FakeDisk.new(),
   Log = FakeLog.new(),
   Signals = FakeSignals.new(),
   Stdin = FakeStdin { input: [], stays_open: true },
   Stdout, Console = FakeStdout.new(),
   Terminal = FakeTerminal.new()
 
-test "Esc quits, and the terminal is put back" {
-  // If the Esc were lost, the program would rightly keep running.
+const save = "\x13"
+const escape = "\x1b"
+
+// Runs the program, and types each group of keys a second after the one before it.
+fn run_with(groups: [Str]) -> u8 {
+  // If a key were lost, the program would rightly keep running.
   run_as_written()
-  Stdin.after(1s, "h")
-  Stdin.after(2s, "\x1b")
-  expect main() == 0 and Terminal.mode is :normal
-  expect Stdout.out.contains("██████")
+  for index, keys in groups { Stdin.after(1s * (index + 1), keys) }
+  main()
 }
 
-test "Ctrl-C isn't a success" {
-  run_as_written()
-  Stdin.after(1s, "\x03")
-  expect main() == 130
+fn saved(name: Str = "poster.txt") -> Text? { Fs.files.get(name).map(bytes => bytes.utf8_lossy()) }
+
+fn is_poster(text: Text?) -> Bool {
+  text is some(poster) and poster.starts_with("╔") and poster.contains("█")
+}
+
+test "Esc quits an empty poster, and the terminal is put back" {
+  expect run_with([save, escape]) == 0 and Terminal.mode is :normal
+  expect Stdout.out.contains("nothing to save") and Fs.files.is_empty()
+}
+
+test "a poster is saved in the file that's named, and saved again without a question" {
+  Env.arguments = ["gig.txt"]
+  expect run_with(["Low", save, "er", save, escape]) == 0
+  expect is_poster(saved("gig.txt")) and saved() is none
+}
+
+test "quitting offers to save, and Esc goes back" {
+  expect run_with(["Low", escape, escape, escape, "x", "y"]) == 0 and is_poster(saved())
+}
+
+test "she can quit without saving" {
+  expect run_with(["Low", escape, "n"]) == 0 and saved() is none
+}
+
+test "another file is kept unless she says to replace it" {
+  Fs.files["poster.txt"] = copy "last month".bytes
+  expect run_with(["Low", save, each("n", escape), escape, "y", "n", escape, "n"]) == 0
+  expect saved() == "last month"
+  expect run_with(["Low", escape, "y", "y"]) == 0 and is_poster(saved())
+}
+
+test "a save that fails says so, and doesn't quit" {
+  Fs.free_bytes = 0
+  expect run_with(["Low", escape, "y", "\x03"]) == 130
+  expect Stdout.out.contains("Not saved") and saved() is none
+}
+
+test "Ctrl-C isn't a success, and prints the names that weren't saved" {
+  expect run_with(["Low\rBjörk", "\x03"]) == 130 and Stdout.out.ends_with("LOW\nBJÖRK\n")
 }
 
 test "the terminal is put back after SIGTERM" {

@@ -1,7 +1,7 @@
 // What the screen shows: the poster, a status line and a line of help.
 import extra/term_ui as ui
 import extra/tui { Color, Frame, Style }
-import ./app { App }
+import ./app { App, Question }
 import ./bill { Billing }
 import ./caret
 import ./keys
@@ -10,7 +10,15 @@ import ./printout
 
 const rows_below_poster = 2
 
-const help = [("Enter", "new act"), ("Tab", "billing"), ("PgUp/Dn", "move act"), ("Esc", "quit")]
+const help = [
+  ("Enter", "new act"),
+  ("Tab", "billing"),
+  ("PgUp/Dn", "move act"),
+  ("^S", "save"),
+  ("Esc", "quit"),
+]
+
+const answers = [("y", "yes"), ("n", "no"), ("Esc", "back")]
 
 table color_of(billing: Billing) -> Color {
   :headliner => :red
@@ -19,23 +27,33 @@ table color_of(billing: Billing) -> Color {
 }
 
 // This runs again after every key, so the state changes only inside a handler.
-pub fn show(edit app: App) {
+pub fn show(edit app: App, path: Path) {
   ui.with_size((columns, rows) => {
     window = (columns, max(rows - rows_below_poster, 0))
-    ui.intercept_keys(event => keys.handle(edit app, event, window))
-    ui.canvas((edit frame) => draw(edit frame, app, window))
+    ui.intercept_keys(event => keys.handle(edit app, event, window, path))
+    ui.canvas((edit frame) => draw(edit frame, app, window, path))
   })
-
-  if ui.is_pressed(:escape) { ui.quit() }
 }
 
-fn draw(edit frame: Frame, app: App, window: (Int, Int)) {
+fn draw(edit frame: Frame, app: App, window: (Int, Int), path: Path) {
   poster = app.poster(window)
   var pane = Frame.new(window)
   draw_poster(edit pane, app, poster)
   frame.put_frame(0, 0, pane)
-  draw_status(edit frame, pane.rows, app, poster)
-  draw_help(edit frame, pane.rows + 1)
+  if app.question is some(question) {
+    frame.put(1, pane.rows, wording(question, path), Style { bold: true, reverse: true })
+    draw_help(edit frame, pane.rows + 1, answers)
+  } else {
+    draw_status(edit frame, pane.rows, app, poster)
+    draw_help(edit frame, pane.rows + 1, help)
+  }
+}
+
+fn wording(question: Question, path: Path) -> Text {
+  match question {
+    :replace_file(_) => " Replace what's already in {path.display()}? "
+    :save_before_quitting => " Save the poster before quitting? "
+  }
 }
 
 // Where a poster's edge goes, along one direction of the window. One that fits is centered, and one
@@ -113,9 +131,9 @@ fn draw_status(edit frame: Frame, row: Int, app: App, poster: Poster) {
   }
 }
 
-fn draw_help(edit frame: Frame, row: Int) {
+fn draw_help(edit frame: Frame, row: Int, entries: [(Str, Str)]) {
   frame.put(0, row, "", Style {})
-  for (key, action) in help {
+  for (key, action) in entries {
     frame.append(" {key}", Style { bold: true })
     frame.append(" {action} ", Style { dim: true })
   }

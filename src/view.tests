@@ -1,6 +1,10 @@
 // A Session runs the view with no terminal.
 
+import system { FakeDisk }
 import ./fixtures { ink }
+import ./saving
+
+with Fs, Disk, FileInfo, FileControl = FakeDisk.new()
 
 const up = "\x1b[A"
 const left = "\x1b[D"
@@ -10,7 +14,8 @@ const page_up = "\x1b[5~"
 fn screen_after(keys: Str, size: (Int, Int) = (80, 14)) -> Text {
   var app = App {}, session = ui.Session.new(size)
   session.send_keys(keys)
-  frame = session.render((edit provider) => with ui.View = edit provider { show(edit app) })
+  frame =
+    session.render((edit provider) => with ui.View = edit provider { show(edit app, "poster.txt") })
   frame.text()
 }
 
@@ -54,4 +59,27 @@ test "a poster that doesn't fit says so, and scrolls to follow the caret" {
 
 test "a screen of any size can be drawn" (columns: u8, rows: u8) {
   _ = screen_after("The Wedding Present\rIvy{up}", (Int(columns), Int(rows)))
+}
+
+fn saved_poster() -> Text { Fs.files["poster.txt"].utf8_lossy() }
+
+test "the saved poster is the one on the screen, without the caret and the billing marks" {
+  screen = screen_after("Lava\rTilt\r\x13")
+  shown = screen.lines()[..12].join("\n").replace("┃", " ").replace("H", "║").replace("S", "║")
+  expect saved_poster() == shown + "\n"
+  expect screen.contains("Saved as poster.txt.")
+}
+
+test "a poster that doesn't fit is saved whole, and says so" {
+  expect screen_after("{"I\r".repeat(9)}\x13").contains("but the names don't fit")
+  expect saved_poster().contains("DOESN'T FIT") and ink([saved_poster()]) == 9 * 5
+}
+
+test "a file that was changed since the last save isn't replaced without asking" {
+  var app = App {}
+  app.type_text("Low")
+  expect saving.save(edit app, "poster.txt", (80, 22), may_replace: false) is :saved
+  Fs.files["poster.txt"].extend("Doors at 8")
+  expect saving.save(edit app, "poster.txt", (80, 22), may_replace: false) is :needs_permission
+  expect saved_poster().ends_with("Doors at 8")
 }

@@ -2,6 +2,7 @@
 //
 // Keep this to starting, a key or two and quitting. Test whole screens with a ui.Session.
 import exec
+import io
 import net
 import settings
 import tasks
@@ -31,6 +32,9 @@ fn main() {
   wait_for(terminal, edit screen, "quit")
   terminal.add("h".bytes)
   wait_for(terminal, edit screen, "██████")
+  terminal.add("\x13".bytes)
+  wait_for(terminal, edit screen, "Saved as poster.txt")
+  if not io.read_text("poster.txt").contains("██████") { panic("the poster isn't in its file") }
   terminal.add("\x1b".bytes)
 
   // Read to the end, since it can't end while the terminal's buffer is full.

@@ -4,16 +4,28 @@ import ./bill { Act }
 import ./caret
 import ./lineup { Lineup }
 import ./poster { Poster, Sheet, min_columns, min_rows }
+import ./printout { Ink }
 
 const line_ends = ascii_set("\r\n")
+
+// The sheets to choose from, in columns and rows. The two pages suit A4 or Letter paper in 10-point
+// type, and the note is for pasting into a message.
+pub table Paper | size: (Int, Int)? {
+  window        | none
+  page          | (80, 60)
+  landscape     | (110, 42)
+  note          | (60, 24)
+}
 
 pub type Question = replace_file(then_quit: Bool) | save_before_quitting
 
 // What the last save wrote, and what it was made from.
-pub data Saved { acts: List<Act>, text: Text }
+pub data Saved { acts: List<Act>, paper: Paper, ink: Ink, text: Text }
 
 pub data App {
   lineup: Lineup = Lineup.new(),
+  paper: Paper = :window,
+  ink: Ink = :blocks,
   // This is shown until the next key.
   message: Text = "",
   question: Question? = none,
@@ -22,7 +34,9 @@ pub data App {
 
 pub fn App.named_acts(self) -> List<Act> { @lineup.acts.filter(act => not act.is_blank()) }
 
-pub fn App.mark_saved(edit self, text: Str) { @saved = Saved { acts: @named_acts(), text } }
+pub fn App.mark_saved(edit self, text: Str) {
+  @saved = Saved { acts: @named_acts(), paper: @paper, ink: @ink, text }
+}
 
 pub fn App.has_written(self, contents: [u8]) -> Bool {
   @saved is some(saved) and saved.text.bytes == contents
@@ -30,7 +44,11 @@ pub fn App.has_written(self, contents: [u8]) -> Bool {
 
 pub fn App.has_unsaved_work(self) -> Bool {
   acts = @named_acts()
-  not acts.is_empty() and not (@saved is some(saved) and saved.acts == acts)
+  not acts.is_empty()
+    and not (@saved is some(saved)
+      and saved.acts == acts
+      and saved.paper == @paper
+      and saved.ink == @ink)
 }
 
 // Takes a typed character or a paste. Each line of a paste that isn't empty is an act.
@@ -51,7 +69,8 @@ pub fn App.type_text(edit self, text: Str) {
 
 // `window` is the columns and rows that the screen has for the poster.
 pub fn App.poster(self, window: (Int, Int)) -> Poster {
-  sheet = Sheet { columns: max(window.0, min_columns), rows: max(window.1, min_rows) }
+  (columns, rows) = @paper.size else window
+  sheet = Sheet { columns: max(columns, min_columns), rows: max(rows, min_rows) }
   poster.lay_out(@lineup.acts, sheet)
 }
 
@@ -60,3 +79,7 @@ pub fn App.change_line(edit self, step: Int, window: (Int, Int)) {
     @lineup.go_to(place)
   }
 }
+
+pub fn App.next_paper(edit self) { @paper = Paper.all[(Int(@paper) + 1) % Paper.all.size] }
+
+pub fn App.next_ink(edit self) { @ink = Ink.all[(Int(@ink) + 1) % Ink.all.size] }

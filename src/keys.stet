@@ -24,6 +24,8 @@ pub fn handle(edit app: App, event: Event, window: (Int, Int), path: Path) -> Bo
     :key(:tab, :shift) => app.lineup.cycle_billing(-1)
     :key(:page_up, _) => app.lineup.move_act(-1)
     :key(:page_down, _) => app.lineup.move_act(1)
+    :key(:char('p'), :ctrl) => app.next_paper()
+    :key(:char('t'), :ctrl) => app.next_ink()
     :key(:char('s'), :ctrl) => save(edit app, window, path, may_replace: false, then_quit: false)
     :key(:escape, _) | :key(:char('q'), :ctrl) => {
       if app.has_unsaved_work() { app.question = :save_before_quitting } else { ui.quit() }

@@ -2,6 +2,20 @@
 import unicode
 import ./poster { Misfit, Poster }
 
+// ASCII is for a printer or a program that has no block characters.
+pub type Ink = blocks | ascii
+
+table in_ascii(char: Char) -> Char {
+  '█'                      => '#'
+  '▀'                      => '"'
+  '▄'                      => 'm'
+  '═'                      => '='
+  '║'                      => '|'
+  '┊'                      => ':'
+  '╔' or '╗' or '╚' or '╝' => '+'
+  else                     => char
+}
+
 pub fn advice(misfit: Misfit) -> Text {
   match misfit {
     :too_wide => "a word is too wide"
@@ -9,8 +23,16 @@ pub fn advice(misfit: Misfit) -> Text {
   }
 }
 
+pub fn lines(poster: Poster, ink: Ink = :blocks) -> List<Text> {
+  rows = in_blocks(poster)
+  match ink {
+    :blocks => rows
+    :ascii => rows.map(row => row.char_list().map(char => "{in_ascii(char)}").join(""))
+  }
+}
+
 // The part of a poster that runs past the end of its sheet has a dotted border.
-pub fn lines(poster: Poster) -> List<Text> {
+fn in_blocks(poster: Poster) -> List<Text> {
   span = poster.sheet.columns - 2
   lettering = poster.picture().lines()
   var rows: List<Text> = ["╔{unicode.center(notice(poster.misfit(), span), span, '═')}╗"]

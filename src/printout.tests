@@ -52,3 +52,11 @@ test "a poster is the size of its sheet, or else says that it doesn't fit" (
   // The border covers no lettering.
   expect ink(printed) == ink(poster.picture().lines())
 }
+
+test "in ASCII, the same cells are inked" (bill: AnyBill, size: AnySheet) {
+  poster = lay_out(acts_of(bill), size.sheet())
+  plain = lines(poster, :ascii).join("\n")
+  expect plain.is_ascii()
+  expect plain.chars.map(char => char == ' ')
+    == lines(poster).join("\n").chars.map(char => char == ' ')
+}

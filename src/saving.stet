@@ -17,7 +17,7 @@ pub fn save(edit app: App, path: Path, window: (Int, Int), may_replace: Bool) ->
   // This changes the screen too, so that it shows just what's saved.
   app.lineup.drop_blank_acts()
   poster = app.poster(window)
-  text = printout.lines(poster).join("\n") + "\n"
+  text = printout.lines(poster, app.ink).join("\n") + "\n"
   io.update(path, had => {
     if had is some(contents) and not may_replace and not app.has_written(contents) {
       fail Occupied {}

@@ -13,7 +13,9 @@ const rows_below_poster = 2
 const help = [
   ("Enter", "new act"),
   ("Tab", "billing"),
-  ("PgUp/Dn", "move act"),
+  ("PgUp/Dn", "move"),
+  ("^P", "paper"),
+  ("^T", "ink"),
   ("^S", "save"),
   ("Esc", "quit"),
 ]
@@ -67,7 +69,7 @@ fn origin(length: Int, window: Int, focus: Int) -> Int {
 }
 
 fn draw_poster(edit pane: Frame, app: App, poster: Poster) {
-  lines = printout.lines(poster)
+  lines = printout.lines(poster, app.ink)
   bar = caret.bar(poster, app.lineup.caret)
   left = origin(poster.sheet.columns, pane.columns, bar.column)
   top = origin(lines.size, pane.rows, bar.top + bar.height / 2)
@@ -128,6 +130,10 @@ fn draw_status(edit frame: Frame, row: Int, app: App, poster: Poster) {
   // The border says this too, but it may have scrolled out of sight.
   if poster.misfit() is some(misfit) {
     frame.append("  Doesn't fit: {printout.advice(misfit)}", Style { color: :red, bold: true })
+  } else {
+    frame.append("  {app.paper.name} {poster.sheet.columns}×{poster.sheet.rows}", Style {
+      dim: true,
+    })
   }
 }
 

@@ -83,3 +83,20 @@ test "a file that was changed since the last save isn't replaced without asking"
   expect saving.save(edit app, "poster.txt", (80, 22), may_replace: false) is :needs_permission
   expect saved_poster().ends_with("Doors at 8")
 }
+
+test "a page is saved at its own size, whatever the window's" {
+  expect screen_after("Low\x10").contains("page 80×60")
+  _ = screen_after("Low\x10\x13", (30, 8))
+  expect saved_poster().lines().size == 60
+  expect saved_poster().lines().all(line => line.char_count() == 80)
+}
+
+test "the ink that's chosen is shown and saved" {
+  expect screen_after("Low\x14\x13").contains("####") and saved_poster().is_ascii()
+}
+
+test "changing the paper or the ink is unsaved work" {
+  expect screen_after("Low\x13{each("\x10", "\x14")}\x11").contains("before quitting?")
+}
+
+test "the help fits in 80 columns" { expect screen_after("").contains("Esc quit") }

@@ -3,7 +3,7 @@ import ./poster { Sheet, lay_out }
 
 fn two_acts() -> Poster {
   lay_out([act("Paper Lanterns", :headliner), act("Ivy", :support)], Sheet {
-    columns: 80,
+    columns: 60,
     rows: 22,
   })
 }

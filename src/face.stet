@@ -18,12 +18,12 @@ pub type Height = Int where shortest <= it <= tallest
 // cut is made in the heights `from` to `to`. They're listed from the narrowest.
 pub table Cut | reach: Size | stem: Size | gap: Gap | from: Height | to: Height {
   small       | 2           | 1          | 1        | 3            | 3
-  wide_4      | 3           | 1          | 1        | 4            | 5
-  wide_5      | 4           | 1          | 1        | 4            | 7
-  wide_6      | 4           | 2          | 1        | 5            | 10
-  wide_8      | 6           | 2          | 1        | 4            | 14
+  wide_4      | 3           | 1          | 1        | 4            | 7
+  wide_5      | 4           | 1          | 1        | 4            | 9
+  wide_6      | 4           | 2          | 1        | 5            | 13
+  wide_8      | 6           | 2          | 1        | 4            | 17
   wide_10     | 8           | 2          | 1        | 6            | 8
-  wide_11     | 8           | 3          | 1        | 8            | 19
+  wide_11     | 8           | 3          | 1        | 8            | 22
   wide_13     | 10          | 3          | 2        | 7            | 24
   wide_16     | 12          | 4          | 2        | 9            | 24
   wide_21     | 16          | 5          | 2        | 12           | 24

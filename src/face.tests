@@ -56,3 +56,28 @@ test "every accent can be drawn on every letter, and shows above it" {
     }
   }
 }
+
+// Whether every run can be reached from the first, through runs that touch at a side or a corner.
+fn is_one_piece(runs: [bitmap.Run]) -> Bool {
+  var reached: List<bitmap.Run> = [runs[0]], next = 0
+  while next < reached.size {
+    from = reached[next]
+    for run in runs {
+      if (run.y - from.y).abs() == 1 and run.left <= from.right and from.left <= run.right {
+        reached.push_unique(run)
+      }
+    }
+
+    next += 1
+  }
+
+  reached.size == runs.size
+}
+
+test "capitals and digits have no broken strokes" {
+  for face in all_faces() {
+    for letter in alphabet.spell("ABCDEFGHIJKLMNOPQRSTUVWXYZÆÇØ0123456789").letters {
+      expect is_one_piece(face.glyph(letter).runs)
+    }
+  }
+}

@@ -32,7 +32,7 @@ table slanted(symbol: Symbol) -> (Size, Str) {
   :w             => (16, "00 28, 42 28, 42 68, 80 68")
   :x             => (8, "00 44 80, 08 44 88")
   :y             => (8, "00 44 80, 44 48")
-  :z             => (8, "00 80, 81 07, 08 88")
+  :z             => (8, "00 80 81 07 08 88")
   :ae            => (14, "08 00~ 80, 40 48 88, 04 74")
   :c_cedilla     => (8, "81 80~ 00~ 06~ 86~ 85, 46 48 28")
   :o_slash       => (10, "04 00~ 80~ 88~ 08~ 04, 80 08")

@@ -13,12 +13,16 @@ pub type Paragraph {
   claim @lines.size >= 1 and every line in @lines { line.rows == @height }
 
 // The blank rows between two lines. Short letters make do with the half row above each of them.
-fn Paragraph.leading(self) -> Size { @height / 8 }
+fn Paragraph.leading(self) -> Size { (@height + 3) / 8 }
 
 // The row at which a line begins, counting from the top of the paragraph.
 pub fn Paragraph.line_top(self, line: Size) -> Size { line * (@height + @leading()) }
 
-pub fn Paragraph.rows(self) -> Size { @line_top(@lines.size - 1) + @height }
+// A name on several lines has its leading below the last one too, so that the next act is always
+// farther from it than its own lines are from each other.
+pub fn Paragraph.rows(self) -> Size {
+  if @lines.size == 1 { @height } else { @line_top(@lines.size) }
+}
 
 // Whether any word is wider than this, or was chopped because it would have been.
 pub fn Paragraph.is_wider_than(self, width: Int) -> Bool {

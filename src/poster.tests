@@ -80,3 +80,14 @@ test "the picture has all the ink of every letter" (bill: AnyBill, size: AnyShee
   runs = placed.flat_map(each => each.glyph.runs)
   expect ink(poster.picture().lines()) == runs.sum(run => run.right - run.left)
 }
+
+test "two acts are farther apart than the lines of either" (bill: AnyBill, size: AnySheet) {
+  blocks = lay_out(acts_of(bill), size.sheet()).blocks
+  for i in 1..blocks.size {
+    upper = blocks[i - 1]
+    last = upper.paragraph.lines.size - 1
+    if last > 0 {
+      expect blocks[i].top - upper.line_top(last) > upper.line_top(1) - upper.top
+    }
+  }
+}

@@ -10,7 +10,7 @@ test "an act on its own takes all the rows, whatever its billing" {
 }
 
 test "a long word is held back by the width" {
-  expect heights_of([act("Stereophonics", :headliner)], 76, 20) == [7]
+  expect heights_of([act("Stereophonics", :headliner)], 76, 20) == [9]
 }
 
 test "the headliner gets the most, and support isn't starved" {
@@ -18,11 +18,11 @@ test "the headliner gets the most, and support isn't starved" {
 }
 
 test "a short name is no taller than a long one with the same billing" {
-  expect heights_of([act("Stereophonics", :equal), act("U2", :equal)], 76, 50) == [7, 7]
+  expect heights_of([act("Stereophonics", :equal), act("U2", :equal)], 76, 50) == [9, 9]
 }
 
 test "support stays below a headliner that can't grow, though there's room" {
-  expect heights_of([act("Stereophonics", :headliner), act("U2", :support)], 76, 50) == [7, 5]
+  expect heights_of([act("Stereophonics", :headliner), act("U2", :support)], 76, 50) == [9, 6]
 }
 
 test "billings share a height only when nothing else fits" {

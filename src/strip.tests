@@ -30,7 +30,7 @@ test "nothing tucks into a space, and one at the end takes no room" {
 }
 
 test "the slopes of A and V share columns" {
-  strip = face.faces(7)[2].set(alphabet.spell("AV").letters)
+  strip = face.faces(7)[3].set(alphabet.spell("AV").letters)
   expect strip.placed[1].left < strip.placed[0].right()
 }
 

@@ -2,6 +2,7 @@
 import ./alphabet
 import ./bill { Act }
 import ./caret
+import ./layout_cache { LayoutCache }
 import ./lineup { Lineup }
 import ./poster { Poster, Sheet, min_columns, min_rows }
 import ./printout { Ink }
@@ -30,6 +31,7 @@ pub data App {
   message: Text = "",
   question: Question? = none,
   saved: Saved? = none,
+  layouts: LayoutCache = LayoutCache.new(),
 }
 
 pub fn App.named_acts(self) -> List<Act> { @lineup.acts.filter(act => not act.is_blank()) }
@@ -68,16 +70,15 @@ pub fn App.type_text(edit self, text: Str) {
 }
 
 // `window` is the columns and rows that the screen has for the poster.
-pub fn App.poster(self, window: (Int, Int)) -> Poster {
+pub fn App.poster(edit self, window: (Int, Int)) -> Frozen<Poster> {
   (columns, rows) = @paper.size else window
   sheet = Sheet { columns: max(columns, min_columns), rows: max(rows, min_rows) }
-  poster.lay_out(@lineup.acts, sheet)
+  @layouts.poster(@lineup.acts, sheet)
 }
 
 pub fn App.change_line(edit self, step: Int, window: (Int, Int)) {
-  if caret.on_next_line(@poster(window), @lineup.caret, step) is some(place) {
-    @lineup.go_to(place)
-  }
+  poster = @poster(window)
+  if caret.on_next_line(poster, @lineup.caret, step) is some(place) { @lineup.go_to(place) }
 }
 
 pub fn App.next_paper(edit self) { @paper = Paper.all[(Int(@paper) + 1) % Paper.all.size] }

@@ -55,9 +55,8 @@ fn options(acts: [Act], billing: Billing, columns: Int, budget: Int) -> List<Opt
   billed = acts.filter(act => act.billing == billing)
   var found = List<Option>()
   for height in shortest..=tallest {
-    if rows_needed(billed, height, columns, budget) is some(rows) {
-      found.push(Option { height, rows })
-    }
+    rows = rows_needed(billed, height, columns, budget) else break
+    found.push(Option { height, rows })
   }
 
   found

@@ -28,17 +28,17 @@ table color_of(billing: Billing) -> Color {
   :support   => :cyan
 }
 
-// This runs again after every key, so the state changes only inside a handler.
+// This runs again after every key, so nothing but the layout cache changes outside a handler.
 pub fn show(edit app: App, path: Path) {
   ui.with_size((columns, rows) => {
     window = (columns, max(rows - rows_below_poster, 0))
     ui.intercept_keys(event => keys.handle(edit app, event, window, path))
-    ui.canvas((edit frame) => draw(edit frame, app, window, path))
+    poster = app.poster(window)
+    ui.canvas((edit frame) => draw(edit frame, app, poster, window, path))
   })
 }
 
-fn draw(edit frame: Frame, app: App, window: (Int, Int), path: Path) {
-  poster = app.poster(window)
+fn draw(edit frame: Frame, app: App, poster: Poster, window: (Int, Int), path: Path) {
   var pane = Frame.new(window)
   draw_poster(edit pane, app, poster)
   frame.put_frame(0, 0, pane)

@@ -100,3 +100,16 @@ test "changing the paper or the ink is unsaved work" {
 }
 
 test "the help fits in 80 columns" { expect screen_after("").contains("Esc quit") }
+
+test "the poster is laid out again when the window is resized" {
+  var app = App {}, session = ui.Session.new((80, 24))
+  session.send_keys("Lava\rTilt")
+  _ = session.render((edit provider) => with ui.View = edit provider {
+    show(edit app, "poster.txt")
+  })
+
+  session.resize((50, 16))
+  frame =
+    session.render((edit provider) => with ui.View = edit provider { show(edit app, "poster.txt") })
+  expect frame.text() == screen_after("Lava\rTilt", (50, 16))
+}

@@ -1,6 +1,6 @@
 // Types into the built program, PROGRAM, on a terminal of its own, and checks what it draws.
 //
-// Keep this to starting, a key or two and quitting. Test whole screens with a ui.Session.
+// Whole screens are tested with a ui.Session, in src/view.tests.
 import exec
 import io
 import net
@@ -35,6 +35,11 @@ fn main() {
   terminal.add("\x13".bytes)
   wait_for(terminal, edit screen, "Saved as poster.txt")
   if not io.read_text("poster.txt").contains("██████") { panic("the poster isn't in its file") }
+
+  // A whole festival is pasted in, and all of it is saved.
+  terminal.add("\x1b[200~{"\nHi Hi Hi Hi".repeat(2000)}\x1b[201~\x13".bytes)
+  wait_for(terminal, edit screen, "but the names don't fit")
+  if io.read_text("poster.txt").count("█▄█ █") != 4 * 2000 { panic("some names were dropped") }
   terminal.add("\x1b".bytes)
 
   // Read to the end, since it can't end while the terminal's buffer is full.

@@ -14,3 +14,27 @@
 5. A poster either stays inside its sheet or says that it doesn't fit, and it only says so when the
    smallest letters don't fit either.
 6. The saved poster is the one on the screen, and it never replaces another file without asking.
+
+## Other rules
+- Letters are 3 to 24 rows tall. Each billing is taller than the next when there's room, and by a
+  third if possible. Two billings share a height only when nothing else fits.
+- Each act starts on a line of its own, in the order typed, whatever its billing.
+- A short name is set in wider letters, but no wider than those of an act billed above it, unless
+  its height comes in nothing narrower.
+- A line breaks after a space, or after a hyphen with three letters on each side of it.
+- When the names don't fit, all are set in the smallest letters, the top border says DOESN'T FIT,
+  and the poster runs on past its sheet. A word that's too wide is chopped across lines, and counts
+  as not fitting. Such a poster can still be saved, notice and all.
+- The alphabet has capitals, digits, common punctuation, Æ, Ç, Ø and seven accents (ÀÁÂÃÄÅŠ). An
+  accented letter is squashed so that it and its accent are as tall as the rest. Any other character
+  is refused, and named in the status line.
+- The first act is a headliner. A new act is billed like the one before it, except that support
+  follows a headliner. Two names that are joined take the first one's billing.
+- Each line of a paste is an act, and empty lines are skipped.
+- Saving removes acts with no name, from the screen too. The caret, the colors and the H, E and S in
+  the border aren't saved.
+- A saved poster can't be opened again for editing. Saving asks first if the file holds anything but
+  what this run last wrote.
+- Ctrl-C or a signal quits without saving, and prints any unsaved names, which can be pasted back.
+- On the window's paper, the poster follows the window's size, down to 16 columns by 5 rows. A
+  poster that's larger than the window scrolls with the caret.

@@ -57,8 +57,15 @@ test "a poster that doesn't fit says so, and scrolls to follow the caret" {
   expect screen.contains("╚") and not screen.contains("╔")
 }
 
-test "a screen of any size can be drawn" (columns: u8, rows: u8) {
-  _ = screen_after("The Wedding Present\rIvy{up}", (Int(columns), Int(rows)))
+type ScreenColumns = Int where 0 <= it <= 90
+type ScreenRows = Int where 0 <= it <= 26
+
+test "a screen of any ordinary size can be drawn" (columns: ScreenColumns, rows: ScreenRows) {
+  _ = screen_after("The Wedding Present\rIvy{up}", (columns, rows))
+}
+
+test "so can a very large or lopsided one" {
+  _ = screen_after("The Wedding Present\rIvy{up}", (each(0, 1, 17, 255, 500), each(0, 1, 8, 255)))
 }
 
 fn saved_poster() -> Text { Fs.files["poster.txt"].utf8_lossy() }

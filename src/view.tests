@@ -60,12 +60,21 @@ test "a poster that doesn't fit says so, and scrolls to follow the caret" {
 type ScreenColumns = Int where 0 <= it <= 90
 type ScreenRows = Int where 0 <= it <= 26
 
-test "a screen of any ordinary size can be drawn" (columns: ScreenColumns, rows: ScreenRows) {
-  _ = screen_after("The Wedding Present\rIvy{up}", (columns, rows))
+// The names are pasted, so that the screen isn't drawn again for every letter.
+fn expect_caret_in_sight(columns: Int, rows: Int) {
+  screen = screen_after("\x1b[200~The Wedding Present\rIvy\x1b[201~{up}\x1b[F", (columns, rows))
+  if columns >= 1 and rows >= 3 { expect screen.contains("┃") }
 }
 
-test "so can a very large or lopsided one" {
-  _ = screen_after("The Wedding Present\rIvy{up}", (each(0, 1, 17, 255, 500), each(0, 1, 8, 255)))
+test "the caret is in sight on a screen of any ordinary size" (
+  columns: ScreenColumns,
+  rows: ScreenRows,
+) {
+  expect_caret_in_sight(columns, rows)
+}
+
+test "and on a very large or lopsided one" {
+  expect_caret_in_sight(each(0, 1, 17, 255, 500), each(0, 1, 8, 255))
 }
 
 fn saved_poster() -> Text { Fs.files["poster.txt"].utf8_lossy() }

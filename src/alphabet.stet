@@ -139,6 +139,7 @@ expect plain_text(spell("Motörhead, Sigur Ro\u{301}s, Françoiz").letters)
   == "MOTÖRHEAD, SIGUR RÓS, FRANÇOIZ"
 
 expect plain_text(spell("Jane’s").letters) == "JANE'S"
+expect plain_text(spell("‘a’\t“b”\u{a0}c–d—e").letters) == "'A' \"B\" C-D-E"
 expect spell(" \u{30c}").letters.is_empty()
 expect spell("ąǘ").missing == "ĄǗ"
 expect plain_text(spell("Ac/dc & the B-52's").letters) == "AC/DC & THE B-52'S"

@@ -55,8 +55,23 @@ pub fn App.has_unsaved_work(self) -> Bool {
 
 // Takes a typed character or a paste. Each line of a paste that isn't empty is an act.
 pub fn App.type_text(edit self, text: Str) {
+  // All that can be spelled goes in at the caret, in order, and every other letter stays.
+  spec was = old @lineup
+  claim @lineup.letters_before() == was.letters_before() + spelled(text.split_in(line_ends))
+  claim @lineup.tail() == was.tail()
+
+  // The other acts are left alone, and the caret's act keeps its billing.
+  claim @lineup.acts[..was.caret.act] == was.above() and @lineup.below() == was.below()
+  claim @lineup.acts[was.caret.act].billing == was.billing()
+
   var missing = ""
-  for index, line in text.split_in(line_ends) {
+  lines = text.split_in(line_ends)
+  for index, line in lines {
+    invariant @lineup.letters_before() == was.letters_before() + spelled(lines[..index])
+    invariant @lineup.tail() == was.tail() and @lineup.caret.act >= was.caret.act
+    invariant @lineup.acts[..was.caret.act] == was.above() and @lineup.below() == was.below()
+    invariant @lineup.acts[was.caret.act].billing == was.billing()
+
     if line.is_empty() { continue }
     if index > 0 and @lineup.caret.at > 0 { @lineup.split_act() }
     spelling = alphabet.spell(line)
@@ -67,6 +82,10 @@ pub fn App.type_text(edit self, text: Str) {
   if not missing.is_empty() {
     @message = "Left out, since the alphabet has no such letter: {missing}"
   }
+}
+
+spec fn spelled(lines: [Str]) -> [alphabet.Letter] {
+  lines.flat_map(line => if line.is_empty() { [] } else { alphabet.spell(line).letters })
 }
 
 // `window` is the columns and rows that the screen has for the poster.

@@ -6,6 +6,11 @@ import ./saving
 
 // Returns false for an event that means nothing to the editor. The poster is saved to `path`.
 pub fn handle(edit app: App, event: Event, window: (Int, Int), path: Path) -> Bool {
+  // Moving about, changing the paper or the ink, saving and answering change no name or billing.
+  claim if (old app).question is not none or not is_edit(event) {
+    app.named_acts() == (old app).named_acts()
+  }
+
   if app.question is some(question) { return answer(edit app, question, event, window, path) }
   if event is :key(_, _) | :paste(_) { app.message.clear() }
   match event {
@@ -34,6 +39,13 @@ pub fn handle(edit app: App, event: Event, window: (Int, Int), path: Path) -> Bo
   }
 
   true
+}
+
+spec fn is_edit(event: Event) -> Bool {
+  event is :paste(_)
+    | :key(:char(_), :plain)
+    | :key(:char('j'), :ctrl)
+    | :key(:enter | :backspace | :delete | :tab | :page_up | :page_down, _)
 }
 
 // A question takes y, n or Esc, and waits through any other key.

@@ -14,7 +14,27 @@ pub fn Lineup.new() -> Lineup {
 
 pub fn Lineup.current(self) -> read Act { @acts[@caret.act] }
 
+// The parts of the current name on each side of the caret.
+pub spec fn Lineup.head(self) -> [Letter] { @acts[@caret.act].name[..@caret.at] }
+
+pub spec fn Lineup.tail(self) -> [Letter] { @acts[@caret.act].name[@caret.at..] }
+
+// The acts on each side of the current one.
+pub spec fn Lineup.above(self) -> [Act] { @acts[..@caret.act] }
+
+pub spec fn Lineup.below(self) -> [Act] { @acts[@caret.act + 1..] }
+
+pub spec fn Lineup.billing(self) -> Billing { @acts[@caret.act].billing }
+
+// The letters of every name, as far as the caret.
+pub spec fn Lineup.letters_before(self) -> [Letter] { @above().flat_map(act => act.name) + @head() }
+
 pub fn Lineup.insert(edit self, letters: [Letter]) {
+  // The letters go in at the caret, and nothing else changes.
+  claim @head() == (old self).head() + letters and @tail() == (old self).tail()
+  claim @billing() == (old self).billing()
+  claim @above() == (old self).above() and @below() == (old self).below()
+
   edit name = @acts[@caret.act].name
   name = name[..@caret.at] + letters + name[@caret.at..]
   @caret.at += letters.size
@@ -23,6 +43,16 @@ pub fn Lineup.insert(edit self, letters: [Letter]) {
 // Starts a new act with whatever is after the caret. It's billed like this one, except that support
 // follows a headliner. A name that only moves down to make room keeps its billing.
 pub fn Lineup.split_act(edit self) {
+  // The two halves have all of the name, and the first has its billing. No other act changes.
+  spec was = old self
+  claim @caret.act == was.caret.act + 1 and @head().is_empty() and @tail() == was.tail()
+  claim @acts[was.caret.act].name == was.head() and @acts[was.caret.act].billing == was.billing()
+  claim @acts[..was.caret.act] == was.above() and @below() == was.below()
+
+  // The second half has the billing too, unless it follows a headliner. A whole name always has.
+  claim @billing() == was.billing() or (was.billing() is :headliner and @billing() is :support)
+  claim if was.head().is_empty() and not was.tail().is_empty() { @billing() == was.billing() }
+
   billing = @current().billing
   name = @acts[@caret.act].name.split_off(@caret.at)
   is_moving_down = @caret.at == 0 and not name.is_empty()
@@ -34,6 +64,19 @@ pub fn Lineup.split_act(edit self) {
 // Deletes the letter after the caret. At the end of a name it joins the next name on, and the two
 // have the first one's billing, unless that one was empty.
 pub fn Lineup.delete(edit self) {
+  // One letter goes, or one break between names, and nothing else does.
+  spec was = old self
+  claim @head() == was.head() and @above() == was.above()
+  claim if not was.tail().is_empty() {
+    @tail() == was.tail()[1..] and @billing() == was.billing() and @below() == was.below()
+  } else if was.below() is [next, ..] {
+    @tail() == next.name
+      and @billing() == joined_billing(was.acts[was.caret.act], next)
+      and @below() == was.below()[1..]
+  } else {
+    self == was
+  }
+
   if @caret.at < @current().name.size {
     @acts[@caret.act].name.remove(@caret.at)
   } else if @caret.act + 1 < @acts.size {
@@ -44,7 +87,26 @@ pub fn Lineup.delete(edit self) {
   }
 }
 
+spec fn joined_billing(first: Act, second: Act) -> Billing {
+  if first.name.size == 0 and second.name.size > 0 { second.billing } else { first.billing }
+}
+
 pub fn Lineup.backspace(edit self) {
+  // One letter goes, or one break between names, and nothing else does.
+  spec was = old self
+  claim @tail() == was.tail() and @below() == was.below()
+  claim if not was.head().is_empty() {
+    @head() == was.head()[..was.caret.at - 1]
+      and @billing() == was.billing()
+      and @above() == was.above()
+  } else if was.above().last() is some(previous) {
+    @head() == previous.name
+      and @billing() == joined_billing(previous, was.acts[was.caret.act])
+      and @above() == was.acts[..was.caret.act - 1]
+  } else {
+    self == was
+  }
+
   if @caret == (Caret { act: 0, at: 0 }) { return }
   @go_left()
   @delete()
@@ -78,6 +140,9 @@ pub fn Lineup.go_to_end(edit self) { @caret.at = @current().name.size }
 
 // Goes through the billings, and round again. A step of 1 is down the bill, and -1 is up it.
 pub fn Lineup.cycle_billing(edit self, step: Int) {
+  claim @head() == (old self).head() and @tail() == (old self).tail()
+  claim @above() == (old self).above() and @below() == (old self).below()
+
   edit act = @acts[@caret.act]
   act.billing = Billing.all[(Int(act.billing) + step).floor_mod(Billing.all.size)]
 }
@@ -95,6 +160,10 @@ pub fn Lineup.move_act(edit self, step: Int) {
 // Removes the acts that have no name, unless that's all of them. If the caret's act goes, the caret
 // moves to the end of the name above, or else to the start of the first.
 pub fn Lineup.drop_blank_acts(edit self) {
+  // Every act that has a letter stays, in order, with its name and its billing.
+  spec with_letters = (old @acts).filter(act => act.name.any(letter => letter.symbol != :space))
+  claim @acts == if with_letters.is_empty() { old @acts } else { with_letters }
+
   named = @acts.filter(act => not act.is_blank())
   if named.is_empty() { return }
 

@@ -1,0 +1,165 @@
+// Real key presses are compared with a plain editor, which is written from README.md and NOTES.md.
+import system { FakeDisk }
+import ./alphabet
+import ./bill { Billing }
+
+with Fs, Disk, FileInfo, FileControl = FakeDisk.new()
+
+table Key      | bytes: Str {
+  letter       | "a"
+  other_letter | "b"
+  space        | " "
+  unknown      | "♥"
+  paste_word   | "\x1b[200~c♥d\x1b[201~"
+  paste_lines  | "\x1b[200~e\r\n\r\nf g\nh\n\x1b[201~"
+  enter        | "\r"
+  backspace    | "\x7f"
+  delete       | "\x1b[3~"
+  left         | "\x1b[D"
+  right        | "\x1b[C"
+  home         | "\x1b[H"
+  end          | "\x1b[F"
+  tab          | "\t"
+  shift_tab    | "\x1b[Z"
+  page_up      | "\x1b[5~"
+  page_down    | "\x1b[6~"
+  ink          | "\x14"
+  save         | "\x13"
+}
+
+data PlainAct { name: Text, billing: Billing }
+
+// The caret is between `head` and `tail`, in an act with this `billing`.
+type Model {
+  above: List<PlainAct> = [],
+  head: Text = "",
+  tail: Text = "",
+  billing: Billing = :headliner,
+  below: List<PlainAct> = [],
+}
+
+fn Model.current(self) -> PlainAct { PlainAct { name: @head + @tail, billing: @billing } }
+
+fn Model.acts(self) -> List<PlainAct> { @above + [@current()] + @below }
+
+fn Model.move_to(edit self, at: Size) {
+  name = @head + @tail
+  @head = name[..at]
+  @tail = name[at..]
+}
+
+fn Model.open(edit self, act: PlainAct, at: Size) {
+  @head = act.name[..at]
+  @tail = act.name[at..]
+  @billing = act.billing
+}
+
+fn Model.enter(edit self) {
+  @above.push(PlainAct { name: @head, billing: @billing })
+  is_whole_name = @head.is_empty() and not @tail.is_empty()
+  if @billing is :headliner and not is_whole_name { @billing = :support }
+  @head.clear()
+}
+
+fn Model.join(edit self, first: PlainAct, second: PlainAct) {
+  @head = first.name
+  @tail = second.name
+  @billing = if @head.is_empty() and not @tail.is_empty() { second.billing } else { first.billing }
+}
+
+fn Model.drop_blank_acts(edit self) {
+  if @acts().all(act => act.name.is_blank()) { return }
+  @above.retain(act => not act.name.is_blank())
+  @below.retain(act => not act.name.is_blank())
+  if not @current().name.is_blank() { return }
+  if @above.pop() is some(act) { @open(act, act.name.size) } else { @open(@below.remove(0), 0) }
+}
+
+table next_billing(billing: Billing) -> Billing {
+  :headliner => :equal
+  :equal     => :support
+  :support   => :headliner
+}
+
+fn Model.press(edit self, key: Key) {
+  current = @current()
+  match key {
+    :letter => @head.add("A")
+    :other_letter => @head.add("B")
+    :space => @head.add(" ")
+    :unknown | :ink => {}
+    :paste_word => @head.add("CD")
+    :paste_lines => {
+      @head.add("E")
+      for line in ["F G", "H"] {
+        @enter()
+        @head.add(line)
+      }
+    }
+    :enter => @enter()
+    :backspace if not @head.is_empty() => { _ = @head.pop() }
+    :backspace => if @above.pop() is some(act) { @join(act, current) }
+    :delete if not @tail.is_empty() => @tail = @tail[1..]
+    :delete => if not @below.is_empty() { @join(current, @below.remove(0)) }
+    :left if not @head.is_empty() => @move_to(@head.size - 1)
+    :left => if @above.pop() is some(act) {
+      @below.insert(0, current)
+      @open(act, act.name.size)
+    }
+    :right if not @tail.is_empty() => @move_to(@head.size + 1)
+    :right => if not @below.is_empty() {
+      @above.push(current)
+      @open(@below.remove(0), 0)
+    }
+    :home => @move_to(0)
+    :end => @move_to(current.name.size)
+    :tab => @billing = next_billing(@billing)
+    :shift_tab => @billing = next_billing(next_billing(@billing))
+    :page_up => if @above.pop() is some(act) { @below.insert(0, act) }
+    :page_down => if not @below.is_empty() { @above.push(@below.remove(0)) }
+    :save => @drop_blank_acts()
+  }
+}
+
+// Nothing is drawn, so that a key costs no layout unless it needs one.
+fn press(edit app: App, keys: Str) {
+  var session = ui.Session.new((60, 24))
+  session.send_keys(keys)
+  _ = session.render((edit provider) => with ui.View = edit provider {
+    ui.intercept_keys(event => handle(edit app, event, (60, 22), "poster.txt"))
+  })
+}
+
+fn expect_same_as_model(keys: [Key]) {
+  var app = App {}, model = Model {}
+  for key in keys {
+    press(edit app, key.bytes)
+    model.press(key)
+    acts = app.lineup.acts.map(act => PlainAct {
+      name: alphabet.plain_text(act.name),
+      billing: act.billing,
+    })
+
+    expect acts == model.acts()
+    expect app.lineup.caret.act == model.above.size and app.lineup.caret.at == model.head.size
+  }
+}
+
+test "the names, the billings and the caret agree with a plain editor's" (keys: List<Key>) {
+  expect_same_as_model(keys)
+}
+
+// Random keys seldom leave the caret in an empty act that's between two others.
+test "and so they do for any two keys, from the middle of a bill" {
+  start: List<Key> = [:letter, :enter, :enter, :other_letter, :tab, :tab, :left, :left]
+  expect_same_as_model(start + [each(Key.all), each(Key.all)])
+}
+
+test "Down and Up go between acts, and change none" {
+  var app = App {}
+  press(edit app, "Low\rIvy\x1b[A")
+  acts = copy app.lineup.acts
+  expect app.lineup.caret.act == 0
+  press(edit app, "\x1b[B")
+  expect app.lineup.caret.act == 1 and app.lineup.acts == acts
+}

@@ -68,9 +68,18 @@ fn Face.draw(self, letter: Letter) -> Bitmap {
   bitmap
 }
 
+// Whether the strip has just these letters, each in this face's shape for it.
+pub spec fn Face.has_set(self, letters: [Letter], strip: Strip) -> Bool {
+  strip.rows == @height
+    and strip.gap == @cut.gap
+    and strip.placed.size == letters.size
+    and every i, each in strip.placed { each.glyph == @glyph(letters[i]) }
+}
+
 // Sets the letters on one line, however long that makes it.
 pub fn Face.set(self, letters: [Letter]) -> Strip {
   claim result.rows == @height and result.letters() == letters
+  claim @has_set(letters, result)
 
   var strip = Strip.new(@height, @cut.gap)
   for letter in letters { strip.add(@glyph(letter)) }

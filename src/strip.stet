@@ -13,7 +13,7 @@ pub fn Placed.right(self) -> Int { @left + @glyph.width }
 
 pub type Strip {
   pub readonly rows: Size,
-  gap: Gap,
+  pub readonly gap: Gap,
   pub readonly placed: List<Placed> = [],
   // Spaces at the end don't count toward the width.
   pub readonly width: Size = 0,
@@ -31,8 +31,25 @@ pub type Strip {
     each.glyph.rows == @rows and (each.glyph.is_blank() or each.right() <= @width)
   }
 
+  // **Nestling.** Each letter keeps the gap, and has slid as far as the gap and its tuck allow.
+  claim every j in 0..@placed.size {
+    @placed[j].left >= tuck_limit(@placed, j, @gap)
+      and every i in 0..j { keeps_gap(@placed[i], @placed[j], @gap) }
+  }
+
+  claim every j in 0..@placed.size {
+    @placed[j].left == tuck_limit(@placed, j, @gap)
+      or any i in 0..j { rests_against(@placed[i], @placed[j], @gap) }
+  }
+
+  // The strip is no wider than its letters.
+  claim @width == 0 or any each in @placed { not each.glyph.is_blank() and each.right() == @width }
+
   claim @free_from.size == 2 * @rows
-  claim every each in @placed { is_behind(each, @free_from) }
+  claim every each in @placed { is_behind(each, @free_from, @gap) }
+  claim every y, column in @free_from {
+    column == 0 or any each in @placed { fences_at(each, y, column, @gap) }
+  }
 
 spec fn is_clear_of(earlier: Placed, later: Placed) -> Bool {
   every a in earlier.glyph.runs {
@@ -42,11 +59,64 @@ spec fn is_clear_of(earlier: Placed, later: Placed) -> Bool {
   }
 }
 
-spec fn is_behind(letter: Placed, free_from: [Size]) -> Bool {
+spec fn keeps_gap(earlier: Placed, later: Placed, gap: Int) -> Bool {
+  every a in earlier.glyph.runs {
+    every b in later.glyph.runs {
+      if a.y - gap <= b.y <= a.y + gap { earlier.left + a.right + gap <= later.left + b.left }
+    }
+  }
+}
+
+spec fn rests_against(earlier: Placed, later: Placed, gap: Int) -> Bool {
+  any b in later.glyph.runs { fences_at(earlier, b.y, later.left + b.left, gap) }
+}
+
+spec fn tuck_limit(placed: [Placed], at: Int, gap: Int) -> Int {
+  if not (1 <= at < placed.size) { return 0 }
+  (previous, glyph) = (placed[at - 1], placed[at].glyph)
+  end = previous.left + previous.glyph.width
+  if previous.glyph.runs.size == 0 or glyph.runs.size == 0 { return end + gap }
+  end - min(previous.glyph.width, glyph.width) / 2
+}
+
+spec fn is_behind(letter: Placed, free_from: [Size], gap: Int) -> Bool {
   every run in letter.glyph.runs {
     every y in 0..free_from.size {
-      if run.y - 1 <= y <= run.y + 1 { letter.left + run.right < free_from[y] }
+      if run.y - gap <= y <= run.y + gap { letter.left + run.right + gap <= free_from[y] }
     }
+  }
+}
+
+// Whether a stroke of this letter keeps row `y` clear up to exactly this column.
+spec fn fences_at(letter: Placed, y: Int, column: Int, gap: Int) -> Bool {
+  any run in letter.glyph.runs {
+    run.y - gap <= y <= run.y + gap and letter.left + run.right + gap == column
+  }
+}
+
+// Some of a line's letters, set on their own, take no more room than the whole line does.
+pub proof fn part_is_no_wider(piece: Strip, whole: Strip, offset: Size) {
+  require piece.gap == whole.gap and offset + piece.placed.size <= whole.placed.size
+  require every i, each in piece.placed { each.glyph == whole.placed[offset + i].glyph }
+  claim piece.width <= whole.width
+
+  prove every i in 0..piece.placed.size {
+    piece.placed[i].left <= whole.placed[offset + i].left
+  } by {
+    prove every k in 0..i {
+      if rests_against(piece.placed[k], piece.placed[i], piece.gap) {
+        piece.placed[i].left <= whole.placed[offset + i].left
+      }
+    } by {
+      prove keeps_gap(whole.placed[offset + k], whole.placed[offset + i], whole.gap)
+      prove piece.placed[k].left <= whole.placed[offset + k].left
+    }
+
+    prove if i > 0 {
+      piece.placed[i - 1].left <= whole.placed[offset + i - 1].left
+    }
+
+    prove tuck_limit(piece.placed, i, piece.gap) <= tuck_limit(whole.placed, offset + i, whole.gap)
   }
 }
 
@@ -68,6 +138,9 @@ fn Strip.deepest_tuck(self, glyph: Glyph) -> Size {
 pub fn Strip.resting_place(self, glyph: Glyph) -> Size {
   require glyph.rows == @rows
   claim every run in glyph.runs { result + run.left >= @free_from[run.y] }
+  claim result >= @deepest_tuck(glyph)
+  claim result == @deepest_tuck(glyph)
+    or any run in glyph.runs { result + run.left == @free_from[run.y] }
 
   var left = @deepest_tuck(glyph)
   for run in glyph.runs { left = max(left, @free_from[run.y] - run.left) }
@@ -77,6 +150,8 @@ pub fn Strip.resting_place(self, glyph: Glyph) -> Size {
 pub fn Strip.add(edit self, take glyph: Glyph) {
   require glyph.rows == @rows
   claim @rows == old @rows and @letters() == (old self).letters() + [(old glyph).letter]
+  claim @gap == old @gap and @placed.size == (old @placed).size + 1
+  claim (old @placed).is_prefix_of(@placed) and @placed[@placed.size - 1].glyph == old glyph
 
   letter = Placed { left: @resting_place(glyph), glyph }
   fence_off(edit @free_from, letter, @gap)
@@ -86,8 +161,11 @@ pub fn Strip.add(edit self, take glyph: Glyph) {
 
 // Keeps later letters `gap` pixels away from this one, above and below it as well as beside it.
 fn fence_off(edit free_from: List<Size>, letter: Placed, gap: Gap) {
-  claim free_from.size == (old free_from).size and is_behind(letter, free_from)
+  claim free_from.size == (old free_from).size and is_behind(letter, free_from, gap)
   claim every y in 0..free_from.size { free_from[y] >= (old free_from)[y] }
+  claim every y, column in free_from {
+    column == (old free_from)[y] or fences_at(letter, y, column, gap)
+  }
 
   for run in letter.glyph.runs {
     for y in max(run.y - gap, 0)..min(run.y + gap + 1, free_from.size) {

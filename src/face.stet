@@ -73,8 +73,11 @@ pub spec fn Face.has_set(self, letters: [Letter], strip: Strip) -> Bool {
   strip.rows == @height
     and strip.gap == @cut.gap
     and strip.placed.size == letters.size
-    and every i, each in strip.placed { each.glyph == @glyph(letters[i]) }
+    and every i, each in strip.placed { @known_glyph(letters[i]) == each.glyph }
 }
+
+// To a proof this is none if drawing panics, so a claim can use it without assuming that it won't.
+fn Face.known_glyph(self, letter: Letter) -> Glyph? { @glyph(letter) }
 
 // Sets the letters on one line, however long that makes it.
 pub fn Face.set(self, letters: [Letter]) -> Strip {
@@ -84,4 +87,27 @@ pub fn Face.set(self, letters: [Letter]) -> Strip {
   var strip = Strip.new(@height, @cut.gap)
   for letter in letters { strip.add(@glyph(letter)) }
   strip
+}
+
+// Some of a line's letters take no more room than all of them do.
+pub proof fn part_is_no_wider(
+  face: Face,
+  name: [Letter],
+  from: Size,
+  start: Size,
+  stop: Size,
+  end: Size,
+) {
+  require from <= start <= stop <= end <= name.size
+  claim every piece: Strip {
+    every whole: Strip {
+      if face.has_set(name[start..stop], piece) and face.has_set(name[from..end], whole) {
+        piece.width <= whole.width
+      }
+    }
+  } by {
+    if face.has_set(name[start..stop], piece) and face.has_set(name[from..end], whole) {
+      strip.part_is_no_wider(piece, whole, start - from)
+    }
+  }
 }

@@ -1,6 +1,7 @@
 // Bills for the tests, both written out and generated.
 import ./alphabet { Letter }
 import ./bill { Act, Billing }
+import ./face { Face }
 import ./poster { Sheet }
 
 pub fn act(name: Str, billing: Billing) -> Act {
@@ -18,6 +19,56 @@ pub fn acts_of(bill: AnyBill) -> List<Act> {
     _ = name.pop()
     Act { name, billing }
   })
+}
+
+// A name that's rich in hyphens, in runs of spaces and in letters that tuck together.
+pub table Piece | spelling: Str {
+  narrow        | "I"
+  wide          | "W"
+  tucked        | "LT"
+  syllable      | "AVA"
+  marks         | "'."
+  hyphen        | "-"
+  compound      | "HOP-HOP"
+  space         | " "
+}
+
+pub type Pieces = List<Piece> where it.size <= 10
+
+pub fn name_of(pieces: Pieces) -> List<Letter> {
+  pieces.flat_map(piece => alphabet.spell(piece.spelling).letters)
+}
+
+// Tries every way of breaking the name that NOTES.md allows. This is none if each has a line that's
+// too wide.
+pub fn fewest_lines(name: [Letter], face: Face, width: Int) -> Int? {
+  if name.is_empty() { return 1 }
+
+  // For each place in the name, the fewest lines that end there.
+  var fewest: List<Int?> = [0]
+  for end in 1..=name.size {
+    var counts = List<Int>()
+    if end == name.size or is_between_words(name[..end], name[end..]) {
+      for start, before in fewest {
+        if before is some(lines) and face.set(name[start..end]).width <= width {
+          counts.push(lines + 1)
+        }
+      }
+    }
+
+    fewest.push(counts.min())
+  }
+
+  fewest[name.size]
+}
+
+fn is_between_words(before: [Letter], after: [Letter]) -> Bool {
+  (left, right) = (alphabet.plain_text(before), alphabet.plain_text(after))
+  if right.starts_with(" ") { return false }
+  if left.ends_with(" ") { return true }
+  left.ends_with("-")
+    and left.split(' ').list().last()?.char_count() is some(4..)
+    and right.cut(' ').0.char_count() >= 3
 }
 
 pub type Columns = Int where poster.min_columns <= it <= 140

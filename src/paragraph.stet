@@ -1,6 +1,6 @@
 // One name, broken into lines that fit a width.
 import ./alphabet { Letter }
-import ./face { Face, Height }
+import ./face { Face, Height, part_is_no_wider }
 import ./strip { Strip }
 
 pub type Paragraph {
@@ -11,6 +11,8 @@ pub type Paragraph {
   pub readonly is_chopped: Bool,
 }
   claim @lines.size >= 1 and every line in @lines { line.rows == @height }
+  // Unless it says that it's chopped, each line begins where a new line may.
+  claim @is_chopped or has_fair_breaks(letters_of(@lines), @lines)
 
 // The blank rows between two lines. Short letters make do with the half row above each of them.
 fn Paragraph.leading(self) -> Size { (@height + 3) / 8 }
@@ -38,20 +40,80 @@ pub proof fn lines_are_apart(paragraph: Paragraph, upper: Size, lower: Size) {
 
 pub spec fn Paragraph.letters(self) -> [Letter] { letters_of(@lines) }
 
+// Whether each letter has this face's shape for it.
+pub spec fn Paragraph.is_set_in(self, face: Face) -> Bool {
+  every line in @lines {
+    face.has_set(line.placed.map(each => each.glyph.letter), line)
+  }
+}
+
 spec fn letters_of(lines: [Strip]) -> [Letter] {
   lines.flat_map(line => line.placed.map(each => each.glyph.letter))
+}
+
+// Whether the name can be set on lines that end at these places, with each line within the width.
+pub spec fn can_end_at(ends: [Size], name: [Letter], face: Face, width: Int) -> Bool {
+  ends.last() == name.size and every i, end in ends {
+    is_a_line(name, if i == 0 { 0 } else { ends[i - 1] }, end, face, width)
+  }
+}
+
+spec fn is_a_line(name: [Letter], start: Int, end: Int, face: Face, width: Int) -> Bool {
+  0 <= start <= end <= name.size
+    and (end == name.size or (start < end and is_a_break(name, end)))
+    and any line: Strip { face.has_set(name[start..end], line) and line.width <= width }
+}
+
+spec fn has_fair_breaks(name: [Letter], lines: [Strip]) -> Bool {
+  every i in 1..lines.size { is_a_break(name, letters_of(lines[..i]).size) }
+}
+
+// The places where NOTES.md lets a new line begin.
+spec fn is_a_break(name: [Letter], at: Int) -> Bool {
+  if not (1 <= at < name.size) or name[at].symbol is :space { return false }
+  name[at - 1].symbol is :space
+    or (name[at - 1].symbol is :hyphen
+      and every i in at - 4..at + 3 { 0 <= i < name.size and name[i].symbol is not :space })
 }
 
 // Breaks the name into as few lines as it can.
 pub fn wrap(name: [Letter], face: Face, width: Int) -> Paragraph {
   claim result.height == face.height and result.letters() == name
+  claim result.is_set_in(face)
+
+  // **No better breaks.** If any breaks keep the name within the width, these do, in no more lines.
+  claim every ends: List<Size> {
+    if can_end_at(ends, name, face, width) {
+      not result.is_wider_than(width) and result.lines.size <= ends.size
+    }
+  }
 
   var lines = List<Strip>(), start = 0, is_chopped = false
   while start < name.size or lines.is_empty() {
     invariant letters_of(lines) == name[..start]
+    invariant lines.is_empty() == (start == 0) or name.is_empty()
+    invariant is_chopped or has_fair_breaks(name, lines)
+    invariant is_chopped or start == 0 or start == name.size or is_a_break(name, start)
+    invariant every ends: List<Size> {
+      if can_end_at(ends, name, face, width) {
+        not is_chopped
+          and is_ahead_of(ends, lines.size, start)
+          and every line in lines { line.width <= width }
+      }
+    }
 
     end = line_end(name, start, face, width)
     lines.push(face.set(name[start..end]))
+    prove every ends: List<Size> {
+      if can_end_at(ends, name, face, width) {
+        lines[lines.size - 1].width <= width
+          and is_ahead_of(ends, lines.size, end)
+          and (end == name.size or is_a_break(name, end))
+      }
+    } by {
+      stays_ahead(ends, name, face, width, lines.size - 1, start, end, lines[lines.size - 1])
+    }
+
     if end < name.size and not may_break_before(name, end) { is_chopped = true }
     start = end
   }
@@ -62,16 +124,21 @@ pub fn wrap(name: [Letter], face: Face, width: Int) -> Paragraph {
 // Like `wrap`, but evens the lines out, so that a short word isn't left alone on the last one.
 pub fn wrap_evenly(name: [Letter], face: Face, width: Int) -> Paragraph {
   claim result.height == face.height and result.letters() == name
+  claim result.is_set_in(face)
+
+  // Evening the lines out never costs a line, or makes one too wide.
+  claim result.lines.size <= wrap(name, face, width).lines.size
+  claim result.is_wider_than(width) == wrap(name, face, width).is_wider_than(width)
 
   var best = wrap(name, face, width)
-  if best.lines.size == 1 or best.is_chopped { return best }
+  if best.lines.size == 1 or best.is_wider_than(width) { return best }
 
   // This looks for the least width that needs no more lines.
   var too_narrow = 0, wide_enough = width
   while wide_enough - too_narrow > 1 {
     middle = (too_narrow + wide_enough) / 2
     trial = wrap(name, face, middle)
-    if trial.is_chopped or trial.lines.size > best.lines.size {
+    if trial.is_wider_than(width) or trial.lines.size > best.lines.size {
       too_narrow = middle
     } else {
       (best, wide_enough) = (trial, middle)
@@ -84,12 +151,40 @@ pub fn wrap_evenly(name: [Letter], face: Face, width: Int) -> Paragraph {
 // Where the line that begins at `start` ends. It takes at least one letter, if there is one.
 fn line_end(name: [Letter], start: Size, face: Face, width: Int) -> Size {
   require start <= name.size
-  claim start <= result <= name.size
+  claim start <= result <= name.size and (result > start or start == name.size)
+
+  // The line is within the width, unless it has just one letter.
+  claim every line: Strip {
+    if face.has_set(name[start..result], line) { line.width <= width or result <= start + 1 }
+  }
+
+  claim is_farthest(name, face, width, start, result)
 
   var line = face.set([]), last_break: Size? = none
   for at in start..name.size {
+    invariant face.has_set(name[start..at], line) and (line.width <= width or at <= start + 1)
+    invariant if last_break is some(place) { start < place < at and is_a_break(name, place) }
+    invariant every stop in start + 2..at + 1 {
+      every piece: Strip {
+        if face.has_set(name[start..stop], piece) { piece.width <= width }
+      }
+    }
+
+    invariant every place in start + 1..at {
+      if is_a_break(name, place) { last_break is some(latest) and latest >= place }
+    }
+
     if at > start and may_break_before(name, at) { last_break = at }
     line.add(face.glyph(name[at]))
+    prove every from in 0..start + 1 {
+      every end in at + 1..name.size + 1 {
+        if is_a_line(name, from, end, face, width) { line.width <= width }
+      }
+    } by {
+      part_is_no_wider(face, name, from, start, at + 1, end)
+    }
+
+    proof part_is_no_wider(face, name, start, start, at + 1, at + 1)
     if line.width > width and at > start { return last_break else at }
   }
 
@@ -99,9 +194,56 @@ fn line_end(name: [Letter], start: Size, face: Face, width: Int) -> Size {
 // A line may end after a space, or after a hyphen that has three letters on each side. So
 // SLEATER-KINNEY can be broken, but not A-HA.
 fn may_break_before(name: [Letter], at: Size) -> Bool {
+  claim result == is_a_break(name, at)
+
   if name[at].is_space() { return false }
   if name[at - 1].is_space() { return true }
   name[at - 1].symbol is :hyphen
     and 4 <= at <= name.size - 3
     and not name[at - 4..at + 3].any(letter => letter.is_space())
+}
+
+// No line that begins at `start` or earlier gets past `end`, and if any gets past `start`, then
+// `end` isn't in the middle of a word.
+spec fn is_farthest(name: [Letter], face: Face, width: Int, start: Int, end: Int) -> Bool {
+  every from in 0..start + 1 {
+    every to in start + 1..name.size + 1 {
+      if is_a_line(name, from, to, face, width) {
+        end >= to and (end == name.size or is_a_break(name, end))
+      }
+    }
+  }
+}
+
+// Whether `count` lines that reach letter `at` have got as far as that many lines of `ends` do.
+spec fn is_ahead_of(ends: [Size], count: Int, at: Int) -> Bool {
+  0 <= count <= ends.size and (count == 0 or at >= ends[count - 1])
+}
+
+// Taking as much as fits on each line never falls behind another way of breaking the name.
+proof fn stays_ahead(
+  ends: [Size],
+  name: [Letter],
+  face: Face,
+  width: Int,
+  count: Size,
+  start: Size,
+  end: Size,
+  line: Strip,
+) {
+  require start <= end <= name.size and (start < end or (name.is_empty() and count == 0))
+  require can_end_at(ends, name, face, width) and is_ahead_of(ends, count, start)
+  require is_farthest(name, face, width, start, end)
+  require face.has_set(name[start..end], line) and (line.width <= width or end <= start + 1)
+  claim line.width <= width and is_ahead_of(ends, count + 1, end)
+  claim end == name.size or is_a_break(name, end)
+
+  // This is the other way's line that has letter `start`.
+  rival = ends.find_where(each => each > start) else 0
+  from = if rival == 0 { 0 } else { ends[rival - 1] }
+  prove is_a_line(name, from, ends[rival], face, width)
+  prove end >= ends[rival]
+  prove count < ends.size
+  prove every i in rival..ends.size { ends[i] > start or name.is_empty() }
+  if end == ends[rival] { part_is_no_wider(face, name, from, start, end, end) }
 }

@@ -1,4 +1,5 @@
 import ./alphabet
+import ./fixtures { Pieces, fewest_lines, name_of }
 
 fn small_face() -> Face { face.faces(face.shortest)[0] }
 
@@ -45,4 +46,22 @@ test "lines stay within the width, and evening them out adds none" (
   even = wrap_evenly(name, small_face(), width)
   expect (plain.lines + even.lines).all(line => line.width <= width)
   expect even.lines.size == plain.lines.size and even.is_chopped == plain.is_chopped
+}
+
+test "no other breaks need fewer lines, or avoid a chop" (
+  pieces: Pieces,
+  width: Width,
+  height: Height,
+) {
+  name = name_of(pieces)
+  for face in [small_face(), face.faces(height)[0]] {
+    lettering = wrap_evenly(name, face, width)
+    lines: Int? = if lettering.is_wider_than(width) { none } else { lettering.lines.size }
+    expect lines == fewest_lines(name, face, width)
+  }
+}
+
+test "a hyphen needs three letters on each side to end a line" {
+  expect wrapped("HHH-HHH", 16).texts() == ["HHH-", "HHH"] and not wrapped("HHH-HHH", 16).is_chopped
+  expect wrapped(each("HH-HHH", "HHH-HH", "H HH-HHH", "HHH-HH H"), 16).is_chopped
 }

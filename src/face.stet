@@ -33,14 +33,24 @@ pub table Cut | reach: Size | stem: Size | gap: Gap | from: Height | to: Height 
 
 pub type Face { pub readonly height: Height, pub readonly cut: Cut }
 
+pub const smallest = Face { height: shortest, cut: :small }
+
 // The faces of this height, from the narrowest.
 pub fn faces(height: Height) -> List<Face> {
   claim every face in result { face.height == height }
+  claim every j in 0..result.size {
+    every i in 0..j { Int(result[i].cut) < Int(result[j].cut) }
+  }
+
+  claim if height == shortest { result == [smallest] }
 
   Cut.all.filter(cut => cut.from <= height <= cut.to).map(cut => Face { height, cut })
 }
 
 pub fn Face.glyph(self, letter: Letter) -> Glyph {
+  claim result.letter == letter
+  claim if @cut is :small { result.width <= small_font.widest }
+
   Glyph.new(letter, if @cut is :small { small_font.draw(letter) } else { @draw(letter) })
 }
 

@@ -13,7 +13,7 @@ pub type Glyph {
   claim every run in @runs { run.right <= @width and run.y < 2 * @rows }
 
 pub fn Glyph.new(letter: Letter, picture: Bitmap) -> Glyph {
-  claim result.letter == letter and result.rows == picture.rows
+  claim result.letter == letter and result.rows == picture.rows and result.width == picture.width
 
   Glyph { letter, width: picture.width, rows: picture.rows, runs: picture.runs() }
 }

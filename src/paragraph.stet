@@ -51,6 +51,15 @@ spec fn letters_of(lines: [Strip]) -> [Letter] {
   lines.flat_map(line => line.placed.map(each => each.glyph.letter))
 }
 
+// **No better breaks.** If any breaks keep the name within the width, these do, in no more lines.
+pub spec fn Paragraph.has_best_breaks(self, name: [Letter], face: Face, width: Int) -> Bool {
+  every ends: List<Size> {
+    if can_end_at(ends, name, face, width) {
+      not @is_wider_than(width) and @lines.size <= ends.size
+    }
+  }
+}
+
 // Whether the name can be set on lines that end at these places, with each line within the width.
 pub spec fn can_end_at(ends: [Size], name: [Letter], face: Face, width: Int) -> Bool {
   ends.last() == name.size and every i, end in ends {
@@ -80,13 +89,8 @@ spec fn is_a_break(name: [Letter], at: Int) -> Bool {
 pub fn wrap(name: [Letter], face: Face, width: Int) -> Paragraph {
   claim result.height == face.height and result.letters() == name
   claim result.is_set_in(face)
-
-  // **No better breaks.** If any breaks keep the name within the width, these do, in no more lines.
-  claim every ends: List<Size> {
-    if can_end_at(ends, name, face, width) {
-      not result.is_wider_than(width) and result.lines.size <= ends.size
-    }
-  }
+  claim every line in result.lines { line.width <= width or line.placed.size <= 1 }
+  claim result.has_best_breaks(name, face, width)
 
   var lines = List<Strip>(), start = 0, is_chopped = false
   while start < name.size or lines.is_empty() {
@@ -125,6 +129,8 @@ pub fn wrap(name: [Letter], face: Face, width: Int) -> Paragraph {
 pub fn wrap_evenly(name: [Letter], face: Face, width: Int) -> Paragraph {
   claim result.height == face.height and result.letters() == name
   claim result.is_set_in(face)
+  claim every line in result.lines { line.width <= width or line.placed.size <= 1 }
+  claim result.has_best_breaks(name, face, width)
 
   // Evening the lines out never costs a line, or makes one too wide.
   claim result.lines.size <= wrap(name, face, width).lines.size

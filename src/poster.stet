@@ -1,9 +1,11 @@
 // Lays the acts out on a sheet, each on lines of its own, in the order they were typed.
+part proofs/poster
+
 import ./bill { Act, Billing }
 import ./bitmap { Bitmap }
 import ./face { Cut, Face, Height }
 import ./paragraph { Paragraph }
-import ./sizing { rows_between_acts }
+import ./sizing { Heights, rows_between_acts }
 import ./strip { Strip }
 
 // The smallest sheet has room for any one letter, and for saying that the rest don't fit.
@@ -33,12 +35,30 @@ pub type Poster { pub readonly sheet: Sheet, pub readonly blocks: List<Block> }
     }
   }
 
-  claim every block in @blocks { block.top >= 1 }
+  // Fit or no fit, each act is below the top border, and each line is between the side borders.
+  claim every block in @blocks {
+    block.top >= 1 and every line in block.paragraph.lines { line.width + 4 <= @sheet.columns }
+  }
 
 pub fn lay_out(acts: [Act], sheet: Sheet) -> Poster {
   // **Nothing is dropped.** Each act's lines spell its name, whether or not the names fit.
   claim result.sheet == sheet and result.blocks.size == acts.size
   claim every i in 0..acts.size { result.blocks[i].paragraph.letters() == acts[i].name }
+  claim every i in 0..acts.size { result.blocks[i].billing == acts[i].billing }
+
+  // **One face for each act.** Every letter has that face's shape for it.
+  claim every block in result.blocks {
+    any face: Face { block.paragraph.is_set_in(face) }
+  }
+
+  // **No false alarm.** If the names fit in the smallest letters, broken in any way that's allowed,
+  // then they fit as they're laid out.
+  claim every breaks: List<List<Size>> {
+    if fits_in_smallest_letters(acts, sheet, breaks) { result.fits() }
+  }
+
+  // Names that don't fit are all in the smallest letters.
+  claim result.fits() or every block in result.blocks { block.paragraph.is_set_in(face.smallest) }
 
   // **Billing.** Equal billing means equal height, and nobody is taller than a headliner, or
   // shorter than support.
@@ -58,14 +78,14 @@ pub fn lay_out(acts: [Act], sheet: Sheet) -> Poster {
 
   columns = sheet.inner_columns()
   heights = sizing.choose(acts, columns, sheet.inner_rows())
-  widest = acts.map(act => widest_cut(act, heights.of(act.billing), columns))
-  limits = Billing.all.map(billing => cut_limit(billing, acts, widest))
-  paragraphs = List.filled_by(acts.size, i => {
-    limit = min(Int(widest[i]), limits[Int(acts[i].billing)])
-    paragraph.wrap_evenly(acts[i].name, face_up_to(limit, heights.of(acts[i].billing)), columns)
-  })
+  faces = choose_faces(acts, heights, columns)
+  paragraphs =
+    List.filled_by(acts.size, i => paragraph.wrap_evenly(acts[i].name, faces[i], columns))
+  rows = paragraphs.map(each => each.rows())
+  proof large_letters_leave_room(acts, heights, faces, paragraphs, rows, sheet)
+  proof small_letters_leave_room(acts, faces, paragraphs, rows, sheet)
 
-  tops = spread(paragraphs.map(each => each.rows()), sheet.inner_rows())
+  tops = spread(rows, sheet.inner_rows())
   blocks = List.filled_by(acts.size, i => Block {
     billing: acts[i].billing,
     top: 1 + tops[i],
@@ -77,8 +97,51 @@ pub fn lay_out(acts: [Act], sheet: Sheet) -> Poster {
 
 spec fn Poster.height_of(self, act: Int) -> Int { @blocks[act].paragraph.height }
 
+// Every word is whole, and every line is inside the border.
+pub spec fn Poster.fits(self) -> Bool {
+  every block in @blocks {
+    not block.paragraph.is_chopped
+      and block.top + block.paragraph.rows() < @sheet.rows
+      and every line in block.paragraph.lines { line.width + 4 <= @sheet.columns }
+  }
+}
+
+// `breaks` says where the lines of each name end. A line takes three rows, each act is followed by
+// a blank row or the bottom border, and the top border takes one more.
+spec fn fits_in_smallest_letters(acts: [Act], sheet: Sheet, breaks: [List<Size>]) -> Bool {
+  breaks.size == acts.size
+    and breaks.sum(ends => 3 * ends.size + 1) + 1 <= sheet.rows
+    and every i, act in acts {
+      paragraph.can_end_at(breaks[i], act.name, face.smallest, sheet.columns - 4)
+    }
+}
+
+// A face for each act, of its billing's height, that takes no more room than the narrowest would.
+fn choose_faces(acts: [Act], heights: Heights, columns: Int) -> List<Face> {
+  claim result.size == acts.size
+  claim every i, act in acts {
+    result[i].height == heights.of(act.billing)
+      and (result[i].height != face.shortest or result[i] == face.smallest)
+  }
+
+  claim every i, act in acts { is_as_compact(act, result[i], columns) }
+
+  widest = acts.map(act => widest_cut(act, heights.of(act.billing), columns))
+  limits = Billing.all.map(billing => cut_limit(billing, acts, widest))
+  List.filled_by(acts.size, i => {
+    limit = min(Int(widest[i]), limits[Int(acts[i].billing)])
+    face_up_to(limit, heights.of(acts[i].billing))
+  })
+}
+
 // The widest cut in which the act needs no more lines than it does in the narrowest.
 fn widest_cut(act: Act, height: Height, columns: Int) -> Cut {
+  claim every each in face.faces(height) {
+    if Int(each.cut) <= Int(result) { is_as_compact(act, each, columns) }
+  }
+
+  claim Int(result) >= Int(face.faces(height)[0].cut)
+
   faces = face.faces(height)
   var widest = faces[0].cut
   if faces.size == 1 { return widest }
@@ -106,7 +169,8 @@ fn cut_limit(billing: Billing, acts: [Act], widest: [Cut]) -> Int {
 
 // The widest face of this height that's within the limit, or else its narrowest.
 fn face_up_to(limit: Int, height: Height) -> Face {
-  claim result.height == height
+  claim result.height == height and face.faces(height).has(result)
+  claim Int(result.cut) <= limit or result == face.faces(height)[0]
 
   faces = face.faces(height)
   faces.last_where(each => Int(each.cut) <= limit) else faces[0]
@@ -120,11 +184,17 @@ fn spread(heights: [Size], rows: Size) -> List<Size> {
     every i in 0..j { result[i] + heights[i] < result[j] }
   }
 
+  // If they fit with a row between each two, none is pushed past the end.
+  claim if heights.sum() + heights.size - 1 <= rows {
+    every i in 0..heights.size { result[i] + heights[i] <= rows }
+  }
+
   gaps = heights.size + 1
   spare = max(rows - heights.sum() - (heights.size - 1) * rows_between_acts, 0)
   var tops = List<Size>(), next = 0
   for i, height in heights {
     invariant every k in 0..i { tops[k] + heights[k] < next }
+    invariant next == heights[..i].sum() + i + spare * i / gaps
 
     top = next + spare * (i + 1) / gaps - spare * i / gaps
     tops.push(top)
@@ -146,11 +216,7 @@ pub type Misfit = too_wide | too_tall(extra_rows: Size)
 
 pub fn Poster.misfit(self) -> Misfit? {
   // **An honest fit.** There's no misfit exactly when every word is whole and inside the border.
-  claim (result is none) == every block in @blocks {
-    not block.paragraph.is_chopped
-      and block.top + block.paragraph.rows() < @sheet.rows
-      and every line in block.paragraph.lines { line.width + 4 <= @sheet.columns }
-  }
+  claim (result is none) == @fits()
 
   if @blocks.any(block => block.paragraph.is_wider_than(@sheet.inner_columns())) {
     return :too_wide

@@ -1,5 +1,5 @@
 import ./alphabet
-import ./fixtures { AnyBill, AnySheet, act, acts_of, ink }
+import ./fixtures { AnyBill, AnySheet, Columns, Pieces, act, acts_of, fewest_lines, ink, name_of }
 
 const screen = Sheet { columns: 80, rows: 22 }
 
@@ -72,6 +72,42 @@ test "names are only said not to fit if the smallest letters don't" (
   if poster.misfit() is not none {
     expect poster.blocks.all(block => block.paragraph.height == 3)
   }
+}
+
+type LongBill = List<(Pieces, Billing)> where it.size <= 30
+
+// A sheet of a random size is seldom close, so this one is cut to fit the names exactly.
+fn expect_fit_to_the_row(acts: [Act], columns: Columns) {
+  var rows = 1
+  for each in acts {
+    lines = fewest_lines(each.name, face.smallest, columns - 4) else {
+      expect lay_out(acts, Sheet { columns, rows: 1000 }).misfit() == :too_wide
+      return
+    }
+
+    rows += 3 * lines + 1
+  }
+
+  expect lay_out(acts, Sheet { columns, rows: max(rows, min_rows) }).misfit() is none
+  if rows > min_rows {
+    expect lay_out(acts, Sheet { columns, rows: rows - 1 }).misfit() == :too_tall(1)
+  }
+}
+
+test "names fit a sheet that's just large enough, and not one that's a row shorter" (
+  bill: LongBill,
+  columns: Columns,
+) {
+  expect_fit_to_the_row(
+    bill.map(((pieces, billing)) => Act { name: name_of(pieces), billing }),
+    columns,
+  )
+}
+
+test "and so does a festival whose names have to break at their hyphens" {
+  names = ["Sleater-Kinney", "Rag-and-Bone Man", "A-ha", "  Wu-Tang  Clan ", ""]
+  acts = List.filled_by(100, i => act(names[i % names.size], Billing.all[i % 3]))
+  expect_fit_to_the_row(acts, each(32, 33, 34, 40, 60))
 }
 
 test "the picture has all the ink of every letter" (bill: AnyBill, size: AnySheet) {

@@ -6,7 +6,7 @@ import ./paragraph { Paragraph }
 // The least blank space between two acts.
 pub const rows_between_acts = 1
 
-pub type Heights { headliner: Height, equal: Height, support: Height }
+pub type Heights { pub readonly headliner: Height, equal: Height, support: Height }
   claim @headliner >= @equal >= @support
 
 pub fn Heights.of(self, billing: Billing) -> Height {
@@ -22,8 +22,22 @@ pub fn condensed(act: Act, height: Height, columns: Int) -> Paragraph {
   paragraph.wrap(act.name, face.faces(height)[0], columns)
 }
 
+// The rows that an act needs at this height, or none if one of its words is too wide.
+pub fn rows_for(act: Act, height: Height, columns: Int) -> Size? {
+  lettering = condensed(act, height, columns)
+  if lettering.is_wider_than(columns) { none } else { lettering.rows() }
+}
+
+// Whether the acts fit in this space at these heights, with a blank row between each two.
+pub spec fn Heights.fit(self, acts: [Act], columns: Int, rows: Int) -> Bool {
+  acts.sum(act => (rows_for(act, @of(act.billing), columns) else 0) + 1) <= rows + 1
+    and every act in acts { rows_for(act, @of(act.billing), columns) is not none }
+}
+
 // The best heights that fit in this space, or the shortest if none do.
 pub fn choose(acts: [Act], columns: Int, rows: Int) -> Heights {
+  claim result.headliner == shortest or result.fit(acts, columns, rows)
+
   var best = Heights { headliner: shortest, equal: shortest, support: shortest }
 
   // Each act is counted with the gap below it, and the last one needs none.
@@ -35,11 +49,22 @@ pub fn choose(acts: [Act], columns: Int, rows: Int) -> Heights {
   equals = options(acts, :equal, columns, budget)
   supports = options(acts, :support, columns, budget)
   for top in headliners {
+    invariant best.headliner == shortest or best.fit(acts, columns, rows)
+
     for middle in equals {
+      invariant best.headliner == shortest or best.fit(acts, columns, rows)
+
       for bottom in supports {
+        invariant best.headliner == shortest or best.fit(acts, columns, rows)
+
         if not (top.height >= middle.height >= bottom.height) { continue }
         if top.rows + middle.rows + bottom.rows > budget { continue }
         heights = Heights { headliner: top.height, equal: middle.height, support: bottom.height }
+        proof billings_add_up(acts, heights, columns)
+        prove needs(with_billing(acts, :headliner), top.height, columns, top.rows)
+        prove needs(with_billing(acts, :equal), middle.height, columns, middle.rows)
+        prove needs(with_billing(acts, :support), bottom.height, columns, bottom.rows)
+        prove heights.fit(acts, columns, rows)
         if heights.merit(present) > best.merit(present) { best = heights }
       }
     }
@@ -52,6 +77,10 @@ data Option { height: Height, rows: Int }
 
 // The heights that a billing could have if it had the space to itself.
 fn options(acts: [Act], billing: Billing, columns: Int, budget: Int) -> List<Option> {
+  claim every option in result {
+    needs(with_billing(acts, billing), option.height, columns, option.rows)
+  }
+
   billed = acts.filter(act => act.billing == billing)
   var found = List<Option>()
   for height in shortest..=tallest {
@@ -64,14 +93,37 @@ fn options(acts: [Act], billing: Billing, columns: Int, budget: Int) -> List<Opt
 
 // This is none if the acts need more rows than the budget, or one of their words is too wide.
 fn rows_needed(acts: [Act], height: Height, columns: Int, budget: Int) -> Int? {
+  claim if result is some(rows) { needs(acts, height, columns, rows) }
+
   var rows = 0
-  for act in acts {
-    lettering = condensed(act, height, columns)
-    rows += lettering.rows() + rows_between_acts
-    if lettering.is_wider_than(columns) or rows > budget { return none }
+  for i, act in acts {
+    invariant needs(acts[..i], height, columns, rows)
+
+    rows += (try rows_for(act, height, columns)) + rows_between_acts
+    if rows > budget { return none }
   }
 
   rows
+}
+
+spec fn with_billing(acts: [Act], billing: Billing) -> [Act] {
+  acts.filter(act => act.billing == billing)
+}
+
+spec fn total_rows(acts: [Act], height: Height, columns: Int) -> Int {
+  acts.sum(act => (rows_for(act, height, columns) else 0) + 1)
+}
+
+spec fn needs(acts: [Act], height: Height, columns: Int, rows: Int) -> Bool {
+  rows == total_rows(acts, height, columns)
+    and every act in acts { rows_for(act, height, columns) is not none }
+}
+
+proof fn billings_add_up(acts: [Act], heights: Heights, columns: Int) {
+  claim acts.sum(act => (rows_for(act, heights.of(act.billing), columns) else 0) + 1)
+    == total_rows(with_billing(acts, :headliner), heights.headliner, columns)
+      + total_rows(with_billing(acts, :equal), heights.equal, columns)
+      + total_rows(with_billing(acts, :support), heights.support, columns)
 }
 
 // What matters most is that each billing is taller than the next, and then that it's taller by

@@ -4,6 +4,11 @@ import ./bitmap { Bitmap }
 
 pub const rows = 3
 
+// Any one letter has to fit across the smallest sheet.
+pub const widest = 5
+
+type Width = Int where 0 <= it <= widest
+
 // Each word is a row of pixels, from the top.
 table pattern(symbol: Symbol) -> Str {
   :space         => ". . . . ."
@@ -80,10 +85,13 @@ table accent_pattern(accent: Accent) -> Str {
 
 // The top row of pixels is for an accent, and otherwise keeps the letter clear of the line above.
 pub fn draw(letter: Letter) -> Bitmap {
+  claim result.width <= widest
+
   var pixel_rows: List<Text> = pattern(letter.symbol).words().map(row => "{row}")
   if letter.accent is some(accent) { add_accent(edit pixel_rows, accent) }
 
-  var bitmap = Bitmap.new(pixel_rows[0].size, rows)
+  width: Width = pixel_rows[0].size
+  var bitmap = Bitmap.new(width, rows)
   top = 2 * rows - pixel_rows.size
   for y, row in pixel_rows {
     for x, pixel in row.bytes {

@@ -1,0 +1,91 @@
+// Why the lettering that `lay_out` chooses fits its sheet, if any does.
+part of poster
+
+// Whether paragraphs of these heights fit inside the border, with a row between each two.
+spec fn leave_room(paragraphs: [Paragraph], rows: [Size], sheet: Sheet) -> Bool {
+  rows.sum() + rows.size + 1 <= sheet.rows
+    and every each in paragraphs { not each.is_wider_than(sheet.columns - 4) }
+}
+
+// Whether an act fits in this face wherever it does in the narrowest one of that height.
+spec fn is_as_compact(act: Act, face: Face, columns: Int) -> Bool {
+  most = sizing.rows_for(act, face.height, columns) else return true
+  rows_in(act, face, columns) is some(rows) and rows <= most
+}
+
+fn rows_in(act: Act, face: Face, columns: Int) -> Size? {
+  lettering = paragraph.wrap(act.name, face, columns)
+  if lettering.is_wider_than(columns) { none } else { lettering.rows() }
+}
+
+// Sizing measured the narrowest cuts with uneven lines, and what's really set takes no more room.
+proof fn large_letters_leave_room(
+  acts: [Act],
+  heights: Heights,
+  faces: [Face],
+  paragraphs: [Paragraph],
+  rows: [Size],
+  sheet: Sheet,
+) {
+  require faces.size == acts.size and paragraphs.size == acts.size and rows.size == acts.size
+  require every i, act in acts {
+    faces[i].height == heights.of(act.billing)
+      and is_as_compact(act, faces[i], sheet.columns - 4)
+      and if rows_in(act, faces[i], sheet.columns - 4) is some(most) {
+        rows[i] <= most and not paragraphs[i].is_wider_than(sheet.columns - 4)
+      } else {
+        true
+      }
+  }
+
+  claim if heights.fit(acts, sheet.columns - 4, sheet.rows - 2) {
+    leave_room(paragraphs, rows, sheet)
+  }
+
+  if heights.fit(acts, sheet.columns - 4, sheet.rows - 2) {
+    within_allowance(
+      rows,
+      acts.map(
+        act => Int(sizing.rows_for(act, heights.of(act.billing), sheet.columns - 4) else 0) + 1
+      ),
+    )
+  }
+}
+
+proof fn small_letters_leave_room(
+  acts: [Act],
+  faces: [Face],
+  paragraphs: [Paragraph],
+  rows: [Size],
+  sheet: Sheet,
+) {
+  require faces.size == acts.size and paragraphs.size == acts.size and rows.size == acts.size
+  require every i, each in paragraphs {
+    each.height == faces[i].height
+      and rows[i] == each.rows()
+      and each.has_best_breaks(acts[i].name, faces[i], sheet.columns - 4)
+  }
+
+  claim every breaks: List<List<Size>> {
+    if fits_in_smallest_letters(acts, sheet, breaks)
+        and every each in faces { each == face.smallest } {
+      leave_room(paragraphs, rows, sheet)
+    }
+  } by {
+    prove every i in 0..acts.size {
+      faces[i] == face.smallest
+        and paragraph.can_end_at(breaks[i], acts[i].name, faces[i], sheet.columns - 4)
+    }
+
+    prove every i in 0..acts.size {
+      rows[i] <= 3 * breaks[i].size and not paragraphs[i].is_wider_than(sheet.columns - 4)
+    }
+
+    within_allowance(rows, breaks.map(ends => 3 * ends.size + 1))
+  }
+}
+
+proof fn within_allowance(rows: [Size], allowance: [Int]) {
+  require rows.size == allowance.size and every i in 0..rows.size { rows[i] + 1 <= allowance[i] }
+  claim rows.sum() + rows.size <= allowance.sum()
+}

@@ -14,6 +14,7 @@ pub type Glyph {
 
 pub fn Glyph.new(letter: Letter, picture: Bitmap) -> Glyph {
   claim result.letter == letter and result.rows == picture.rows and result.width == picture.width
+  claim picture.shows((x, y) => bitmap.any_covers(result.runs, x, y))
 
   Glyph { letter, width: picture.width, rows: picture.rows, runs: picture.runs() }
 }

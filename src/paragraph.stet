@@ -17,8 +17,11 @@ pub type Paragraph {
 // The blank rows between two lines. Short letters make do with the half row above each of them.
 fn Paragraph.leading(self) -> Size { (@height + 3) / 8 }
 
+// The rows from the top of one line to the top of the next.
+pub fn Paragraph.pitch(self) -> Size { @height + @leading() }
+
 // The row at which a line begins, counting from the top of the paragraph.
-pub fn Paragraph.line_top(self, line: Size) -> Size { line * (@height + @leading()) }
+pub fn Paragraph.line_top(self, line: Size) -> Size { line * @pitch() }
 
 // A name on several lines has its leading below the last one too, so that the next act is always
 // farther from it than its own lines are from each other.

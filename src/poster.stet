@@ -225,14 +225,74 @@ pub fn Poster.misfit(self) -> Misfit? {
   if @rows() > @sheet.rows { :too_tall(@rows() - @sheet.rows) } else { none }
 }
 
+// Whether one line of a block, centered on the sheet, has a stroke at this pixel.
+spec fn Block.line_inks(self, line: Int, sheet: Sheet, x: Int, y: Int) -> Bool {
+  strip = @paragraph.lines.get(line) else return false
+  strip.inks(x - (sheet.columns - strip.width) / 2, y - 2 * (@top + line * @paragraph.pitch()))
+}
+
+spec fn Block.inks(self, sheet: Sheet, x: Int, y: Int) -> Bool {
+  any line in 0..@paragraph.lines.size { @line_inks(line, sheet, x, y) }
+}
+
+// Whether any letter has a stroke at this pixel.
+pub spec fn Poster.inks(self, x: Int, y: Int) -> Bool {
+  any block in @blocks { block.inks(@sheet, x, y) }
+}
+
 // All of the lettering, without the border.
 pub fn Poster.picture(self) -> Bitmap {
+  // Each stroke is painted where the layout put it, and nothing else is.
+  claim result.width == @sheet.columns and result.rows == @rows()
+  claim result.shows((x, y) => @inks(x, y))
+
   var picture = Bitmap.new(@sheet.columns, @rows())
-  for block in @blocks {
+  for i, block in @blocks {
+    invariant picture.shows((x, y) => any k in 0..i { @blocks[k].inks(@sheet, x, y) })
+
+    spec earlier = picture
     for index, line in block.paragraph.lines {
+      invariant picture.adds_to(earlier, (x, y) => any k in 0..index {
+        block.line_inks(k, @sheet, x, y)
+      })
+
       line.paint(edit picture, @line_left(line), block.line_top(index))
     }
   }
 
   picture
+}
+
+// One letter of one line of one act.
+pub spec data LetterAt { act: Int, line: Int, letter: Int }
+
+pub spec fn Poster.letter_inks(self, at: LetterAt, x: Int, y: Int) -> Bool {
+  block = @blocks.get(at.act) else return false
+  strip = block.paragraph.lines.get(at.line) else return false
+  letter = strip.placed.get(at.letter) else return false
+  letter.inks(
+    x - (@sheet.columns - strip.width) / 2,
+    y - 2 * (block.top + at.line * block.paragraph.pitch()),
+  )
+}
+
+// The poster's ink is that of its letters.
+pub proof fn letters_are_inked(poster: Poster, at: LetterAt, x: Int, y: Int) {
+  require poster.letter_inks(at, x, y)
+  claim poster.inks(x, y)
+}
+
+// **No overwriting, anywhere on the poster.** If two letters have a stroke at the same pixel, they
+// are the same letter of the same line of the same act.
+pub proof fn no_pixel_is_shared(poster: Poster, first: LetterAt, second: LetterAt, x: Int, y: Int) {
+  require poster.letter_inks(first, x, y) and poster.letter_inks(second, x, y)
+  claim first == second
+}
+
+// **Clear of the border.** Every stroke is below the top row and above the bottom one, and has a
+// blank column between it and each side. That holds even if the names don't fit.
+pub proof fn ink_is_inside_the_border(poster: Poster, x: Int, y: Int) {
+  require poster.inks(x, y)
+  claim 2 <= x < poster.sheet.columns - 2 and y >= 2
+  claim if poster.rows() returns rows { y < 2 * (rows - 1) }
 }

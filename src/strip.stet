@@ -11,6 +11,11 @@ pub data Placed { left: Size, glyph: Glyph }
 
 pub fn Placed.right(self) -> Int { @left + @glyph.width }
 
+// Whether this letter has a stroke at this pixel of its strip.
+pub spec fn Placed.inks(self, x: Int, y: Int) -> Bool {
+  bitmap.any_covers(@glyph.runs, x - @left, y)
+}
+
 pub type Strip {
   pub readonly rows: Size,
   pub readonly gap: Gap,
@@ -174,10 +179,25 @@ fn fence_off(edit free_from: List<Size>, letter: Placed, gap: Gap) {
   }
 }
 
+pub spec fn Strip.inks(self, x: Int, y: Int) -> Bool {
+  any each in @placed { each.inks(x, y) }
+}
+
 // Paints the strip with its top left corner at this column and row of text.
 pub fn Strip.paint(self, edit picture: Bitmap, column: Int, row: Int) {
-  for each in @placed {
-    for run in each.glyph.runs {
+  claim picture.adds_to(old picture, (x, y) => @inks(x - column, y - 2 * row))
+
+  for i, each in @placed {
+    invariant picture.adds_to(old picture, (x, y) => any k in 0..i {
+      @placed[k].inks(x - column, y - 2 * row)
+    })
+
+    spec earlier = picture
+    for j, run in each.glyph.runs {
+      invariant picture.adds_to(earlier, (x, y) => any k in 0..j {
+        each.glyph.runs[k].covers(x - column - each.left, y - 2 * row)
+      })
+
       picture.fill(column + each.left + run.left, 2 * row + run.y, run.right - run.left, 1)
     }
   }

@@ -87,23 +87,24 @@ spec fn Bitmap.is_traced(self, runs: [Run], column: Int, row: Int) -> Bool {
   }
 }
 
-table cell(upper: Bool, lower: Bool) -> Char {
+table half_blocks(upper: Bool, lower: Bool) -> Char {
   false | false => ' '
   true  | false => '▀'
   false | true  => '▄'
   true  | true  => '█'
 }
 
+// The character that shows the two pixels at this column and row of text.
+pub fn Bitmap.cell(self, column: Size, row: Size) -> Char {
+  half_blocks(@pixels[2 * row][column], @pixels[2 * row + 1][column])
+}
+
 // The picture as rows of text, each of its full width.
 pub fn Bitmap.lines(self) -> List<Text> {
-  List.filled_by(@rows, row => {
-    var line = ""
-    for x in 0..@width {
-      line.push_char(cell(@pixels[2 * row][x], @pixels[2 * row + 1][x]))
-    }
-
-    line
-  })
+  List.filled_by(
+    @rows,
+    row => Text.from_chars(List.filled_by(@width, column => @cell(column, row))),
+  )
 }
 
 test "two rows of pixels make one row of text" {

@@ -1,9 +1,10 @@
-// The finished poster as rows of text. The screen shows these same rows.
-import unicode
+// The finished poster as rows of characters. The screen and the file are both made from `cells`.
 import ./poster { Misfit, Poster }
 
 // ASCII is for a printer or a program that has no block characters.
 pub type Ink = blocks | ascii
+
+const warning: List<Char> = " DOESN'T FIT".char_list()
 
 table in_ascii(char: Char) -> Char {
   '█'                      => '#'
@@ -23,38 +24,100 @@ pub fn advice(misfit: Misfit) -> Text {
   }
 }
 
-pub fn lines(poster: Poster, ink: Ink = :blocks) -> List<Text> {
-  rows = in_blocks(poster)
-  match ink {
-    :blocks => rows
-    :ascii => rows.map(row => row.char_list().map(char => "{in_ascii(char)}").join(""))
+pub fn cells(poster: Poster, ink: Ink) -> List<List<Char>> {
+  // A poster that fits is exactly the size of its sheet.
+  spec columns = poster.sheet.columns
+  spec rows = poster.rows()
+  claim result.size == rows and every row in result { row.size == columns }
+  claim if poster.fits() { result.size == poster.sheet.rows }
+
+  // **What's printed is what was laid out.** Inside the border, each character shows just the
+  // strokes that the layout has there.
+  claim every row in 1..rows - 1 {
+    every column in 1..columns - 1 {
+      result[row][column]
+        == mark(ink, poster.inks(column, 2 * row), poster.inks(column, 2 * row + 1))
+    }
   }
+
+  // **It says so.** The top border is a plain rule if the names fit, and has the warning if not.
+  claim if poster.fits() {
+    every column in 1..columns - 1 {
+      result[0][column] == if ink is :blocks { '═' } else { '=' }
+    }
+  } else {
+    has_warning(result[0])
+  }
+
+  grid = in_blocks(poster)
+  prove every at in 0..columns {
+    if has_warning_at(grid[0], at) { has_warning_at(grid[0].map(char => in_ascii(char)), at) }
+  }
+
+  match ink {
+    :blocks => grid
+    :ascii => grid.map(row => row.map(char => in_ascii(char)))
+  }
+}
+
+// What a reader takes each character of the lettering to mean.
+spec fn mark(ink: Ink, upper: Bool, lower: Bool) -> Char {
+  (both, top, bottom) = if ink is :blocks { ('█', '▀', '▄') } else { ('#', '"', 'm') }
+  if upper and lower { both } else if upper { top } else if lower { bottom } else { ' ' }
+}
+
+spec fn has_warning(row: [Char]) -> Bool {
+  any at in 0..row.size { has_warning_at(row, at) }
+}
+
+spec fn has_warning_at(row: [Char], at: Int) -> Bool {
+  0 <= at <= row.size - warning.size and every i, char in warning { row[at + i] == char }
+}
+
+pub fn lines(poster: Poster, ink: Ink = :blocks) -> List<Text> {
+  claim result.size == cells(poster, ink).size
+  claim every i, row in cells(poster, ink) {
+    utf8_chars(result[i]) == row.map(char => Int(u32(char)))
+  }
+
+  cells(poster, ink).map(row => Text.from_chars(row))
 }
 
 // The part of a poster that runs past the end of its sheet has a dotted border.
-fn in_blocks(poster: Poster) -> List<Text> {
-  span = poster.sheet.columns - 2
-  lettering = poster.picture().lines()
-  var rows: List<Text> = ["╔{unicode.center(notice(poster.misfit(), span), span, '═')}╗"]
-  for row in 1..lettering.size - 1 {
-    edge = if row < poster.sheet.rows - 1 { "║" } else { "┊" }
-    rows.push("{edge}{without_ends(lettering[row])}{edge}")
+fn in_blocks(poster: Poster) -> List<List<Char>> {
+  columns = poster.sheet.columns
+  picture = poster.picture()
+  List.filled_by(picture.rows, row => {
+    if row == 0 { return top_border(poster.misfit(), columns - 2) }
+    if row == picture.rows - 1 { return ['╚'] + List.filled(columns - 2, '═') + ['╝'] }
+    edge = if row < poster.sheet.rows - 1 { '║' } else { '┊' }
+    List.filled_by(columns, column => if column == 0 or column == columns - 1 {
+      edge
+    } else {
+      picture.cell(column, row)
+    })
+  })
+}
+
+fn top_border(misfit: Misfit?, span: Size) -> List<Char> {
+  require span > warning.size
+  claim result.size == span + 2
+  claim if misfit is none {
+    every at in 1..span + 1 { result[at] == '═' }
+  } else {
+    has_warning(result)
   }
 
-  rows.push("╚{"═".repeat(span)}╝")
-  rows
+  notice = if misfit is some(reason) { warning + details(reason, span - warning.size) } else { [] }
+  spare = span - notice.size
+  border =
+    ['╔'] + List.filled(spare / 2, '═') + notice + List.filled(spare - spare / 2, '═') + ['╗']
+  prove if misfit is not none { has_warning_at(border, 1 + spare / 2) }
+  border
 }
 
-// Lettering never reaches the border's columns, so each of those is a space.
-fn without_ends(line: Str) -> Str {
-  require line.starts_with(" ") and line.ends_with(" ")
-
-  line[1..line.size - 1]
-}
-
-// What's written in the top border.
-fn notice(misfit: Misfit?, span: Size) -> Text {
-  reason = misfit else return ""
-  full = " DOESN'T FIT: {advice(reason)} "
-  if full.size <= span { full } else { " DOESN'T FIT " }
+// What follows the warning, if there's room to say more.
+fn details(misfit: Misfit, room: Size) -> List<Char> {
+  full = ": {advice(misfit)} ".char_list()
+  if full.size <= room { full } else { [' '] }
 }

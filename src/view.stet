@@ -69,18 +69,18 @@ fn origin(length: Int, window: Int, focus: Int) -> Int {
 }
 
 fn draw_poster(edit pane: Frame, app: App, poster: Poster) {
-  lines = printout.lines(poster, app.ink)
+  grid = printout.cells(poster, app.ink)
   bar = caret.bar(poster, app.lineup.caret)
   left = origin(poster.sheet.columns, pane.columns, bar.column)
-  top = origin(lines.size, pane.rows, bar.top + bar.height / 2)
+  top = origin(grid.size, pane.rows, bar.top + bar.height / 2)
   border = if poster.misfit() is none {
     Style { dim: true }
   } else {
     Style { color: :red, bold: true }
   }
 
-  for row in max(-top, 0)..min(lines.size, pane.rows - top) {
-    cells = lines[row].char_list()
+  for row in max(-top, 0)..min(grid.size, pane.rows - top) {
+    cells = grid[row]
     act = poster.blocks.find_where(each => each.top <= row < each.bottom())
     ink = if act is some(at) {
       Style { color: color_of(poster.blocks[at].billing) }

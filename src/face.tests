@@ -30,6 +30,17 @@ test "capitals and digits reach from the top of their line to the bottom" {
   }
 }
 
+test "an accented letter stands on the same line, and takes the same rows" {
+  accent = each(Accent.all)
+  for face in all_faces() {
+    capitals = alphabet.spell("ABCDEFGHIJKLMNOPQRSTUVWXYZ").letters
+    for letter in capitals.map(each => Letter { ..each, accent }) + alphabet.spell("Ç").letters {
+      runs = face.glyph(letter).runs
+      expect runs[0].y <= 1 and runs[runs.size - 1].y == 2 * face.height - 1
+    }
+  }
+}
+
 test "symmetrical letters are symmetrical" {
   for face in all_faces() {
     for letter in alphabet.spell("AHMOTUVWXY8").letters {

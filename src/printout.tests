@@ -1,5 +1,8 @@
+import ./alphabet { Letter, Symbol }
+import ./bill { Act, Billing }
 import ./fixtures { AnyBill, AnySheet, act, acts_of, ink }
 import ./poster { Sheet, lay_out }
+import ./proofreader
 
 test "a small poster" {
   poster =
@@ -59,4 +62,81 @@ test "in ASCII, the same cells are inked" (bill: AnyBill, size: AnySheet) {
   expect plain.is_ascii()
   expect plain.chars.map(char => char == ' ')
     == lines(poster).join("\n").chars.map(char => char == ' ')
+}
+
+test "the border is whole, and dotted past the end of the sheet" (bill: AnyBill, size: AnySheet) {
+  rows = lines(lay_out(acts_of(bill), size.sheet())).map(line => line.char_list())
+  for index, row in rows {
+    ends = if index == 0 {
+      "╔╗"
+    } else if index == rows.size - 1 {
+      "╚╝"
+    } else if index < size.rows - 1 {
+      "║║"
+    } else {
+      "┊┊"
+    }
+
+    expect "{row[0]}{row[size.columns - 1]}" == ends
+  }
+
+  expect rows[rows.size - 1].count(char => char == '═') == size.columns - 2
+}
+
+// Checks the rules of SPEC.md on the printed text. Each letter has to be in one piece, and as tall
+// as its line, so these names have only capitals, digits and spaces.
+fn proofread(acts: [Act], sheet: Sheet, ink: Ink) {
+  blots = proofreader.blots(lines(lay_out(acts, sheet), ink))
+  var next = 0, heights = Set<(Billing, Int)>()
+  for each in acts {
+    for index, letter in each.name.filter(letter => not letter.is_space()) {
+      blot = blots[next]
+      expect blot.is_letter(letter)
+      if index == 0 and next > 0 {
+        expect blot.top > blots[next - 1].top + blots[next - 1].height
+      }
+
+      heights.add((each.billing, blot.height))
+      next += 1
+    }
+  }
+
+  expect next == blots.size
+  for (billing, height) in heights {
+    for (other, other_height) in heights {
+      if billing == other { expect height == other_height }
+      if billing is :headliner or other is :support { expect height >= other_height }
+    }
+  }
+}
+
+type Capital = Symbol where it.char is 'A'..='Z' | '0'..='9' | 'Æ' | 'Ø'
+type PlainWord = List<Capital> where 1 <= it.size <= 7
+type PlainWords = List<PlainWord> where 1 <= it.size <= 3
+type PlainBill = List<(PlainWords, Billing)> where it.size <= 8
+
+test "a printed poster reads as its names, in letters whose heights follow the billing" (
+  bill: PlainBill,
+  size: AnySheet,
+  ink: Ink,
+) {
+  acts = bill.map(((words, billing)) => Act {
+    name: words.flat_map(
+      word => word.map(symbol => Letter { symbol }) + [Letter { symbol: :space }]
+    ),
+    billing,
+  })
+
+  proofread(acts, size.sheet(), ink)
+}
+
+test "and so it does however a long, a middling and a short name are billed" {
+  acts = [
+    act("The Wedding Present", each(Billing.all)),
+    act("Stereolab", each(Billing.all)),
+    act("U2", each(Billing.all)),
+  ]
+
+  (columns, rows) = each((80, 22), (80, 60), (110, 42), (60, 24), (24, 9))
+  proofread(acts, Sheet { columns, rows }, :blocks)
 }

@@ -4,7 +4,7 @@ import ./bill { Act }
 import ./caret
 import ./layout_cache { LayoutCache }
 import ./lineup { Lineup }
-import ./poster { Poster, Sheet, min_columns, min_rows }
+import ./poster { Poster, Sheet, lay_out, min_columns, min_rows }
 import ./printout { Ink }
 
 const line_ends = ascii_set("\r\n")
@@ -89,10 +89,16 @@ spec fn spelled(lines: [Str]) -> [alphabet.Letter] {
 }
 
 // `window` is the columns and rows that the screen has for the poster.
-pub fn App.poster(edit self, window: (Int, Int)) -> Frozen<Poster> {
+pub fn App.sheet(self, window: (Int, Int)) -> Sheet {
   (columns, rows) = @paper.size else window
-  sheet = Sheet { columns: max(columns, min_columns), rows: max(rows, min_rows) }
-  @layouts.poster(@lineup.acts, sheet)
+  Sheet { columns: max(columns, min_columns), rows: max(rows, min_rows) }
+}
+
+pub fn App.poster(edit self, window: (Int, Int)) -> Frozen<Poster> {
+  claim result == lay_out(@lineup.acts, @sheet(window))
+  claim identical(self, App { ..old self, layouts: @layouts })
+
+  @layouts.poster(@lineup.acts, @sheet(window))
 }
 
 pub fn App.change_line(edit self, step: Int, window: (Int, Int)) {

@@ -11,6 +11,17 @@ pub fn handle(edit app: App, event: Event, window: (Int, Int), path: Path) -> Bo
     app.named_acts() == (old app).named_acts()
   }
 
+  // Only a yes to the question about replacing the file gives permission to.
+  claim before saving.save(_, target, size, may_replace) {
+    target == path
+      and size == window
+      and if may_replace {
+        (old app).question is some(:replace_file(_)) and event is :key(:char('y' | 'Y'), :plain)
+      } else {
+        true
+      }
+  }
+
   if app.question is some(question) { return answer(edit app, question, event, window, path) }
   if event is :key(_, _) | :paste(_) { app.message.clear() }
   match event {

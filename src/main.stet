@@ -8,7 +8,13 @@ import terminal
 import extra/term_ui as ui
 import ./alphabet
 import ./app { App }
+import ./keys
+import ./saving
 import ./view
+
+// Nothing but a key can save, and nothing but a save can touch a file.
+claim never uses files except [saving.save]
+claim never uses saving.save except [keys.handle]
 
 // Makes a gig poster in giant letters, and saves it as plain text in FILE, or else in poster.txt.
 data Options { file: cli.File? }

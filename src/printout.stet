@@ -83,6 +83,9 @@ pub fn lines(poster: Poster, ink: Ink = :blocks) -> List<Text> {
   cells(poster, ink).map(row => Text.from_chars(row))
 }
 
+// What's saved in a file.
+pub fn text(poster: Poster, ink: Ink) -> Text { lines(poster, ink).join("\n") + "\n" }
+
 // The part of a poster that runs past the end of its sheet has a dotted border.
 fn in_blocks(poster: Poster) -> List<List<Char>> {
   columns = poster.sheet.columns

@@ -1,6 +1,7 @@
 // Saves the poster as plain text.
 import io
 import ./app { App }
+import ./poster { lay_out }
 import ./printout
 
 type Occupied {}
@@ -9,6 +10,23 @@ pub type Outcome = saved | not_saved | needs_permission
 
 // `may_replace` is the organizer's permission to save over something that this run didn't write.
 pub fn save(edit app: App, path: Path, window: (Int, Int), may_replace: Bool) -> Outcome {
+  // What's written is the poster of the acts, the paper and the ink that the editor is left with.
+  claim every write(_, _, text, _) returned _ {
+    text == printout.text(lay_out(app.lineup.acts, app.sheet(window)), app.ink)
+      and app.saved is some(saved)
+      and saved.text == text
+  }
+
+  claim before write(writer, target, _, is_allowed) {
+    target == path and is_allowed == may_replace and writer.saved == (old app).saved
+  }
+
+  claim never uses files except [write]
+
+  // Nothing is reported or recorded as saved unless it was written.
+  claim (result is :saved) == write returned _
+  claim result is :saved or app.saved == (old app).saved
+
   if app.named_acts().is_empty() {
     app.message = "There's nothing to save yet."
     return :not_saved
@@ -17,14 +35,8 @@ pub fn save(edit app: App, path: Path, window: (Int, Int), may_replace: Bool) ->
   // This changes the screen too, so that it shows just what's saved.
   app.lineup.drop_blank_acts()
   poster = app.poster(window)
-  text = printout.lines(poster, app.ink).join("\n") + "\n"
-  io.update(path, had => {
-    if had is some(contents) and not may_replace and not app.has_written(contents) {
-      fail Occupied {}
-    }
-
-    copy text.bytes
-  }) catch e {
+  text = printout.text(poster, app.ink)
+  write(app, path, text, may_replace) catch e {
     match e {
       Occupied(_) => return :needs_permission
       io.Error(problem) => app.message = "Not saved: {problem.unquoted()}"
@@ -37,4 +49,24 @@ pub fn save(edit app: App, path: Path, window: (Int, Int), may_replace: Bool) ->
   warning = if poster.misfit() is none { "" } else { ", but the names don't fit the sheet" }
   app.message = "Saved as {path.display()}{warning}."
   :saved
+}
+
+fn write(app: App, path: Path, text: Str, may_replace: Bool) {
+  claim never uses files except [io.update]
+  claim io.update.calls.size <= 1 and succeeds == io.update returned _
+  claim before io.update(target, _, _, _) { target == path }
+
+  io.update(path, had => {
+    // **Never replaced without asking.** Unless she has agreed, the file is only written if it's
+    // missing, or holds just what this run last wrote.
+    claim succeeds
+      == (may_replace or had is none or (app.saved is some(saved) and had == saved.text.bytes))
+    claim if succeeds { result == text.bytes }
+
+    if had is some(contents) and not may_replace and not app.has_written(contents) {
+      fail Occupied {}
+    }
+
+    copy text.bytes
+  })
 }

@@ -1,0 +1,61 @@
+import sim
+import system { FakeDisk }
+import tasks
+
+with Fs, Disk, FileInfo, FileControl = FakeDisk.new()
+
+const window = (30, 8)
+
+fn editor_with(name: Str) -> App {
+  var app = App {}
+  app.type_text(name)
+  app
+}
+
+fn poster_of(name: Str) -> Text {
+  app = editor_with(name)
+  printout.text(lay_out(app.lineup.acts, app.sheet(window)), app.ink)
+}
+
+fn on_disk() -> Text? { Fs.files.get("poster.txt").map(bytes => bytes.utf8_lossy()) }
+
+test "a file that this run didn't write isn't replaced, even if it's empty or is a poster" {
+  other = each("", "\n", poster_of("Ivy"))
+  Fs.files["poster.txt"] = copy other.bytes
+  var app = editor_with("Low")
+  expect save(edit app, "poster.txt", window, may_replace: false) is :needs_permission
+  expect on_disk() == other and app.has_unsaved_work()
+}
+
+test "permission to replace a file lasts for one save" {
+  var app = editor_with("Low")
+  Fs.files["poster.txt"] = copy "last month".bytes
+  expect save(edit app, "poster.txt", window, may_replace: true) is :saved
+  Fs.files["poster.txt"] = copy "last month".bytes
+  expect save(edit app, "poster.txt", window, may_replace: false) is :needs_permission
+}
+
+test "when three editors save to a new file at once, one does and the others ask" {
+  names: List<Text> = ["Low", "Ivy", "U2"]
+  outcomes = simulate(only: [], () => tasks.map(names, name => {
+    var app = editor_with(name)
+    save(edit app, "poster.txt", window, may_replace: false)
+  }))
+
+  expect outcomes.count(outcome => outcome is :needs_permission) == 2
+  expect outcomes.find(:saved) is some(winner) and on_disk() == poster_of(names[winner])
+}
+
+test "whatever fails, the file has one whole poster, and it's the new one if that's reported" {
+  var app = editor_with("Low")
+  expect save(edit app, "poster.txt", window, may_replace: false) is :saved
+  app.type_text("er")
+  outcome = simulate(() => save(edit app, "poster.txt", window, may_replace: false))
+  Disk.restart(Sim.below(9))
+  if outcome is :saved {
+    expect on_disk() == poster_of("Lower") and not app.has_unsaved_work()
+  } else {
+    expect on_disk() == poster_of("Low") or on_disk() == poster_of("Lower")
+    expect app.has_unsaved_work() and app.message.starts_with("Not saved")
+  }
+}

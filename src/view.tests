@@ -1,7 +1,11 @@
 // A Session runs the view with no terminal.
 
 import system { FakeDisk }
-import ./fixtures { ink }
+import ./alphabet
+import ./app { Paper }
+import ./fixtures { AnyBill, act, acts_of, ink }
+import ./bill { Act }
+import ./printout { Ink }
 import ./saving
 
 with Fs, Disk, FileInfo, FileControl = FakeDisk.new()
@@ -84,6 +88,115 @@ test "the saved poster is the one on the screen, without the caret and the billi
   shown = screen.lines()[..12].join("\n").replace("┃", " ").replace("H", "║").replace("S", "║")
   expect saved_poster() == shown + "\n"
   expect screen.contains("Saved as poster.txt.")
+}
+
+fn editor_with(acts: [Act], paper: Paper, ink: Ink) -> App {
+  var app = App { paper, ink }
+  for index, each in acts {
+    if index > 0 { app.lineup.split_act() }
+    app.lineup.insert(each.name)
+    while app.lineup.current().billing != each.billing { app.lineup.cycle_billing(1) }
+  }
+
+  app
+}
+
+fn render(edit session: ui.Session, edit app: App) -> Text {
+  session
+    .render((edit provider) => with ui.View = edit provider { show(edit app, "poster.txt") })
+    .text()
+}
+
+// Whether each cell of the window has the file's character, if the file's top left corner is at
+// this column and row. Only the caret may stand on a blank, and a billing's initial on the border.
+fn is_view_of(window: [List<Char>], file: [List<Char>], edge: Int, top: Int) -> Bool {
+  for y, row in window {
+    for x, shown in row {
+      saved = file.get(y - top)?.get(x - edge) else ' '
+      is_initial = x == edge and saved is '║' | '┊' | '|' | ':' and shown is 'H' | 'E' | 'S'
+      if not (shown == saved or is_initial or (shown == '┃' and saved == ' ')) { return false }
+    }
+  }
+
+  true
+}
+
+// The places where a poster's edge may be. It's centered if it fits, and otherwise fills the
+// window.
+fn edges(length: Int, window: Int) -> List<Int> {
+  if length <= window {
+    [(window - length) / 2]
+  } else {
+    List.filled_by(length - window + 1, i => -i)
+  }
+}
+
+fn expect_file_on_screen(screen: Str, size: (Int, Int)) {
+  (columns, rows) = (size.0, size.1 - 2)
+  file = saved_poster().lines().map(line => line.char_list())
+  expect saved_poster().ends_with("\n") and file.all(row => row.size == file[0].size)
+
+  lines = screen.lines()
+  window = List.filled_by(rows, y => (lines.get(y) else "").pad_end(columns).char_list())
+  expect edges(file.size, rows)
+    .any(top => edges(file[0].size, columns).any(edge => is_view_of(window, file, edge, top)))
+}
+
+fn expect_save_to_match_screen(
+  acts: [Act],
+  paper: Paper,
+  ink: Ink,
+  size: (Int, Int),
+  moves_up: Size,
+) {
+  var app = editor_with(acts, paper, ink), session = ui.Session.new(size)
+  session.send_keys("{up.repeat(moves_up)}\x13")
+  screen = render(edit session, edit app)
+  named = acts.filter(each => not alphabet.plain_text(each.name).is_blank())
+  if named.is_empty() {
+    expect Fs.files.is_empty()
+    return
+  }
+
+  expect app.lineup.acts == named and not app.has_unsaved_work()
+  expect saved_poster().is_ascii() == (ink is :ascii)
+  expect_file_on_screen(screen, size)
+}
+
+type WindowColumns = Int where 10 <= it <= 120
+type WindowRows = Int where 4 <= it <= 48
+type Moves = Int where 0 <= it <= 3
+
+test "and so it is for any bill, paper, ink and window, wherever it has scrolled to" (
+  bill: AnyBill,
+  paper: Paper,
+  ink: Ink,
+  columns: WindowColumns,
+  rows: WindowRows,
+  moves_up: Moves,
+) {
+  expect_save_to_match_screen(acts_of(bill), paper, ink, (columns, rows), moves_up)
+}
+
+test "and on every paper in each ink, in a window that shows all of it" {
+  acts = [
+    act("Motörhead", :headliner),
+    act(" ", :equal),
+    act("Sleater-Kinney", :equal),
+    act(each("Ivy", "H".repeat(30)), :support),
+  ]
+  expect_save_to_match_screen(acts, each(Paper.all), each(Ink.all), (112, 64), 0)
+}
+
+test "if the window is resized while she's asked about replacing, the new poster is saved" {
+  Fs.files["poster.txt"] = copy "last month".bytes
+  var app = App {}, session = ui.Session.new((80, 24))
+  session.send_keys("Low\x13")
+  expect render(edit session, edit app).contains("Replace what's already in poster.txt?")
+  session.resize((50, 16))
+  session.send_keys("y")
+  expect_file_on_screen(render(edit session, edit app), (50, 16))
+  expect saved_poster().lines().size == 14
 }
 
 test "a poster that doesn't fit is saved whole, and says so" {

@@ -35,6 +35,8 @@ fn main() {
   terminal.add("\x13".bytes)
   wait_for(terminal, edit screen, "Saved as poster.txt")
   if not io.read_text("poster.txt").contains("██████") { panic("the poster isn't in its file") }
+  shown = screen.frame(0).text().replace("┃", " ").replace("H", "║")
+  if not shown.starts_with(io.read_text("poster.txt")) { panic("the file isn't what's shown") }
 
   // A whole festival is pasted in, and all of it is saved.
   terminal.add("\x1b[200~{"\nHi Hi Hi Hi".repeat(2000)}\x1b[201~\x13".bytes)

@@ -78,6 +78,8 @@ fn answer(edit app: App, question: Question, event: Event, window: (Int, Int), p
 }
 
 fn save(edit app: App, window: (Int, Int), path: Path, may_replace: Bool, then_quit: Bool) {
+  claim app.named_acts() == (old app).named_acts()
+
   match saving.save(edit app, path, window, may_replace) {
     :saved => if then_quit { ui.quit() }
     :needs_permission => app.question = :replace_file(then_quit)

@@ -27,6 +27,9 @@ pub fn save(edit app: App, path: Path, window: (Int, Int), may_replace: Bool) ->
   claim (result is :saved) == write returned _
   claim result is :saved or app.saved == (old app).saved
 
+  // Whatever happens, every act that has a name keeps it, and its billing and its place.
+  claim app.named_acts() == (old app).named_acts()
+
   if app.named_acts().is_empty() {
     app.message = "There's nothing to save yet."
     return :not_saved

@@ -38,8 +38,6 @@ pub fn Bitmap.fill(edit self, left: Int, top: Int, width: Int, height: Int) {
   claim @adds_to(old self, (x, y) => left <= x < left + width and top <= y < top + height)
 
   for row in top..top + height {
-    invariant @adds_to(old self, (x, y) => left <= x < left + width and top <= y < row)
-
     spec earlier = self
     for column in left..left + width {
       invariant @adds_to(earlier, (x, y) => left <= x < column and y == row)
@@ -55,6 +53,7 @@ pub fn Bitmap.runs(self) -> List<Run> {
 
   var runs = List<Run>()
   for y, row in @pixels {
+    // The rows above are done. In this one, the ink from `left` on is waiting for its run to end.
     invariant @is_traced(runs, 0, y)
 
     var left = 0

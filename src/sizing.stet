@@ -49,12 +49,9 @@ pub fn choose(acts: [Act], columns: Int, rows: Int) -> Heights {
   equals = options(acts, :equal, columns, budget)
   supports = options(acts, :support, columns, budget)
   for top in headliners {
-    invariant best.headliner == shortest or best.fit(acts, columns, rows)
-
     for middle in equals {
-      invariant best.headliner == shortest or best.fit(acts, columns, rows)
-
       for bottom in supports {
+        // Only heights that fit ever replace the shortest.
         invariant best.headliner == shortest or best.fit(acts, columns, rows)
 
         if not (top.height >= middle.height >= bottom.height) { continue }
@@ -96,9 +93,7 @@ fn rows_needed(acts: [Act], height: Height, columns: Int, budget: Int) -> Int? {
   claim if result is some(rows) { needs(acts, height, columns, rows) }
 
   var rows = 0
-  for i, act in acts {
-    invariant needs(acts[..i], height, columns, rows)
-
+  for act in acts {
     rows += (try rows_for(act, height, columns)) + rows_between_acts
     if rows > budget { return none }
   }

@@ -105,6 +105,8 @@ pub proof fn part_is_no_wider(piece: Strip, whole: Strip, offset: Size) {
   require every i, each in piece.placed { each.glyph == whole.placed[offset + i].glyph }
   claim piece.width <= whole.width
 
+  // By induction, no letter is farther right in the piece, since what stops it there is in the
+  // whole line too.
   prove every i in 0..piece.placed.size {
     piece.placed[i].left <= whole.placed[offset + i].left
   } by {
@@ -116,12 +118,6 @@ pub proof fn part_is_no_wider(piece: Strip, whole: Strip, offset: Size) {
       prove keeps_gap(whole.placed[offset + k], whole.placed[offset + i], whole.gap)
       prove piece.placed[k].left <= whole.placed[offset + k].left
     }
-
-    prove if i > 0 {
-      piece.placed[i - 1].left <= whole.placed[offset + i - 1].left
-    }
-
-    prove tuck_limit(piece.placed, i, piece.gap) <= tuck_limit(whole.placed, offset + i, whole.gap)
   }
 }
 
@@ -187,11 +183,7 @@ pub spec fn Strip.inks(self, x: Int, y: Int) -> Bool {
 pub fn Strip.paint(self, edit picture: Bitmap, column: Int, row: Int) {
   claim picture.adds_to(old picture, (x, y) => @inks(x - column, y - 2 * row))
 
-  for i, each in @placed {
-    invariant picture.adds_to(old picture, (x, y) => any k in 0..i {
-      @placed[k].inks(x - column, y - 2 * row)
-    })
-
+  for each in @placed {
     spec earlier = picture
     for j, run in each.glyph.runs {
       invariant picture.adds_to(earlier, (x, y) => any k in 0..j {

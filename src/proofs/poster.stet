@@ -41,15 +41,6 @@ proof fn large_letters_leave_room(
   claim if heights.fit(acts, sheet.columns - 4, sheet.rows - 2) {
     leave_room(paragraphs, rows, sheet)
   }
-
-  if heights.fit(acts, sheet.columns - 4, sheet.rows - 2) {
-    within_allowance(
-      rows,
-      acts.map(
-        act => Int(sizing.rows_for(act, heights.of(act.billing), sheet.columns - 4) else 0) + 1
-      ),
-    )
-  }
 }
 
 proof fn small_letters_leave_room(
@@ -76,16 +67,5 @@ proof fn small_letters_leave_room(
       faces[i] == face.smallest
         and paragraph.can_end_at(breaks[i], acts[i].name, faces[i], sheet.columns - 4)
     }
-
-    prove every i in 0..acts.size {
-      rows[i] <= 3 * breaks[i].size and not paragraphs[i].is_wider_than(sheet.columns - 4)
-    }
-
-    within_allowance(rows, breaks.map(ends => 3 * ends.size + 1))
   }
-}
-
-proof fn within_allowance(rows: [Size], allowance: [Int]) {
-  require rows.size == allowance.size and every i in 0..rows.size { rows[i] + 1 <= allowance[i] }
-  claim rows.sum() + rows.size <= allowance.sum()
 }

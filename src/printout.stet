@@ -84,7 +84,13 @@ pub fn lines(poster: Poster, ink: Ink = :blocks) -> List<Text> {
 }
 
 // What's saved in a file.
-pub fn text(poster: Poster, ink: Ink) -> Text { lines(poster, ink).join("\n") + "\n" }
+pub fn text(poster: Poster, ink: Ink) -> Text {
+  claim result.bytes == lines(poster, ink).flat_map(line => line.bytes + ['\n'])
+
+  var whole = ""
+  for line in lines(poster, ink) { whole.add("{line}\n") }
+  whole
+}
 
 // The part of a poster that runs past the end of its sheet has a dotted border.
 fn in_blocks(poster: Poster) -> List<List<Char>> {

@@ -1,4 +1,4 @@
-import ./fixtures { act }
+import ./fixtures { Columns, Pieces, Rows, act, name_of }
 
 fn heights_of(acts: [Act], columns: Int, rows: Int) -> List<Int> {
   heights = choose(acts, columns, rows)
@@ -30,4 +30,26 @@ test "billings share a height only when nothing else fits" {
   expect heights_of(acts, 76, 14) == [5, 4, 3]
   expect heights_of(acts, 76, 13) == [5, 3, 3]
   expect heights_of(acts, 76, 11) == [3, 3, 3]
+}
+
+fn fits_at(acts: [Act], heights: [Height], columns: Int, rows: Int) -> Bool {
+  letterings = List.filled_by(acts.size, i => condensed(acts[i], heights[i], columns))
+  not letterings.any(each => each.is_wider_than(columns))
+    and letterings.sum(each => each.rows()) + acts.size - 1 <= rows
+}
+
+test "a headliner is taller than its support whenever it can be" (
+  top: Pieces,
+  bottom: Pieces,
+  columns: Columns,
+  rows: Rows,
+) {
+  acts = [
+    Act { name: name_of(top), billing: :headliner },
+    Act { name: name_of(bottom), billing: :support },
+  ]
+  heights = heights_of(acts, columns - 4, rows)
+  for taller in shortest + 1..=tallest {
+    if fits_at(acts, [taller, shortest], columns - 4, rows) { expect heights[0] > heights[1] }
+  }
 }

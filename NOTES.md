@@ -21,20 +21,25 @@
 - Each act starts on a line of its own, in the order typed, whatever its billing.
 - A short name is set in wider letters, but no wider than those of an act billed above it, unless
   its height comes in nothing narrower.
-- A line breaks after a space, or after a hyphen with three letters on each side of it.
+- A line breaks after a space, or after a hyphen with three letters, digits or marks on each side.
 - When the names don't fit, all are set in the smallest letters, the top border says DOESN'T FIT,
   and the poster runs on past its sheet. A word that's too wide is chopped across lines, and counts
   as not fitting. Such a poster can still be saved, notice and all.
 - The alphabet has capitals, digits, common punctuation, Æ, Ç, Ø and seven accents (ÀÁÂÃÄÅŠ). An
-  accented letter is squashed so that it and its accent are as tall as the rest. Any other character
-  is refused, and named in the status line.
+  accented letter is squashed so that it and its accent take the same rows of text as the rest,
+  though the accent may use the half row that's blank above them. Any other character is refused,
+  and named in the status line.
 - The first act is a headliner. A new act is billed like the one before it, except that support
-  follows a headliner. Two names that are joined take the first one's billing.
-- Each line of a paste is an act, and empty lines are skipped.
+  follows a headliner. A whole name that Enter pushes down keeps its billing. Two names that are
+  joined take the first one's billing, unless only the second has any letters.
+- Each line of a paste is an act, and empty lines are skipped. The first line carries on from what's
+  before the caret, and the last runs into what's after it, even if the paste ends with a line break.
 - Saving removes acts with no name, from the screen too. The caret, the colors and the H, E and S in
   the border aren't saved.
 - A saved poster can't be opened again for editing. Saving asks first if the file holds anything but
   what this run last wrote.
+- Changing a name, a billing, the order, the paper or the ink is unsaved work. Resizing the window
+  isn't, though it may change the poster on the screen.
 - Ctrl-C or a signal quits without saving, and prints any unsaved names, which can be pasted back.
 - On the window's paper, the poster follows the window's size, down to 16 columns by 5 rows. A
   poster that's larger than the window scrolls with the caret.

@@ -46,22 +46,58 @@ In an 80 by 24 terminal, type `Lava Lamps`, Enter, `The Kettles` and Ctrl-S, and
 | Esc, Ctrl-Q | Quits, and offers to save first |
 
 ## What's proved
-These hold for the layout of any acts on any sheet.
+These hold for any acts, on any sheet, in either ink.
 
+**The layout**
 - Acts with the same billing get lines of the same height. No act is taller than a headliner, or
-  shorter than support.
-- No two letters on a line share a pixel, or even touch. No two lines share a row.
-- Each act's lines hold every letter of its name, in order, even when the names don't fit.
-- The layout is reported to fit exactly when no word is chopped and every line is inside the border.
+  shorter than support. That the letters fill their lines is only tested.
+- Each act's lines hold every letter of its name, in order and in one face, even when the names
+  don't fit.
+- Each letter slides as close to those before it as the gap between their outlines allows, and by no
+  more than half of the narrower letter. No two letters on a line touch.
+- No pixel of the poster belongs to two letters, and no stroke is on the border or in the column
+  beside it, even when the names don't fit.
+- If the names can be made to fit in the smallest letters, by any breaks at spaces and hyphens, then
+  the poster fits. If it doesn't, they're all in the smallest letters.
 - The layout that's kept between keys is never out of date.
 
-## What's only tested
-- The shapes of the letters, and that capitals fill the height of their line.
-- That the sizes and line breaks are good ones, and that names which fit in the smallest letters are
-  never said not to fit.
-- Turning the layout into text: painting all of each letter, the border, and the words DOESN'T FIT.
-- Editing, the caret and the screen.
-- Saving: that the file matches the screen, and that another file isn't replaced without asking.
+**The printed poster**
+- Inside the border, each character shows just the strokes that the layout has there.
+- The top border has the warning exactly when a word is chopped or a line is past the end of the
+  sheet. Otherwise no word is chopped, and the poster is the size of its sheet.
 
-Indexes and arithmetic are checked at run time. If a check fails while a key is being handled, that
-key is undone and the editor carries on.
+**Editing**
+- Typing and pasting add their letters at the caret, and keep every other letter. Turning typed
+  characters into letters, and where a paste starts a new act, are only tested.
+- Splitting a name loses no letter. Backspace and Delete remove one letter, or join two names and
+  lose none. None of these edits, nor changing an act's billing, changes any other act.
+- Moving the caret, changing the paper or the ink, answering a question and saving keep every named
+  act, with its billing and in its order. Moving an act only reorders the acts.
+
+**Saving**
+- Nothing but a save touches a file, and it's only reported as done if the write succeeded.
+- What's written is every row of the printed poster, for the current acts, paper and ink.
+- A file is only replaced if it holds just what this run last wrote, or she has just said yes to
+  replacing it. This relies on the standard library's `io.update`, which can miss a change that
+  another program makes in the instant before the new file takes its place.
+
+## What's only tested
+- The shapes of the letters, and that capitals, digits and accented letters fill the height of their
+  line. Every face is tried.
+- The billing rules on the letters of a finished poster. A proofreader that knows only the alphabet
+  reads generated posters from their text, and measures each letter.
+- That the sizes are good ones, and the lines even.
+- The rest of the border, and the wording of the warning.
+- Which key makes which edit, and the billing that Tab or Enter gives. These are compared with a
+  plain editor.
+- The caret and the screen. So "the saved poster is the one on the screen" is proved as far as the
+  characters that both are made from, and tested from there: the file is compared with the screen,
+  cell by cell, for generated bills and windows, on every paper and in each ink.
+- That a failing disk or a power cut leaves one whole poster, and that she's asked before quitting
+  with unsaved work.
+
+## What's checked at run time
+Indexes and arithmetic are, and so is the limit of five columns on a letter in the smallest size,
+which the proof about the border relies on. The proofs are about calls that return, and don't show
+that these checks pass. If one fails while a key is being handled, that key is undone and the editor
+carries on.

@@ -32,6 +32,15 @@ test "each line of a paste is an act" {
   expect screen_after("hi\x1b[200~\nho\x1b[201~") == screen_after("hi\nho")
 }
 
+test "names that are pasted above the headliner don't run into it, or take its billing" {
+  expect screen_after("Low\x1b[H\x1b[200~Ivy\nU2\n\x1b[201~")
+    == screen_after("Ivy\rU2\rLow\t\x1b[H")
+}
+
+test "a word processor's line break starts an act too" {
+  expect screen_after("\x1b[200~hi{each("\x0b", "\u{2028}")}ho\x1b[201~") == screen_after("hi\rho")
+}
+
 test "Tab and Shift-Tab change the billing" {
   expect screen_after("hi\rho\t") != screen_after("hi\rho")
   expect screen_after("hi\rho\t\x1b[Z") == screen_after("hi\rho")

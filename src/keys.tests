@@ -155,6 +155,44 @@ test "and so they do for any two keys, from the middle of a bill" {
   expect_same_as_model(start + [each(Key.all), each(Key.all)])
 }
 
+// Unicode's line breaks, and the pair that Windows uses.
+const line_breaks: List<Text> = [
+  "\n",
+  "\r",
+  "\r\n",
+  "\x0b",
+  "\x0c",
+  "\u{85}",
+  "\u{2028}",
+  "\u{2029}",
+]
+
+type LineBreak = Int where 0 <= it < line_breaks.size
+type Pasted = letter | line_break(LineBreak)
+type Place = Int where 0 <= it <= 3
+
+test "a paste leaves the names that it would in a plain text, one to a line" (
+  pieces: List<Pasted>,
+  at: Place,
+  billing: Billing,
+) {
+  var app = App {}, pasted = "", plain: Text = "LOW"[..at]
+  app.type_text("Low")
+  while app.lineup.current().billing != billing { app.lineup.cycle_billing(1) }
+  for piece in pieces {
+    pasted.add(if piece is :line_break(kind) { line_breaks[kind] } else { "x" })
+    plain.add(if piece is :letter { "X" } else { "\n" })
+  }
+
+  press(edit app, "\x1b[H{Key.right.bytes.repeat(at)}\x1b[200~{pasted}\x1b[201~")
+  plain.add("LOW"[at..])
+  acts = app.named_acts()
+  expect acts.map(act => alphabet.plain_text(act.name)).join(" ") == plain.words().list().join(" ")
+
+  // A name that's still whole has its billing.
+  expect acts.all(act => alphabet.plain_text(act.name) != "LOW" or act.billing == billing)
+}
+
 test "Down and Up go between acts, and change none" {
   var app = App {}
   press(edit app, "Low\rIvy\x1b[A")

@@ -33,7 +33,7 @@
   follows a headliner. A whole name that Enter pushes down keeps its billing. Two names that are
   joined take the first one's billing, unless only the second has any letters.
 - Each line of a paste is an act, and empty lines are skipped. The first line carries on from what's
-  before the caret, and the last runs into what's after it, even if the paste ends in a line break.
+  before the caret, and the last runs into what's after it, unless the paste ends in a line break.
 - Saving removes acts with no name, from the screen too. The caret, the colors and the H, E and S in
   the border aren't saved.
 - A saved poster can't be opened again for editing. Saving asks first if the file holds anything but

@@ -1,4 +1,5 @@
 // The state of the editor. This module knows nothing about the screen.
+import unicode
 import ./alphabet
 import ./bill { Act }
 import ./caret
@@ -6,8 +7,6 @@ import ./layout_cache { LayoutCache }
 import ./lineup { Lineup }
 import ./poster { Poster, Sheet, lay_out, min_columns, min_rows }
 import ./printout { Ink }
-
-const line_ends = ascii_set("\r\n")
 
 // The sheets to choose from, in columns and rows. The two pages suit A4 or Letter paper in 10-point
 // type, and the note is for pasting into a message.
@@ -57,15 +56,39 @@ pub fn App.has_unsaved_work(self) -> Bool {
 pub fn App.type_text(edit self, text: Str) {
   // All that can be spelled goes in at the caret, in order, and every other letter stays.
   spec was = old @lineup
-  claim @lineup.letters_before() == was.letters_before() + spelled(text.split_in(line_ends))
+  claim @lineup.letters_before() == was.letters_before() + spelled(lines_of(text))
   claim @lineup.tail() == was.tail()
 
   // The other acts are left alone, and the caret's act keeps its billing.
   claim @lineup.acts[..was.caret.act] == was.above() and @lineup.below() == was.below()
   claim @lineup.acts[was.caret.act].billing == was.billing()
 
+  // A line break at the end parts the paste from what's after the caret. That's pushed down first,
+  // so that a whole name keeps its billing.
+  lines = lines_of(text)
+  pushes_down = lines.size > 1 and lines[lines.size - 1].is_empty() and not @lineup.is_at_end()
+  if pushes_down {
+    @lineup.split_act()
+    @lineup.go_left()
+  }
+
+  @type_lines(lines)
+  if pushes_down { @lineup.go_right() }
+}
+
+// Word processors end a line with more than CR and LF.
+fn lines_of(text: Str) -> List<Str> {
+  unicode.split_where(text, char => char is '\n'..='\r' | '\u{85}' | '\u{2028}' | '\u{2029}')
+}
+
+fn App.type_lines(edit self, lines: [Str]) {
+  spec was = old @lineup
+  claim @lineup.letters_before() == was.letters_before() + spelled(lines)
+  claim @lineup.tail() == was.tail() and @lineup.caret.act >= was.caret.act
+  claim @lineup.acts[..was.caret.act] == was.above() and @lineup.below() == was.below()
+  claim @lineup.acts[was.caret.act].billing == was.billing()
+
   var missing = ""
-  lines = text.split_in(line_ends)
   for index, line in lines {
     invariant @lineup.letters_before() == was.letters_before() + spelled(lines[..index])
     invariant @lineup.tail() == was.tail() and @lineup.caret.act >= was.caret.act

@@ -89,6 +89,10 @@ fn Model.press(edit self, key: Key) {
     :space => @head.add(" ")
     :unknown | :ink => {}
     :paste_word => @head.add("CD")
+    // The paste ends in a line break, so it goes above whatever is after the caret.
+    :paste_lines if not @tail.is_empty() => for step in [Key.enter, :left, :paste_lines, :right] {
+      @press(step)
+    }
     :paste_lines => {
       @head.add("E")
       for line in ["F G", "H"] {

@@ -14,6 +14,8 @@ pub fn Lineup.new() -> Lineup {
 
 pub fn Lineup.current(self) -> read Act { @acts[@caret.act] }
 
+pub fn Lineup.is_at_end(self) -> Bool { @caret.at == @current().name.size }
+
 // The parts of the current name on each side of the caret.
 pub spec fn Lineup.head(self) -> [Letter] { @acts[@caret.act].name[..@caret.at] }
 

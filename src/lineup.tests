@@ -53,6 +53,17 @@ test "a headliner that's pushed down is still the headliner, and so is one that'
   expect lineup.shown() == "|A" and lineup.billings() == [:headliner]
 }
 
+test "a stray space above or before the headliner doesn't take its billing" {
+  var lineup = typed([" a"])
+  lineup.go_to(Caret { act: 0, at: 1 })
+  lineup.split_act()
+  expect lineup.shown() == " \n|A" and lineup.current().billing is :headliner
+  lineup.go_left()
+  lineup.cycle_billing(1)
+  lineup.delete()
+  expect lineup.shown() == " |A" and lineup.billings() == [:headliner]
+}
+
 test "an act moves with its billing and the caret, and stops at the top" {
   var lineup = typed(["a", "b"])
   lineup.move_act(-1)

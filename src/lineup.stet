@@ -53,7 +53,7 @@ pub fn Lineup.split_act(edit self) {
 
   // The second half has the billing too, unless it follows a headliner. A whole name always has.
   claim @billing() == was.billing() or (was.billing() is :headliner and @billing() is :support)
-  claim if was.head().is_empty() and not was.tail().is_empty() { @billing() == was.billing() }
+  claim if has_letters(was.tail()) and not has_letters(was.head()) { @billing() == was.billing() }
 
   billing = @current().billing
   name = @acts[@caret.act].name.split_off(@caret.at)
@@ -90,8 +90,14 @@ pub fn Lineup.delete(edit self) {
 }
 
 spec fn joined_billing(first: Act, second: Act) -> Billing {
-  if first.name.size == 0 and second.name.size > 0 { second.billing } else { first.billing }
+  if has_letters(second.name) and not has_letters(first.name) {
+    second.billing
+  } else {
+    first.billing
+  }
 }
+
+spec fn has_letters(name: [Letter]) -> Bool { name.any(letter => letter.symbol != :space) }
 
 pub fn Lineup.backspace(edit self) {
   // One letter goes, or one break between names, and nothing else does.
@@ -163,7 +169,7 @@ pub fn Lineup.move_act(edit self, step: Int) {
 // moves to the end of the name above, or else to the start of the first.
 pub fn Lineup.drop_blank_acts(edit self) {
   // Every act that has a letter stays, in order, with its name and its billing.
-  spec with_letters = (old @acts).filter(act => act.name.any(letter => letter.symbol != :space))
+  spec with_letters = (old @acts).filter(act => has_letters(act.name))
   claim @acts == if with_letters.is_empty() { old @acts } else { with_letters }
 
   named = @acts.filter(act => not act.is_blank())

@@ -56,7 +56,7 @@ fn Model.open(edit self, act: PlainAct, at: Size) {
 
 fn Model.enter(edit self) {
   @above.push(PlainAct { name: @head, billing: @billing })
-  is_whole_name = @head.is_empty() and not @tail.is_empty()
+  is_whole_name = @head.is_blank() and not @tail.is_blank()
   if @billing is :headliner and not is_whole_name { @billing = :support }
   @head.clear()
 }
@@ -64,7 +64,7 @@ fn Model.enter(edit self) {
 fn Model.join(edit self, first: PlainAct, second: PlainAct) {
   @head = first.name
   @tail = second.name
-  @billing = if @head.is_empty() and not @tail.is_empty() { second.billing } else { first.billing }
+  @billing = if @head.is_blank() and not @tail.is_blank() { second.billing } else { first.billing }
 }
 
 fn Model.drop_blank_acts(edit self) {

@@ -57,14 +57,15 @@ pub fn Lineup.split_act(edit self) {
 
   billing = @current().billing
   name = @acts[@caret.act].name.split_off(@caret.at)
-  is_moving_down = @caret.at == 0 and not name.is_empty()
-  is_opener = billing is :headliner and not is_moving_down
-  @acts.insert(@caret.act + 1, Act { name, billing: if is_opener { :support } else { billing } })
+  var next = Act { name, billing }
+  is_moving_down = @current().is_blank() and not next.is_blank()
+  if billing is :headliner and not is_moving_down { next.billing = :support }
+  @acts.insert(@caret.act + 1, next)
   @caret = Caret { act: @caret.act + 1, at: 0 }
 }
 
 // Deletes the letter after the caret. At the end of a name it joins the next name on, and the two
-// have the first one's billing, unless that one was empty.
+// have the first one's billing, unless only the second has any letters.
 pub fn Lineup.delete(edit self) {
   // One letter goes, or one break between names, and nothing else does.
   spec was = old self
@@ -84,7 +85,7 @@ pub fn Lineup.delete(edit self) {
   } else if @caret.act + 1 < @acts.size {
     next = @acts.remove(@caret.act + 1)
     edit act = @acts[@caret.act]
-    if act.name.is_empty() and not next.name.is_empty() { act.billing = next.billing }
+    if act.is_blank() and not next.is_blank() { act.billing = next.billing }
     act.name.extend(next.name)
   }
 }

@@ -17,6 +17,11 @@ test "the headliner gets the most, and support isn't starved" {
   expect heights_of([act("Low", :headliner), act("Ivy", :support)], 76, 20) == [11, 8]
 }
 
+// A and T tuck together at 20 rows, so the name is narrower there than at 18 or 19.
+test "a name gets the tallest height that fits, though a shorter one doesn't" {
+  expect heights_of([act("Ratatat", :headliner)], 72, 22) == [22]
+}
+
 test "a short name is no taller than a long one with the same billing" {
   expect heights_of([act("Stereophonics", :equal), act("U2", :equal)], 76, 50) == [9, 9]
 }

@@ -40,13 +40,20 @@ pub spec fn Heights.fit(self, acts: [Act], columns: Int, rows: Int) -> Bool {
 pub fn choose(acts: [Act], columns: Int, rows: Int) -> Heights {
   claim result.headliner == shortest or result.fit(acts, columns, rows)
 
+  // **Nothing better fits.** If the shortest letters fit, no heights that fit are passed over.
+  claim every other: Heights {
+    if fits_at_shortest(acts, columns, rows) and other.fit(acts, columns, rows) {
+      other.merit(billings_in(acts)) <= result.merit(billings_in(acts))
+    }
+  }
+
   var best = Heights { headliner: shortest, equal: shortest, support: shortest }
 
   // Each act is counted with the gap below it, and the last one needs none.
   budget = rows + rows_between_acts
   if rows_needed(acts, shortest, columns, budget) is none { return best }
 
-  present = Billing.all.filter(billing => acts.any(act => act.billing == billing))
+  present = billings_in(acts)
   headliners = options(acts, :headliner, columns, budget)
   equals = options(acts, :equal, columns, budget)
   supports = options(acts, :support, columns, budget)
@@ -70,6 +77,10 @@ pub fn choose(acts: [Act], columns: Int, rows: Int) -> Heights {
   }
 
   best
+}
+
+fn billings_in(acts: [Act]) -> List<Billing> {
+  Billing.all.filter(billing => acts.any(act => act.billing == billing))
 }
 
 data Option { height: Height, rows: Int }

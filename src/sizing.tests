@@ -1,3 +1,4 @@
+import ./alphabet
 import ./fixtures { Columns, Pieces, Rows, act, name_of }
 
 fn heights_of(acts: [Act], columns: Int, rows: Int) -> List<Int> {
@@ -56,5 +57,16 @@ test "a headliner is taller than its support whenever it can be" (
   heights = heights_of(acts, columns - 4, rows)
   for taller in shortest + 1..=tallest {
     if fits_at(acts, [taller, shortest], columns - 4, rows) { expect heights[0] > heights[1] }
+  }
+}
+
+type Word = List<alphabet.Letter> where 1 <= it.size <= 8
+
+// A space of a random size is seldom close, so this one is cut to the name at each height.
+test "a name on its own is as tall as any height that fits" (name: Word, billing: Billing) {
+  smallest_width = face.smallest.set(name).width
+  for height in shortest..=tallest {
+    columns = max(face.faces(height)[0].set(name).width, smallest_width)
+    expect heights_of([Act { name, billing }], columns, height) == [Int(height)]
   }
 }

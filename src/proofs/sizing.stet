@@ -14,6 +14,10 @@ spec fn needs(acts: [Act], height: Height, columns: Int, rows: Int) -> Bool {
     and every act in acts { rows_for(act, height, columns) is not none }
 }
 
+spec fn fits_at_shortest(acts: [Act], columns: Int, rows: Int) -> Bool {
+  any total in 0..rows + 2 { needs(acts, shortest, columns, total) }
+}
+
 proof fn billings_add_up(acts: [Act], heights: Heights, columns: Int) {
   claim acts.sum(act => (rows_for(act, heights.of(act.billing), columns) else 0) + 1)
     == total_rows(with_billing(acts, :headliner), heights.headliner, columns)

@@ -57,9 +57,18 @@ pub fn choose(acts: [Act], columns: Int, rows: Int) -> Heights {
   headliners = options(acts, :headliner, columns, budget)
   equals = options(acts, :equal, columns, budget)
   supports = options(acts, :support, columns, budget)
-  for top in headliners {
-    for middle in equals {
-      for bottom in supports {
+  for i, top in headliners {
+    invariant best.is_best_of(headliners[..i], equals, supports, present, budget)
+
+    for j, middle in equals {
+      invariant best.is_best_of(headliners[..i], equals, supports, present, budget)
+      invariant best.is_best_of([top], equals[..j], supports, present, budget)
+
+      for k, bottom in supports {
+        invariant best.is_best_of(headliners[..i], equals, supports, present, budget)
+        invariant best.is_best_of([top], equals[..j], supports, present, budget)
+        invariant best.is_best_of([top], [middle], supports[..k], present, budget)
+
         // Only heights that fit ever replace the shortest.
         invariant best.headliner == shortest or best.fit(acts, columns, rows)
 
@@ -74,6 +83,15 @@ pub fn choose(acts: [Act], columns: Int, rows: Int) -> Heights {
         if heights.merit(present) > best.merit(present) { best = heights }
       }
     }
+  }
+
+  prove every other: Heights {
+    if other.fit(acts, columns, rows) { other.merit(present) <= best.merit(present) }
+  } by {
+    billings_add_up(acts, other, columns)
+    is_an_option(headliners, acts, :headliner, other, columns, rows)
+    is_an_option(equals, acts, :equal, other, columns, rows)
+    is_an_option(supports, acts, :support, other, columns, rows)
   }
 
   best
@@ -91,10 +109,13 @@ fn options(acts: [Act], billing: Billing, columns: Int, budget: Int) -> List<Opt
     needs(with_billing(acts, billing), option.height, columns, option.rows)
   }
 
+  claim has_every_option(result, with_billing(acts, billing), columns, budget)
+
   billed = acts.filter(act => act.billing == billing)
   var found = List<Option>()
   for height in shortest..=tallest {
-    rows = rows_needed(billed, height, columns, budget) else break
+    // A taller height may still fit, since some letters nestle closer in it.
+    rows = rows_needed(billed, height, columns, budget) else continue
     found.push(Option { height, rows })
   }
 
@@ -104,6 +125,9 @@ fn options(acts: [Act], billing: Billing, columns: Int, budget: Int) -> List<Opt
 // This is none if the acts need more rows than the budget, or one of their words is too wide.
 fn rows_needed(acts: [Act], height: Height, columns: Int, budget: Int) -> Int? {
   claim if result is some(rows) { needs(acts, height, columns, rows) }
+  claim if result is none {
+    every rows in 0..budget + 1 { not needs(acts, height, columns, rows) }
+  }
 
   var rows = 0
   for act in acts {

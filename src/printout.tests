@@ -140,3 +140,15 @@ test "and so it does however a long, a middling and a short name are billed" {
   (columns, rows) = each((80, 22), (80, 60), (110, 42), (60, 24), (24, 9))
   proofread(acts, Sheet { columns, rows }, :blocks)
 }
+
+test "support with an accent is no taller than a headliner that shares its height" {
+  acts = [act("O", :headliner), act("Ö", :support)]
+  blots = proofreader.blots(lines(lay_out(acts, Sheet { columns: 40, rows: 9 })))
+  [headliner, dot, _, letter] = blots else panic("expected an O, two dots and an O")
+  expect letter.top + letter.height - dot.top <= headliner.height
+}
+
+test "an accent doesn't run into the line above" {
+  poster = lay_out([act("Motley Crüe", :headliner)], Sheet { columns: 30, rows: 8 })
+  expect proofreader.blots(lines(poster)).size == "MOTLEYCRUE..".size
+}

@@ -30,13 +30,13 @@ test "capitals and digits reach from the top of their line to the bottom" {
   }
 }
 
-test "an accented letter stands on the same line, and takes the same rows" {
+test "an accented letter is just as tall as the others, accent and all" {
   accent = each(Accent.all)
   for face in all_faces() {
     capitals = alphabet.spell("ABCDEFGHIJKLMNOPQRSTUVWXYZ").letters
     for letter in capitals.map(each => Letter { ..each, accent }) + alphabet.spell("Ç").letters {
       runs = face.glyph(letter).runs
-      expect runs[0].y <= 1 and runs[runs.size - 1].y == 2 * face.height - 1
+      expect runs[0].y == 1 and runs[runs.size - 1].y == 2 * face.height - 1
     }
   }
 }

@@ -9,6 +9,8 @@ pub type Glyph {
   pub readonly rows: Size,
   pub readonly runs: List<Run>,
 }
+  // The top row of pixels is blank, to keep the letter clear of the line above.
+  where runs.all(run => run.y >= 1)
   // All of the ink is inside the box.
   claim every run in @runs { run.right <= @width and run.y < 2 * @rows }
 
@@ -16,6 +18,7 @@ pub fn Glyph.new(letter: Letter, picture: Bitmap) -> Glyph {
   claim result.letter == letter and result.rows == picture.rows and result.width == picture.width
   claim picture.shows((x, y) => bitmap.any_covers(result.runs, x, y))
 
+  // allow(slow-guard): finding the runs costs far more than checking them.
   Glyph { letter, width: picture.width, rows: picture.rows, runs: picture.runs() }
 }
 

@@ -282,10 +282,19 @@ pub proof fn letters_are_inked(poster: Poster, at: LetterAt, x: Int, y: Int) {
   claim poster.inks(x, y)
 }
 
-// **No overwriting, anywhere on the poster.** If two letters have a stroke at the same pixel, they
-// are the same letter of the same line of the same act.
-pub proof fn no_pixel_is_shared(poster: Poster, first: LetterAt, second: LetterAt, x: Int, y: Int) {
-  require poster.letter_inks(first, x, y) and poster.letter_inks(second, x, y)
+// **No overwriting, anywhere on the poster.** If two letters have strokes at the same pixel, or at
+// pixels that touch, they are the same letter of the same line of the same act.
+pub proof fn no_letters_touch(
+  poster: Poster,
+  first: LetterAt,
+  second: LetterAt,
+  x: Int,
+  y: Int,
+  near_x: Int,
+  near_y: Int,
+) {
+  require x - 1 <= near_x <= x + 1 and y - 1 <= near_y <= y + 1
+  require poster.letter_inks(first, x, y) and poster.letter_inks(second, near_x, near_y)
   claim first == second
 }
 

@@ -55,12 +55,12 @@ pub fn Face.glyph(self, letter: Letter) -> Glyph {
 }
 
 // The top row of pixels is left blank, to keep the letter clear of the line above. A letter with an
-// accent is squashed to make room for it, so that the two stay within the line.
+// accent is squashed to make room for it, so that the two are as tall as any other letter.
 fn Face.draw(self, letter: Letter) -> Bitmap {
   outline = outlines.outline(letter.symbol, is_cramped: @cut.reach < 3 * @cut.stem)
   width = outline.travel(@cut.reach) + @cut.stem
-  band = max(@height / 3, 2)
-  top = if letter.accent is none { 1 } else { band + max(band / 3, 1) }
+  band = @height / 3
+  top = 1 + if letter.accent is none { 0 } else { band + max(band / 3, 1) }
   margin = if letter.accent is not none and outline.width == 0 { @cut.stem } else { 0 }
   body = Area { left: margin, top, width, height: 2 * @height - top }
 
@@ -70,8 +70,8 @@ fn Face.draw(self, letter: Letter) -> Bitmap {
   var bitmap = Bitmap.new(width + 2 * margin, @height)
   pen.trace(edit bitmap, outline.paths, body, corner: max((@cut.reach + 2) / 5, 1))
   if letter.accent is some(accent) {
-    area = Area { left: 0, top: 0, width: bitmap.width, height: band }
-    fine_pen = Pen { ..pen, height: min(pen.height, band / 2) }
+    area = Area { left: 0, top: 1, width: bitmap.width, height: band }
+    fine_pen = Pen { ..pen, height: min(pen.height, max(band / 2, 1)) }
     fine_pen.trace(edit bitmap, outlines.accent_paths(accent), area, corner: 0)
   }
 

@@ -68,6 +68,14 @@ test "every accent can be drawn on every letter, and shows above it" {
   }
 }
 
+test "and no two letters look alike under the same accent" {
+  accent = each(Accent.all)
+  for face in all_faces() {
+    capitals = alphabet.spell("ABCDEFGHIJKLMNOPQRSTUVWXYZ").letters
+    expect Set.of(capitals.map(each => face.glyph(Letter { ..each, accent }).runs)).size == 26
+  }
+}
+
 // Whether every run can be reached from the first, through runs that touch at a side or a corner.
 fn is_one_piece(runs: [bitmap.Run]) -> Bool {
   var reached: List<bitmap.Run> = [runs[0]], next = 0

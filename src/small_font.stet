@@ -74,6 +74,37 @@ table pattern(symbol: Symbol) -> Str {
   :percent       => "#.# ..# .#. #.. #.#"
 }
 
+// Under an accent and the gap below it, a letter has just three rows of pixels.
+table squashed(symbol: Symbol) -> Str? {
+  :a   => ".#. ### #.#"
+  :b   => "##. ### ###"
+  :c   => ".## #.. .##"
+  :d   => "##. #.# ##."
+  :e   => "### ##. ###"
+  :f   => "### ##. #.."
+  :g   => "###. #..# ####"
+  :h   => "#.# ### #.#"
+  :i   => ".#. .#. .#."
+  :j   => "..# #.# .#."
+  :k   => "#.# ##. #.#"
+  :l   => "#.. #.. ###"
+  :m   => "##.## #.#.# #...#"
+  :n   => "##.# #.## #..#"
+  :o   => ".##. #..# .##."
+  :p   => "### ### #.."
+  :q   => "###. #.#. ####"
+  :r   => "##. ##. #.#"
+  :s   => ".## .#. ##."
+  :t   => "### .#. .#."
+  :u   => "#.# #.# ###"
+  :v   => "#.# #.# .#."
+  :w   => "#...# #.#.# .#.#."
+  :x   => "#.# .#. #.#"
+  :y   => "#.# .#. .#."
+  :z   => "##. .#. .##"
+  else => none
+}
+
 // An accent has one row of pixels. These are its left end, its middle and its right end.
 table accent_pattern(accent: Accent) -> Str {
   :grave                          => "#.."
@@ -83,43 +114,31 @@ table accent_pattern(accent: Accent) -> Str {
   :circumflex or :tilde or :caron => "###"
 }
 
-// The top row of pixels is for an accent, and otherwise keeps the letter clear of the line above.
+// The top row of pixels is left blank, to keep the letter clear of the line above.
 pub fn draw(letter: Letter) -> Bitmap {
   claim result.width <= widest
 
-  var pixel_rows: List<Text> = pattern(letter.symbol).words().map(row => "{row}")
-  if letter.accent is some(accent) { add_accent(edit pixel_rows, accent) }
-
+  pixel_rows = pattern_of(letter).words().map(row => "{row}")
   width: Width = pixel_rows[0].size
   var bitmap = Bitmap.new(width, rows)
-  top = 2 * rows - pixel_rows.size
   for y, row in pixel_rows {
     for x, pixel in row.bytes {
-      if pixel == '#' { bitmap.fill(x, top + y, 1, 1) }
+      if pixel == '#' { bitmap.fill(x, 1 + y, 1, 1) }
     }
   }
 
   bitmap
 }
 
-fn add_accent(edit pixel_rows: List<Text>, accent: Accent) {
-  if pixel_rows[0].size < 3 { pixel_rows = pixel_rows.map(row => ".{row}.") }
-  middle = pixel_rows[0].size - 2
-
-  // A letter that repeats a row gives it up, to leave a gap below the accent.
-  for y in reverse 1..pixel_rows.size {
-    if pixel_rows[y] == pixel_rows[y - 1] {
-      pixel_rows.remove(y)
-      pixel_rows.insert(0, ".".repeat(middle + 2))
-      break
-    }
-  }
-
+fn pattern_of(letter: Letter) -> Text {
+  accent = letter.accent else return pattern(letter.symbol)
+  body = squashed(letter.symbol) else panic("only A to Z take accents")
+  width = body.find_or_end(' ')
   parts = accent_pattern(accent)
-  pixel_rows.insert(0, "{parts[..1]}{parts[1..2].repeat(middle)}{parts[2..]}")
+  "{parts[..1]}{parts[1..2].repeat(width - 2)}{parts[2..]} {".".repeat(width)} {body}"
 }
 
-expect draw(Letter { symbol: :u, accent: :umlaut }).lines() == ["▀ ▀", "█ █", "█▄█"]
+expect draw(Letter { symbol: :u, accent: :umlaut }).lines() == ["▄ ▄", "▄ ▄", "█▄█"]
 expect draw(Letter { symbol: :a }).lines() == [" ▄ ", "█▄█", "█ █"]
 
 test "every pattern is a rectangle five pixels tall, and unlike the others" {

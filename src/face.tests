@@ -100,3 +100,8 @@ test "capitals and digits have no broken strokes" {
     }
   }
 }
+
+test "a quotation mark has two strokes, even in a narrow, heavy cut" {
+  quote = Face { height: 10, cut: :wide_6 }.glyph(Letter { symbol: :quote })
+  expect not is_one_piece(quote.runs)
+}

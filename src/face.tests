@@ -76,15 +76,18 @@ test "and no two letters look alike under the same accent" {
   }
 }
 
-// Whether every run can be reached from the first, through runs that touch at a side or a corner.
+// Whether two runs touch, at a side or a corner.
+fn touches(a: bitmap.Run, b: bitmap.Run) -> Bool {
+  (a.y - b.y).abs() == 1 and a.left <= b.right and b.left <= a.right
+}
+
+// Whether every run can be reached from the first.
 fn is_one_piece(runs: [bitmap.Run]) -> Bool {
   var reached: List<bitmap.Run> = [runs[0]], next = 0
   while next < reached.size {
     from = reached[next]
     for run in runs {
-      if (run.y - from.y).abs() == 1 and run.left <= from.right and from.left <= run.right {
-        reached.push_unique(run)
-      }
+      if touches(run, from) { reached.push_unique(run) }
     }
 
     next += 1
@@ -104,4 +107,18 @@ test "capitals and digits have no broken strokes" {
 test "a quotation mark has two strokes, even in a narrow, heavy cut" {
   quote = Face { height: 10, cut: :wide_6 }.glyph(Letter { symbol: :quote })
   expect not is_one_piece(quote.runs)
+}
+
+// Each place where two runs touch either joins two pieces or closes a loop.
+fn pieces_less_loops(runs: [bitmap.Run]) -> Int {
+  runs.size - runs.sum(a => runs.count(b => a.y < b.y and touches(a, b)))
+}
+
+// The smallest letters were drawn by hand. The curl of @ may touch its ring, so it has no one
+// shape.
+test "no strokes run together or come apart as a symbol grows" {
+  symbol = each(Symbol.all.filter(each => each is not :at))
+  shape = pieces_less_loops(smallest.glyph(Letter { symbol }).runs)
+  expect all_faces().filter(face => pieces_less_loops(face.glyph(Letter { symbol }).runs) != shape)
+    == []
 }

@@ -69,19 +69,21 @@ table slanted(symbol: Symbol) -> (Size, Str) {
   :percent       => (11, "00 10 11 01 00, 80 08, 77 87 88 78 77")
 }
 
-// A thick pen in a narrow box would fill in the wedge between two slanting strokes, so these
-// letters have a second form, with straighter sides.
-table upright(symbol: Symbol) -> (Size, Str)? {
-  :a   => (8, "08 02 40 82 88, 05 85")
-  :v   => (8, "00 04 48 84 80")
-  :w   => (14, "00 08 43 88 80")
-  :m   => (14, "08 00 45 80 88")
-  :k   => (9, "00 08, 80 81 34 87 88, 04 34")
-  else => none
+// A thick pen in a narrow box would fill in the space between two strokes, so these symbols have a
+// second form, with straighter sides or more room.
+table cramped(symbol: Symbol) -> (Size, Str)? {
+  :a        => (8, "08 02 40 82 88, 05 85")
+  :v        => (8, "00 04 48 84 80")
+  :w        => (14, "00 08 43 88 80")
+  :m        => (14, "08 00 45 80 88")
+  :k        => (9, "00 08, 80 81 34 87 88, 04 34")
+  :question => (8, "01 00~ 80~ 84~ 44 45, 48")
+  :quote    => (5, "00 02, 80 82")
+  else      => none
 }
 
 pub fn outline(symbol: Symbol, is_cramped: Bool) -> Outline {
-  (width, paths) = if is_cramped and upright(symbol) is some(form) { form } else { slanted(symbol) }
+  (width, paths) = if is_cramped and cramped(symbol) is some(form) { form } else { slanted(symbol) }
   Outline { width, paths }
 }
 

@@ -70,6 +70,11 @@ test "a poster that doesn't fit says so, and scrolls to follow the caret" {
   expect screen.contains("╚") and not screen.contains("╔")
 }
 
+test "it still says so beside a message, and in a narrow window" {
+  expect screen_after("a\rb\rc\rd\re\rf♥").contains("Doesn't fit")
+  expect screen_after("a\rb\rc\rd\re\rf", (30, 12)).contains("Doesn't fit")
+}
+
 type ScreenColumns = Int where 0 <= it <= 90
 type ScreenRows = Int where 0 <= it <= 26
 

@@ -213,6 +213,25 @@ test "if the window is resized while she's asked about replacing, the new poster
   expect saved_poster().lines().size == 14
 }
 
+type ActCount = Int where 1 <= it <= 20
+
+test "the screen has a warning just when the poster does, whatever else there is to say" (
+  count: ActCount,
+  paper: Paper,
+  columns: WindowColumns,
+  rows: WindowRows,
+) {
+  size = (max(columns, poster.min_columns), Int(rows))
+  acts = List.filled(count, act("I", :support))
+  var app = editor_with(acts, paper, :blocks), session = ui.Session.new(size)
+  for key in ["♥", up, "\x13"] {
+    session.send_keys(key)
+    screen = render(edit session, edit app)
+    printed = printout.text(app.poster((size.0, size.1 - 2)), app.ink)
+    expect screen.upper_ascii().contains("DOESN'T FIT") == printed.contains("DOESN'T FIT")
+  }
+}
+
 test "a poster that doesn't fit is saved whole, and says so" {
   expect screen_after("{"I\r".repeat(9)}\x13").contains("but the names don't fit")
   expect saved_poster().contains("DOESN'T FIT") and ink([saved_poster()]) == 9 * 5

@@ -37,8 +37,7 @@ pub fn save(edit app: App, path: Path, window: (Int, Int), may_replace: Bool) ->
 
   // This changes the screen too, so that it shows just what's saved.
   app.lineup.drop_blank_acts()
-  poster = app.poster(window)
-  text = printout.text(poster, app.ink)
+  text = printout.text(app.poster(window), app.ink)
   write(app, path, text, may_replace) catch e {
     match e {
       Occupied(_) => return :needs_permission
@@ -49,8 +48,7 @@ pub fn save(edit app: App, path: Path, window: (Int, Int), may_replace: Bool) ->
   }
 
   app.mark_saved(text)
-  warning = if poster.misfit() is none { "" } else { ", but the names don't fit the sheet" }
-  app.message = "Saved as {path.display()}{warning}."
+  app.message = "Saved as {path.display()}."
   :saved
 }
 

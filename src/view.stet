@@ -118,23 +118,24 @@ fn draw_caret(edit pane: Frame, column: Int, row: Int, cell: Char) {
 }
 
 fn draw_status(edit frame: Frame, row: Int, app: App, poster: Poster) {
-  if not app.message.is_empty() { return frame.put(1, row, app.message, Style { bold: true }) }
-
   frame.put(0, row, " ", Style {})
+
+  // The border says this too, but it may have scrolled out of sight. It comes first so that a
+  // narrow window doesn't cut it off.
+  if poster.misfit() is some(misfit) {
+    advice = if app.message.is_empty() { ": {printout.advice(misfit)}" } else { "" }
+    frame.append("Doesn't fit{advice}  ", Style { color: :red, bold: true })
+  }
+
+  if not app.message.is_empty() { return frame.append(app.message, Style { bold: true }) }
+
   for billing in Billing.all {
     is_current = billing == app.lineup.current().billing
     style = Style { color: color_of(billing), reverse: is_current }
     frame.append(if is_current { "[{billing.name}]" } else { " {billing.name} " }, style)
   }
 
-  // The border says this too, but it may have scrolled out of sight.
-  if poster.misfit() is some(misfit) {
-    frame.append("  Doesn't fit: {printout.advice(misfit)}", Style { color: :red, bold: true })
-  } else {
-    frame.append("  {app.paper.name} {poster.sheet.columns}×{poster.sheet.rows}", Style {
-      dim: true,
-    })
-  }
+  frame.append("  {app.paper.name} {poster.sheet.columns}×{poster.sheet.rows}", Style { dim: true })
 }
 
 fn draw_help(edit frame: Frame, row: Int, entries: [(Str, Str)]) {

@@ -233,7 +233,7 @@ test "the screen has a warning just when the poster does, whatever else there is
 }
 
 test "a poster that doesn't fit is saved whole, and says so" {
-  expect screen_after("{"I\r".repeat(9)}\x13").contains("but the names don't fit")
+  expect screen_after("{"I\r".repeat(9)}\x13").contains("Doesn't fit  Saved as poster.txt.")
   expect saved_poster().contains("DOESN'T FIT") and ink([saved_poster()]) == 9 * 5
 }
 

@@ -40,7 +40,7 @@ fn main() {
 
   // A whole festival is pasted in, and all of it is saved.
   terminal.add("\x1b[200~{"\nHi Hi Hi Hi".repeat(2000)}\x1b[201~\x13".bytes)
-  wait_for(terminal, edit screen, "but the names don't fit")
+  wait_for(terminal, edit screen, "Doesn't fit  Saved as poster.txt.")
   if io.read_text("poster.txt").count("█▄█ █") != 4 * 2000 { panic("some names were dropped") }
   terminal.add("\x1b".bytes)
 

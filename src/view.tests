@@ -51,6 +51,16 @@ test "a character that isn't in the alphabet is reported until the next key" {
   expect screen_after("h♥i") == screen_after("hi")
 }
 
+test "a hidden character in a paste doesn't take a letter with it" {
+  expect screen_after("\x1b[200~Lo\u{200c}w\x1b[201~") == screen_after("Low")
+}
+
+test "a character that's refused is named so that she can tell what it was" {
+  expect screen_after("µ").contains("µ")
+  expect screen_after("\u{2009}").contains("U+2009")
+  expect screen_after("♥", (30, 12)).contains("♥")
+}
+
 test "an empty poster has a caret as tall as the sheet allows, and asks for a name" {
   expect screen_after("").count("┃") == 10 and screen_after("").contains("type a name")
 }

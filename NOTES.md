@@ -27,8 +27,9 @@
   as not fitting. Such a poster can still be saved, notice and all.
 - The alphabet has capitals, digits, common punctuation, Æ, Ç, Ø and seven accents (ÀÁÂÃÄÅŠ). An
   accented letter is squashed so that it and its accent are just as tall as the rest. At 3 to 5
-  rows an accent is one pixel tall, so those of Â, Ã and Š look alike. Any other character is
-  refused, and named in the status line.
+  rows an accent is one pixel tall, so those of Â, Ã and Š look alike. Characters that are never
+  seen, such as a soft hyphen, are ignored. Any other is refused, and named in the status line, by
+  its number if it wouldn't show.
 - The first act is a headliner. A new act is billed like the one before it, except that support
   follows a headliner. A whole name that Enter pushes down keeps its billing. Two names that are
   joined take the first one's billing, unless only the second has any letters.

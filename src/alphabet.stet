@@ -86,18 +86,37 @@ pub fn Letter.is_space(self) -> Bool { @symbol is :space }
 // `missing` has the characters that aren't in the alphabet, so that the typist can be told.
 pub data Spelling { letters: List<Letter> = [], missing: Text = "" }
 
+// Characters that are never seen, such as a joiner or a soft hyphen, are passed over.
 pub fn spell(text: Str) -> Spelling {
   var spelling = Spelling {}
-  capitals = unicode.nfc(unicode.upper(text))
-  for character in unicode.graphemes(capitals) {
-    if letter_for(character) is some(letter) {
-      spelling.letters.push(letter)
+  seen = Text.from_chars(text.chars.filter(char => not unicode.is_default_ignorable(char)))
+  for character in unicode.graphemes(seen) {
+    if capitals_for(character) is some(letters) {
+      spelling.letters.extend(letters)
     } else {
-      spelling.missing.add(character)
+      spelling.missing.add(name_of(character))
     }
   }
 
   spelling
+}
+
+// One character may have two capitals, as ß has SS.
+fn capitals_for(character: Str) -> List<Letter>? {
+  var letters = List<Letter>()
+  capitals = unicode.nfc(unicode.upper(character))
+  for capital in unicode.graphemes(capitals) { letters.push(try letter_for(capital)) }
+  letters
+}
+
+// A character that wouldn't show on its own goes by its number.
+fn name_of(character: Str) -> Text {
+  if unicode.display_width(character) > 0
+      and character.chars.all(char => unicode.is_printable(char)) {
+    return character
+  }
+
+  character.chars.map(char => "<U+{Int(char).hex(4).upper_ascii()}>").join("")
 }
 
 fn letter_for(character: Str) -> Letter? {
@@ -141,7 +160,7 @@ expect plain_text(spell("Motörhead, Sigur Ro\u{301}s, Françoiz").letters)
 expect plain_text(spell("Jane’s").letters) == "JANE'S"
 expect plain_text(spell("‘a’\t“b”\u{a0}c–d—e").letters) == "'A' \"B\" C-D-E"
 expect spell(" \u{30c}").letters.is_empty()
-expect spell("ąǘ").missing == "ĄǗ"
+expect spell("ąǘ").missing == "ąǘ"
 expect plain_text(spell("Ac/dc & the B-52's").letters) == "AC/DC & THE B-52'S"
 expect plain_text(spell("Straße").letters) == "STRASSE"
 expect spell("a♥b") == Spelling { letters: spell("ab").letters, missing: "♥" }

@@ -102,9 +102,7 @@ fn App.type_lines(edit self, lines: [Str]) {
     missing.add(spelling.missing)
   }
 
-  if not missing.is_empty() {
-    @message = "Left out, since the alphabet has no such letter: {missing}"
-  }
+  if not missing.is_empty() { @message = "Left out {missing} (not in the alphabet)" }
 }
 
 spec fn spelled(lines: [Str]) -> [alphabet.Letter] {

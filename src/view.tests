@@ -27,6 +27,10 @@ test "what's typed appears in large letters" { expect screen_after("hi").contain
 
 test "Backspace takes a letter off" { expect screen_after("hix\x7f") == screen_after("hi") }
 
+test "and so it does on a terminal that sends Ctrl-H for it" {
+  expect screen_after("hix\x08") == screen_after("hi")
+}
+
 test "each line of a paste is an act" {
   expect screen_after("\x1b[200~hi\r\n\r\nho\r\n\x1b[201~") == screen_after("hi\rho")
   expect screen_after("hi\x1b[200~\nho\x1b[201~") == screen_after("hi\nho")

@@ -159,6 +159,28 @@ test "and so they do for any two keys, from the middle of a bill" {
   expect_same_as_model(start + [each(Key.all), each(Key.all)])
 }
 
+// What the VT100, xterm, rxvt and the Linux console may send instead.
+const other_encodings: List<(Key, Text)> = [
+  (:enter, "\n"),
+  (:backspace, "\x08"),
+  (:left, "\x1bOD"),
+  (:right, "\x1bOC"),
+  (:home, "\x1bOH"),
+  (:home, "\x1b[1~"),
+  (:home, "\x1b[7~"),
+  (:end, "\x1bOF"),
+  (:end, "\x1b[4~"),
+  (:end, "\x1b[8~"),
+]
+
+test "a key does the same however the terminal sends it" {
+  (key, bytes) = each(other_encodings)
+  var usual = App {}, other = App {}
+  press(edit usual, "Lava{Key.left.bytes.repeat(2)}{key.bytes}")
+  press(edit other, "Lava{Key.left.bytes.repeat(2)}{bytes}")
+  expect other.lineup == usual.lineup
+}
+
 // Unicode's line breaks, and the pair that Windows uses.
 const line_breaks: List<Text> = [
   "\n",

@@ -28,7 +28,7 @@ pub fn handle(edit app: App, event: Event, window: (Int, Int), path: Path) -> Bo
     :key(:char(char), :plain) => app.type_text("{char}")
     :paste(text) => app.type_text(text)
     :key(:enter, :plain) | :key(:char('j'), :ctrl) => app.lineup.split_act()
-    :key(:backspace, _) => app.lineup.backspace()
+    :key(:backspace, _) | :key(:char('h'), :ctrl) => app.lineup.backspace()
     :key(:delete, _) => app.lineup.delete()
     :key(:left, _) => app.lineup.go_left()
     :key(:right, _) => app.lineup.go_right()
@@ -55,7 +55,7 @@ pub fn handle(edit app: App, event: Event, window: (Int, Int), path: Path) -> Bo
 spec fn is_edit(event: Event) -> Bool {
   event is :paste(_)
     | :key(:char(_), :plain)
-    | :key(:char('j'), :ctrl)
+    | :key(:char('h' | 'j'), :ctrl)
     | :key(:enter | :backspace | :delete | :tab | :page_up | :page_down, _)
 }
 

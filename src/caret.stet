@@ -62,5 +62,7 @@ pub fn on_next_line(poster: Poster, caret: Caret, step: Int) -> Caret? {
   column = bar(poster, caret).column
   distances =
     List.filled_by(line.places(), at => (column_before(at, line.strip, poster) - column).abs())
-  Caret { act: line.act, at: line.start + try distances.find_min_by(distance => distance) }
+  nearest =
+    distances.find_min_by(distance => distance) else panic("a line has no place for the caret")
+  Caret { act: line.act, at: line.start + nearest }
 }

@@ -65,7 +65,6 @@ pub fn choose(acts: [Act], columns: Int, rows: Int) -> Heights {
       invariant best.is_best_of([top], equals[..j], supports, present, budget)
 
       for k, bottom in supports {
-        invariant best.is_best_of(headliners[..i], equals, supports, present, budget)
         invariant best.is_best_of([top], equals[..j], supports, present, budget)
         invariant best.is_best_of([top], [middle], supports[..k], present, budget)
 

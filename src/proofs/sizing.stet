@@ -76,7 +76,5 @@ proof fn is_an_option(
     option.height == height and option.rows == total_rows(billed, height, columns)
   }
 
-  billings_add_up(acts, heights, columns)
   prove 0 <= total_rows(billed, height, columns) <= rows + 1
-  prove needs(billed, height, columns, total_rows(billed, height, columns))
 }

@@ -39,6 +39,11 @@ test "a word that's wider than the sheet doesn't fit" {
   expect lay_out([act("H".repeat(20), :headliner)], screen).misfit() == :too_wide
 }
 
+// The smallest 1 has a foot, so this is narrower in the next size up.
+test "a word that only fits in taller letters isn't said not to" {
+  expect lay_out([act("10.10.10", :headliner)], Sheet { columns: 30, rows: 10 }).misfit() is none
+}
+
 test "a letter on its own isn't made wider than the sheet" {
   sheet = Sheet { columns: 16, rows: each(14, 40) }
   expect lay_out([act(each("K", "W"), :equal)], sheet).misfit() is none

@@ -62,11 +62,19 @@ test "a headliner is taller than its support whenever it can be" (
 
 type Word = List<alphabet.Letter> where 1 <= it.size <= 8
 
-// A space of a random size is seldom close, so this one is cut to the name at each height.
+// A space of a random size is seldom close, so this one is cut to the name.
+fn expect_to_fill_its_own_space(act: Act, height: Height) {
+  columns = face.faces(height)[0].set(act.name).width
+  expect heights_of([act], columns, height) == [Int(height)]
+}
+
 test "a name on its own is as tall as any height that fits" (name: Word, billing: Billing) {
-  smallest_width = face.smallest.set(name).width
-  for height in shortest..=tallest {
-    columns = max(face.faces(height)[0].set(name).width, smallest_width)
-    expect heights_of([Act { name, billing }], columns, height) == [Int(height)]
+  for height in shortest..=tallest { expect_to_fill_its_own_space(Act { name, billing }, height) }
+}
+
+test "and so is any pair of symbols, repeated, in the size above the smallest" {
+  first = each(alphabet.Symbol.all)
+  for second in alphabet.Symbol.all {
+    expect_to_fill_its_own_space(act("{first.char}{second.char}".repeat(3), :equal), shortest + 1)
   }
 }

@@ -51,7 +51,7 @@ pub fn choose(acts: [Act], columns: Int, rows: Int) -> Heights {
 
   // Each act is counted with the gap below it, and the last one needs none.
   budget = rows + rows_between_acts
-  if rows_needed(acts, shortest, columns, budget) is none { return best }
+  if is_hopeless(acts, columns, budget) { return best }
 
   present = billings_in(acts)
   headliners = options(acts, :headliner, columns, budget)
@@ -94,6 +94,26 @@ pub fn choose(acts: [Act], columns: Int, rows: Int) -> Heights {
   }
 
   best
+}
+
+// Taller letters are sometimes a little narrower, but not by enough to halve the rows. Giving up
+// here saves setting a huge paste in every size.
+fn is_hopeless(acts: [Act], columns: Int, budget: Int) -> Bool {
+  claim if result {
+    every rows in 0..budget + 1 { not needs(acts, shortest, columns, rows) }
+  }
+
+  var rows = 0
+  for i, act in acts {
+    invariant rows == total_rows(acts[..i], shortest, columns)
+      or any k in 0..i { rows_for(acts[k], shortest, columns) is none }
+
+    rows += condensed(act, shortest, columns).rows() + rows_between_acts
+    prove total_rows(acts[..i + 1], shortest, columns) <= total_rows(acts, shortest, columns)
+    if rows > 2 * budget { return true }
+  }
+
+  false
 }
 
 fn billings_in(acts: [Act]) -> List<Billing> {

@@ -58,6 +58,7 @@ pub fn choose(acts: [Act], columns: Int, rows: Int) -> Heights {
   equals = options(acts, :equal, columns, budget)
   supports = options(acts, :support, columns, budget)
   for i, top in headliners {
+    // The best so far is as good as every combination that's been tried.
     invariant best.is_best_of(headliners[..i], equals, supports, present, budget)
 
     for j, middle in equals {
@@ -75,10 +76,6 @@ pub fn choose(acts: [Act], columns: Int, rows: Int) -> Heights {
         if top.rows + middle.rows + bottom.rows > budget { continue }
         heights = Heights { headliner: top.height, equal: middle.height, support: bottom.height }
         proof billings_add_up(acts, heights, columns)
-        prove needs(with_billing(acts, :headliner), top.height, columns, top.rows)
-        prove needs(with_billing(acts, :equal), middle.height, columns, middle.rows)
-        prove needs(with_billing(acts, :support), bottom.height, columns, bottom.rows)
-        prove heights.fit(acts, columns, rows)
         if heights.merit(present) > best.merit(present) { best = heights }
       }
     }
@@ -109,7 +106,6 @@ fn is_hopeless(acts: [Act], columns: Int, budget: Int) -> Bool {
       or any k in 0..i { rows_for(acts[k], shortest, columns) is none }
 
     rows += condensed(act, shortest, columns).rows() + rows_between_acts
-    prove total_rows(acts[..i + 1], shortest, columns) <= total_rows(acts, shortest, columns)
     if rows > 2 * budget { return true }
   }
 

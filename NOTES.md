@@ -5,11 +5,17 @@
   billings, with equals in the middle: acts that share the bill with each other, below any headliner
   and above any support. Two acts that share the top are both marked as headliners. The other
   reading, "equal to the act above it", isn't offered.
+- **Should blank space count against the fit?** Spaces at the start of a name are kept as typed, so
+  an indented name is off center, and may be pushed to a second line. An act with no name has a line
+  until it's saved. Either can make a full poster say that it doesn't fit. The alternative is to
+  trim pasted lines, and to leave an empty act out of the warning.
+- **Is resizing the window after a save unsaved work?** Here it isn't, so she can quit with no
+  question while the file has the poster at its earlier size. The alternative is to ask.
 
 ## Rules that must always hold
 1. Acts with the same billing have the same letter height.
 2. No act is taller than one that's billed above it, so support is never taller than a headliner.
-3. Letters never overwrite one another's strokes.
+3. Letters never overwrite or touch one another's strokes.
 4. Every letter of every name is on the poster, in order, whether or not the names fit.
 5. A poster either stays inside its sheet or says that it doesn't fit, and it only says so when the
    smallest letters don't fit either.
@@ -24,7 +30,8 @@
 - A line breaks after a space, or after a hyphen with three letters, digits or marks on each side.
 - When the names don't fit, all are set in the smallest letters, the top border says DOESN'T FIT,
   and the poster runs on past its sheet. A word that's too wide is chopped across lines, and counts
-  as not fitting. Such a poster can still be saved, notice and all.
+  as not fitting. The status line begins with the warning too, except during a question. Such a
+  poster can still be saved, notice and all.
 - The alphabet has capitals, digits, common punctuation, Æ, Ç, Ø and seven accents (ÀÁÂÃÄÅŠ). An
   accented letter is squashed so that it and its accent are just as tall as the rest. At 3 to 5
   rows an accent is one pixel tall, so those of Â, Ã and Š look alike. Characters that are never
@@ -32,15 +39,15 @@
   its number if it wouldn't show.
 - The first act is a headliner. A new act is billed like the one before it, except that support
   follows a headliner. A whole name that Enter pushes down keeps its billing. Two names that are
-  joined take the first one's billing, unless only the second has any letters.
+  joined take the first one's billing, unless only the second has any letters. Spaces don't count.
 - Each line of a paste is an act, and empty lines are skipped. The first line carries on from what's
   before the caret, and the last runs into what's after it, unless the paste ends in a line break.
+  Then that's pushed down, as by Enter.
 - Saving removes acts with no name, from the screen too. The caret, the colors and the H, E and S in
   the border aren't saved.
 - A saved poster can't be opened again for editing. Saving asks first if the file holds anything but
   what this run last wrote.
-- Changing a name, a billing, the order, the paper or the ink is unsaved work. Resizing the window
-  isn't, though it may change the poster on the screen.
+- Changing a name, a billing, the order, the paper or the ink is unsaved work.
 - Ctrl-C or a signal quits without saving, and prints any unsaved names, which can be pasted back.
 - On the window's paper, the poster follows the window's size, down to 16 columns by 5 rows. A
   poster that's larger than the window scrolls with the caret.

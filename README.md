@@ -54,11 +54,13 @@ These hold for any acts, on any sheet, in either ink.
 - Each act's lines hold every letter of its name, in order and in one face, even when the names
   don't fit.
 - Each letter slides as close to those before it as the gap between their outlines allows, and by no
-  more than half of the narrower letter. No two letters on a line touch.
-- No pixel of the poster belongs to two letters, and no stroke is on the border or in the column
-  beside it, even when the names don't fit.
+  more than half of the narrower letter.
+- No two letters overlap or touch anywhere on the poster, and no stroke is on the border or in the
+  column beside it, even when the names don't fit.
 - If the names can be made to fit in the smallest letters, by any breaks at spaces and hyphens, then
   the poster fits. If it doesn't, they're all in the smallest letters.
+- If the smallest letters fit, then no heights that fit, each in its narrowest cut, score better
+  than the chosen ones. That the score picks good sizes is only tested.
 - The layout that's kept between keys is never out of date.
 
 **The printed poster**
@@ -68,14 +70,16 @@ These hold for any acts, on any sheet, in either ink.
 
 **Editing**
 - Typing and pasting add their letters at the caret, and keep every other letter. Turning typed
-  characters into letters, and where a paste starts a new act, are only tested.
+  characters into letters, where a paste starts a new act, and how that's billed are only tested.
 - Splitting a name loses no letter. Backspace and Delete remove one letter, or join two names and
   lose none. None of these edits, nor changing an act's billing, changes any other act.
+- A whole name keeps its billing when it's pushed down, or joined to a line with no letters.
 - Moving the caret, changing the paper or the ink, answering a question and saving keep every named
   act, with its billing and in its order. Moving an act only reorders the acts.
 
 **Saving**
-- Nothing but a save touches a file, and it's only reported as done if the write succeeded.
+- Nothing but a save touches a file, and it's only recorded as done if the write succeeded. What the
+  status line says about it, and quitting afterward, are only tested.
 - What's written is every row of the printed poster, for the current acts, paper and ink.
 - A file is only replaced if it holds just what this run last wrote, or she has just said yes to
   replacing it. This relies on the standard library's `io.update`, which can miss a change that
@@ -86,8 +90,9 @@ These hold for any acts, on any sheet, in either ink.
   line. Every face is tried.
 - The billing rules on the letters of a finished poster. A proofreader that knows only the alphabet
   reads generated posters from their text, and measures each letter.
-- That the sizes are good ones, and the lines even.
-- The rest of the border, and the wording of the warning.
+- That the sizes are good ones, and the lines even. That taller letters are found in the rare case
+  that they fit and the smallest don't.
+- The rest of the border, the wording of the warning, and that the screen shows it.
 - Which key makes which edit, and the billing that Tab or Enter gives. These are compared with a
   plain editor.
 - The caret and the screen. So "the saved poster is the one on the screen" is proved as far as the
@@ -97,7 +102,8 @@ These hold for any acts, on any sheet, in either ink.
   with unsaved work.
 
 ## What's checked at run time
-Indexes and arithmetic are, and so is the limit of five columns on a letter in the smallest size,
-which the proof about the border relies on. The proofs are about calls that return, and don't show
-that these checks pass. If one fails while a key is being handled, that key is undone and the editor
-carries on.
+Indexes and arithmetic are, and so are two rules about the letters' shapes. One in the smallest size
+is at most five columns wide, which the proof about the border relies on. None has ink in the top
+half row of its line, which the proof that letters don't touch relies on. The tests try every letter
+in every face. The proofs are about calls that return, and don't show that these checks pass. If one
+fails while a key is being handled, that key is undone and the editor carries on.

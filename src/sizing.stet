@@ -144,6 +144,9 @@ fn rows_needed(acts: [Act], height: Height, columns: Int, budget: Int) -> Int? {
     every rows in 0..budget + 1 { not needs(acts, height, columns, rows) }
   }
 
+  // If even one line is too tall, there's no need to set the names.
+  if not acts.is_empty() and height + rows_between_acts > budget { return none }
+
   var rows = 0
   for act in acts {
     rows += (try rows_for(act, height, columns)) + rows_between_acts

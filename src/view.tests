@@ -289,3 +289,58 @@ test "the poster is laid out again when the window is resized" {
     session.render((edit provider) => with ui.View = edit provider { show(edit app, "poster.txt") })
   expect frame.text() == screen_after("Lava\rTilt", (50, 16))
 }
+
+// The file that a new editor saves after these keys.
+fn file_after(keys: Str, size: (Int, Int) = (80, 24)) -> Text {
+  Fs.files.clear()
+  _ = screen_after("{keys}\x13", size)
+  saved_poster()
+}
+
+fn paste(text: Str) -> Text { "\x1b[200~{text}\x1b[201~" }
+
+const readme_poster = """
+  ╔══════════════════════════════════════════════════════════════════════════════╗
+  ║    ▄▄       ▄▄   ▄▄  ▄▄   ▄▄       ▄▄       ▄▄   ▄▄      ▄▄ ▄▄▄▄▄   ▄▄▄▄     ║
+  ║    ██      ▄██▄  ██  ██  ▄██▄      ██      ▄██▄  ██▄    ▄██ ██▀▀██ ██▀▀██    ║
+  ║    ██     ▄████▄ ██  ██ ▄████▄     ██     ▄████▄ ███    ███ ██  ██ ██  ▀▀    ║
+  ║    ██     ██  ██ ██  ██ ██  ██     ██     ██  ██ ████  ████ ██  ██ ██        ║
+  ║    ██     ██  ██ ██  ██ ██  ██     ██     ██  ██ ████▄▄████ ██  ██ ██        ║
+  ║    ██     ██  ██ ██  ██ ██  ██     ██     ██  ██ ██ ████ ██ █████▀ ▀████▄    ║
+  ║    ██     ██▄▄██ ██▄▄██ ██▄▄██     ██     ██▄▄██ ██ ▀██▀ ██ ██         ██    ║
+  ║    ██     ██▀▀██  ████  ██▀▀██     ██     ██▀▀██ ██  ▀▀  ██ ██         ██    ║
+  ║    ██     ██  ██  ████  ██  ██     ██     ██  ██ ██      ██ ██         ██    ║
+  ║    ██     ██  ██  ▀██▀  ██  ██     ██     ██  ██ ██      ██ ██     ██  ██    ║
+  ║    ██████ ██  ██   ██   ██  ██     ██████ ██  ██ ██      ██ ██     ▀████▀    ║
+  ║                                                                              ║
+  ║  ▄▄▄▄▄▄ ▄▄  ▄▄ ▄▄▄▄▄▄     ▄▄   ▄▄ ▄▄▄▄▄▄ ▄▄▄▄▄▄ ▄▄▄▄▄▄ ▄▄     ▄▄▄▄▄▄  ▄▄▄▄   ║
+  ║  ▀▀██▀▀ ██  ██ ██▀▀▀▀     ██   ██ ██▀▀▀▀ ▀▀██▀▀ ▀▀██▀▀ ██     ██▀▀▀▀ ██▀▀██  ║
+  ║    ██   ██  ██ ██         ██ ▄██▀ ██       ██     ██   ██     ██     ██  ▀▀  ║
+  ║    ██   ██▄▄██ ██▄▄▄      ██▄██   ██▄▄▄    ██     ██   ██     ██▄▄▄  ██▄▄▄   ║
+  ║    ██   ██▀▀██ ██▀▀▀      ██▀██   ██▀▀▀    ██     ██   ██     ██▀▀▀   ▀▀▀██  ║
+  ║    ██   ██  ██ ██         ██ ▀██  ██       ██     ██   ██     ██         ██  ║
+  ║    ██   ██  ██ ██         ██  ▀██ ██       ██     ██   ██     ██     ██  ██  ║
+  ║    ██   ██  ██ ██████     ██   ██ ██████   ██     ██   ██████ ██████ ▀████▀  ║
+  ╚══════════════════════════════════════════════════════════════════════════════╝
+  """
+
+test "indented names make the poster in README.md" {
+  indent = each("", "    ", "\t")
+  expect file_after(paste("{indent}Lava Lamps\n{indent}The Kettles")) == "{readme_poster}\n"
+}
+
+test "an indent doesn't stop a full bill from fitting" {
+  indented = "Low\rIvy\rU2\rAsh\r    Godspeed You Black"
+  expect not screen_after(indented, (80, 24)).upper_ascii().contains("DOESN'T FIT")
+  expect file_after(indented) == file_after("Low\rIvy\rU2\rAsh\rGodspeed You Black")
+}
+
+test "the space that's left by splitting a name takes no room until they're joined again" {
+  split = "Lava Lamps{left.repeat(6)}\r"
+  expect file_after(split) == file_after("Lava\rLamps")
+  expect file_after("{split}\x13\x7f") == file_after("Lava Lamps")
+}
+
+test "a caret in an indent stands just before the first letter" {
+  expect screen_after("   Low{left.repeat(each(3..=6))}") == screen_after("Low{left.repeat(3)}")
+}

@@ -3,8 +3,8 @@
 import system { FakeDisk }
 import ./alphabet
 import ./app { Paper }
-import ./fixtures { AnyBill, act, acts_of, ink }
-import ./bill { Act }
+import ./fixtures { AnyBill, Pieces, act, acts_of, ink, name_of }
+import ./bill { Act, Billing }
 import ./printout { Ink }
 import ./saving
 
@@ -343,4 +343,37 @@ test "the space that's left by splitting a name takes no room until they're join
 
 test "a caret in an indent stands just before the first letter" {
   expect screen_after("   Low{left.repeat(each(3..=6))}") == screen_after("Low{left.repeat(3)}")
+}
+
+type Spaces = Int where 1 <= it <= 40
+data SpacedAct { before: Spaces, name: Pieces, after: Spaces, billing: Billing }
+type SpacedBill = List<SpacedAct> where 1 <= it.size <= 5
+
+// The screen before saving, and then the file.
+fn shown_and_saved(acts: [Act], paper: Paper, size: (Int, Int)) -> (Text, Text) {
+  Fs.files.clear()
+  var app = editor_with(acts, paper, :blocks), session = ui.Session.new(size)
+  screen = render(edit session, edit app)
+  session.send_keys("\x13")
+  _ = render(edit session, edit app)
+  (screen, saved_poster())
+}
+
+test "spaces before and after the names change neither the screen nor the file" (
+  bill: SpacedBill,
+  paper: Paper,
+  columns: WindowColumns,
+  rows: WindowRows,
+) {
+  var bare = List<Act>(), spaced = List<Act>()
+  for each in bill {
+    name: Text = alphabet.plain_text(name_of(each.name)).trim()
+    bare.push(act(name, each.billing))
+    spaced.push(act("{" ".repeat(each.before)}{name}{" ".repeat(each.after)}", each.billing))
+  }
+
+  // An act with nothing typed in it asks for a name, so the caret is left in one that has a name.
+  last = act("I", :support)
+  expect shown_and_saved(spaced + [last], paper, (columns, rows))
+    == shown_and_saved(bare + [last], paper, (columns, rows))
 }

@@ -5,10 +5,6 @@
   billings, with equals in the middle: acts that share the bill with each other, below any headliner
   and above any support. Two acts that share the top are both marked as headliners. The other
   reading, "equal to the act above it", isn't offered.
-- **Should blank space count against the fit?** Spaces at the start of a name are kept as typed, so
-  an indented name is off center, and may be pushed to a second line. An act with no name has a line
-  until it's saved. Either can make a full poster say that it doesn't fit. The alternative is to
-  trim pasted lines, and to leave an empty act out of the warning.
 - **Is resizing the window after a save unsaved work?** Here it isn't, so she can quit with no
   question while the file has the poster at its earlier size. The alternative is to ask.
 
@@ -20,11 +16,16 @@
 5. A poster either stays inside its sheet or says that it doesn't fit, and it only says so when the
    smallest letters don't fit either.
 6. The saved poster is the one on the screen, and it never replaces another file without asking.
+7. Spaces before or after a name never change the saved poster, or whether it fits.
 
 ## Other rules
 - Letters are 3 to 24 rows tall. Each billing is taller than the next when there's room, and by a
   third if possible. Two billings share a height only when nothing else fits.
 - Each act starts on a line of its own, in the order typed, whatever its billing.
+- Spaces before and after a name stay in it for editing, and a pasted tab is a space. The caret
+  stands just before the first letter while it's among those before, and moves on over those after.
+  Spaces between words are set as typed.
+- An act with no name has one line until it's saved, and that line counts against the fit.
 - A short name is set in wider letters, but no wider than those of an act billed above it, unless
   its height comes in nothing narrower.
 - A line breaks after a space, or after a hyphen with three letters, digits or marks on each side.

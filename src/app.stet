@@ -116,15 +116,17 @@ pub fn App.sheet(self, window: (Int, Int)) -> Sheet {
 }
 
 pub fn App.poster(edit self, window: (Int, Int)) -> Frozen<Poster> {
-  claim result == lay_out(@lineup.acts, @sheet(window))
+  claim result == lay_out(bill.trimmed(@lineup.acts), @sheet(window))
   claim identical(self, App { ..old self, layouts: @layouts })
 
-  @layouts.poster(@lineup.acts, @sheet(window))
+  @layouts.poster(bill.trimmed(@lineup.acts), @sheet(window))
 }
 
 pub fn App.change_line(edit self, step: Int, window: (Int, Int)) {
   poster = @poster(window)
-  if caret.on_next_line(poster, @lineup.caret, step) is some(place) { @lineup.go_to(place) }
+  if caret.on_next_line(poster, @lineup.acts, @lineup.caret, step) is some(place) {
+    @lineup.go_to(place)
+  }
 }
 
 pub fn App.next_paper(edit self) { @paper = Paper.all[(Int(@paper) + 1) % Paper.all.size] }

@@ -1,4 +1,7 @@
-// Where the caret stands on a poster, and where it goes when it moves up or down.
+// Where the caret stands on a poster, and where it goes when it moves up or down. The poster
+// doesn't have the spaces before and after a name, so these functions also take the acts as they
+// were typed.
+import ./bill { Act }
 import ./lineup { Caret }
 import ./poster { Poster }
 import ./strip { Strip }
@@ -9,10 +12,10 @@ pub data Bar { column: Int, top: Size, height: Size }
 // One line of the poster. `start` is the position in the act's name of its first letter.
 data Line { act: Size, start: Size, top: Size, strip: read Strip, is_last: Bool }
 
-fn lines_of(poster: Poster) -> List<Line> {
+fn lines_of(poster: Poster, acts: [Act]) -> List<Line> {
   var lines = List<Line>()
   for act, block in poster.blocks {
-    var start = 0
+    var start = acts[act].indent()
     for index, strip in block.paragraph.lines {
       is_last = index + 1 == block.paragraph.lines.size
       lines.push(Line { act, start, top: block.line_top(index), strip, is_last })
@@ -23,14 +26,24 @@ fn lines_of(poster: Poster) -> List<Line> {
   lines
 }
 
+fn Line.end(self) -> Size { @start + @strip.placed.size }
+
 // The place between two lines of a name belongs to the lower one.
-fn Line.places(self) -> Size {
-  @strip.placed.size + if @is_last { 1 } else { 0 }
+fn line_with(caret: Caret, lines: [Line]) -> Size {
+  lines.find_where(line => line.act == caret.act and (caret.at < line.end() or line.is_last))
+    else panic("the caret isn't on the poster")
 }
 
-fn line_with(caret: Caret, lines: [Line]) -> Size {
-  lines.find_where(line => line.act == caret.act and caret.at < line.start + line.places())
-    else panic("the caret isn't on the poster")
+// The column of each place on the line, from `start` on. The caret moves on over the spaces after a
+// name, to show where the next word will go.
+fn Line.columns(self, poster: Poster, acts: [Act]) -> List<Int> {
+  var strip = copy @strip
+  if @is_last {
+    for space in acts[@act].name[@end()..] { strip.add(poster.blocks[@act].face.glyph(space)) }
+  }
+
+  places = strip.placed.size + if @is_last { 1 } else { 0 }
+  List.filled_by(places, at => column_before(at, strip, poster))
 }
 
 // The column between a letter of this line and the one before it. Spaces at the end of a line may
@@ -48,21 +61,20 @@ fn column_before(letter: Size, strip: Strip, poster: Poster) -> Int {
   min(poster.line_left(strip) + offset, poster.sheet.columns - 2)
 }
 
-pub fn bar(poster: Poster, caret: Caret) -> Bar {
-  lines = lines_of(poster)
+// Among the spaces before a name, the caret stands just before its first letter.
+pub fn bar(poster: Poster, acts: [Act], caret: Caret) -> Bar {
+  lines = lines_of(poster, acts)
   line = lines[line_with(caret, lines)]
-  column = column_before(caret.at - line.start, line.strip, poster)
+  column = line.columns(poster, acts)[max(caret.at - line.start, 0)]
   Bar { column, top: line.top, height: line.strip.rows }
 }
 
 // The nearest place on the line below for a step of 1, or above for -1, if there is such a line.
-pub fn on_next_line(poster: Poster, caret: Caret, step: Int) -> Caret? {
-  lines = lines_of(poster)
+pub fn on_next_line(poster: Poster, acts: [Act], caret: Caret, step: Int) -> Caret? {
+  lines = lines_of(poster, acts)
   line = try lines.get(line_with(caret, lines) + step)
-  column = bar(poster, caret).column
-  distances =
-    List.filled_by(line.places(), at => (column_before(at, line.strip, poster) - column).abs())
-  nearest =
-    distances.find_min_by(distance => distance) else panic("a line has no place for the caret")
+  column = bar(poster, acts, caret).column
+  nearest = line.columns(poster, acts).find_min_by(each => (each - column).abs())
+    else panic("a line has no place for the caret")
   Caret { act: line.act, at: line.start + nearest }
 }

@@ -21,7 +21,7 @@ fn Sheet.inner_columns(self) -> Size { @columns - 4 }
 fn Sheet.inner_rows(self) -> Size { @rows - 2 }
 
 // One act's lettering, which begins at row `top` of the sheet.
-pub data Block { billing: Billing, top: Size, paragraph: Paragraph }
+pub data Block { billing: Billing, top: Size, face: Face, paragraph: Paragraph }
 
 pub fn Block.bottom(self) -> Size { @top + @paragraph.rows() }
 
@@ -89,6 +89,7 @@ pub fn lay_out(acts: [Act], sheet: Sheet) -> Poster {
   blocks = List.filled_by(acts.size, i => Block {
     billing: acts[i].billing,
     top: 1 + tops[i],
+    face: faces[i],
     paragraph: paragraphs[i],
   })
 

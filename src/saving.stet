@@ -1,6 +1,7 @@
 // Saves the poster as plain text.
 import io
 import ./app { App }
+import ./bill
 import ./poster { lay_out }
 import ./printout
 
@@ -12,7 +13,7 @@ pub type Outcome = saved | not_saved | needs_permission
 pub fn save(edit app: App, path: Path, window: (Int, Int), may_replace: Bool) -> Outcome {
   // What's written is the poster of the acts, the paper and the ink that the editor is left with.
   claim every write(_, _, text, _) returned _ {
-    text == printout.text(lay_out(app.lineup.acts, app.sheet(window)), app.ink)
+    text == printout.text(lay_out(bill.trimmed(app.lineup.acts), app.sheet(window)), app.ink)
       and app.saved is some(saved)
       and saved.text == text
   }

@@ -345,6 +345,16 @@ test "a caret in an indent stands just before the first letter" {
   expect screen_after("   Low{left.repeat(each(3..=6))}") == screen_after("Low{left.repeat(3)}")
 }
 
+test "spaces on a line of their own in a paste don't cost the headliner its billing" {
+  expect file_after(paste("  \nLava\nIvy")) == file_after("Lava\rIvy")
+  expect file_after("Low\x1b[H{paste("  Ivy\n  ")}") == file_after("Ivy\rLow\t")
+}
+
+test "nor do they stop a full bill from fitting" {
+  screen = screen_after(paste("  Low\n  \n  Ivy\n  U2\n  Ash\n  Lava\n  "), (80, 24))
+  expect not screen.upper_ascii().contains("DOESN'T FIT")
+}
+
 type Spaces = Int where 1 <= it <= 40
 data SpacedAct { before: Spaces, name: Pieces, after: Spaces, billing: Billing }
 type SpacedBill = List<SpacedAct> where 1 <= it.size <= 5

@@ -1,7 +1,7 @@
 // Real key presses are compared with a plain editor, which is written from README.md and NOTES.md.
 import system { FakeDisk }
 import ./alphabet
-import ./bill { Billing }
+import ./bill { Act, Billing }
 
 with Fs, Disk, FileInfo, FileControl = FakeDisk.new()
 
@@ -217,6 +217,26 @@ test "a paste leaves the names that it would in a plain text, one to a line" (
 
   // A name that's still whole has its billing.
   expect acts.all(act => alphabet.plain_text(act.name) != "LOW" or act.billing == billing)
+}
+
+// Pastes the lines at one end of a name, with these spaces on each side of it and of every line.
+fn acts_after_paste(name: Str, is_at_start: Bool, lines: [Str], spaces: Str) -> List<Act> {
+  var app = App {}
+  app.type_text("{spaces}{name}{spaces}")
+  to_start = if is_at_start { name.size } else { 0 }
+  pasted = lines.map(line => "{spaces}{line}{spaces}").join("\n")
+  press(edit app, "{Key.left.bytes.repeat(spaces.size + to_start)}\x1b[200~{pasted}\x1b[201~")
+
+  // Spaces that end up between two words are meant to stay, so they aren't compared.
+  app.lineup.acts.map(act => Act { ..act, name: act.name.filter(letter => not letter.is_space()) })
+}
+
+test "stray spaces make no difference to the acts that a paste leaves, or to their billings" {
+  (name, is_at_start) = each(("", true), ("Low", true), ("Low", false))
+  var lines = List<Str>()
+  for _ in 0..each(1..=4) { lines.push(each("", "x")) }
+  expect acts_after_paste(name, is_at_start, lines, each(" ", "\t "))
+    == acts_after_paste(name, is_at_start, lines, "")
 }
 
 test "Down and Up go between acts, and change none" {

@@ -41,9 +41,9 @@
 - The first act is a headliner. A new act is billed like the one before it, except that support
   follows a headliner. A whole name that Enter pushes down keeps its billing. Two names that are
   joined take the first one's billing, unless only the second has any letters. Spaces don't count.
-- Each line of a paste is an act, and empty lines are skipped. The first line carries on from what's
-  before the caret, and the last runs into what's after it, unless the paste ends in a line break.
-  Then that's pushed down, as by Enter.
+- Each line of a paste is an act, and lines that are empty or have only spaces are skipped. The
+  first line carries on from what's before the caret, and the last runs into what's after it, unless
+  the paste ends in a line break. Then any letters after the caret are pushed down, as by Enter.
 - Saving removes acts with no name, from the screen too. The caret, the colors and the H, E and S in
   the border aren't saved.
 - A saved poster can't be opened again for editing. Saving asks first if the file holds anything but

@@ -135,6 +135,8 @@ fn symbol_for(char: Char) -> Symbol? {
   Symbol.all.first_where(each => each.char == plain)
 }
 
+pub fn is_only_spaces(text: Str) -> Bool { text.chars.all(char => without_typography(char) == ' ') }
+
 // Names that are pasted from a web page or a message often have these.
 table without_typography(char: Char) -> Char {
   '‘' or '’'       => '\''

@@ -76,9 +76,12 @@ pub fn App.type_text(edit self, text: Str) {
   if pushes_down { @lineup.go_right() }
 }
 
-// Word processors end a line with more than CR and LF.
+// Word processors end a line with more than CR and LF. Among several lines, one that has only
+// spaces counts as empty.
 fn lines_of(text: Str) -> List<Str> {
-  unicode.split_where(text, char => char is '\n'..='\r' | '\u{85}' | '\u{2028}' | '\u{2029}')
+  lines =
+    unicode.split_where(text, char => char is '\n'..='\r' | '\u{85}' | '\u{2028}' | '\u{2029}')
+  lines.map(line => if lines.size > 1 and alphabet.is_only_spaces(line) { "" } else { line })
 }
 
 fn App.type_lines(edit self, lines: [Str]) {
@@ -96,7 +99,7 @@ fn App.type_lines(edit self, lines: [Str]) {
     invariant @lineup.acts[was.caret.act].billing == was.billing()
 
     if line.is_empty() { continue }
-    if index > 0 and @lineup.caret.at > 0 { @lineup.split_act() }
+    if index > 0 and not @lineup.is_at_start() { @lineup.split_act() }
     spelling = alphabet.spell(line)
     @lineup.insert(spelling.letters)
     missing.add(spelling.missing)

@@ -90,7 +90,7 @@ fn Model.press(edit self, key: Key) {
     :unknown | :ink => {}
     :paste_word => @head.add("CD")
     // The paste ends in a line break, so it goes above whatever is after the caret.
-    :paste_lines if not @tail.is_empty() => for step in [Key.enter, :left, :paste_lines, :right] {
+    :paste_lines if not @tail.is_blank() => for step in [Key.enter, :left, :paste_lines, :right] {
       @press(step)
     }
     :paste_lines => {

@@ -14,7 +14,12 @@ pub fn Lineup.new() -> Lineup {
 
 pub fn Lineup.current(self) -> read Act { @acts[@caret.act] }
 
-pub fn Lineup.is_at_end(self) -> Bool { @caret.at == @current().name.size }
+// Whether the caret is at the start of its name, or at the end, if spaces aren't counted.
+pub fn Lineup.is_at_start(self) -> Bool { @caret.at <= @current().indent() }
+
+pub fn Lineup.is_at_end(self) -> Bool {
+  @current().name[@caret.at..].all(letter => letter.is_space())
+}
 
 // The parts of the current name on each side of the caret.
 pub spec fn Lineup.head(self) -> [Letter] { @acts[@caret.act].name[..@caret.at] }

@@ -64,6 +64,12 @@ test "Ctrl-C isn't a success, and prints the names that weren't saved" {
   expect run_with(["Low\rBjörk", "\x03"]) == 130 and Stdout.out.ends_with("LOW\nBJÖRK\n")
 }
 
+test "and so it does if the poster was resized after it was saved" {
+  Terminal.after(2500ms, 60, 20)
+  Signals.after(2500ms, :winch)
+  expect run_with(["Low", save, "\x03"]) == 130 and Stdout.out.ends_with("LOW\n")
+}
+
 test "the terminal is put back after SIGTERM" {
   run_as_written()  // If the signal were lost, the program would rightly keep running.
   Signals.after(1s, :term)

@@ -387,3 +387,47 @@ test "spaces before and after the names change neither the screen nor the file" 
   expect shown_and_saved(spaced + [last], paper, (columns, rows))
     == shown_and_saved(bare + [last], paper, (columns, rows))
 }
+
+// An editor that has saved after these keys, and whose window has then had each of these sizes.
+fn resized_after_saving(keys: Str, sizes: [(Int, Int)]) -> (ui.Session, App) {
+  var app = App {}, session = ui.Session.new((80, 24))
+  session.send_keys("{keys}\x13")
+  expect render(edit session, edit app).contains("Saved as")
+  for size in sizes {
+    session.resize(size)
+    _ = render(edit session, edit app)
+  }
+
+  (session, app)
+}
+
+test "resizing the window's paper is unsaved work" {
+  var (session, app) = resized_after_saving("Low\rIvy", [(60, 20)])
+  expect not render(edit session, edit app).contains("Saved as")
+  session.send_keys("\x11")
+  expect render(edit session, edit app).contains("before quitting?") and not session.has_quit()
+  session.send_keys("y")
+  _ = render(edit session, edit app)
+  expect session.has_quit()
+  expect saved_poster().lines().map(line => line.char_count()) == List.filled(18, 60)
+}
+
+test "but not once it's back at the saved size, or on another paper" {
+  var (session, app) = each(
+    resized_after_saving("Low\rIvy", [(60, 20), (80, 24)]),
+    resized_after_saving("Low\rIvy\x10", [(60, 20)]),
+  )
+
+  expect render(edit session, edit app).contains("Saved as")
+  session.send_keys("\x11")
+  _ = render(edit session, edit app)
+  expect session.has_quit()
+}
+
+test "any other message outlasts a resize" {
+  var (session, app) = resized_after_saving("Low", [])
+  session.send_keys("♥")
+  _ = render(edit session, edit app)
+  session.resize((60, 20))
+  expect render(edit session, edit app).contains("Left out ♥")
+}

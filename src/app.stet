@@ -24,6 +24,8 @@ pub data Saved { acts: List<Act>, paper: Paper, ink: Ink, text: Text }
 
 pub data App {
   lineup: Lineup = Lineup.new(),
+  // The columns and rows that the screen has for the poster. The view keeps this up to date.
+  window: (Int, Int) = (0, 0),
   paper: Paper = :window,
   ink: Ink = :blocks,
   // This is shown until the next key.
@@ -112,21 +114,20 @@ spec fn spelled(lines: [Str]) -> [alphabet.Letter] {
   lines.flat_map(line => if line.is_empty() { [] } else { alphabet.spell(line).letters })
 }
 
-// `window` is the columns and rows that the screen has for the poster.
-pub fn App.sheet(self, window: (Int, Int)) -> Sheet {
-  (columns, rows) = @paper.size else window
+pub fn App.sheet(self) -> Sheet {
+  (columns, rows) = @paper.size else @window
   Sheet { columns: max(columns, min_columns), rows: max(rows, min_rows) }
 }
 
-pub fn App.poster(edit self, window: (Int, Int)) -> Frozen<Poster> {
-  claim result == lay_out(bill.trimmed(@lineup.acts), @sheet(window))
+pub fn App.poster(edit self) -> Frozen<Poster> {
+  claim result == lay_out(bill.trimmed(@lineup.acts), @sheet())
   claim identical(self, App { ..old self, layouts: @layouts })
 
-  @layouts.poster(bill.trimmed(@lineup.acts), @sheet(window))
+  @layouts.poster(bill.trimmed(@lineup.acts), @sheet())
 }
 
-pub fn App.change_line(edit self, step: Int, window: (Int, Int)) {
-  poster = @poster(window)
+pub fn App.change_line(edit self, step: Int) {
+  poster = @poster()
   if caret.on_next_line(poster, @lineup.acts, @lineup.caret, step) is some(place) {
     @lineup.go_to(place)
   }

@@ -5,16 +5,15 @@ import ./app { App, Question }
 import ./saving
 
 // Returns false for an event that means nothing to the editor. The poster is saved to `path`.
-pub fn handle(edit app: App, event: Event, window: (Int, Int), path: Path) -> Bool {
+pub fn handle(edit app: App, event: Event, path: Path) -> Bool {
   // Moving about, changing the paper or the ink, saving and answering change no name or billing.
   claim if (old app).question is not none or not is_edit(event) {
     app.named_acts() == (old app).named_acts()
   }
 
   // Only a yes to the question about replacing the file gives permission to.
-  claim before saving.save(_, target, size, may_replace) {
+  claim before saving.save(_, target, may_replace) {
     target == path
-      and size == window
       and if may_replace {
         (old app).question is some(:replace_file(_)) and event is :key(:char('y' | 'Y'), :plain)
       } else {
@@ -22,7 +21,7 @@ pub fn handle(edit app: App, event: Event, window: (Int, Int), path: Path) -> Bo
       }
   }
 
-  if app.question is some(question) { return answer(edit app, question, event, window, path) }
+  if app.question is some(question) { return answer(edit app, question, event, path) }
   if event is :key(_, _) | :paste(_) { app.message.clear() }
   match event {
     :key(:char(char), :plain) => app.type_text("{char}")
@@ -32,8 +31,8 @@ pub fn handle(edit app: App, event: Event, window: (Int, Int), path: Path) -> Bo
     :key(:delete, _) => app.lineup.delete()
     :key(:left, _) => app.lineup.go_left()
     :key(:right, _) => app.lineup.go_right()
-    :key(:up, _) => app.change_line(-1, window)
-    :key(:down, _) => app.change_line(1, window)
+    :key(:up, _) => app.change_line(-1)
+    :key(:down, _) => app.change_line(1)
     :key(:home, _) => app.lineup.go_home()
     :key(:end, _) => app.lineup.go_to_end()
     :key(:tab, :plain) => app.lineup.cycle_billing(1)
@@ -42,7 +41,7 @@ pub fn handle(edit app: App, event: Event, window: (Int, Int), path: Path) -> Bo
     :key(:page_down, _) => app.lineup.move_act(1)
     :key(:char('p'), :ctrl) => app.next_paper()
     :key(:char('t'), :ctrl) => app.next_ink()
-    :key(:char('s'), :ctrl) => save(edit app, window, path, may_replace: false, then_quit: false)
+    :key(:char('s'), :ctrl) => save(edit app, path, may_replace: false, then_quit: false)
     :key(:escape, _) | :key(:char('q'), :ctrl) => {
       if app.has_unsaved_work() { app.question = :save_before_quitting } else { ui.quit() }
     }
@@ -60,27 +59,26 @@ spec fn is_edit(event: Event) -> Bool {
 }
 
 // A question takes y, n or Esc, and waits through any other key.
-fn answer(edit app: App, question: Question, event: Event, window: (Int, Int), path: Path) -> Bool {
+fn answer(edit app: App, question: Question, event: Event, path: Path) -> Bool {
   if event is not :key(:char('y' | 'Y' | 'n' | 'N') | :escape, :plain) { return false }
 
   is_yes = event is :key(:char('y' | 'Y'), _)
   app.question = none
   match question {
     _ if event is :key(:escape, _) => {}
-    :save_before_quitting if is_yes =>
-      save(edit app, window, path, may_replace: false, then_quit: true)
+    :save_before_quitting if is_yes => save(edit app, path, may_replace: false, then_quit: true)
     :save_before_quitting => ui.quit()
-    :replace_file(then_quit) if is_yes => save(edit app, window, path, may_replace: true, then_quit)
+    :replace_file(then_quit) if is_yes => save(edit app, path, may_replace: true, then_quit)
     :replace_file(_) => app.message = "Not saved."
   }
 
   true
 }
 
-fn save(edit app: App, window: (Int, Int), path: Path, may_replace: Bool, then_quit: Bool) {
+fn save(edit app: App, path: Path, may_replace: Bool, then_quit: Bool) {
   claim app.named_acts() == (old app).named_acts()
 
-  match saving.save(edit app, path, window, may_replace) {
+  match saving.save(edit app, path, may_replace) {
     :saved => if then_quit { ui.quit() }
     :needs_permission => app.question = :replace_file(then_quit)
     :not_saved => {}

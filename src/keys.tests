@@ -127,10 +127,11 @@ fn Model.press(edit self, key: Key) {
 
 // Nothing is drawn, so that a key costs no layout unless it needs one.
 fn press(edit app: App, keys: Str) {
+  app.window = (60, 22)
   var session = ui.Session.new((60, 24))
   session.send_keys(keys)
   _ = session.render((edit provider) => with ui.View = edit provider {
-    ui.intercept_keys(event => handle(edit app, event, (60, 22), "poster.txt"))
+    ui.intercept_keys(event => handle(edit app, event, "poster.txt"))
   })
 }
 

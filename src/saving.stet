@@ -10,14 +10,15 @@ type Occupied {}
 pub type Outcome = saved | not_saved | needs_permission
 
 // `may_replace` is the organizer's permission to save over something that this run didn't write.
-pub fn save(edit app: App, path: Path, window: (Int, Int), may_replace: Bool) -> Outcome {
+pub fn save(edit app: App, path: Path, may_replace: Bool) -> Outcome {
   // What's written is the poster of the acts, the paper and the ink that the editor is left with.
   claim every write(_, _, text, _) returned _ {
-    text == printout.text(lay_out(bill.trimmed(app.lineup.acts), app.sheet(window)), app.ink)
+    text == printout.text(lay_out(bill.trimmed(app.lineup.acts), app.sheet()), app.ink)
       and app.saved is some(saved)
       and saved.text == text
   }
 
+  claim app.sheet() == (old app).sheet()
   claim before write(writer, target, _, is_allowed) {
     target == path and is_allowed == may_replace and writer.saved == (old app).saved
   }
@@ -38,7 +39,7 @@ pub fn save(edit app: App, path: Path, window: (Int, Int), may_replace: Bool) ->
 
   // This changes the screen too, so that it shows just what's saved.
   app.lineup.drop_blank_acts()
-  text = printout.text(app.poster(window), app.ink)
+  text = printout.text(app.poster(), app.ink)
   write(app, path, text, may_replace) catch e {
     match e {
       Occupied(_) => return :needs_permission

@@ -4,17 +4,15 @@ import tasks
 
 with Fs, Disk, FileInfo, FileControl = FakeDisk.new()
 
-const window = (30, 8)
-
 fn editor_with(name: Str) -> App {
-  var app = App {}
+  var app = App { window: (30, 8) }
   app.type_text(name)
   app
 }
 
 fn poster_of(name: Str) -> Text {
   app = editor_with(name)
-  printout.text(lay_out(app.lineup.acts, app.sheet(window)), app.ink)
+  printout.text(lay_out(app.lineup.acts, app.sheet()), app.ink)
 }
 
 fn on_disk() -> Text? { Fs.files.get("poster.txt").map(bytes => bytes.utf8_lossy()) }
@@ -23,23 +21,23 @@ test "a file that this run didn't write isn't replaced, even if it's empty or is
   other = each("", "\n", poster_of("Ivy"))
   Fs.files["poster.txt"] = copy other.bytes
   var app = editor_with("Low")
-  expect save(edit app, "poster.txt", window, may_replace: false) is :needs_permission
+  expect save(edit app, "poster.txt", may_replace: false) is :needs_permission
   expect on_disk() == other and app.has_unsaved_work()
 }
 
 test "permission to replace a file lasts for one save" {
   var app = editor_with("Low")
   Fs.files["poster.txt"] = copy "last month".bytes
-  expect save(edit app, "poster.txt", window, may_replace: true) is :saved
+  expect save(edit app, "poster.txt", may_replace: true) is :saved
   Fs.files["poster.txt"] = copy "last month".bytes
-  expect save(edit app, "poster.txt", window, may_replace: false) is :needs_permission
+  expect save(edit app, "poster.txt", may_replace: false) is :needs_permission
 }
 
 test "when three editors save to a new file at once, one does and the others ask" {
   names: List<Text> = ["Low", "Ivy", "U2"]
   outcomes = simulate(only: [], () => tasks.map(names, name => {
     var app = editor_with(name)
-    save(edit app, "poster.txt", window, may_replace: false)
+    save(edit app, "poster.txt", may_replace: false)
   }))
 
   expect outcomes.count(outcome => outcome is :needs_permission) == 2
@@ -48,9 +46,9 @@ test "when three editors save to a new file at once, one does and the others ask
 
 test "whatever fails, the file has one whole poster, and it's the new one if that's reported" {
   var app = editor_with("Low")
-  expect save(edit app, "poster.txt", window, may_replace: false) is :saved
+  expect save(edit app, "poster.txt", may_replace: false) is :saved
   app.type_text("er")
-  outcome = simulate(() => save(edit app, "poster.txt", window, may_replace: false))
+  outcome = simulate(() => save(edit app, "poster.txt", may_replace: false))
   Disk.restart(Sim.below(9))
   if outcome is :saved {
     expect on_disk() == poster_of("Lower") and not app.has_unsaved_work()

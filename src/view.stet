@@ -28,18 +28,19 @@ table color_of(billing: Billing) -> Color {
   :support   => :cyan
 }
 
-// This runs again after every key, so nothing but the layout cache changes outside a handler.
+// This runs again after every key, so outside a handler it changes nothing but the window's size
+// and the layout cache.
 pub fn show(edit app: App, path: Path) {
   ui.with_size((columns, rows) => {
-    window = (columns, max(rows - rows_below_poster, 0))
-    ui.intercept_keys(event => keys.handle(edit app, event, window, path))
-    poster = app.poster(window)
-    ui.canvas((edit frame) => draw(edit frame, app, poster, window, path))
+    app.window = (columns, max(rows - rows_below_poster, 0))
+    ui.intercept_keys(event => keys.handle(edit app, event, path))
+    poster = app.poster()
+    ui.canvas((edit frame) => draw(edit frame, app, poster, path))
   })
 }
 
-fn draw(edit frame: Frame, app: App, poster: Poster, window: (Int, Int), path: Path) {
-  var pane = Frame.new(window)
+fn draw(edit frame: Frame, app: App, poster: Poster, path: Path) {
+  var pane = Frame.new(app.window)
   draw_poster(edit pane, app, poster)
   frame.put_frame(0, 0, pane)
   if app.question is some(question) {

@@ -241,7 +241,7 @@ test "the screen has a warning just when the poster does, whatever else there is
   for key in ["♥", up, "\x13"] {
     session.send_keys(key)
     screen = render(edit session, edit app)
-    printed = printout.text(app.poster((size.0, size.1 - 2)), app.ink)
+    printed = printout.text(app.poster(), app.ink)
     expect screen.upper_ascii().contains("DOESN'T FIT") == printed.contains("DOESN'T FIT")
   }
 }
@@ -252,11 +252,11 @@ test "a poster that doesn't fit is saved whole, and says so" {
 }
 
 test "a file that was changed since the last save isn't replaced without asking" {
-  var app = App {}
+  var app = App { window: (80, 22) }
   app.type_text("Low")
-  expect saving.save(edit app, "poster.txt", (80, 22), may_replace: false) is :saved
+  expect saving.save(edit app, "poster.txt", may_replace: false) is :saved
   Fs.files["poster.txt"].extend("Doors at 8")
-  expect saving.save(edit app, "poster.txt", (80, 22), may_replace: false) is :needs_permission
+  expect saving.save(edit app, "poster.txt", may_replace: false) is :needs_permission
   expect saved_poster().ends_with("Doors at 8")
 }
 

@@ -2,6 +2,9 @@
 import extra/term_ui as ui
 import extra/tui { Event }
 import ./app { App, Question }
+import ./bill
+import ./poster { lay_out }
+import ./printout
 import ./saving
 
 // Returns false for an event that means nothing to the editor. The poster is saved to `path`.
@@ -19,6 +22,17 @@ pub fn handle(edit app: App, event: Event, path: Path) -> Bool {
       } else {
         true
       }
+  }
+
+  // **Never lost without asking.** It only quits if there are no names, or the last save wrote just
+  // what a save would write now, or she has just saved, or has just said no to saving.
+  spec was = old app
+  claim before ui.quit() {
+    was.named_acts().is_empty()
+      or (was.saved is some(saved)
+        and saved.text == printout.text(lay_out(bill.trimmed(was.named_acts()), was.sheet()), was.ink))
+      or saving.save returned :saved
+      or (was.question is some(:save_before_quitting) and event is :key(:char('n' | 'N'), :plain))
   }
 
   if app.question is some(question) { return answer(edit app, question, event, path) }

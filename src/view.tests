@@ -431,3 +431,55 @@ test "any other message outlasts a resize" {
   session.resize((60, 20))
   expect render(edit session, edit app).contains("Left out ♥")
 }
+
+type Change =
+  | letter
+  | space
+  | backspace
+  | enter
+  | billing
+  | move
+  | paper
+  | ink
+  | save
+  | resize(Window)
+
+type Changes = List<Change> where it.size <= 8
+
+// Few sizes, so that she often goes back to one. The first two are both below the smallest sheet.
+table Window | size: (Int, Int) {
+  tiny       | (10, 4)
+  smallest   | (16, 7)
+  wider      | (24, 7)
+  taller     | (16, 10)
+}
+
+test "it only quits unasked, or says that it's saved, if saving again would write the same" (
+  changes: Changes,
+  last: Window,
+) {
+  var app = App {}, session = ui.Session.new(Window.smallest.size)
+  for change in [:letter, :save] + changes + [:resize(last)] {
+    match change {
+      :letter => session.send_keys("i")
+      :space => session.send_keys(" ")
+      :backspace => session.send_keys("\x7f")
+      :enter => session.send_keys("\r")
+      :billing => session.send_keys("\t")
+      :move => session.send_keys(page_up)
+      :paper => session.send_keys("\x10")
+      :ink => session.send_keys("\x14")
+      :save => session.send_keys("\x13")
+      :resize(window) => session.resize(window.size)
+    }
+
+    says_saved = render(edit session, edit app).contains("Saved as")
+    var quitting = copy app, other = ui.Session.new((app.window.0, app.window.1 + 2))
+    other.send_keys("\x11")
+    _ = render(edit other, edit quitting)
+    if (says_saved or other.has_quit()) and not app.named_acts().is_empty() {
+      expect saving.save(edit quitting, "again.txt", may_replace: true) is :saved
+      expect Fs.files["again.txt"] == Fs.files["poster.txt"]
+    }
+  }
+}

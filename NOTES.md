@@ -5,8 +5,6 @@
   billings, with equals in the middle: acts that share the bill with each other, below any headliner
   and above any support. Two acts that share the top are both marked as headliners. The other
   reading, "equal to the act above it", isn't offered.
-- **Is resizing the window after a save unsaved work?** Here it isn't, so she can quit with no
-  question while the file has the poster at its earlier size. The alternative is to ask.
 
 ## Rules that must always hold
 1. Acts with the same billing have the same letter height.
@@ -17,6 +15,8 @@
    smallest letters don't fit either.
 6. The saved poster is the one on the screen, and it never replaces another file without asking.
 7. Spaces before or after a name never change the saved poster, or whether it fits.
+8. Esc and Ctrl-Q never quit without asking while there are names and a save would write something
+   other than what this run last saved.
 
 ## Other rules
 - Letters are 3 to 24 rows tall. Each billing is taller than the next when there's room, and by a
@@ -48,7 +48,9 @@
   the border aren't saved.
 - A saved poster can't be opened again for editing. Saving asks first if the file holds anything but
   what this run last wrote.
-- Changing a name, a billing, the order, the paper or the ink is unsaved work.
+- Changing a name, a billing, the order, the paper or the ink is unsaved work. On the window's paper
+  so is a sheet of another size than the saved one, and "Saved as" doesn't show until it's back at
+  that size. On the other papers, resizing is never unsaved work.
 - Ctrl-C or a signal quits without saving, and prints any unsaved names, which can be pasted back.
 - On the window's paper, the poster follows the window's size, down to 16 columns by 5 rows. A
   poster that's larger than the window scrolls with the caret.

@@ -20,7 +20,10 @@ pub table Paper | size: (Int, Int)? {
 pub type Question = replace_file(then_quit: Bool) | save_before_quitting
 
 // What the last save wrote, and what it was made from.
-pub data Saved { acts: List<Act>, paper: Paper, ink: Ink, text: Text }
+pub type Saved { acts: List<Act>, paper: Paper, sheet: Sheet, ink: Ink, pub readonly text: Text }
+  claim @text == printout.text(lay_out(bill.trimmed(@acts), @sheet), @ink)
+
+pub type Message = saved | problem(Text)
 
 pub data App {
   lineup: Lineup = Lineup.new(),
@@ -29,7 +32,7 @@ pub data App {
   paper: Paper = :window,
   ink: Ink = :blocks,
   // This is shown until the next key.
-  message: Text = "",
+  message: Message? = none,
   question: Question? = none,
   saved: Saved? = none,
   layouts: LayoutCache = LayoutCache.new(),
@@ -38,7 +41,9 @@ pub data App {
 pub fn App.named_acts(self) -> List<Act> { @lineup.acts.filter(act => not act.is_blank()) }
 
 pub fn App.mark_saved(edit self, text: Str) {
-  @saved = Saved { acts: @named_acts(), paper: @paper, ink: @ink, text }
+  proved require text == printout.text(lay_out(bill.trimmed(@named_acts()), @sheet()), @ink)
+
+  @saved = Saved { acts: @named_acts(), paper: @paper, sheet: @sheet(), ink: @ink, text }
 }
 
 pub fn App.has_written(self, contents: [u8]) -> Bool {
@@ -51,6 +56,7 @@ pub fn App.has_unsaved_work(self) -> Bool {
     and not (@saved is some(saved)
       and saved.acts == acts
       and saved.paper == @paper
+      and saved.sheet == @sheet()
       and saved.ink == @ink)
 }
 
@@ -107,7 +113,9 @@ fn App.type_lines(edit self, lines: [Str]) {
     missing.add(spelling.missing)
   }
 
-  if not missing.is_empty() { @message = "Left out {missing} (not in the alphabet)" }
+  if not missing.is_empty() {
+    @message = :problem("Left out {missing} (not in the alphabet)")
+  }
 }
 
 spec fn spelled(lines: [Str]) -> [alphabet.Letter] {

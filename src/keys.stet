@@ -30,13 +30,14 @@ pub fn handle(edit app: App, event: Event, path: Path) -> Bool {
   claim before ui.quit() {
     was.named_acts().is_empty()
       or (was.saved is some(saved)
-        and saved.text == printout.text(lay_out(bill.trimmed(was.named_acts()), was.sheet()), was.ink))
+        and saved.text
+          == printout.text(lay_out(bill.trimmed(was.named_acts()), was.sheet()), was.ink))
       or saving.save returned :saved
       or (was.question is some(:save_before_quitting) and event is :key(:char('n' | 'N'), :plain))
   }
 
   if app.question is some(question) { return answer(edit app, question, event, path) }
-  if event is :key(_, _) | :paste(_) { app.message.clear() }
+  if event is :key(_, _) | :paste(_) { app.message = none }
   match event {
     :key(:char(char), :plain) => app.type_text("{char}")
     :paste(text) => app.type_text(text)
@@ -83,7 +84,7 @@ fn answer(edit app: App, question: Question, event: Event, path: Path) -> Bool {
     :save_before_quitting if is_yes => save(edit app, path, may_replace: false, then_quit: true)
     :save_before_quitting => ui.quit()
     :replace_file(then_quit) if is_yes => save(edit app, path, may_replace: true, then_quit)
-    :replace_file(_) => app.message = "Not saved."
+    :replace_file(_) => app.message = :problem("Not saved.")
   }
 
   true

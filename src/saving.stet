@@ -33,7 +33,7 @@ pub fn save(edit app: App, path: Path, may_replace: Bool) -> Outcome {
   claim app.named_acts() == (old app).named_acts()
 
   if app.named_acts().is_empty() {
-    app.message = "There's nothing to save yet."
+    app.message = :problem("There's nothing to save yet.")
     return :not_saved
   }
 
@@ -43,14 +43,14 @@ pub fn save(edit app: App, path: Path, may_replace: Bool) -> Outcome {
   write(app, path, text, may_replace) catch e {
     match e {
       Occupied(_) => return :needs_permission
-      io.Error(problem) => app.message = "Not saved: {problem.unquoted()}"
+      io.Error(problem) => app.message = :problem("Not saved: {problem.unquoted()}")
     }
 
     return :not_saved
   }
 
   app.mark_saved(text)
-  app.message = "Saved as {path.display()}."
+  app.message = :saved
   :saved
 }
 

@@ -54,6 +54,7 @@ test "whatever fails, the file has one whole poster, and it's the new one if tha
     expect on_disk() == poster_of("Lower") and not app.has_unsaved_work()
   } else {
     expect on_disk() == poster_of("Low") or on_disk() == poster_of("Lower")
-    expect app.has_unsaved_work() and app.message.starts_with("Not saved")
+    expect app.has_unsaved_work()
+    expect app.message is some(:problem(text)) and text.starts_with("Not saved")
   }
 }

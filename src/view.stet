@@ -47,7 +47,7 @@ fn draw(edit frame: Frame, app: App, poster: Poster, path: Path) {
     frame.put(1, pane.rows, wording(question, path), Style { bold: true, reverse: true })
     draw_help(edit frame, pane.rows + 1, answers)
   } else {
-    draw_status(edit frame, pane.rows, app, poster)
+    draw_status(edit frame, pane.rows, app, poster, path)
     draw_help(edit frame, pane.rows + 1, help)
   }
 }
@@ -118,17 +118,26 @@ fn draw_caret(edit pane: Frame, column: Int, row: Int, cell: Char) {
   pane.put(column, row, if cell == ' ' { "┃" } else { "{cell}" }, Style { bold: true })
 }
 
-fn draw_status(edit frame: Frame, row: Int, app: App, poster: Poster) {
+// A message lasts until the next key, but a resize can undo a save before then.
+fn message_to_show(app: App, path: Path) -> Text? {
+  match try app.message {
+    :saved => if app.has_unsaved_work() { none } else { "Saved as {path.display()}." }
+    :problem(text) => text
+  }
+}
+
+fn draw_status(edit frame: Frame, row: Int, app: App, poster: Poster, path: Path) {
+  message = message_to_show(app, path)
   frame.put(0, row, " ", Style {})
 
   // The border says this too, but it may have scrolled out of sight. It comes first so that a
   // narrow window doesn't cut it off.
   if poster.misfit() is some(misfit) {
-    advice = if app.message.is_empty() { ": {printout.advice(misfit)}" } else { "" }
+    advice = if message is none { ": {printout.advice(misfit)}" } else { "" }
     frame.append("Doesn't fit{advice}  ", Style { color: :red, bold: true })
   }
 
-  if not app.message.is_empty() { return frame.append(app.message, Style { bold: true }) }
+  if message is some(text) { return frame.append(text, Style { bold: true }) }
 
   for billing in Billing.all {
     is_current = billing == app.lineup.current().billing

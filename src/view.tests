@@ -483,3 +483,20 @@ test "it only quits unasked, or says that it's saved, if saving again would writ
     }
   }
 }
+
+test "at 3 rows, an accented E, S or Z is the plain letter, and others keep their accents" {
+  expect file_after("Beyoncé Šarlo Žen", (80, 7)) == file_after("Beyonce Sarlo Zen", (80, 7))
+  expect file_after("Beyoncé Šarlo", (80, 7)) == file_after("Beyonce Sarlo", (80, 7))
+  expect file_after("Mötley", (80, 7)) != file_after("Motley", (80, 7))
+}
+
+test "the accent shows again when the letters grow" {
+  var app = App {}, session = ui.Session.new((80, 7))
+  session.send_keys("Beyoncé")
+  _ = render(edit session, edit app)
+  session.resize((80, 24))
+  session.send_keys("\x13")
+  _ = render(edit session, edit app)
+  enlarged = saved_poster()
+  expect enlarged == file_after("Beyoncé") and enlarged != file_after("Beyonce")
+}

@@ -76,6 +76,23 @@ test "and no two letters look alike under the same accent" {
   }
 }
 
+// The most strokes that one column crosses, leaving out an accent, which is above a blank row.
+fn level_strokes(glyph: Glyph) -> Int {
+  top = glyph.runs.last_where(run => not glyph.runs.any(above => above.y == run.y - 1))?.y else 0
+  crossed = List.filled_by(glyph.width, x => {
+    inked =
+      glyph.runs.filter(run => run.y >= top and run.left <= x < run.right).map(run => Int(run.y))
+    inked.count(y => not inked.has(y - 1))
+  })
+
+  crossed.max() else 0
+}
+
+test "E, S and Z keep their three level strokes under any accent, in every face" {
+  letter = Letter { symbol: each(Symbol.e, :s, :z), accent: each(Accent.all) }
+  expect all_faces().filter(face => level_strokes(face.glyph(letter)) != 3) == []
+}
+
 // Whether two runs touch, at a side or a corner.
 fn touches(a: bitmap.Run, b: bitmap.Run) -> Bool {
   (a.y - b.y).abs() == 1 and a.left <= b.right and b.left <= a.right

@@ -45,6 +45,10 @@ In an 80 by 24 terminal, type `Lava Lamps`, Enter, `The Kettles` and Ctrl-S, and
 | Ctrl-S | Saves |
 | Esc, Ctrl-Q | Quits, and offers to save first |
 
+In the smallest letters, which are 3 rows tall, an accented E, S or Z is drawn as the plain letter,
+since it couldn't be read otherwise. The name keeps its accent, which shows from 4 rows up. Other
+letters keep their accents at every size.
+
 ## What's proved
 These hold for any acts, on any sheet, in either ink.
 

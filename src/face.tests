@@ -58,12 +58,13 @@ test "symmetrical letters are symmetrical" {
   }
 }
 
-test "every accent can be drawn on every letter, and shows above it" {
+test "every accent shows above every letter, except that at 3 rows E, S and Z are plain" {
   accent = each(Accent.all)
   for face in all_faces() {
     for letter in alphabet.spell("ABCDEFGHIJKLMNOPQRSTUVWXYZ").letters {
       expect face.glyph(Letter { ..letter, accent }).runs[0].y <= 1
-      expect face.glyph(Letter { ..letter, accent }).runs != face.glyph(letter).runs
+      is_plain = face.glyph(Letter { ..letter, accent }).runs == face.glyph(letter).runs
+      expect is_plain == (face.height == 3 and letter.symbol is :e | :s | :z)
     }
   }
 }
@@ -76,21 +77,31 @@ test "and no two letters look alike under the same accent" {
   }
 }
 
-// The most strokes that one column crosses, leaving out an accent, which is above a blank row.
-fn level_strokes(glyph: Glyph) -> Int {
-  top = glyph.runs.last_where(run => not glyph.runs.any(above => above.y == run.y - 1))?.y else 0
-  crossed = List.filled_by(glyph.width, x => {
-    inked =
-      glyph.runs.filter(run => run.y >= top and run.left <= x < run.right).map(run => Int(run.y))
-    inked.count(y => not inked.has(y - 1))
-  })
-
-  crossed.max() else 0
+// The glyph's runs without those of its accent, which is above a blank row.
+fn body_of(glyph: Glyph) -> List<bitmap.Run> {
+  top = glyph.runs.last_where(run => not glyph.runs.any(above => above.y == run.y - 1))
+    else panic("it has no ink")
+  glyph.runs.filter(run => run.y >= top.y)
 }
 
-test "E, S and Z keep their three level strokes under any accent, in every face" {
+fn strokes_in_column(runs: [bitmap.Run], x: Int) -> Int {
+  inked = runs.filter(run => run.left <= x < run.right).map(run => Int(run.y))
+  inked.count(y => not inked.has(y - 1))
+}
+
+test "under any accent, in every face, E and S keep their three bars, and Z its two and its slant" {
   letter = Letter { symbol: each(Symbol.e, :s, :z), accent: each(Accent.all) }
-  expect all_faces().filter(face => level_strokes(face.glyph(letter)) != 3) == []
+  for face in all_faces() {
+    glyph = face.glyph(letter)
+    body = body_of(glyph)
+    (top, bottom) = (body[0], body[body.size - 1])
+    expect bottom.y - top.y >= 4
+    if letter.symbol is :z {
+      expect [top, bottom].all(bar => bar.right - bar.left == glyph.width)
+    } else {
+      expect List.filled_by(glyph.width, x => strokes_in_column(body, x)).max() == 3
+    }
+  }
 }
 
 // Whether two runs touch, at a side or a corner.

@@ -74,13 +74,13 @@ table pattern(symbol: Symbol) -> Str {
   :percent       => "#.# ..# .#. #.. #.#"
 }
 
-// Under an accent and the gap below it, a letter has just three rows of pixels.
+// Under an accent and the gap below it, a letter has just three rows of pixels. E, S and Z can't be
+// read in so few, so they go without their accents.
 table squashed(symbol: Symbol) -> Str? {
   :a   => ".#. ### #.#"
   :b   => "##. ### ###"
   :c   => ".## #.. .##"
   :d   => "##. #.# ##."
-  :e   => "### ##. ###"
   :f   => "### ##. #.."
   :g   => "###. #..# ####"
   :h   => "#.# ### #.#"
@@ -94,14 +94,12 @@ table squashed(symbol: Symbol) -> Str? {
   :p   => "### ### #.."
   :q   => "###. #.#. ####"
   :r   => "##. ##. #.#"
-  :s   => ".## .#. ##."
   :t   => "### .#. .#."
   :u   => "#.# #.# ###"
   :v   => "#.# #.# .#."
   :w   => "#...# #.#.# .#.#."
   :x   => "#.# .#. #.#"
   :y   => "#.# .#. .#."
-  :z   => "##. .#. .##"
   else => none
 }
 
@@ -132,7 +130,7 @@ pub fn draw(letter: Letter) -> Bitmap {
 
 fn pattern_of(letter: Letter) -> Text {
   accent = letter.accent else return pattern(letter.symbol)
-  body = squashed(letter.symbol) else panic("only A to Z take accents")
+  body = squashed(letter.symbol) else return pattern(letter.symbol)
   width = body.find_or_end(' ')
   parts = accent_pattern(accent)
   "{parts[..1]}{parts[1..2].repeat(width - 2)}{parts[2..]} {".".repeat(width)} {body}"

@@ -152,3 +152,10 @@ test "an accent doesn't run into the line above" {
   poster = lay_out([act("Motley Crüe", :headliner)], Sheet { columns: 30, rows: 8 })
   expect proofreader.blots(lines(poster)).size == "MOTLEYCRUE..".size
 }
+
+test "a row through the middle of the @ in Live@Leeds crosses four strokes" {
+  poster = lay_out([act("Live@Leeds", :headliner)], Sheet { columns: 80, rows: 22 })
+  at = proofreader.blots(lines(poster))[4]
+  expect at.is_letter(Letter { symbol: :at })
+  expect at.pixels.count(((y, x)) => y == at.height / 2 and not at.pixels.has((y, x - 1))) == 4
+}

@@ -142,11 +142,22 @@ fn pieces_less_loops(runs: [bitmap.Run]) -> Int {
   runs.size - runs.sum(a => runs.count(b => a.y < b.y and touches(a, b)))
 }
 
-// The smallest letters were drawn by hand. The curl of @ may touch its ring, so it has no one
-// shape.
+// The smallest letters were drawn by hand. They have no room for the loop of @, so it's tested
+// below.
 test "no strokes run together or come apart as a symbol grows" {
   symbol = each(Symbol.all.filter(each => each is not :at))
   shape = pieces_less_loops(smallest.glyph(Letter { symbol }).runs)
   expect all_faces().filter(face => pieces_less_loops(face.glyph(Letter { symbol }).runs) != shape)
     == []
+}
+
+test "from 5 rows up, @ has one loop, with clear space between it and the ring all round" {
+  expect all_faces().filter(face => {
+    glyph = face.glyph(Letter { symbol: :at })
+    is_clear = glyph.runs.count(run => run.y == face.height) == 4
+      and strokes_in_column(glyph.runs, glyph.width / 2) == 4
+      and is_one_piece(glyph.runs)
+      and pieces_less_loops(glyph.runs) == 0
+    face.height >= 5 and not is_clear
+  }) == []
 }

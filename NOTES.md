@@ -38,6 +38,7 @@
   rows an accent is one pixel tall, so those of Â, Ã and Š look alike. Characters that are never
   seen, such as a soft hyphen, are ignored. Any other is refused, and named in the status line, by
   its number if it wouldn't show.
+- From 5 rows up, in every cut, there's clear space between the loop of @ and its ring.
 - The first act is a headliner. A new act is billed like the one before it, except that support
   follows a headliner. A whole name that Enter pushes down keeps its billing. Two names that are
   joined take the first one's billing, unless only the second has any letters. Spaces don't count.

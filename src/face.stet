@@ -57,7 +57,7 @@ pub fn Face.glyph(self, letter: Letter) -> Glyph {
 // The top row of pixels is left blank, to keep the letter clear of the line above. A letter with an
 // accent is squashed to make room for it, so that the two are as tall as any other letter.
 fn Face.draw(self, letter: Letter) -> Bitmap {
-  outline = outlines.outline(letter.symbol, is_cramped: @cut.reach < 3 * @cut.stem)
+  outline = outlines.outline(letter.symbol, @height, is_cramped: @cut.reach < 3 * @cut.stem)
   width = outline.travel(@cut.reach) + @cut.stem
   band = @height / 3
   top = 1 + if letter.accent is none { 0 } else { band + max(band / 3, 1) }
@@ -65,8 +65,9 @@ fn Face.draw(self, letter: Letter) -> Bitmap {
   body = Area { left: margin, top, width, height: 2 * @height - top }
 
   // An E has three level strokes and two gaps, so a level stroke gets at most a fifth of the
-  // height.
-  pen = Pen { width: @cut.stem, height: min(@cut.stem, body.height / 5) }
+  // height. An @ has four and three.
+  shares = if letter.symbol is :at { 7 } else { 5 }
+  pen = Pen { width: @cut.stem, height: min(@cut.stem, body.height / shares) }
   var bitmap = Bitmap.new(width + 2 * margin, @height)
   pen.trace(edit bitmap, outline.paths, body, corner: max((@cut.reach + 2) / 5, 1))
   if letter.accent is some(accent) {

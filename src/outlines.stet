@@ -62,7 +62,7 @@ table slanted(symbol: Symbol) -> (Size, Str) {
   :open_bracket  => (3, "80 02 06 88")
   :close_bracket => (3, "00 82 86 08")
   :ampersand     => (11, "88 12 10~ 60~ 62 05 08~ 58 85")
-  :at            => (16, "68 08~ 00~ 80~ 86 36~ 33~ 63 66")
+  :at            => (18, "68 08~ 00~ 80~ 86 26~ 22~ 62 66")
   :star          => (12, "11 77, 71 17, 04 84")
   :hash          => (12, "20 28, 60 68, 02 82, 06 86")
   :dollar        => (10, "81 01~ 04~ 84~ 87~ 07, 40 48")
@@ -79,10 +79,16 @@ table cramped(symbol: Symbol) -> (Size, Str)? {
   :k        => (9, "00 08, 80 81 34 87 88, 04 34")
   :question => (8, "01 00~ 80~ 84~ 44 45, 48")
   :quote    => (5, "00 02, 80 82")
+  :at       => (22, "68 08~ 00~ 80~ 86 26~ 22~ 62 66")
   else      => none
 }
 
-pub fn outline(symbol: Symbol, is_cramped: Bool) -> Outline {
+pub fn outline(symbol: Symbol, rows: Size, is_cramped: Bool) -> Outline {
+  // A short @ has no room above and below its loop, which sits at the bottom of the ring instead.
+  if symbol is :at and rows < 5 {
+    return Outline { width: 16, paths: "68 08~ 00~ 80~ 86 36~ 33~ 63 66" }
+  }
+
   (width, paths) = if is_cramped and cramped(symbol) is some(form) { form } else { slanted(symbol) }
   Outline { width, paths }
 }

@@ -500,3 +500,16 @@ test "the accent shows again when the letters grow" {
   enlarged = saved_poster()
   expect enlarged == file_after("Beyoncé") and enlarged != file_after("Beyonce")
 }
+
+test "an accent that's typed as its own key goes on the letter before the caret" {
+  expect screen_after("Beyonce\u{301}") == screen_after("Beyoncé")
+  expect file_after("Beyonce\u{301}") == file_after("Beyoncé")
+  expect screen_after("Beyonce\u{301}\x7f") == screen_after("Beyonc")
+}
+
+test "but it's refused at the start of a name" {
+  before = each("", "Low\r", "Low\x1b[H", " ")
+  screen = screen_after("{before}\u{301}")
+  expect screen.contains("Left out <U+0301>")
+  expect screen.lines()[..12] == screen_after(before).lines()[..12]
+}

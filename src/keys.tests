@@ -240,6 +240,24 @@ test "stray spaces make no difference to the acts that a paste leaves, or to the
     == acts_after_paste(name, is_at_start, lines, "")
 }
 
+fn typed_between_two_letters(keys: Str) -> App {
+  var app = App {}
+  press(edit app, "LW{Key.left.bytes}{keys}")
+  app
+}
+
+test "any combining mark does the same typed as pasted, or else is refused and takes no letter" {
+  base = each(alphabet.Symbol.all.map(symbol => symbol.char.lower_ascii()) + ['é', 'ß'])
+  alone = typed_between_two_letters("{base}")
+  for code in 0x300..=0x36f {
+    mark = Char.of(u32(code)) else panic("it's a character")
+    typed = typed_between_two_letters("{base}{mark}")
+    pasted = typed_between_two_letters("\x1b[200~{base}{mark}\x1b[201~")
+    expect typed.lineup == if pasted.message is none { pasted.lineup } else { alone.lineup }
+    expect (typed.message is none) == (pasted.message is none)
+  }
+}
+
 test "Down and Up go between acts, and change none" {
   var app = App {}
   press(edit app, "Low\rIvy\x1b[A")

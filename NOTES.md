@@ -38,6 +38,9 @@
   rows an accent is one pixel tall, so those of Â, Ã and Š look alike. Characters that are never
   seen, such as a soft hyphen, are ignored. Any other is refused, and named in the status line, by
   its number if it wouldn't show.
+- An accent or a cedilla that's typed as its own key goes on the letter just before the caret, as if
+  the two were pasted together. It's refused at the start of a name, or if the alphabet hasn't the
+  letter that they'd make. Then the letter stays, though a paste would leave out both.
 - From 5 rows up, in every cut, there's clear space between the loop of @ and its ring.
 - The first act is a headliner. A new act is billed like the one before it, except that support
   follows a headliner. A whole name that Enter pushes down keeps its billing. Two names that are

@@ -130,6 +130,11 @@ fn letter_for(character: Str) -> Letter? {
   if takes_accents(symbol) { Letter { symbol, accent } } else { none }
 }
 
+// The letter that this one and a combining mark make together, if the alphabet has it.
+pub fn Letter.with_mark(self, mark: Char) -> Letter? {
+  letter_for(unicode.nfc("{plain_text([self])}{mark}"))
+}
+
 fn symbol_for(char: Char) -> Symbol? {
   plain = without_typography(char)
   Symbol.all.first_where(each => each.char == plain)

@@ -39,7 +39,7 @@ pub fn handle(edit app: App, event: Event, path: Path) -> Bool {
   if app.question is some(question) { return answer(edit app, question, event, path) }
   if event is :key(_, _) | :paste(_) { app.message = none }
   match event {
-    :key(:char(char), :plain) => app.type_text("{char}")
+    :key(:char(char), :plain) => if not app.lineup.add_accent(char) { app.type_text("{char}") }
     :paste(text) => app.type_text(text)
     :key(:enter, :plain) | :key(:char('j'), :ctrl) => app.lineup.split_act()
     :key(:backspace, _) | :key(:char('h'), :ctrl) => app.lineup.backspace()

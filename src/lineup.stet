@@ -47,6 +47,29 @@ pub fn Lineup.insert(edit self, letters: [Letter]) {
   @caret.at += letters.size
 }
 
+// Puts a combining mark on the letter before the caret. Returns false if this is any other
+// character, or there's no letter there that can take it.
+pub fn Lineup.add_accent(edit self, mark: Char) -> Bool {
+  // That one letter is all that can change.
+  spec was = old self
+  claim if result {
+    @caret == was.caret
+      and @caret.at > 0
+      and was.head()[@caret.at - 1].with_mark(mark) is some(letter)
+      and @head() == was.head()[..@caret.at - 1] + [letter]
+  } else {
+    self == was
+  }
+
+  claim @tail() == was.tail() and @billing() == was.billing()
+  claim @above() == was.above() and @below() == was.below()
+
+  if @caret.at == 0 { return false }
+  edit letter = @acts[@caret.act].name[@caret.at - 1]
+  letter = letter.with_mark(mark) else return false
+  true
+}
+
 // Starts a new act with whatever is after the caret. It's billed like this one, except that support
 // follows a headliner. A name that only moves down to make room keeps its billing.
 pub fn Lineup.split_act(edit self) {

@@ -50,15 +50,12 @@ pub fn Lineup.insert(edit self, letters: [Letter]) {
 // Puts a combining mark on the letter before the caret. Returns false if this is any other
 // character, or there's no letter there that can take it.
 pub fn Lineup.add_accent(edit self, mark: Char) -> Bool {
-  // That one letter is all that can change.
+  // That letter changes if it can, and nothing else does.
   spec was = old self
-  claim if result {
-    @caret == was.caret
-      and @caret.at > 0
-      and was.head()[@caret.at - 1].with_mark(mark) is some(letter)
-      and @head() == was.head()[..@caret.at - 1] + [letter]
+  claim if was.head().last() is some(last) and last.with_mark(mark) is some(marked) {
+    result and @head() == was.head()[..was.caret.at - 1] + [marked]
   } else {
-    self == was
+    not result and self == was
   }
 
   claim @tail() == was.tail() and @billing() == was.billing()

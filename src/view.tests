@@ -513,3 +513,10 @@ test "but it's refused at the start of a name" {
   expect screen.contains("Left out <U+0301>")
   expect screen.lines()[..12] == screen_after(before).lines()[..12]
 }
+
+test "in a narrow window, asking for a name leaves the right border whole" {
+  columns = each(16, 24)
+  screen = screen_after("", (columns, 8))
+  expect screen.lines()[..6].map(line => line.char_list()[columns - 1]) == "╗║║║║╝".char_list()
+  expect screen.contains("name")
+}

@@ -520,3 +520,15 @@ test "in a narrow window, asking for a name leaves the right border whole" {
   expect screen.lines()[..6].map(line => line.char_list()[columns - 1]) == "╗║║║║╝".char_list()
   expect screen.contains("name")
 }
+
+test "at any width, nothing but a billing's initial covers the poster's border or its letters" {
+  (keys, columns) = (each("", " ", "I\r", "I\x1b[H\r{up}", "I{" ".repeat(20)}"), each(16..=40))
+  var app = App {}, session = ui.Session.new((columns, 12))
+  session.send_keys(keys)
+  screen = render(edit session, edit app).lines().map(line => line.char_list())
+  for y, row in printout.cells(app.poster(), app.ink) {
+    for x, cell in row {
+      expect cell == ' ' or screen[y][x] == cell or (x == 0 and screen[y][x] is 'H' | 'E' | 'S')
+    }
+  }
+}

@@ -25,7 +25,8 @@
 - Spaces before and after a name stay in it for editing, and a pasted tab is a space. The caret
   stands just before the first letter while it's among those before, and moves on over those after.
   Spaces between words are set as typed.
-- An act with no name has one line until it's saved, and that line counts against the fit.
+- An act with no name has one line until it's saved, and that line counts against the fit. While
+  the caret is in an empty act it says "type a name", or just "name" if there's less room, or nothing.
 - A short name is set in wider letters, but no wider than those of an act billed above it, unless
   its height comes in nothing narrower.
 - A line breaks after a space, or after a hyphen with three letters, digits or marks on each side.

@@ -22,6 +22,9 @@ const help = [
 
 const answers = [("y", "yes"), ("n", "no"), ("Esc", "back")]
 
+// An empty act shows the first of these that has room beside the caret.
+const prompts = ["type a name", "name"]
+
 table color_of(billing: Billing) -> Color {
   :headliner => :red
   :equal     => :magenta
@@ -107,9 +110,11 @@ fn draw_poster(edit pane: Frame, app: App, poster: Poster) {
   }
 
   if app.lineup.current().name.is_empty() {
-    pane.put(left + bar.column + 2, top + bar.top + bar.height / 2, "type a name", Style {
-      dim: true,
-    })
+    column = left + bar.column + 2
+    room = min(left + poster.sheet.columns - 1, pane.columns) - column
+    if prompts.first_where(each => each.size <= room) is some(prompt) {
+      pane.put(column, top + bar.top + bar.height / 2, prompt, Style { dim: true })
+    }
   }
 }
 

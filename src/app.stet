@@ -131,7 +131,7 @@ pub fn App.poster(edit self) -> Frozen<Poster> {
   claim result == lay_out(bill.trimmed(@lineup.acts), @sheet())
   claim identical(self, App { ..old self, layouts: @layouts })
 
-  @layouts.poster(bill.trimmed(@lineup.acts), @sheet())
+  @layouts.poster(@lineup.acts, @sheet())
 }
 
 pub fn App.change_line(edit self, step: Int) {

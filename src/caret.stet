@@ -35,11 +35,13 @@ fn line_with(caret: Caret, lines: [Line]) -> Size {
 }
 
 // The column of each place on the line, from `start` on. The caret moves on over the spaces after a
-// name, to show where the next word will go.
+// name, to show where the next word will go. Those that are sure to be past the border are left
+// out.
 fn Line.columns(self, poster: Poster, acts: [Act]) -> List<Int> {
   var strip = copy @strip
   if @is_last {
-    for space in acts[@act].name[@end()..] { strip.add(poster.blocks[@act].face.glyph(space)) }
+    spaces = acts[@act].name[@end()..].first_items(poster.sheet.columns)
+    for space in spaces { strip.add(poster.blocks[@act].face.glyph(space)) }
   }
 
   places = strip.placed.size + if @is_last { 1 } else { 0 }
@@ -65,7 +67,8 @@ fn column_before(letter: Size, strip: Strip, poster: Poster) -> Int {
 pub fn bar(poster: Poster, acts: [Act], caret: Caret) -> Bar {
   lines = lines_of(poster, acts)
   line = lines[line_with(caret, lines)]
-  column = line.columns(poster, acts)[max(caret.at - line.start, 0)]
+  columns = line.columns(poster, acts)
+  column = columns[(caret.at - line.start).clamp(0, columns.size - 1)]
   Bar { column, top: line.top, height: line.strip.rows }
 }
 

@@ -7,16 +7,16 @@ import ./poster { Poster, Sheet, lay_out }
 pub type LayoutCache { last: Frozen<Entry>? = none }
 
 type Entry { acts: List<Act>, sheet: Sheet, poster: Frozen<Poster> }
-  claim @poster == lay_out(@acts, @sheet)
+  claim @poster == lay_out(bill.trimmed(@acts), @sheet)
 
 pub fn LayoutCache.new() -> LayoutCache { LayoutCache {} }
 
 pub fn LayoutCache.poster(edit self, acts: [Act], sheet: Sheet) -> Frozen<Poster> {
   // The poster is never out of date.
-  claim result == lay_out(acts, sheet)
+  claim result == lay_out(bill.trimmed(acts), sheet)
 
   if @last is some(entry) and entry.sheet == sheet and entry.acts == acts { return entry.poster }
-  poster = Frozen.of(lay_out(acts, sheet))
+  poster = Frozen.of(lay_out(bill.trimmed(acts), sheet))
   @last = Frozen.of(Entry { acts, sheet, poster })
   poster
 }

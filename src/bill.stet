@@ -29,7 +29,11 @@ pub fn Act.trimmed(self) -> Act {
   Act { name: @name[@indent()..last + 1], billing: @billing }
 }
 
-pub fn trimmed(acts: [Act]) -> List<Act> { acts.map(act => act.trimmed()) }
+pub fn trimmed(acts: [Act]) -> List<Act> {
+  claim result.size == acts.size and every i, act in acts { result[i] == act.trimmed() }
+
+  acts.map(act => act.trimmed())
+}
 
 spec fn are_spaces(letters: [Letter]) -> Bool {
   every letter in letters { letter.symbol is :space }

@@ -1,10 +1,7 @@
 # Notes
 
 ## Open questions
-- **What is an "equal"?** SPEC.md marks acts as "headliners, equals or support". Here those are three
-  billings, with equals in the middle: acts that share the bill with each other, below any headliner
-  and above any support. Two acts that share the top are both marked as headliners. The other
-  reading, "equal to the act above it", isn't offered.
+None.
 
 ## Rules that must always hold
 1. Acts with the same billing have the same letter height.
@@ -19,14 +16,15 @@
    other than what this run last saved.
 
 ## Other rules
+- There are three billings, and "equal" is the middle one, below headliner and above support.
 - Letters are 3 to 24 rows tall. Each billing is taller than the next when there's room, and by a
   third if possible. Two billings share a height only when nothing else fits.
 - Each act starts on a line of its own, in the order typed, whatever its billing.
 - Spaces before and after a name stay in it for editing, and a pasted tab is a space. The caret
   stands just before the first letter while it's among those before, and moves on over those after.
   Spaces between words are set as typed.
-- An act with no name has one line until it's saved, and that line counts against the fit. While
-  the caret is in an empty act it says "type a name", or just "name" if there's less room, or nothing.
+- An act with no name has one line until it's saved, and that line counts against the fit. While the
+  caret is in an empty act it says "type a name", or "name" if there's less room, or else nothing.
 - A short name is set in wider letters, but no wider than those of an act billed above it, unless
   its height comes in nothing narrower.
 - A line breaks after a space, or after a hyphen with three letters, digits or marks on each side.

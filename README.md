@@ -65,6 +65,8 @@ These hold for any acts, on any sheet, in either ink.
   the poster fits. If it doesn't, they're all in the smallest letters.
 - If the smallest letters fit, then no heights that fit, each in its narrowest cut, score better
   than the chosen ones. That the score picks good sizes is only tested.
+- Spaces before and after a name make no difference to the poster that's shown or saved, and so none
+  to whether it fits. The spaces between its words are all kept.
 - The layout that's kept between keys is never out of date.
 
 **The printed poster**
@@ -74,7 +76,10 @@ These hold for any acts, on any sheet, in either ink.
 
 **Editing**
 - Typing and pasting add their letters at the caret, and keep every other letter. Turning typed
-  characters into letters, where a paste starts a new act, and how that's billed are only tested.
+  characters into letters, which lines of a paste are skipped as blank, where it starts a new act,
+  and how that's billed are only tested.
+- An accent that's typed as its own key changes nothing but the letter before the caret. That it
+  makes the same letter as a paste would is only tested.
 - Splitting a name loses no letter. Backspace and Delete remove one letter, or join two names and
   lose none. None of these edits, nor changing an act's billing, changes any other act.
 - A whole name keeps its billing when it's pushed down, or joined to a line with no letters.
@@ -83,8 +88,11 @@ These hold for any acts, on any sheet, in either ink.
 
 **Saving**
 - Nothing but a save touches a file, and it's only recorded as done if the write succeeded. What the
-  status line says about it, and quitting afterward, are only tested.
-- What's written is every row of the printed poster, for the current acts, paper and ink.
+  status line says about it is only tested.
+- What's written is every row of the printed poster, for the current acts, sheet and ink.
+- A key only quits if there are no names, or the last save wrote just what a save would write now,
+  or she has just saved, or has just said no to saving. Ctrl-C is the exception. That the editor
+  knows the window's size, and does quit when it may, are only tested.
 - A file is only replaced if it holds just what this run last wrote, or she has just said yes to
   replacing it. This relies on the standard library's `io.update`, which can miss a change that
   another program makes in the instant before the new file takes its place.
@@ -102,8 +110,8 @@ These hold for any acts, on any sheet, in either ink.
 - The caret and the screen. So "the saved poster is the one on the screen" is proved as far as the
   characters that both are made from, and tested from there: the file is compared with the screen,
   cell by cell, for generated bills and windows, on every paper and in each ink.
-- That a failing disk or a power cut leaves one whole poster, and that she's asked before quitting
-  with unsaved work.
+- That a failing disk or a power cut leaves one whole poster, and that the question about unsaved
+  work is shown.
 
 ## What's checked at run time
 Indexes and arithmetic are, and so are two rules about the letters' shapes. One in the smallest size

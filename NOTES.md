@@ -9,11 +9,13 @@ None.
 3. Letters never overwrite or touch one another's strokes.
 4. Every letter of every name is on the poster, in order, whether or not the names fit.
 5. A poster either stays inside its sheet or says that it doesn't fit, and it only says so when the
-   smallest letters don't fit either.
+   smallest letters don't fit either. Small print counts against the fit.
 6. The saved poster is the one on the screen, and it never replaces another file without asking.
 7. Spaces before or after a name never change the saved poster, or whether it fits.
-8. Esc and Ctrl-Q never quit without asking while there are names and a save would write something
-   other than what this run last saved.
+8. Esc and Ctrl-Q never quit without asking while there are names or small print, and a save would
+   write something other than what this run last saved.
+9. Every character of the small print is on the poster, in order, whether or not it fits, and never
+   on a row of giant letters or on the border.
 
 ## Other rules
 - There are three billings, and "equal" is the middle one, below headliner and above support.
@@ -51,9 +53,35 @@ None.
   the border aren't saved.
 - A saved poster can't be opened again for editing. Saving asks first if the file holds anything but
   what this run last wrote.
-- Changing a name, a billing, the order, the paper or the ink is unsaved work. On the window's paper
-  so is a sheet of another size than the saved one, and "Saved as" doesn't show until it's back at
-  that size. On the other papers, resizing is never unsaved work.
-- Ctrl-C or a signal quits without saving, and prints any unsaved names, which can be pasted back.
+- Changing a name, a billing, the order, the small print, the paper or the ink is unsaved work. On
+  the window's paper so is a sheet of another size than the saved one, and "Saved as" doesn't show
+  until it's back at that size. On the other papers, resizing is never unsaved work.
+- Ctrl-C or a signal quits without saving. If there's unsaved work, it prints the head, the names
+  and the foot, in that order, so that they can be pasted back.
 - On the window's paper, the poster follows the window's size, down to 16 columns by 5 rows. A
   poster that's larger than the window scrolls with the caret.
+
+### Small print
+- The head starts directly under the top border, and the foot ends directly above the bottom one,
+  even on a poster that runs on past its sheet. One blank row parts each from the names, which are
+  set as on a sheet that's shorter by those rows.
+- Each row is centered, with any odd column on the right, and holds the sheet's width less four. A
+  longer line breaks at spaces only, with as many words on each row as fit. Spaces around a line or
+  at a break take no room, and the others stay as typed.
+- A word that's longer than a row starts a new one, is chopped across rows, and counts as too wide.
+  The next word may follow its last piece. It doesn't make the names smaller, except by its rows.
+- Up and Down go a row at a time, to the nearest column, and pass between the names and any small
+  print that's showing. No other editing key crosses over. Home and End go to the ends of the whole
+  line, Page Up and Page Down move it within its head or foot, and Tab does nothing.
+- The caret shows the character after it in reverse, and is a bar past the end of a row. The status
+  line says "small print" in place of the billings.
+- Each line of a paste is a line, and joins what's around the caret as a pasted name does. Lines
+  that are blank, or have nothing that can be kept, are skipped.
+- An accent that makes no single character with the letter before it is left out and named, and the
+  letter stays, whether they're typed or pasted. So is an accent at the very start of a paste. Tabs
+  and non-breaking spaces are spaces, and characters that are never seen are ignored.
+- An empty line, or one of only spaces, keeps its row until it's saved. An empty one says "small
+  print" while the caret is in it, if there's room beside the caret. A head or foot with no text is
+  emptied when the caret leaves it, and takes no room. If saving removes the caret's whole head or
+  foot, the caret returns to the names.
+- Small print can be saved with no names. One empty act then stays, and its place is blank.

@@ -3,6 +3,7 @@ import ./alphabet { Letter }
 import ./bill { Act, Billing }
 import ./face { Face }
 import ./poster { Sheet }
+import ./small_print { Line }
 
 pub fn act(name: Str, billing: Billing) -> Act {
   Act { name: alphabet.spell(name).letters, billing }
@@ -80,4 +81,51 @@ pub fn AnySheet.sheet(self) -> Sheet { Sheet { columns: @columns, rows: @rows } 
 // The number of pixels that are inked.
 pub fn ink(lines: [Text]) -> Int {
   lines.sum(line => line.count("▀") + line.count("▄") + 2 * line.count("█"))
+}
+
+// Small print that's rich in runs of spaces, and in the characters that a poster is drawn with.
+pub table Scrap | spelling: Str {
+  letter        | "a"
+  price         | "£8"
+  compound      | "over-18s"
+  drawing       | "█═║"
+  word          | " Łódź "
+  space         | " "
+  spaces        | "   "
+}
+
+pub type Scraps = List<Scrap> where it.size <= 12
+pub type AnyLines = List<Scraps> where it.size <= 3
+
+pub fn lines_of(lines: AnyLines) -> List<Line> {
+  lines.map(scraps => scraps.flat_map(scrap => scrap.spelling.char_list()))
+}
+
+// Sets small print a word at a time, as NOTES.md describes it.
+pub fn plain_rows(lines: [Line], width: Int) -> List<Text> {
+  var rows = List<Text>()
+  for line in lines {
+    var row = "", gap = ""
+    for word in Text.from_chars(line).split(' ') {
+      if not word.is_empty() {
+        if not row.is_empty() and "{row}{gap}{word}".char_count() > width {
+          rows.push(replace(edit row, ""))
+        }
+
+        if not row.is_empty() { row.add(gap) }
+        for char in word.chars {
+          if row.char_count() == width { rows.push(replace(edit row, "")) }
+          row.push_char(char)
+        }
+
+        gap.clear()
+      }
+
+      gap.add(" ")
+    }
+
+    rows.push(row)
+  }
+
+  rows
 }

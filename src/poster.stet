@@ -1,4 +1,5 @@
-// Lays the acts out on a sheet, each on lines of its own, in the order they were typed.
+// Lays the acts out on a sheet, each on lines of its own, in the order they were typed, with
+// any small print above and below them.
 part proofs/poster
 
 import ./bill { Act, Billing }
@@ -6,6 +7,7 @@ import ./bitmap { Bitmap }
 import ./face { Cut, Face, Height }
 import ./paragraph { Paragraph }
 import ./sizing { Heights, rows_between_acts }
+import ./small_print { Row, SmallPrint }
 import ./strip { Strip }
 
 // The smallest sheet has room for any one letter, and for saying that the rest don't fit.
@@ -27,7 +29,17 @@ pub fn Block.bottom(self) -> Size { @top + @paragraph.rows() }
 
 pub fn Block.line_top(self, line: Size) -> Size { @top + @paragraph.line_top(line) }
 
-pub type Poster { pub readonly sheet: Sheet, pub readonly blocks: List<Block> }
+// The rows that a head or a foot takes from the names, with the blank one that parts them.
+fn room_for(rows: [Row]) -> Size {
+  if rows.is_empty() { 0 } else { rows.size + 1 }
+}
+
+pub type Poster {
+  pub readonly sheet: Sheet,
+  pub readonly head: List<Row>,
+  pub readonly blocks: List<Block>,
+  pub readonly foot: List<Row>,
+}
   // No two acts share a row, so their letters can't overwrite one another.
   claim every j in 0..@blocks.size {
     every i in 0..j {
@@ -35,12 +47,16 @@ pub type Poster { pub readonly sheet: Sheet, pub readonly blocks: List<Block> }
     }
   }
 
-  // Fit or no fit, each act is below the top border, and each line is between the side borders.
+  // Fit or no fit, each act is below the head, and each line is between the side borders.
   claim every block in @blocks {
-    block.top >= 1 and every line in block.paragraph.lines { line.width + 4 <= @sheet.columns }
+    block.top >= 1 + room_for(@head)
+      and every line in block.paragraph.lines { line.width + 4 <= @sheet.columns }
   }
 
-pub fn lay_out(acts: [Act], sheet: Sheet) -> Poster {
+  claim every row in @head { row.chars.size + 4 <= @sheet.columns }
+  claim every row in @foot { row.chars.size + 4 <= @sheet.columns }
+
+pub fn lay_out(acts: [Act], sheet: Sheet, print: SmallPrint = SmallPrint {}) -> Poster {
   // **Nothing is dropped.** Each act's lines spell its name, whether or not the names fit.
   claim result.sheet == sheet and result.blocks.size == acts.size
   claim every i in 0..acts.size { result.blocks[i].paragraph.letters() == acts[i].name }
@@ -52,13 +68,21 @@ pub fn lay_out(acts: [Act], sheet: Sheet) -> Poster {
   }
 
   // **No false alarm.** If the names fit in the smallest letters, broken in any way that's allowed,
-  // then they fit as they're laid out.
+  // in the rows that the small print leaves, then they fit as they're laid out.
   claim every breaks: List<List<Size>> {
-    if fits_in_smallest_letters(acts, sheet, breaks) { result.fits() }
+    if fits_in_smallest_letters(
+      acts,
+      sheet,
+      room_for(result.head) + room_for(result.foot),
+      breaks,
+    ) {
+      result.names_fit()
+    }
   }
 
   // Names that don't fit are all in the smallest letters.
-  claim result.fits() or every block in result.blocks { block.paragraph.is_set_in(face.smallest) }
+  claim result.names_fit()
+    or every block in result.blocks { block.paragraph.is_set_in(face.smallest) }
 
   // **Billing.** Equal billing means equal height, and nobody is taller than a headliner, or
   // shorter than support.
@@ -77,41 +101,57 @@ pub fn lay_out(acts: [Act], sheet: Sheet) -> Poster {
   }
 
   columns = sheet.inner_columns()
-  heights = sizing.choose(acts, columns, sheet.inner_rows())
+  (head, foot) = (small_print.wrap(print.head, columns), small_print.wrap(print.foot, columns))
+  taken = room_for(head) + room_for(foot)
+  rows_left = max(sheet.inner_rows() - taken, 0)
+  heights = sizing.choose(acts, columns, rows_left)
   faces = choose_faces(acts, heights, columns)
   paragraphs =
     List.filled_by(acts.size, i => paragraph.wrap_evenly(acts[i].name, faces[i], columns))
   rows = paragraphs.map(each => each.rows())
-  proof large_letters_leave_room(acts, heights, faces, paragraphs, rows, sheet)
-  proof small_letters_leave_room(acts, faces, paragraphs, rows, sheet)
+  proof large_letters_leave_room(acts, heights, faces, paragraphs, rows, sheet, taken)
+  proof small_letters_leave_room(acts, faces, paragraphs, rows, sheet, taken)
 
-  tops = spread(rows, sheet.inner_rows())
+  tops = spread(rows, rows_left)
   blocks = List.filled_by(acts.size, i => Block {
     billing: acts[i].billing,
-    top: 1 + tops[i],
+    top: 1 + room_for(head) + tops[i],
     face: faces[i],
     paragraph: paragraphs[i],
   })
 
-  Poster { sheet, blocks }
+  Poster { sheet, head, blocks, foot }
 }
 
 spec fn Poster.height_of(self, act: Int) -> Int { @blocks[act].paragraph.height }
 
 // Every word is whole, and every line is inside the border.
 pub spec fn Poster.fits(self) -> Bool {
-  every block in @blocks {
+  @names_fit()
+    and (every row in @head { not row.is_chopped })
+    and (every row in @foot { not row.is_chopped })
+}
+
+// The same of the names, which have to leave room for the small print.
+spec fn Poster.names_fit(self) -> Bool {
+  room_for(@head) + room_for(@foot) < @sheet.rows and every block in @blocks {
     not block.paragraph.is_chopped
-      and block.top + block.paragraph.rows() < @sheet.rows
+      and block.top + block.paragraph.rows() + room_for(@foot) < @sheet.rows
       and every line in block.paragraph.lines { line.width + 4 <= @sheet.columns }
   }
 }
 
 // `breaks` says where the lines of each name end. A line takes three rows, each act is followed by
-// a blank row or the bottom border, and the top border takes one more.
-spec fn fits_in_smallest_letters(acts: [Act], sheet: Sheet, breaks: [List<Size>]) -> Bool {
+// a blank row or the bottom border, and the top border takes one more. `taken` is the small
+// print's rows.
+spec fn fits_in_smallest_letters(
+  acts: [Act],
+  sheet: Sheet,
+  taken: Int,
+  breaks: [List<Size>],
+) -> Bool {
   breaks.size == acts.size
-    and breaks.sum(ends => 3 * ends.size + 1) + 1 <= sheet.rows
+    and breaks.sum(ends => 3 * ends.size + 1) + 1 + taken <= sheet.rows
     and every i, act in acts {
       paragraph.can_end_at(breaks[i], act.name, face.smallest, sheet.columns - 4)
     }
@@ -208,9 +248,22 @@ fn spread(heights: [Size], rows: Size) -> List<Size> {
 // Lines are centered.
 pub fn Poster.line_left(self, line: Strip) -> Int { (@sheet.columns - line.width) / 2 }
 
+pub fn Poster.row_left(self, row: Row) -> Int { (@sheet.columns - row.chars.size) / 2 }
+
 // When the names don't fit, the poster runs on past the end of its sheet.
 pub fn Poster.rows(self) -> Size {
-  if @blocks.last() is some(last) { max(@sheet.rows, last.bottom() + 1) } else { @sheet.rows }
+  bottom = if @blocks.last() is some(last) { last.bottom() } else { room_for(@head) }
+  max(@sheet.rows, bottom + room_for(@foot) + 1)
+}
+
+// The head starts directly under the top border, and the foot ends directly above the bottom one.
+pub const head_top = 1
+
+pub fn Poster.foot_top(self) -> Size { @rows() - 1 - @foot.size }
+
+// The small print that's on this row of the poster, if any is.
+pub fn Poster.small_print_on(self, row: Size) -> read Row? {
+  if row < @foot_top() { @head.get(row - head_top) } else { @foot.get(row - @foot_top()) }
 }
 
 pub type Misfit = too_wide | too_tall(extra_rows: Size)
@@ -223,6 +276,7 @@ pub fn Poster.misfit(self) -> Misfit? {
     return :too_wide
   }
 
+  if @head.any(row => row.is_chopped) or @foot.any(row => row.is_chopped) { return :too_wide }
   if @rows() > @sheet.rows { :too_tall(@rows() - @sheet.rows) } else { none }
 }
 
@@ -241,7 +295,7 @@ pub spec fn Poster.inks(self, x: Int, y: Int) -> Bool {
   any block in @blocks { block.inks(@sheet, x, y) }
 }
 
-// All of the lettering, without the border.
+// All of the lettering, without the border or the small print.
 pub fn Poster.picture(self) -> Bitmap {
   // Each stroke is painted where the layout put it, and nothing else is.
   claim result.width == @sheet.columns and result.rows == @rows()

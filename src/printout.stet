@@ -32,11 +32,15 @@ pub fn cells(poster: Poster, ink: Ink) -> List<List<Char>> {
   claim if poster.fits() { result.size == poster.sheet.rows }
 
   // **What's printed is what was laid out.** Inside the border, each character shows just the
-  // strokes that the layout has there.
+  // small print or the strokes that the layout has there.
   claim every row in 1..rows - 1 {
     every column in 1..columns - 1 {
       result[row][column]
-        == mark(ink, poster.inks(column, 2 * row), poster.inks(column, 2 * row + 1))
+        == if poster.small_print_on(row) is some(print) {
+          print.chars.get(column - (columns - print.chars.size) / 2) else ' '
+        } else {
+          mark(ink, poster.inks(column, 2 * row), poster.inks(column, 2 * row + 1))
+        }
     }
   }
 
@@ -49,15 +53,24 @@ pub fn cells(poster: Poster, ink: Ink) -> List<List<Char>> {
     has_warning(result[0])
   }
 
-  grid = in_blocks(poster)
+  drawn = in_blocks(poster)
   prove every at in 0..columns {
-    if has_warning_at(grid[0], at) { has_warning_at(grid[0].map(char => in_ascii(char)), at) }
+    if has_warning_at(drawn[0], at) { has_warning_at(drawn[0].map(char => in_ascii(char)), at) }
   }
 
-  match ink {
-    :blocks => grid
-    :ascii => grid.map(row => row.map(char => in_ascii(char)))
+  var grid = match ink {
+    :blocks => drawn
+    :ascii => drawn.map(row => row.map(char => in_ascii(char)))
   }
+
+  // The small print goes on last, since it's kept as typed in either ink.
+  for row in 1..grid.size - 1 {
+    print = poster.small_print_on(row) else continue
+    left = poster.row_left(print)
+    grid[row] = grid[row][..left] + print.chars + grid[row][left + print.chars.size..]
+  }
+
+  grid
 }
 
 // What a reader takes each character of the lettering to mean.

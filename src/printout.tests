@@ -1,8 +1,9 @@
 import ./alphabet { Letter, Symbol }
 import ./bill { Act, Billing }
-import ./fixtures { AnyBill, AnySheet, act, acts_of, ink }
+import ./fixtures { AnyBill, AnyLines, AnySheet, act, acts_of, ink, lines_of, plain_rows }
 import ./poster { Sheet, lay_out }
 import ./proofreader
+import ./small_print { SmallPrint }
 
 test "a small poster" {
   poster =
@@ -158,4 +159,80 @@ test "a row through the middle of the @ in Live@Leeds crosses four strokes" {
   at = proofreader.blots(lines(poster))[4]
   expect at.is_letter(Letter { symbol: :at })
   expect at.pixels.count(((y, x)) => y == at.height / 2 and not at.pixels.has((y, x - 1))) == 4
+}
+
+test "a poster that runs on past its sheet has its head, and its foot after the last name" {
+  print = SmallPrint { head: ["Tonight".char_list()], foot: ["£8 █".char_list()] }
+  poster = lay_out([act("Tilt", :headliner)], Sheet { columns: 40, rows: 6 }, print)
+  expect lines(poster, :ascii).join("\n") == """
+    +=== DOESN'T FIT: needs 3 more rows ===+
+    |               Tonight                |
+    |                                      |
+    |             mmm m m  mmm             |
+    |              #  # #   #              |
+    :              #  # #mm #              :
+    :                                      :
+    :                 £8 █                 :
+    +======================================+
+    """
+}
+
+fn inside_border(rows: [Text]) -> List<Text> {
+  rows[1..rows.size - 1].map(row => Text.from_chars(row.char_list()[1..row.char_count() - 1]))
+}
+
+fn centered(row: Str, width: Int) -> Text {
+  "{" ".repeat((width - row.char_count()) / 2)}{row}".pad_end(width)
+}
+
+// Builds the poster by hand, from plain rows of small print and a poster of the names alone.
+fn expect_names_between_small_print(acts: [Act], print: SmallPrint, sheet: Sheet, ink: Ink) {
+  width = sheet.columns - 4
+  var head = plain_rows(print.head, width), foot = plain_rows(print.foot, width)
+  if not head.is_empty() { head.push("") }
+  if not foot.is_empty() { foot.insert(0, "") }
+  rows_left = max(sheet.rows - head.size - foot.size, poster.min_rows)
+  names = lay_out(acts, Sheet { columns: sheet.columns, rows: rows_left })
+
+  whole = lay_out(acts, sheet, print)
+  printed = lines(whole, ink)
+  expect inside_border(printed)
+    == head.map(row => centered(row, width + 2))
+      + inside_border(lines(names, ink))
+      + foot.map(row => centered(row, width + 2))
+
+  is_too_wide = names.misfit() == :too_wide
+    or (print.head + print.foot).any(
+      line => line.split_where(char => char == ' ').any(word => word.size > width)
+    )
+  expect whole.misfit()
+    == if is_too_wide {
+      :too_wide
+    } else if printed.size > sheet.rows {
+      :too_tall(printed.size - sheet.rows)
+    } else {
+      none
+    }
+
+  expect printed[0].contains("DOESN'T FIT") == (whole.misfit() is not none)
+}
+
+type SomeBill = AnyBill where it.size >= 1
+
+test "the names are set between the head and the foot as they would be on a shorter sheet" (
+  bill: SomeBill,
+  head: AnyLines,
+  foot: AnyLines,
+  size: AnySheet,
+  ink: Ink,
+) {
+  print = SmallPrint { head: lines_of(head), foot: lines_of(foot) }
+  expect_names_between_small_print(acts_of(bill), print, size.sheet(), ink)
+}
+
+test "and so they are when the small print leaves them few rows, or none" {
+  line = "Doors at 8".char_list()
+  print = SmallPrint { head: List.filled(each(0..3), line), foot: List.filled(each(0..3), line) }
+  sheet = Sheet { columns: 16, rows: each(5..=13) }
+  expect_names_between_small_print([act(each("", "U2"), :headliner)], print, sheet, :blocks)
 }

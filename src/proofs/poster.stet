@@ -1,9 +1,10 @@
 // Why the lettering that `lay_out` chooses fits its sheet, if any does.
 part of poster
 
-// Whether paragraphs of these heights fit inside the border, with a row between each two.
-spec fn leave_room(paragraphs: [Paragraph], rows: [Size], sheet: Sheet) -> Bool {
-  rows.sum() + rows.size + 1 <= sheet.rows
+// Whether paragraphs of these heights fit inside the border, with a row between each two, when
+// the small print has `taken` some rows.
+spec fn leave_room(paragraphs: [Paragraph], rows: [Size], sheet: Sheet, taken: Int) -> Bool {
+  rows.sum() + rows.size + 1 + taken <= sheet.rows
     and every each in paragraphs { not each.is_wider_than(sheet.columns - 4) }
 }
 
@@ -26,6 +27,7 @@ proof fn large_letters_leave_room(
   paragraphs: [Paragraph],
   rows: [Size],
   sheet: Sheet,
+  taken: Size,
 ) {
   require faces.size == acts.size and paragraphs.size == acts.size and rows.size == acts.size
   require every i, act in acts {
@@ -38,8 +40,9 @@ proof fn large_letters_leave_room(
       }
   }
 
-  claim if heights.fit(acts, sheet.columns - 4, sheet.rows - 2) {
-    leave_room(paragraphs, rows, sheet)
+  claim if heights.fit(acts, sheet.columns - 4, max(sheet.rows - 2 - taken, 0))
+      and not acts.is_empty() {
+    leave_room(paragraphs, rows, sheet, taken)
   }
 }
 
@@ -49,6 +52,7 @@ proof fn small_letters_leave_room(
   paragraphs: [Paragraph],
   rows: [Size],
   sheet: Sheet,
+  taken: Size,
 ) {
   require faces.size == acts.size and paragraphs.size == acts.size and rows.size == acts.size
   require every i, each in paragraphs {
@@ -58,9 +62,9 @@ proof fn small_letters_leave_room(
   }
 
   claim every breaks: List<List<Size>> {
-    if fits_in_smallest_letters(acts, sheet, breaks)
+    if fits_in_smallest_letters(acts, sheet, taken, breaks)
         and every each in faces { each == face.smallest } {
-      leave_room(paragraphs, rows, sheet)
+      leave_room(paragraphs, rows, sheet, taken)
     }
   } by {
     prove every i in 0..acts.size {

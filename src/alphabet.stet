@@ -110,7 +110,7 @@ fn capitals_for(character: Str) -> List<Letter>? {
 }
 
 // A character that wouldn't show on its own goes by its number.
-fn name_of(character: Str) -> Text {
+pub fn name_of(character: Str) -> Text {
   if unicode.display_width(character) > 0
       and character.chars.all(char => unicode.is_printable(char)) {
     return character

@@ -1,0 +1,130 @@
+// A head or a foot as it's being typed, and the caret's place in it.
+import ./characters
+import ./small_print { Line, is_blank }
+
+// The caret is before character number `at` of a line, or at its end.
+pub data Spot { line: Size, at: Size }
+
+pub type TextBox { pub readonly lines: List<Line>, pub readonly caret: Spot }
+  claim @caret.line < @lines.size and @caret.at <= @lines[@caret.line].size
+
+pub fn TextBox.new() -> TextBox { TextBox { lines: [[]], caret: Spot { line: 0, at: 0 } } }
+
+pub fn TextBox.current(self) -> read Line { @lines[@caret.line] }
+
+pub fn TextBox.has_text(self) -> Bool { @lines.any(line => not is_blank(line)) }
+
+pub fn TextBox.lines_with_text(self) -> List<Line> { @lines.filter(line => not is_blank(line)) }
+
+// Takes a typed character, or the lines of a paste, and returns the names of the characters that
+// were left out. Among several lines, the blank ones are skipped.
+pub fn TextBox.type_lines(edit self, lines: [Str]) -> Text {
+  var missing = ""
+  for index, line in lines {
+    spelling = characters.spell(line)
+    missing.add(spelling.missing)
+    if lines.size == 1 or not is_blank(spelling.chars) {
+      if index > 0 { @start_line() }
+      @insert(spelling.chars)
+    } else if index == lines.size - 1 and not is_blank(@current()[@caret.at..]) {
+      // A line break at the end parts the paste from what's after the caret.
+      @start_line()
+    }
+  }
+
+  missing
+}
+
+fn TextBox.start_line(edit self) {
+  if not is_blank(@current()[..@caret.at]) { @split_line() }
+}
+
+fn TextBox.insert(edit self, chars: [Char]) {
+  edit line = @lines[@caret.line]
+  line = line[..@caret.at] + chars + line[@caret.at..]
+  @caret.at += chars.size
+}
+
+// Puts a combining mark on the letter before the caret. Returns false if the two make no character.
+pub fn TextBox.add_accent(edit self, mark: Char) -> Bool {
+  if @caret.at == 0 { return false }
+  edit letter = @lines[@caret.line][@caret.at - 1]
+  letter = characters.with_mark(letter, mark) else return false
+  true
+}
+
+pub fn TextBox.split_line(edit self) {
+  rest = @lines[@caret.line].split_off(@caret.at)
+  @lines.insert(@caret.line + 1, rest)
+  @caret = Spot { line: @caret.line + 1, at: 0 }
+}
+
+pub fn TextBox.delete(edit self) {
+  if @caret.at < @current().size {
+    @lines[@caret.line].remove(@caret.at)
+  } else if @caret.line + 1 < @lines.size {
+    next = @lines.remove(@caret.line + 1)
+    @lines[@caret.line].extend(next)
+  }
+}
+
+pub fn TextBox.backspace(edit self) {
+  if @caret == (Spot { line: 0, at: 0 }) { return }
+  @go_left()
+  @delete()
+}
+
+pub fn TextBox.go_to(edit self, spot: Spot) {
+  require spot.line < @lines.size and spot.at <= @lines[spot.line].size
+
+  @caret = spot
+}
+
+fn TextBox.end_of(self, line: Size) -> Spot { Spot { line, at: @lines[line].size } }
+
+pub fn TextBox.go_left(edit self) {
+  if @caret.at > 0 { @caret.at -= 1 } else if @caret.line > 0 { @caret = @end_of(@caret.line - 1) }
+}
+
+pub fn TextBox.go_right(edit self) {
+  if @caret.at < @current().size {
+    @caret.at += 1
+  } else if @caret.line + 1 < @lines.size {
+    @caret = Spot { line: @caret.line + 1, at: 0 }
+  }
+}
+
+pub fn TextBox.go_home(edit self) { @caret.at = 0 }
+
+pub fn TextBox.go_to_end(edit self) { @caret = @end_of(@caret.line) }
+
+pub fn TextBox.go_to_end_of_text(edit self) { @caret = @end_of(@lines.size - 1) }
+
+// Swaps the caret's line with the one below it for a step of 1, or above it for -1, if there's one.
+pub fn TextBox.move_line(edit self, step: Int) {
+  to = @caret.line + step
+  if not (0 <= to < @lines.size) { return }
+  @lines.swap(@caret.line, to)
+  @caret.line = to
+}
+
+// If the caret's line goes, the caret moves to the end of the line above, or else to the start of
+// the first. A box with no text is left with one empty line.
+pub fn TextBox.drop_blank_lines(edit self) {
+  claim @lines_with_text() == (old self).lines_with_text()
+  claim not @has_text() or @lines == @lines_with_text()
+
+  kept = @lines_with_text()
+  above = @lines[..@caret.line].count(line => not is_blank(line))
+  spot = if not is_blank(@current()) {
+    Spot { line: above, at: @caret.at }
+  } else if above > 0 {
+    Spot { line: above - 1, at: kept[above - 1].size }
+  } else {
+    Spot { line: 0, at: 0 }
+  }
+
+  self = TextBox.new()
+  if not kept.is_empty() { @lines = kept }
+  @go_to(spot)
+}

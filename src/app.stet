@@ -2,11 +2,13 @@
 import unicode
 import ./alphabet
 import ./bill { Act }
-import ./caret
+import ./caret { Bar }
 import ./layout_cache { LayoutCache }
 import ./lineup { Lineup }
-import ./poster { Poster, Sheet, lay_out, min_columns, min_rows }
+import ./poster { Poster, Sheet, head_top, lay_out, min_columns, min_rows }
 import ./printout { Ink }
+import ./small_print { SmallPrint }
+import ./text_box { TextBox }
 
 // The sheets to choose from, in columns and rows. The two pages suit A4 or Letter paper in 10-point
 // type, and the note is for pasting into a message.
@@ -16,6 +18,9 @@ pub table Paper | size: (Int, Int)? {
   landscape     | (110, 42)
   note          | (60, 24)
 }
+
+// The part of the poster that has the caret.
+pub type Focus = names | foot | head
 
 pub type Question = replace_file(then_quit: Bool) | save_before_quitting
 
@@ -27,6 +32,9 @@ pub type Message = saved | problem(Text)
 
 pub data App {
   lineup: Lineup = Lineup.new(),
+  head: TextBox = TextBox.new(),
+  foot: TextBox = TextBox.new(),
+  focus: Focus = :names,
   // The columns and rows that the screen has for the poster. The view keeps this up to date.
   window: (Int, Int) = (0, 0),
   paper: Paper = :window,
@@ -39,6 +47,34 @@ pub data App {
 }
 
 pub fn App.named_acts(self) -> List<Act> { @lineup.acts.filter(act => not act.is_blank()) }
+
+// The head or the foot, if the caret is in one.
+pub fn App.text_box(self) -> edit TextBox? {
+  match @focus {
+    :names => none
+    :head => @head
+    :foot => @foot
+  }
+}
+
+// A head or a foot with no text only shows while the caret is in it.
+pub fn App.shown_small_print(self) -> SmallPrint {
+  SmallPrint {
+    head: if @focus is :head or @head.has_text() { @head.lines } else { [] },
+    foot: if @focus is :foot or @foot.has_text() { @foot.lines } else { [] },
+  }
+}
+
+fn App.move_focus(edit self, focus: Focus) {
+  if edit @text_box() is some(box) and not box.has_text() { box.drop_blank_lines() }
+  @focus = focus
+}
+
+// Goes to the end of the foot, then to the end of the head, and then back to the names.
+pub fn App.next_focus(edit self) {
+  @move_focus(Focus.all[(Int(@focus) + 1) % Focus.all.size])
+  if edit @text_box() is some(box) { box.go_to_end_of_text() }
+}
 
 pub fn App.mark_saved(edit self, text: Str) {
   proved require text == printout.text(lay_out(bill.trimmed(@named_acts()), @sheet()), @ink)
@@ -113,6 +149,18 @@ fn App.type_lines(edit self, lines: [Str]) {
     missing.add(spelling.missing)
   }
 
+  @report_left_out(missing)
+}
+
+// Takes a typed character or a paste, for the head or the foot that has the caret.
+pub fn App.type_small_print(edit self, text: Str) {
+  edit box = @text_box() else panic("the caret is in the names")
+  missing = box.type_lines(lines_of(text))
+  @report_left_out(missing)
+}
+
+// Tells the typist which characters were refused, if any were.
+fn App.report_left_out(edit self, missing: Str) {
   if not missing.is_empty() {
     @message = :problem("Left out {missing} (not in the alphabet)")
   }
@@ -128,13 +176,22 @@ pub fn App.sheet(self) -> Sheet {
 }
 
 pub fn App.poster(edit self) -> Frozen<Poster> {
-  claim result == lay_out(bill.trimmed(@lineup.acts), @sheet())
+  claim result == lay_out(bill.trimmed(@lineup.acts), @sheet(), @shown_small_print())
   claim identical(self, App { ..old self, layouts: @layouts })
 
-  @layouts.poster(@lineup.acts, @sheet())
+  @layouts.poster(@lineup.acts, @sheet(), @shown_small_print())
+}
+
+pub fn App.bar(self, poster: Poster) -> Bar {
+  match @focus {
+    :names => caret.bar(poster, @lineup.acts, @lineup.caret)
+    :head => caret.bar_in_rows(poster, poster.head, head_top, @head.caret)
+    :foot => caret.bar_in_rows(poster, poster.foot, poster.foot_top(), @foot.caret)
+  }
 }
 
 pub fn App.change_line(edit self, step: Int) {
+  if @focus is not :names { return }
   poster = @poster()
   if caret.on_next_line(poster, @lineup.acts, @lineup.caret, step) is some(place) {
     @lineup.go_to(place)

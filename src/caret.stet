@@ -4,7 +4,9 @@
 import ./bill { Act }
 import ./lineup { Caret }
 import ./poster { Poster }
+import ./small_print { Row }
 import ./strip { Strip }
+import ./text_box { Spot }
 
 // The caret is one column wide, and as tall as its line's lettering.
 pub data Bar { column: Int, top: Size, height: Size }
@@ -80,4 +82,21 @@ pub fn on_next_line(poster: Poster, acts: [Act], caret: Caret, step: Int) -> Car
   nearest = line.columns(poster, acts).find_min_by(each => (each - column).abs())
     else panic("a line has no place for the caret")
   Caret { act: line.act, at: line.start + nearest }
+}
+
+// The place between two pieces of a chopped word belongs to the lower row, and the spaces at a
+// break to the upper one.
+fn row_with(spot: Spot, rows: [Row]) -> Size {
+  rows.find_last_where(row => row.line == spot.line and row.start <= spot.at)
+    else rows.find_where(row => row.line == spot.line)
+    else panic("the caret isn't on the poster")
+}
+
+// In small print that begins at row `top`, the caret is on the character after it. It's on the
+// first while it's among the spaces before a line, and moves on over those after a row, up to the
+// border.
+pub fn bar_in_rows(poster: Poster, rows: [Row], top: Size, spot: Spot) -> Bar {
+  index = row_with(spot, rows)
+  column = poster.row_left(rows[index]) + max(spot.at - rows[index].start, 0)
+  Bar { column: min(column, poster.sheet.columns - 2), top: top + index, height: 1 }
 }

@@ -39,6 +39,24 @@ pub fn handle(edit app: App, event: Event, path: Path) -> Bool {
   if app.question is some(question) { return answer(edit app, question, event, path) }
   if event is :key(_, _) | :paste(_) { app.message = none }
   match event {
+    :key(:up, _) => app.change_line(-1)
+    :key(:down, _) => app.change_line(1)
+    :key(:char('f'), :ctrl) => app.next_focus()
+    :key(:char('p'), :ctrl) => app.next_paper()
+    :key(:char('t'), :ctrl) => app.next_ink()
+    :key(:char('s'), :ctrl) => save(edit app, path, may_replace: false, then_quit: false)
+    :key(:escape, _) | :key(:char('q'), :ctrl) => {
+      if app.has_unsaved_work() { app.question = :save_before_quitting } else { ui.quit() }
+    }
+    _ if app.focus is :names => return edit_names(edit app, event)
+    else => return edit_small_print(edit app, event)
+  }
+
+  true
+}
+
+fn edit_names(edit app: App, event: Event) -> Bool {
+  match event {
     :key(:char(char), :plain) => if not app.lineup.add_accent(char) { app.type_text("{char}") }
     :paste(text) => app.type_text(text)
     :key(:enter, :plain) | :key(:char('j'), :ctrl) => app.lineup.split_act()
@@ -46,20 +64,33 @@ pub fn handle(edit app: App, event: Event, path: Path) -> Bool {
     :key(:delete, _) => app.lineup.delete()
     :key(:left, _) => app.lineup.go_left()
     :key(:right, _) => app.lineup.go_right()
-    :key(:up, _) => app.change_line(-1)
-    :key(:down, _) => app.change_line(1)
     :key(:home, _) => app.lineup.go_home()
     :key(:end, _) => app.lineup.go_to_end()
     :key(:tab, :plain) => app.lineup.cycle_billing(1)
     :key(:tab, :shift) => app.lineup.cycle_billing(-1)
     :key(:page_up, _) => app.lineup.move_act(-1)
     :key(:page_down, _) => app.lineup.move_act(1)
-    :key(:char('p'), :ctrl) => app.next_paper()
-    :key(:char('t'), :ctrl) => app.next_ink()
-    :key(:char('s'), :ctrl) => save(edit app, path, may_replace: false, then_quit: false)
-    :key(:escape, _) | :key(:char('q'), :ctrl) => {
-      if app.has_unsaved_work() { app.question = :save_before_quitting } else { ui.quit() }
-    }
+    else => return false
+  }
+
+  true
+}
+
+fn edit_small_print(edit app: App, event: Event) -> Bool {
+  edit box = app.text_box() else panic("the caret is in the names")
+  match event {
+    :key(:char(char), :plain) => if not box.add_accent(char) { app.type_small_print("{char}") }
+    :paste(text) => app.type_small_print(text)
+    :key(:enter, :plain) | :key(:char('j'), :ctrl) => box.split_line()
+    :key(:backspace, _) | :key(:char('h'), :ctrl) => box.backspace()
+    :key(:delete, _) => box.delete()
+    :key(:left, _) => box.go_left()
+    :key(:right, _) => box.go_right()
+    :key(:home, _) => box.go_home()
+    :key(:end, _) => box.go_to_end()
+    :key(:tab, _) => {}
+    :key(:page_up, _) => box.move_line(-1)
+    :key(:page_down, _) => box.move_line(1)
     else => return false
   }
 

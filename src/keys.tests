@@ -266,3 +266,38 @@ test "Down and Up go between acts, and change none" {
   press(edit app, "\x1b[B")
   expect app.lineup.caret.act == 1 and app.lineup.acts == acts
 }
+
+test "no editing key crosses between the names, the foot and the head" (keys: List<Key>) {
+  var app = App {}
+  press(edit app, "Low\x06Friday\x06Tonight{"\x06".repeat(each(1..=3))}")
+  before = copy app
+  for key in keys {
+    press(edit app, if key is :save { "" } else { key.bytes })
+  }
+
+  expect app.focus == before.focus
+  expect app.focus is :names or app.lineup == before.lineup
+  expect app.focus is :foot or app.foot == before.foot
+  expect app.focus is :head or app.head == before.head
+}
+
+test "a key does the same in small print however the terminal sends it" {
+  (key, bytes) = each(other_encodings)
+  var usual = App {}, other = App {}
+  press(edit usual, "\x06Lava{Key.left.bytes.repeat(2)}{key.bytes}")
+  press(edit other, "\x06Lava{Key.left.bytes.repeat(2)}{bytes}")
+  expect other.foot == usual.foot
+}
+
+test "each editing key does in small print what it does in a name" (keys: List<Key>) {
+  var names = App {}, print = App {}
+  press(edit print, "\x06")
+  for key in keys.filter(key => key is not :unknown | :paste_word | :paste_lines | :save) {
+    press(edit names, key.bytes)
+    press(edit print, key.bytes)
+    expect print.foot.lines.map(line => Text.from_chars(line).upper_ascii())
+      == names.lineup.acts.map(act => alphabet.plain_text(act.name))
+    expect (print.foot.caret.line, print.foot.caret.at)
+      == (names.lineup.caret.act, names.lineup.caret.at)
+  }
+}

@@ -3,7 +3,6 @@ import extra/term_ui as ui
 import extra/tui { Color, Frame, Style }
 import ./app { App, Question }
 import ./bill { Billing }
-import ./caret
 import ./keys
 import ./poster { Poster }
 import ./printout
@@ -14,6 +13,7 @@ const help = [
   ("Enter", "new act"),
   ("Tab", "billing"),
   ("PgUp/Dn", "move"),
+  ("^F", "text"),
   ("^P", "paper"),
   ("^T", "ink"),
   ("^S", "save"),
@@ -21,9 +21,6 @@ const help = [
 ]
 
 const answers = [("y", "yes"), ("n", "no"), ("Esc", "back")]
-
-// An empty act shows the first of these that has room beside the caret.
-const prompts = ["type a name", "name"]
 
 table color_of(billing: Billing) -> Color {
   :headliner => :red
@@ -74,7 +71,7 @@ fn origin(length: Int, window: Int, focus: Int) -> Int {
 
 fn draw_poster(edit pane: Frame, app: App, poster: Poster) {
   grid = printout.cells(poster, app.ink)
-  bar = caret.bar(poster, app.lineup.acts, app.lineup.caret)
+  bar = app.bar(poster)
   left = origin(poster.sheet.columns, pane.columns, bar.column)
   top = origin(grid.size, pane.rows, bar.top + bar.height / 2)
   border = if poster.misfit() is none {
@@ -86,8 +83,11 @@ fn draw_poster(edit pane: Frame, app: App, poster: Poster) {
   for row in max(-top, 0)..min(grid.size, pane.rows - top) {
     cells = grid[row]
     act = poster.blocks.find_where(each => each.top <= row < each.bottom())
+    print = poster.small_print_on(row)
     ink = if act is some(at) {
       Style { color: color_of(poster.blocks[at].billing) }
+    } else if print is not none {
+      Style {}
     } else {
       border
     }
@@ -98,7 +98,8 @@ fn draw_poster(edit pane: Frame, app: App, poster: Poster) {
     }
 
     if bar.top <= row < bar.top + bar.height {
-      draw_caret(edit pane, left + bar.column, top + row, cells[bar.column])
+      is_on_text = print is some(text) and bar.column < poster.row_left(text) + text.chars.size
+      draw_caret(edit pane, left + bar.column, top + row, cells[bar.column], is_on_text)
     }
   }
 
@@ -109,18 +110,27 @@ fn draw_poster(edit pane: Frame, app: App, poster: Poster) {
     pane.put(left, top + block.top + block.paragraph.height / 2, initial, style)
   }
 
-  if app.lineup.current().name.is_empty() {
-    column = left + bar.column + 2
-    room = min(left + poster.sheet.columns - 1, pane.columns) - column
-    if prompts.first_where(each => each.size <= room) is some(prompt) {
-      pane.put(column, top + bar.top + bar.height / 2, prompt, Style { dim: true })
-    }
+  column = left + bar.column + 2
+  room = min(left + poster.sheet.columns - 1, pane.columns) - column
+  if prompts(app).first_where(each => each.size <= room) is some(prompt) {
+    pane.put(column, top + bar.top + bar.height / 2, prompt, Style { dim: true })
   }
 }
 
+// An empty act or line shows the first of these that has room beside the caret.
+fn prompts(app: App) -> List<Text> {
+  if app.text_box() is some(box) {
+    return if box.current().is_empty() { ["small print"] } else { [] }
+  }
+
+  if app.lineup.current().name.is_empty() { ["type a name", "name"] } else { [] }
+}
+
 // Where the caret crosses a letter that's tucked in, it lights the stroke up and doesn't hide it.
-fn draw_caret(edit pane: Frame, column: Int, row: Int, cell: Char) {
-  pane.put(column, row, if cell == ' ' { "┃" } else { "{cell}" }, Style { bold: true })
+// On the text of small print, it shows the character in reverse.
+fn draw_caret(edit pane: Frame, column: Int, row: Int, cell: Char, is_on_text: Bool) {
+  shown = if cell == ' ' and not is_on_text { '┃' } else { cell }
+  pane.put(column, row, "{shown}", Style { bold: true, reverse: is_on_text })
 }
 
 // A message lasts until the next key, but a resize can undo a save before then.
@@ -144,19 +154,28 @@ fn draw_status(edit frame: Frame, row: Int, app: App, poster: Poster, path: Path
 
   if message is some(text) { return frame.append(text, Style { bold: true }) }
 
-  for billing in Billing.all {
-    is_current = billing == app.lineup.current().billing
-    style = Style { color: color_of(billing), reverse: is_current }
-    frame.append(if is_current { "[{billing.name}]" } else { " {billing.name} " }, style)
+  if app.focus is :names {
+    draw_billings(edit frame, app.lineup.current().billing)
+  } else {
+    frame.append("[small print]", Style { reverse: true })
   }
 
   frame.append("  {app.paper.name} {poster.sheet.columns}×{poster.sheet.rows}", Style { dim: true })
 }
 
+fn draw_billings(edit frame: Frame, current: Billing) {
+  for billing in Billing.all {
+    is_current = billing == current
+    style = Style { color: color_of(billing), reverse: is_current }
+    frame.append(if is_current { "[{billing.name}]" } else { " {billing.name} " }, style)
+  }
+}
+
+// The editor's keys take exactly 80 columns.
 fn draw_help(edit frame: Frame, row: Int, entries: [(Str, Str)]) {
   frame.put(0, row, "", Style {})
   for (key, action) in entries {
     frame.append(" {key}", Style { bold: true })
-    frame.append(" {action} ", Style { dim: true })
+    frame.append(" {action}", Style { dim: true })
   }
 }

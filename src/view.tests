@@ -13,6 +13,9 @@ with Fs, Disk, FileInfo, FileControl = FakeDisk.new()
 const up = "\x1b[A"
 const left = "\x1b[D"
 const page_up = "\x1b[5~"
+const page_down = "\x1b[6~"
+const home = "\x1b[H"
+const ctrl_f = "\x06"
 
 // Returns the text on the screen after these keys are typed.
 fn screen_after(keys: Str, size: (Int, Int) = (80, 14)) -> Text {
@@ -531,4 +534,86 @@ test "at any width, nothing but a billing's initial covers the poster's border o
       expect cell == ' ' or screen[y][x] == cell or (x == 0 and screen[y][x] is 'H' | 'E' | 'S')
     }
   }
+}
+
+fn frame_after(keys: Str, size: (Int, Int) = (80, 24)) -> Frame {
+  var app = App {}, session = ui.Session.new(size)
+  session.send_keys(keys)
+  session.render((edit provider) => with ui.View = edit provider { show(edit app, "poster.txt") })
+}
+
+// The rows of an 80 by 24 screen, with what's inside the poster's border trimmed.
+fn rows_after(keys: Str) -> List<Text> {
+  frame_after(keys).text().lines().map(line => Text(line.replace("║", "").trim()))
+}
+
+test "Ctrl-F goes to the end of the foot, and then to the end of the head" {
+  rows = rows_after("Low{ctrl_f}a\rb{home}{left}{ctrl_f}c{home}{ctrl_f}{ctrl_f}d{ctrl_f}e")
+  expect rows[1] == "ce┃" and rows[19..21] == ["a", "bd"]
+}
+
+test "three of them come back to the same screen, caret and all" {
+  names = "Lava Lamps\rThe Kettles{left}"
+  blanks = each("", " \r\r")
+  expect frame_after("{names}{ctrl_f}{blanks}{ctrl_f}{blanks}{ctrl_f}").runs()
+    == frame_after(names).runs()
+}
+
+test "the status line says small print in place of the billings" {
+  expect rows_after("Low{ctrl_f.repeat(each(1, 2))}")[22] == "[small print]  window 80×22"
+}
+
+test "the help has Ctrl-F and every other key in 80 columns" {
+  expect rows_after(each("", ctrl_f))[23]
+    == "Enter new act Tab billing PgUp/Dn move ^F text ^P paper ^T ink ^S save Esc quit"
+}
+
+test "an empty line keeps its row, and says small print while the caret is in it" {
+  expect rows_after("{ctrl_f}a\r\r")[17..21] == ["", "a", "", "┃ small print"]
+  expect rows_after("{ctrl_f}a\r\r{ctrl_f}{ctrl_f}")[18..21] == ["a", "", ""]
+  expect not screen_after(ctrl_f).contains("type a name")
+}
+
+test "but only if it has room inside the border" {
+  columns = each(16..=40)
+  row = screen_after(ctrl_f, (columns, 12)).lines()[8]
+  expect row.char_count() == columns and row.ends_with("║")
+  expect row.contains("small print") == (columns >= 27)
+}
+
+test "the caret in small print is one row tall, and hides no character" {
+  line = "a £8 █"
+  back = each(1..=6)
+  frame = frame_after("Low{ctrl_f}{line}{left.repeat(back)}")
+  expect frame.text().contains(line) and not frame.text().contains("┃")
+  expect frame.runs()[20].filter(run => run.style.reverse).map(run => run.text)
+    == ["{line.char_list()[6 - back]}"]
+}
+
+test "it moves on over the spaces after a line, and waits inside the border" {
+  expect rows_after("{ctrl_f}a  ")[20] == "a  ┃"
+  expect screen_after("{ctrl_f}{paste(each("a{" ".repeat(90)}", "x".repeat(76)))}").contains("┃║")
+}
+
+test "the poster scrolls to follow it" {
+  keys = "Low\rIvy\rU2\rAsh\x10{ctrl_f}Friday"
+  expect screen_after(keys, (30, 8)).contains("Friday┃")
+  expect screen_after("{keys}{ctrl_f}Tonight", (30, 8)).contains("Tonight┃")
+}
+
+test "a paste of small print skips blank lines, joins accents and names what's left out" {
+  rows = rows_after("Low{ctrl_f}{paste("   Łódź €5 🎸\n   \nCafe\u{301}")}")
+  expect rows[18..21] == ["", "Łódź €5", "Café┃"] and rows[22].starts_with("Left out 🎸")
+}
+
+test "an accent in small print does the same typed as pasted" {
+  text = each("Cafe\u{301}", "Vie\u{302}\u{323}t", "q\u{301}", "\u{301}")
+  expect rows_after("{ctrl_f}{text}") == rows_after("{ctrl_f}{paste(text)}")
+}
+
+test "Page Up and Page Down move a line within its head or foot" {
+  start = "Low{ctrl_f.repeat(each(1, 2))}"
+  expect rows_after("{start}a\rb{page_up.repeat(3)}{page_down.repeat(3)}")
+    == rows_after("{start}a\rb")
+  expect rows_after("{start}a\rb{page_up.repeat(3)}") == rows_after("{start}b\ra{left}{left}")
 }

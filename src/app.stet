@@ -25,8 +25,15 @@ pub type Focus = names | foot | head
 pub type Question = replace_file(then_quit: Bool) | save_before_quitting
 
 // What the last save wrote, and what it was made from.
-pub type Saved { acts: List<Act>, paper: Paper, sheet: Sheet, ink: Ink, pub readonly text: Text }
-  claim @text == printout.text(lay_out(bill.trimmed(@acts), @sheet), @ink)
+pub type Saved {
+  acts: List<Act>,
+  print: SmallPrint,
+  paper: Paper,
+  sheet: Sheet,
+  ink: Ink,
+  pub readonly text: Text,
+}
+  claim @text == printout.text(lay_out(bill.trimmed(@acts), @sheet, @print), @ink)
 
 pub type Message = saved | problem(Text)
 
@@ -47,6 +54,15 @@ pub data App {
 }
 
 pub fn App.named_acts(self) -> List<Act> { @lineup.acts.filter(act => not act.is_blank()) }
+
+// The small print without its blank lines, as it's saved.
+pub fn App.small_print(self) -> SmallPrint {
+  SmallPrint { head: @head.lines_with_text(), foot: @foot.lines_with_text() }
+}
+
+pub fn App.is_blank(self) -> Bool {
+  @named_acts().is_empty() and not @head.has_text() and not @foot.has_text()
+}
 
 // The head or the foot, if the caret is in one.
 pub fn App.text_box(self) -> edit TextBox? {
@@ -76,10 +92,34 @@ pub fn App.next_focus(edit self) {
   if edit @text_box() is some(box) { box.go_to_end_of_text() }
 }
 
-pub fn App.mark_saved(edit self, text: Str) {
-  proved require text == printout.text(lay_out(bill.trimmed(@named_acts()), @sheet()), @ink)
+// Takes the empty acts and lines off the screen, so that it shows just what a save writes.
+pub fn App.drop_blanks(edit self) {
+  claim @named_acts() == (old self).named_acts() and @small_print() == (old self).small_print()
+  claim @lineup.acts == @lineup.acts_to_keep() and @shown_small_print() == @small_print()
 
-  @saved = Saved { acts: @named_acts(), paper: @paper, sheet: @sheet(), ink: @ink, text }
+  @lineup.drop_blank_acts()
+  @head.drop_blank_lines()
+  @foot.drop_blank_lines()
+  if @text_box() is some(box) and not box.has_text() { @focus = :names }
+}
+
+// Whether this is what a save would write now.
+pub spec fn App.would_save(self, text: Str) -> Bool {
+  text
+    == printout.text(lay_out(bill.trimmed(@lineup.acts_to_keep()), @sheet(), @small_print()), @ink)
+}
+
+pub fn App.mark_saved(edit self, text: Str) {
+  proved require @would_save(text)
+
+  @saved = Saved {
+    acts: @lineup.acts_to_keep(),
+    print: @small_print(),
+    paper: @paper,
+    sheet: @sheet(),
+    ink: @ink,
+    text,
+  }
 }
 
 pub fn App.has_written(self, contents: [u8]) -> Bool {
@@ -87,10 +127,10 @@ pub fn App.has_written(self, contents: [u8]) -> Bool {
 }
 
 pub fn App.has_unsaved_work(self) -> Bool {
-  acts = @named_acts()
-  not acts.is_empty()
+  not @is_blank()
     and not (@saved is some(saved)
-      and saved.acts == acts
+      and saved.acts == @lineup.acts_to_keep()
+      and saved.print == @small_print()
       and saved.paper == @paper
       and saved.sheet == @sheet()
       and saved.ink == @ink)

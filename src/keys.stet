@@ -2,17 +2,17 @@
 import extra/term_ui as ui
 import extra/tui { Event }
 import ./app { App, Question }
-import ./bill
-import ./poster { lay_out }
-import ./printout
 import ./saving
 
 // Returns false for an event that means nothing to the editor. The poster is saved to `path`.
 pub fn handle(edit app: App, event: Event, path: Path) -> Bool {
-  // Moving about, changing the paper or the ink, saving and answering change no name or billing.
-  claim if (old app).question is not none or not is_edit(event) {
-    app.named_acts() == (old app).named_acts()
-  }
+  // Moving about, changing the paper or the ink, saving and answering change no name, billing or
+  // small print. An edit changes only the part that has the caret.
+  spec was = old app
+  spec edits = was.question is none and is_edit(event)
+  claim (edits and was.focus is :names) or app.named_acts() == was.named_acts()
+  claim (edits and was.focus is :head) or app.small_print().head == was.small_print().head
+  claim (edits and was.focus is :foot) or app.small_print().foot == was.small_print().foot
 
   // Only a yes to the question about replacing the file gives permission to.
   claim before saving.save(_, target, may_replace) {
@@ -24,14 +24,14 @@ pub fn handle(edit app: App, event: Event, path: Path) -> Bool {
       }
   }
 
-  // **Never lost without asking.** It only quits if there are no names, or the last save wrote just
-  // what a save would write now, or she has just saved, or has just said no to saving.
-  spec was = old app
+  // **Never lost without asking.** It only quits if there are no names and no small print, or the
+  // last save wrote just what a save would write now, or she has just saved, or has just said no to
+  // saving.
   claim before ui.quit() {
-    was.named_acts().is_empty()
-      or (was.saved is some(saved)
-        and saved.text
-          == printout.text(lay_out(bill.trimmed(was.named_acts()), was.sheet()), was.ink))
+    (was.named_acts().is_empty()
+        and was.small_print().head.is_empty()
+        and was.small_print().foot.is_empty())
+      or (was.saved is some(saved) and was.would_save(saved.text))
       or saving.save returned :saved
       or (was.question is some(:save_before_quitting) and event is :key(:char('n' | 'N'), :plain))
   }
@@ -122,7 +122,7 @@ fn answer(edit app: App, question: Question, event: Event, path: Path) -> Bool {
 }
 
 fn save(edit app: App, path: Path, may_replace: Bool, then_quit: Bool) {
-  claim app.named_acts() == (old app).named_acts()
+  claim app.named_acts() == (old app).named_acts() and app.small_print() == (old app).small_print()
 
   match saving.save(edit app, path, may_replace) {
     :saved => if then_quit { ui.quit() }

@@ -191,25 +191,35 @@ pub fn Lineup.move_act(edit self, step: Int) {
   @caret.act = to
 }
 
-// Removes the acts that have no name, unless that's all of them. If the caret's act goes, the caret
-// moves to the end of the name above, or else to the start of the first.
-pub fn Lineup.drop_blank_acts(edit self) {
+// The acts that have a name. If none has, one empty act is kept in their place.
+pub fn Lineup.acts_to_keep(self) -> List<Act> {
   // Every act that has a letter stays, in order, with its name and its billing.
-  spec with_letters = (old @acts).filter(act => has_letters(act.name))
-  claim @acts == if with_letters.is_empty() { old @acts } else { with_letters }
+  spec with_letters = @acts.filter(act => has_letters(act.name))
+  claim if with_letters.is_empty() {
+    result is [only] and only.name.is_empty()
+  } else {
+    result == with_letters
+  }
 
   named = @acts.filter(act => not act.is_blank())
-  if named.is_empty() { return }
+  if named.is_empty() { [Act { billing: @acts[0].billing }] } else { named }
+}
 
+// If the caret's act goes, the caret moves to the end of the name above, or else to the start of
+// the first.
+pub fn Lineup.drop_blank_acts(edit self) {
+  claim @acts == (old self).acts_to_keep() and @acts_to_keep() == @acts
+
+  kept = @acts_to_keep()
   above = @acts[..@caret.act].count(act => not act.is_blank())
   caret = if not @current().is_blank() {
     Caret { act: above, at: @caret.at }
   } else if above > 0 {
-    Caret { act: above - 1, at: named[above - 1].name.size }
+    Caret { act: above - 1, at: kept[above - 1].name.size }
   } else {
     Caret { act: 0, at: 0 }
   }
 
-  self = Lineup { acts: named, caret: Caret { act: 0, at: 0 } }
+  self = Lineup { acts: kept, caret: Caret { act: 0, at: 0 } }
   @go_to(caret)
 }

@@ -50,9 +50,12 @@ fn main() -> u8 {
 
   if ending is :quit { return 0 }
 
-  // There was no chance to ask about saving, so the names are left where they can be pasted back.
+  // There was no chance to ask about saving, so the text is left where it can be pasted back.
   if app.has_unsaved_work() {
+    print = app.small_print()
+    for line in print.head { Console.print(Text.from_chars(line)) }
     for act in app.named_acts() { Console.print(alphabet.plain_text(act.name)) }
+    for line in print.foot { Console.print(Text.from_chars(line)) }
   }
 
   130  // as a shell reports Ctrl-C

@@ -12,6 +12,7 @@ with Env = FakeEnv.new(),
   Terminal = FakeTerminal.new()
 
 const save = "\x13"
+const ctrl_f = "\x06"
 const escape = "\x1b"
 
 // Runs the program, and types each group of keys a second after the one before it.
@@ -68,6 +69,23 @@ test "and so it does if the poster was resized after it was saved" {
   Terminal.after(2500ms, 60, 20)
   Signals.after(2500ms, :winch)
   expect run_with(["Low", save, "\x03"]) == 130 and Stdout.out.ends_with("LOW\n")
+}
+
+test "it prints the small print too, in the poster's order" {
+  expect run_with(["Low{ctrl_f}Friday\r\r£8{ctrl_f}Night Owl", "\x03"]) == 130
+  expect Stdout.out.ends_with("Night Owl\nLOW\nFriday\n£8\n")
+}
+
+test "and so it does if only the small print has changed since the save" {
+  expect run_with(["Low{ctrl_f}Friday", save, "!", "\x03"]) == 130
+  expect Stdout.out.ends_with("LOW\nFriday!\n")
+}
+
+test "quitting offers to save small print that has no names" {
+  expect run_with(["{ctrl_f}Cancelled", escape, "y"]) == 0
+  var rows = List.filled(20, "║{" ".repeat(78)}║")
+  rows[19] = "║{" ".repeat(34)}Cancelled{" ".repeat(35)}║"
+  expect saved() == "╔{"═".repeat(78)}╗\n{rows.join("\n")}\n╚{"═".repeat(78)}╝\n"
 }
 
 test "the terminal is put back after SIGTERM" {

@@ -11,9 +11,13 @@ pub type Outcome = saved | not_saved | needs_permission
 
 // `may_replace` is the organizer's permission to save over something that this run didn't write.
 pub fn save(edit app: App, path: Path, may_replace: Bool) -> Outcome {
-  // What's written is the poster of the acts, the paper and the ink that the editor is left with.
+  // What's written is the poster of the acts, the small print, the paper and the ink that the
+  // editor is left showing.
   claim every write(_, _, text, _) returned _ {
-    text == printout.text(lay_out(bill.trimmed(app.lineup.acts), app.sheet()), app.ink)
+    text == printout.text(
+      lay_out(bill.trimmed(app.lineup.acts), app.sheet(), app.shown_small_print()),
+      app.ink,
+    )
       and app.saved is some(saved)
       and saved.text == text
   }
@@ -29,16 +33,16 @@ pub fn save(edit app: App, path: Path, may_replace: Bool) -> Outcome {
   claim (result is :saved) == write returned _
   claim result is :saved or app.saved == (old app).saved
 
-  // Whatever happens, every act that has a name keeps it, and its billing and its place.
-  claim app.named_acts() == (old app).named_acts()
+  // Whatever happens, every act that has a name keeps it, and its billing and its place, and
+  // so does every line of small print that has any text.
+  claim app.named_acts() == (old app).named_acts() and app.small_print() == (old app).small_print()
 
-  if app.named_acts().is_empty() {
+  if app.is_blank() {
     app.message = :problem("There's nothing to save yet.")
     return :not_saved
   }
 
-  // This changes the screen too, so that it shows just what's saved.
-  app.lineup.drop_blank_acts()
+  app.drop_blanks()
   text = printout.text(app.poster(), app.ink)
   write(app, path, text, may_replace) catch e {
     match e {

@@ -3,7 +3,7 @@
 import system { FakeDisk }
 import ./alphabet
 import ./app { Paper }
-import ./fixtures { AnyBill, Pieces, act, acts_of, ink, name_of }
+import ./fixtures { AnyBill, AnyLines, Pieces, act, acts_of, ink, lines_of, name_of }
 import ./bill { Act, Billing }
 import ./printout { Ink }
 import ./saving
@@ -442,6 +442,7 @@ type Change =
   | enter
   | billing
   | move
+  | focus
   | paper
   | ink
   | save
@@ -470,6 +471,7 @@ test "it only quits unasked, or says that it's saved, if saving again would writ
       :enter => session.send_keys("\r")
       :billing => session.send_keys("\t")
       :move => session.send_keys(page_up)
+      :focus => session.send_keys(ctrl_f)
       :paper => session.send_keys("\x10")
       :ink => session.send_keys("\x14")
       :save => session.send_keys("\x13")
@@ -480,7 +482,7 @@ test "it only quits unasked, or says that it's saved, if saving again would writ
     var quitting = copy app, other = ui.Session.new((app.window.0, app.window.1 + 2))
     other.send_keys("\x11")
     _ = render(edit other, edit quitting)
-    if (says_saved or other.has_quit()) and not app.named_acts().is_empty() {
+    if (says_saved or other.has_quit()) and not app.is_blank() {
       expect saving.save(edit quitting, "again.txt", may_replace: true) is :saved
       expect Fs.files["again.txt"] == Fs.files["poster.txt"]
     }
@@ -616,4 +618,111 @@ test "Page Up and Page Down move a line within its head or foot" {
   expect rows_after("{start}a\rb{page_up.repeat(3)}{page_down.repeat(3)}")
     == rows_after("{start}a\rb")
   expect rows_after("{start}a\rb{page_up.repeat(3)}") == rows_after("{start}b\ra{left}{left}")
+}
+
+fn padded(before: Int, text: Str, after: Int) -> Text {
+  "║{" ".repeat(before)}{text}{" ".repeat(after)}║"
+}
+
+fn saved_rows(keys: Str, size: (Int, Int) = (80, 24)) -> List<Text> {
+  file_after(keys, size).lines().map(line => Text(line))
+}
+
+const date = "Fri 14 May, The Old Crown"
+const price = "Doors 7.30pm, £8 adv"
+
+test "a foot is saved under names that are set on a shorter sheet, in either ink" {
+  names = "Lava Lamps\rThe Kettles"
+  rows = saved_rows("{names}{ctrl_f}{date}\r{price}")
+  expect rows.size == 22 and rows[..18] == saved_rows(names, (80, 21))[..18]
+  expect rows[18..21] == [padded(39, "", 39), padded(26, date, 27), padded(29, price, 29)]
+  expect saved_rows("{names}{ctrl_f}{date}\r{price}\x14")[19..21]
+    == rows[19..21].map(row => row.replace("║", "|"))
+}
+
+test "small print counts against the fit" {
+  names = "Low\rIvy\rU2\rAsh"
+  keys = "{names}{ctrl_f}{date}\r{price}{ctrl_f}Night Owl presents"
+  rows = saved_rows(keys)
+  expect rows.size == 22 and not rows[0].contains("DOESN'T FIT")
+  expect rows[1..3] == [padded(30, "Night Owl presents", 30), padded(39, "", 39)]
+  expect rows[3..18] == saved_rows(names, (80, 19))[1..16]
+
+  longer = saved_rows("{keys}{ctrl_f}{ctrl_f}\rOver-18s only")
+  expect longer[0].contains("DOESN'T FIT: needs 1 more row ")
+  expect longer.size == 23 and longer[21].contains("Over-18s only")
+}
+
+test "a long line of small print breaks, and a long word is chopped" {
+  note = "Low\x10\x10\x10{ctrl_f}"
+  (upper, lower) =
+    ("Tickets £8 from the bar or £10 on the door, for over-18s", "only, and no readmission")
+  expect saved_rows("{note}{upper} {lower}")[21..23] == [padded(1, upper, 1), padded(17, lower, 17)]
+
+  rows = saved_rows("{note}{"x".repeat(60)}")
+  expect rows[21..23] == [padded(1, "x".repeat(56), 1), padded(27, "xxxx", 27)]
+  expect rows[0].contains("DOESN'T FIT: a word is too wide")
+}
+
+test "a head or a foot with no text isn't saved, and the caret returns to the names" {
+  names = "Lava Lamps\rThe Kettles{left}"
+  keys = "{names}{ctrl_f.repeat(each(1..=3))}"
+  expect file_after(keys) == "{readme_poster}\n"
+  Fs.files.clear()  // Otherwise the next editor would ask before replacing it.
+  expect frame_after("{keys}\x13x").runs() == frame_after("{names}x").runs()
+}
+
+test "saving removes empty lines, from the screen too" {
+  keys = "Low{ctrl_f}\ra\r  \rb\r"
+  expect rows_after("{keys}\x13!")[18..21] == ["", "a", "b!┃"]
+  expect file_after(keys) == file_after("Low{ctrl_f}a\rb")
+}
+
+test "with no names, one empty act stays, however many there were" {
+  expect file_after("{"\r ".repeat(9)}{ctrl_f}Cancelled") == file_after("{ctrl_f}Cancelled")
+}
+
+test "blank small print is nothing to save" {
+  expect screen_after("{ctrl_f} \r\x13").contains("nothing to save") and Fs.files.is_empty()
+}
+
+test "changing the small print is unsaved work, with names or without" {
+  start = "{each("Low", "")}{ctrl_f.repeat(each(1, 2))}Friday\r£8\x13"
+  expect screen_after("{start}{each("!", "\x7f", page_up)}\x11").contains("before quitting?")
+}
+
+test "but moving about and adding empty lines aren't" {
+  var (session, app) = resized_after_saving("{each("Low", "")}{ctrl_f}Friday", [])
+  session.send_keys("\r{ctrl_f}\r{ctrl_f}\r\x11")
+  _ = render(edit session, edit app)
+  expect session.has_quit()
+}
+
+test "the saved small print is the one on the screen, wherever the caret is" (
+  bill: AnyBill,
+  head: AnyLines,
+  foot: AnyLines,
+  paper: Paper,
+  ink: Ink,
+  columns: WindowColumns,
+  rows: WindowRows,
+  moves: Moves,
+) {
+  var app = editor_with(acts_of(bill), paper, ink), session = ui.Session.new((columns, rows))
+  for lines in [foot, head] {
+    typed = lines_of(lines).map(line => paste(Text.from_chars(line))).join("\r")
+    session.send_keys("{ctrl_f}{typed}")
+  }
+
+  session.send_keys("{ctrl_f.repeat(moves)}\x13")
+  screen = render(edit session, edit app)
+  if app.is_blank() {
+    expect Fs.files.is_empty()
+    return
+  }
+
+  // With no names, the screen asks for one while the caret is there.
+  shown = screen.replace("type a name", " ".repeat(11)).replace("name", "    ")
+  expect_file_on_screen(shown, (columns, rows))
+  expect not app.has_unsaved_work()
 }

@@ -8,7 +8,7 @@ import ./lineup { Lineup }
 import ./poster { Poster, Sheet, head_top, lay_out, min_columns, min_rows }
 import ./printout { Ink }
 import ./small_print { SmallPrint }
-import ./text_box { TextBox }
+import ./text_box { Spot, TextBox }
 
 // The sheets to choose from, in columns and rows. The two pages suit A4 or Letter paper in 10-point
 // type, and the note is for pasting into a message.
@@ -230,12 +230,30 @@ pub fn App.bar(self, poster: Poster) -> Bar {
   }
 }
 
+// Goes down a line for a step of 1, or up for -1, through the names and any small print that shows.
 pub fn App.change_line(edit self, step: Int) {
-  if @focus is not :names { return }
   poster = @poster()
-  if caret.on_next_line(poster, @lineup.acts, @lineup.caret, step) is some(place) {
+  column = @bar(poster).column
+  if @text_box() is some(box) {
+    rows = if @focus is :head { poster.head } else { poster.foot }
+    if rows.get(caret.row_with(box.caret, rows) + step) is some(row) {
+      @go_to_small_print(@focus, caret.on_row(poster, row, column))
+    } else if (@focus is :head) == (step > 0) {
+      @move_focus(:names)
+      @lineup.go_to(caret.into_names(poster, @lineup.acts, column, step))
+    }
+  } else if caret.on_next_line(poster, @lineup.acts, @lineup.caret, step) is some(place) {
     @lineup.go_to(place)
+  } else if step < 0 and poster.head.last() is some(row) {
+    @go_to_small_print(:head, caret.on_row(poster, row, column))
+  } else if step > 0 and poster.foot.first() is some(row) {
+    @go_to_small_print(:foot, caret.on_row(poster, row, column))
   }
+}
+
+fn App.go_to_small_print(edit self, focus: Focus, spot: Spot) {
+  @focus = focus
+  if edit @text_box() is some(box) { box.go_to(spot) }
 }
 
 pub fn App.next_paper(edit self) { @paper = Paper.all[(Int(@paper) + 1) % Paper.all.size] }

@@ -78,15 +78,24 @@ pub fn bar(poster: Poster, acts: [Act], caret: Caret) -> Bar {
 pub fn on_next_line(poster: Poster, acts: [Act], caret: Caret, step: Int) -> Caret? {
   lines = lines_of(poster, acts)
   line = try lines.get(line_with(caret, lines) + step)
-  column = bar(poster, acts, caret).column
-  nearest = line.columns(poster, acts).find_min_by(each => (each - column).abs())
+  line.nearest(poster, acts, bar(poster, acts, caret).column)
+}
+
+// Where the caret comes into the names, from the head for a step of 1, or from the foot for -1.
+pub fn into_names(poster: Poster, acts: [Act], column: Int, step: Int) -> Caret {
+  lines = lines_of(poster, acts)
+  lines[if step > 0 { 0 } else { lines.size - 1 }].nearest(poster, acts, column)
+}
+
+fn Line.nearest(self, poster: Poster, acts: [Act], column: Int) -> Caret {
+  place = @columns(poster, acts).find_min_by(each => (each - column).abs())
     else panic("a line has no place for the caret")
-  Caret { act: line.act, at: line.start + nearest }
+  Caret { act: @act, at: @start + place }
 }
 
 // The place between two pieces of a chopped word belongs to the lower row, and the spaces at a
 // break to the upper one.
-fn row_with(spot: Spot, rows: [Row]) -> Size {
+pub fn row_with(spot: Spot, rows: [Row]) -> Size {
   rows.find_last_where(row => row.line == spot.line and row.start <= spot.at)
     else rows.find_where(row => row.line == spot.line)
     else panic("the caret isn't on the poster")
@@ -99,4 +108,10 @@ pub fn bar_in_rows(poster: Poster, rows: [Row], top: Size, spot: Spot) -> Bar {
   index = row_with(spot, rows)
   column = poster.row_left(rows[index]) + max(spot.at - rows[index].start, 0)
   Bar { column: min(column, poster.sheet.columns - 2), top: top + index, height: 1 }
+}
+
+// The place on a row of small print that's nearest to this column.
+pub fn on_row(poster: Poster, row: Row, column: Int) -> Spot {
+  last = if row.is_chopped { row.chars.size - 1 } else { row.chars.size }
+  Spot { line: row.line, at: row.start + (column - poster.row_left(row)).clamp(0, last) }
 }

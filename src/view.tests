@@ -11,6 +11,7 @@ import ./saving
 with Fs, Disk, FileInfo, FileControl = FakeDisk.new()
 
 const up = "\x1b[A"
+const down = "\x1b[B"
 const left = "\x1b[D"
 const page_up = "\x1b[5~"
 const page_down = "\x1b[6~"
@@ -725,4 +726,61 @@ test "the saved small print is the one on the screen, wherever the caret is" (
   shown = screen.replace("type a name", " ".repeat(11)).replace("name", "    ")
   expect_file_on_screen(shown, (columns, rows))
   expect not app.has_unsaved_work()
+}
+
+test "small print never joins a name" {
+  keys = "Low{ctrl_f}Friday{home}\x7f{left}\t"
+  expect frame_after(keys).runs() == frame_after("Low{ctrl_f}Friday{home}").runs()
+  expect frame_after("{keys}{up}\x1b[F\x1b[3~er").runs()
+    == frame_after("Lower{ctrl_f}Friday{ctrl_f}{ctrl_f}").runs()
+}
+
+test "Up and Down don't go into small print that isn't showing" {
+  expect screen_after("Low{each(up, down)}") == screen_after("Low")
+  expect screen_after("Low{ctrl_f}\r{up}{up}{down}\x1b[F") == screen_after("Low")
+  expect screen_after("Low{ctrl_f}{ctrl_f}{down}{up}\x1b[F") == screen_after("Low")
+}
+
+test "in small print they keep to the nearest column" {
+  expect rows_after("{ctrl_f}abcdef\rgh{up}!")[19] == "abcd!ef"
+  expect rows_after("{ctrl_f}  ab\rcdefgh{home}{up}!")[19] == "!ab"
+  expect rows_after("{ctrl_f}ab\rcdefgh{up}!")[19] == "ab!┃"
+}
+
+test "and so they do between it and the names" {
+  start = "Low{ctrl_f}{"a".repeat(76)}{ctrl_f}bc"
+  expect file_after("{start}{ctrl_f}{ctrl_f}{home}{up}S") == file_after("S{start}")
+  expect rows_after("{start}{ctrl_f}{home}{up}!")[1] == "!bc"
+}
+
+test "they stop at every row of small print and every line of the names, and at the ends" (
+  bill: AnyBill,
+  head: AnyLines,
+  foot: AnyLines,
+  columns: WindowColumns,
+) {
+  var app = editor_with(acts_of(bill), :window, :blocks)
+  app.window = (columns, 30)
+  for lines in [foot, head] {
+    app.next_focus()
+    app.type_small_print(
+      (lines_of(lines).map(line => Text.from_chars(line)) + ["x".repeat(130)]).join("\n")
+    )
+  }
+
+  poster = app.poster()
+  tops = List.filled_by(poster.head.size, i => 1 + i)
+    + poster.blocks.flat_map(
+      block => List.filled_by(block.paragraph.lines.size, i => Int(block.line_top(i)))
+    )
+    + List.filled_by(poster.foot.size, i => poster.foot_top() + i)
+
+  var at = poster.head.size - 1
+  for step in [-1, 1, -1] {
+    for _ in 0..tops.size {
+      app.change_line(step)
+      at = (at + step).clamp(0, tops.size - 1)
+      expect app.bar(poster).top == tops[at]
+    }
+  }
 }

@@ -42,6 +42,17 @@ fn main() {
   terminal.add("\x1b[200~{"\nHi Hi Hi Hi".repeat(2000)}\x1b[201~\x13".bytes)
   wait_for(terminal, edit screen, "Doesn't fit  Saved as poster.txt.")
   if io.read_text("poster.txt").count("█▄█ █") != 4 * 2000 { panic("some names were dropped") }
+
+  // So is a great deal of small print, on many lines and on one long one.
+  terminal.add("\x06\x1b[200~{"Łódź £8\n".repeat(2000)}{"€5 ".repeat(20_000)}end\x1b[201~".bytes)
+  wait_for(terminal, edit screen, " end┃")
+  terminal.add("\x13".bytes)
+  wait_for(terminal, edit screen, "Doesn't fit  Saved as poster.txt.")
+  saved = io.read_text("poster.txt")
+  if saved.count("Łódź £8") != 2000 or saved.count("€5") != 20_000 {
+    panic("some small print was dropped")
+  }
+
   terminal.add("\x1b".bytes)
 
   // Read to the end, since it can't end while the terminal's buffer is full.

@@ -75,6 +75,12 @@ pub fn App.text_box(self) -> edit TextBox? {
 
 // A head or a foot with no text only shows while the caret is in it.
 pub fn App.shown_small_print(self) -> SmallPrint {
+  // No text is ever hidden.
+  claim result.head == @head.lines
+    or (result.head.is_empty() and @head.lines_with_text().is_empty())
+  claim result.foot == @foot.lines
+    or (result.foot.is_empty() and @foot.lines_with_text().is_empty())
+
   SmallPrint {
     head: if @focus is :head or @head.has_text() { @head.lines } else { [] },
     foot: if @focus is :foot or @foot.has_text() { @foot.lines } else { [] },

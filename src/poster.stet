@@ -62,6 +62,10 @@ pub fn lay_out(acts: [Act], sheet: Sheet, print: SmallPrint = SmallPrint {}) -> 
   claim every i in 0..acts.size { result.blocks[i].paragraph.letters() == acts[i].name }
   claim every i in 0..acts.size { result.blocks[i].billing == acts[i].billing }
 
+  // Nor is any of the small print, whether or not it fits.
+  claim small_print.are_rows_of(result.head, print.head, sheet.columns - 4)
+  claim small_print.are_rows_of(result.foot, print.foot, sheet.columns - 4)
+
   // **One face for each act.** Every letter has that face's shape for it.
   claim every block in result.blocks {
     any face: Face { block.paragraph.is_set_in(face) }
@@ -359,4 +363,14 @@ pub proof fn ink_is_inside_the_border(poster: Poster, x: Int, y: Int) {
   require poster.inks(x, y)
   claim 2 <= x < poster.sheet.columns - 2 and y >= 2
   claim if poster.rows() returns rows { y < 2 * (rows - 1) }
+}
+
+// **Clear of the small print.** No stroke is on a row of the head or the foot, or on the blank row
+// that parts it from the names.
+pub proof fn ink_is_clear_of_small_print(poster: Poster, x: Int, y: Int) {
+  require poster.inks(x, y)
+  claim poster.head.is_empty() or y >= 2 * (poster.head.size + 2)
+  claim if poster.rows() returns rows {
+    poster.foot.is_empty() or y < 2 * (rows - poster.foot.size - 2)
+  }
 }

@@ -44,6 +44,14 @@ pub fn cells(poster: Poster, ink: Ink) -> List<List<Char>> {
     }
   }
 
+  // **All of the small print is printed,** in either ink. The head is just under the top border and
+  // the foot just above the bottom one, and they share no row.
+  claim poster.head.size + poster.foot.size <= rows - 2
+  claim every i, print in poster.head { is_centered(print.chars, result[1 + i]) }
+  claim every i, print in poster.foot {
+    is_centered(print.chars, result[rows - 1 - poster.foot.size + i])
+  }
+
   // **It says so.** The top border is a plain rule if the names fit, and has the warning if not.
   claim if poster.fits() {
     every column in 1..columns - 1 {
@@ -64,7 +72,31 @@ pub fn cells(poster: Poster, ink: Ink) -> List<List<Char>> {
   }
 
   // The small print goes on last, since it's kept as typed in either ink.
+  spec lettering = grid
+  prove every y in 1..rows - 1 {
+    every x in 1..columns - 1 {
+      lettering[y][x] == mark(ink, poster.inks(x, 2 * y), poster.inks(x, 2 * y + 1))
+    }
+  }
+
+  prove every y in 1..rows - 1 {
+    every x in 1..columns - 1 {
+      if poster.small_print_on(y) is not none { lettering[y][x] == ' ' }
+    }
+  } by {
+    prove not poster.inks(x, 2 * y) and not poster.inks(x, 2 * y + 1)
+  }
+
   for row in 1..grid.size - 1 {
+    invariant grid.size == rows and every each in grid { each.size == columns }
+    invariant every y in 0..rows {
+      if 1 <= y < row and poster.small_print_on(y) is some(done) {
+        is_written_on(lettering[y], done.chars, grid[y])
+      } else {
+        grid[y] == lettering[y]
+      }
+    }
+
     print = poster.small_print_on(row) else continue
     left = poster.row_left(print)
     grid[row] = grid[row][..left] + print.chars + grid[row][left + print.chars.size..]
@@ -77,6 +109,19 @@ pub fn cells(poster: Poster, ink: Ink) -> List<List<Char>> {
 spec fn mark(ink: Ink, upper: Bool, lower: Bool) -> Char {
   (both, top, bottom) = if ink is :blocks { ('█', '▀', '▄') } else { ('#', '"', 'm') }
   if upper and lower { both } else if upper { top } else if lower { bottom } else { ' ' }
+}
+
+// Whether `after` is the row `before` with these characters in its middle.
+spec fn is_written_on(before: [Char], chars: [Char], after: [Char]) -> Bool {
+  after.size == before.size and every x, char in before {
+    after[x] == (chars.get(x - (before.size - chars.size) / 2) else char)
+  }
+}
+
+// Whether the row has these characters in its middle, clear of the border at each end.
+spec fn is_centered(chars: [Char], row: [Char]) -> Bool {
+  left = (row.size - chars.size) / 2
+  left >= 2 and every i, char in chars { row[left + i] == char }
 }
 
 spec fn has_warning(row: [Char]) -> Bool {

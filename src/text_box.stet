@@ -14,7 +14,11 @@ pub fn TextBox.current(self) -> read Line { @lines[@caret.line] }
 
 pub fn TextBox.has_text(self) -> Bool { @lines.any(line => not is_blank(line)) }
 
-pub fn TextBox.lines_with_text(self) -> List<Line> { @lines.filter(line => not is_blank(line)) }
+pub fn TextBox.lines_with_text(self) -> List<Line> {
+  claim result == @lines.filter(line => line.any(char => char != ' '))
+
+  @lines.filter(line => not is_blank(line))
+}
 
 // Takes a typed character, or the lines of a paste, and returns the names of the characters that
 // were left out. Among several lines, the blank ones are skipped.

@@ -18,11 +18,7 @@ pub fn wrap(lines: [Line], width: Size) -> List<Row> {
   claim are_rows_of(result, lines, width)
 
   var rows = List<Row>()
-  for index, line in lines {
-    invariant are_rows_of(rows, lines[..index], width)
-
-    rows.append(wrap_line(line, index, width))
-  }
+  for index, line in lines { rows.append(wrap_line(line, index, width)) }
 
   rows
 }

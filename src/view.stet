@@ -45,10 +45,10 @@ fn draw(edit frame: Frame, app: App, poster: Poster, path: Path) {
   frame.put_frame(0, 0, pane)
   if app.question is some(question) {
     frame.put(1, pane.rows, wording(question, path), Style { bold: true, reverse: true })
-    draw_help(edit frame, pane.rows + 1, answers)
+    draw_help(edit frame, pane.rows + 1, answers, gap: " ")
   } else {
     draw_status(edit frame, pane.rows, app, poster, path)
-    draw_help(edit frame, pane.rows + 1, help)
+    draw_help(edit frame, pane.rows + 1, help, gap: "")  // These take all of 80 columns.
   }
 }
 
@@ -171,11 +171,10 @@ fn draw_billings(edit frame: Frame, current: Billing) {
   }
 }
 
-// The editor's keys take exactly 80 columns.
-fn draw_help(edit frame: Frame, row: Int, entries: [(Str, Str)]) {
+fn draw_help(edit frame: Frame, row: Int, entries: [(Str, Str)], gap: Str) {
   frame.put(0, row, "", Style {})
   for (key, action) in entries {
     frame.append(" {key}", Style { bold: true })
-    frame.append(" {action}", Style { dim: true })
+    frame.append(" {action}{gap}", Style { dim: true })
   }
 }

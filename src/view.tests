@@ -571,6 +571,10 @@ test "the help has Ctrl-F and every other key in 80 columns" {
     == "Enter new act Tab billing PgUp/Dn move ^F text ^P paper ^T ink ^S save Esc quit"
 }
 
+test "the answers to a question have room to stand apart" {
+  expect rows_after("Low\x11")[23] == "y yes  n no  Esc back"
+}
+
 test "an empty line keeps its row, and says small print while the caret is in it" {
   expect rows_after("{ctrl_f}a\r\r")[17..21] == ["", "a", "", "┃ small print"]
   expect rows_after("{ctrl_f}a\r\r{ctrl_f}{ctrl_f}")[18..21] == ["a", "", ""]

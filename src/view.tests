@@ -5,6 +5,7 @@ import ./alphabet
 import ./app { Paper }
 import ./fixtures { AnyBill, AnyLines, Pieces, act, acts_of, ink, lines_of, name_of }
 import ./bill { Act, Billing }
+import ./characters
 import ./printout { Ink }
 import ./saving
 
@@ -787,4 +788,18 @@ test "they stop at every row of small print and every line of the names, and at 
       expect app.bar(poster).top == tops[at]
     }
   }
+}
+
+test "every character that small print keeps has its own cell, on the screen and in the file" {
+  kept = List
+    .filled_by(0x20000, code => Char.of(u32(code)))
+    .filter_map(code => code)
+    .filter(char => characters.spell("{char}").chars == [char])
+  rows = kept.chunks(120).map(row => row.map(char => ".{char}").join(""))
+  size = (250, rows.size + 8)
+  var app = App { ink: :ascii }, session = ui.Session.new(size)
+  session.send_keys("{ctrl_f}{paste(rows.join("\n"))}\x13")
+  expect_file_on_screen(render(edit session, edit app), size)
+  expect saved_poster().lines()[5..5 + rows.size].map(line => line[1..line.size - 1].trim())
+    == rows.map(row => row[..])
 }

@@ -1,8 +1,9 @@
 # Giant Letter Gig Poster
 
 Type band names straight onto a poster, in giant letters that nestle together. Mark each act as a
-headliner, an equal or support, and it chooses sizes and line breaks to fill the sheet. The poster
-saves as plain text, to print or paste in a fixed-width font.
+headliner, an equal or support, and it chooses sizes and line breaks to fill the sheet. The date,
+the place and the price go in small print. The poster saves as plain text, to print or paste in a
+fixed-width font.
 
     stet build
     tmp/main gig.txt    # with no file, it saves to poster.txt
@@ -40,6 +41,7 @@ In an 80 by 24 terminal, type `Lava Lamps`, Enter, `The Kettles` and Ctrl-S, and
 | Tab, Shift-Tab | Changes the act's billing: headliner, equal or support |
 | Arrows, Home, End, Backspace, Delete | Move the caret and edit, as in any editor |
 | Page Up, Page Down | Moves the act up or down the poster |
+| Ctrl-F | Goes to the small print: the foot, then the head, and then back to the names |
 | Ctrl-P | Changes the paper: the window, a page (80×60), landscape (110×42) or a note (60×24) |
 | Ctrl-T | Changes the ink: block characters or plain ASCII |
 | Ctrl-S | Saves |
@@ -49,8 +51,18 @@ In the smallest letters, which are 3 rows tall, an accented E, S or Z is drawn a
 since it couldn't be read otherwise. The name keeps its accent, which shows from 4 rows up. Other
 letters keep their accents at every size.
 
+## Small print
+Small print is lines of ordinary text, in a head above the names and a foot below them. Ctrl-F takes
+the caret there, and so do Up and Down once it's showing. Enter starts a new line, Page Up and Page
+Down move one, and Tab does nothing. Each line is centered, and a long one breaks at its spaces. The
+names are sized to fill the rows that are left.
+
+It's kept as typed, in either ink, but **only characters that are one column wide** can be used.
+Lower case, £, €, Ł and curly quotes all are. Wide ones such as 東 and 🎸 are left out, and the status
+line names them. So is an accent that Unicode can't join to its letter as one character.
+
 ## What's proved
-These hold for any acts, on any sheet, in either ink.
+These hold for any acts and small print, on any sheet, in either ink.
 
 **The layout**
 - Acts with the same billing get lines of the same height. No act is taller than a headliner, or
@@ -61,38 +73,49 @@ These hold for any acts, on any sheet, in either ink.
   more than half of the narrower letter.
 - No two letters overlap or touch anywhere on the poster, and no stroke is on the border or in the
   column beside it, even when the names don't fit.
-- If the names can be made to fit in the smallest letters, by any breaks at spaces and hyphens, then
-  the poster fits. If it doesn't, they're all in the smallest letters.
+- If the names can be made to fit in the smallest letters, by any breaks at spaces and hyphens, in
+  the rows that the small print leaves, then they fit. If they don't, they're all in the smallest
+  letters.
 - If the smallest letters fit, then no heights that fit, each in its narrowest cut, score better
   than the chosen ones. That the score picks good sizes is only tested.
 - Spaces before and after a name make no difference to the poster that's shown or saved, and so none
   to whether it fits. The spaces between its words are all kept.
+- Small print only has a chopped word if that word is longer than a row. That each row has as many
+  words as fit, and keeps the spaces between them, is only tested.
 - The layout that's kept between keys is never out of date.
 
 **The printed poster**
-- Inside the border, each character shows just the strokes that the layout has there.
+- Inside the border, each character shows just the strokes or the small print that the layout has
+  there.
+- Every character of the small print, other than a space, is printed in order, whether or not it
+  fits. The head is just under the top border and the foot just above the bottom one, and each row
+  is centered. It's never on the border or on a row that has any strokes, and a row with no strokes
+  parts it from the names.
 - The top border has the warning exactly when a word is chopped or a line is past the end of the
   sheet. Otherwise no word is chopped, and the poster is the size of its sheet.
 
 **Editing**
-- Typing and pasting add their letters at the caret, and keep every other letter. Turning typed
+- In a name, typing and pasting add their letters at the caret, and keep every other letter. Turning typed
   characters into letters, which lines of a paste are skipped as blank, where it starts a new act,
   and how that's billed are only tested.
-- An accent that's typed as its own key changes nothing but the letter before the caret. That it
-  makes the same letter as a paste would is only tested.
+- An accent that's typed into a name as its own key changes nothing but the letter before the caret.
+  That it makes the same letter as a paste would is only tested.
 - Splitting a name loses no letter. Backspace and Delete remove one letter, or join two names and
   lose none. None of these edits, nor changing an act's billing, changes any other act.
 - A whole name keeps its billing when it's pushed down, or joined to a line with no letters.
 - Moving the caret, changing the paper or the ink, answering a question and saving keep every named
   act, with its billing and in its order. Moving an act only reorders the acts.
+- They keep every line of small print that has any text, too. A key that edits the names, the head
+  or the foot changes no text in the other two.
 
 **Saving**
 - Nothing but a save touches a file, and it's only recorded as done if the write succeeded. What the
   status line says about it is only tested.
-- What's written is every row of the printed poster, for the current acts, sheet and ink.
-- A key only quits if there are no names, or the last save wrote just what a save would write now,
-  or she has just saved, or has just said no to saving. Ctrl-C is the exception. That the editor
-  knows the window's size, and does quit when it may, are only tested.
+- What's written is every row of the printed poster, for the current acts, small print, sheet and
+  ink.
+- A key only quits if there are no names and no small print, or the last save wrote just what a save
+  would write now, or she has just saved, or has just said no to saving. Ctrl-C is the exception.
+  That the editor knows the window's size, and does quit when it may, are only tested.
 - A file is only replaced if it holds just what this run last wrote, or she has just said yes to
   replacing it. This relies on the standard library's `io.update`, which can miss a change that
   another program makes in the instant before the new file takes its place.
@@ -107,9 +130,13 @@ These hold for any acts, on any sheet, in either ink.
 - The rest of the border, the wording of the warning, and that the screen shows it.
 - Which key makes which edit, and the billing that Tab or Enter gives. These are compared with a
   plain editor.
+- Typing, pasting and editing within the small print, and which characters it keeps.
+- That the names are set just as on a sheet that's shorter by the small print's rows. Generated
+  posters are compared with ones that are put together by hand.
+- What Ctrl-C prints.
 - The caret and the screen. So "the saved poster is the one on the screen" is proved as far as the
   characters that both are made from, and tested from there: the file is compared with the screen,
-  cell by cell, for generated bills and windows, on every paper and in each ink.
+  cell by cell, for generated bills, small print and windows, on every paper and in each ink.
 - That a failing disk or a power cut leaves one whole poster, and that the question about unsaved
   work is shown.
 

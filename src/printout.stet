@@ -52,7 +52,7 @@ pub fn cells(poster: Poster, ink: Ink) -> List<List<Char>> {
     is_centered(print.chars, result[rows - 1 - poster.foot.size + i])
   }
 
-  // **It says so.** The top border is a plain rule if the names fit, and has the warning if not.
+  // **It says so.** The top border is a plain rule if the poster fits, and has the warning if not.
   claim if poster.fits() {
     every column in 1..columns - 1 {
       result[0][column] == if ink is :blocks { '═' } else { '=' }

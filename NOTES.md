@@ -1,7 +1,9 @@
 # Notes
 
 ## Open questions
-None.
+- Should a poster that doesn't fit still say so with its border off? The ticket for Ctrl-E says that
+  the top row is then spaces, but that row is where a poster says DOESN'T FIT, which rule 5 and
+  SPEC.md require. So the notice stays, and only the border around it goes.
 
 ## Rules that must always hold
 1. Acts with the same billing have the same letter height.
@@ -16,6 +18,7 @@ None.
    write something other than what this run last saved.
 9. Every character of the small print is on the poster, in order, whether or not it fits, and never
    on a row of giant letters or on the border.
+10. Taking the border off never moves or changes a letter or any small print.
 
 ## Other rules
 - There are three billings, and "equal" is the middle one, below headliner and above support.
@@ -53,13 +56,23 @@ None.
   the border aren't saved.
 - A saved poster can't be opened again for editing. Saving asks first if the file holds anything but
   what this run last wrote.
-- Changing a name, a billing, the order, the small print, the paper or the ink is unsaved work. On
-  the window's paper so is a sheet of another size than the saved one, and "Saved as" doesn't show
-  until it's back at that size. On the other papers, resizing is never unsaved work.
+- Changing a name, a billing, the order, the small print, the paper, the ink or the border is
+  unsaved work. On the window's paper so is a sheet of another size than the saved one, and "Saved
+  as" doesn't show until it's back at that size. On the other papers, resizing is never unsaved
+  work.
 - Ctrl-C or a signal quits without saving. If there's unsaved work, it prints the head, the names
   and the foot, in that order, so that they can be pasted back.
 - On the window's paper, the poster follows the window's size, down to 16 columns by 5 rows. A
   poster that's larger than the window scrolls with the caret.
+
+### The border
+- The editor starts with the border on, and only Ctrl-E changes that. It works from the names and
+  the small print, leaves the caret where it is, and does nothing during a question.
+- With the border off, its place is spaces, on the screen and in the file, in either ink. So is that
+  of the dotted sides past the end of the sheet. Nothing grows into that room, not even "type a
+  name". The H, E and S stay where they were on the screen, and so does DOESN'T FIT, which is saved.
+- The hint "^E border" ends the status line. It's left out during a message or a question, and
+  whenever a warning or a narrow window leaves no room for all of it.
 
 ### Small print
 - The head starts directly under the top border, and the foot ends directly above the bottom one,

@@ -4,6 +4,13 @@ import ./poster { Misfit, Poster }
 // ASCII is for a printer or a program that has no block characters.
 pub type Ink = blocks | ascii
 
+// A border that's off keeps its place, but is drawn in spaces.
+pub type Border = on | off
+
+fn Border.draw(self, piece: Char) -> Char {
+  if self is :on { piece } else { ' ' }
+}
+
 const warning: List<Char> = " DOESN'T FIT".char_list()
 
 table in_ascii(char: Char) -> Char {
@@ -24,15 +31,15 @@ pub fn advice(misfit: Misfit) -> Text {
   }
 }
 
-pub fn cells(poster: Poster, ink: Ink) -> List<List<Char>> {
+pub fn cells(poster: Poster, ink: Ink, border: Border = :on) -> List<List<Char>> {
   // A poster that fits is exactly the size of its sheet.
   spec columns = poster.sheet.columns
   spec rows = poster.rows()
   claim result.size == rows and every row in result { row.size == columns }
   claim if poster.fits() { result.size == poster.sheet.rows }
 
-  // **What's printed is what was laid out.** Inside the border, each character shows just the
-  // small print or the strokes that the layout has there.
+  // **What's printed is what was laid out.** Inside the border, whether that's on or off, each
+  // character shows just the small print or the strokes that the layout has there.
   claim every row in 1..rows - 1 {
     every column in 1..columns - 1 {
       result[row][column]
@@ -52,16 +59,17 @@ pub fn cells(poster: Poster, ink: Ink) -> List<List<Char>> {
     is_centered(print.chars, result[rows - 1 - poster.foot.size + i])
   }
 
-  // **It says so.** The top border is a plain rule if the poster fits, and has the warning if not.
+  // **It says so.** The top row is a plain rule or a blank if the poster fits. If not it has the
+  // warning, even with the border off.
   claim if poster.fits() {
     every column in 1..columns - 1 {
-      result[0][column] == if ink is :blocks { '═' } else { '=' }
+      result[0][column] == if border is :off { ' ' } else if ink is :blocks { '═' } else { '=' }
     }
   } else {
     has_warning(result[0])
   }
 
-  drawn = in_blocks(poster)
+  drawn = in_blocks(poster, border)
   prove every at in 0..columns {
     if has_warning_at(drawn[0], at) { has_warning_at(drawn[0].map(char => in_ascii(char)), at) }
   }
@@ -132,32 +140,35 @@ spec fn has_warning_at(row: [Char], at: Int) -> Bool {
   0 <= at <= row.size - warning.size and every i, char in warning { row[at + i] == char }
 }
 
-pub fn lines(poster: Poster, ink: Ink = :blocks) -> List<Text> {
-  claim result.size == cells(poster, ink).size
-  claim every i, row in cells(poster, ink) {
+pub fn lines(poster: Poster, ink: Ink = :blocks, border: Border = :on) -> List<Text> {
+  claim result.size == cells(poster, ink, border).size
+  claim every i, row in cells(poster, ink, border) {
     utf8_chars(result[i]) == row.map(char => Int(u32(char)))
   }
 
-  cells(poster, ink).map(row => Text.from_chars(row))
+  cells(poster, ink, border).map(row => Text.from_chars(row))
 }
 
 // What's saved in a file.
-pub fn text(poster: Poster, ink: Ink) -> Text {
-  claim result.bytes == lines(poster, ink).flat_map(line => line.bytes + ['\n'])
+pub fn text(poster: Poster, ink: Ink, border: Border = :on) -> Text {
+  claim result.bytes == lines(poster, ink, border).flat_map(line => line.bytes + ['\n'])
 
   var whole = ""
-  for line in lines(poster, ink) { whole.add("{line}\n") }
+  for line in lines(poster, ink, border) { whole.add("{line}\n") }
   whole
 }
 
 // The part of a poster that runs past the end of its sheet has a dotted border.
-fn in_blocks(poster: Poster) -> List<List<Char>> {
+fn in_blocks(poster: Poster, border: Border) -> List<List<Char>> {
   columns = poster.sheet.columns
   picture = poster.picture()
   List.filled_by(picture.rows, row => {
-    if row == 0 { return top_border(poster.misfit(), columns - 2) }
-    if row == picture.rows - 1 { return ['╚'] + List.filled(columns - 2, '═') + ['╝'] }
-    edge = if row < poster.sheet.rows - 1 { '║' } else { '┊' }
+    if row == 0 { return top_border(poster.misfit(), columns - 2, border) }
+    if row == picture.rows - 1 {
+      return [border.draw('╚')] + List.filled(columns - 2, border.draw('═')) + [border.draw('╝')]
+    }
+
+    edge = border.draw(if row < poster.sheet.rows - 1 { '║' } else { '┊' })
     List.filled_by(columns, column => if column == 0 or column == columns - 1 {
       edge
     } else {
@@ -166,21 +177,25 @@ fn in_blocks(poster: Poster) -> List<List<Char>> {
   })
 }
 
-fn top_border(misfit: Misfit?, span: Size) -> List<Char> {
+fn top_border(misfit: Misfit?, span: Size, border: Border) -> List<Char> {
   require span > warning.size
   claim result.size == span + 2
   claim if misfit is none {
-    every at in 1..span + 1 { result[at] == '═' }
+    every at in 1..span + 1 { result[at] == border.draw('═') }
   } else {
     has_warning(result)
   }
 
   notice = if misfit is some(reason) { warning + details(reason, span - warning.size) } else { [] }
   spare = span - notice.size
-  border =
-    ['╔'] + List.filled(spare / 2, '═') + notice + List.filled(spare - spare / 2, '═') + ['╗']
-  prove if misfit is not none { has_warning_at(border, 1 + spare / 2) }
-  border
+  rule = border.draw('═')
+  row = [border.draw('╔')]
+    + List.filled(spare / 2, rule)
+    + notice
+    + List.filled(spare - spare / 2, rule)
+    + [border.draw('╗')]
+  prove if misfit is not none { has_warning_at(row, 1 + spare / 2) }
+  row
 }
 
 // What follows the warning, if there's room to say more.

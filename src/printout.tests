@@ -236,3 +236,42 @@ test "and so they are when the small print leaves them few rows, or none" {
   sheet = Sheet { columns: 16, rows: each(5..=13) }
   expect_names_between_small_print([act(each("", "U2"), :headliner)], print, sheet, :blocks)
 }
+
+// Deletes the border by hand. All that's left of it is any notice in its top row.
+fn without_border(rows: [Text]) -> List<Text> {
+  top = rows[0].chars.map(char => if char is '╔' | '═' | '╗' | '+' | '=' { ' ' } else { char })
+  [Text.from_chars(top)] + inside_border(rows).map(row => " {row} ") + [" ".repeat(top.size)]
+}
+
+test "with the border off, its place is blank and nothing else changes" (
+  bill: AnyBill,
+  head: AnyLines,
+  foot: AnyLines,
+  size: AnySheet,
+  ink: Ink,
+) {
+  print = SmallPrint { head: lines_of(head), foot: lines_of(foot) }
+  poster = lay_out(acts_of(bill), size.sheet(), print)
+  printed = lines(poster, ink, :off)
+  expect printed == without_border(lines(poster, ink, :on))
+  expect printed[0].is_blank() == (poster.misfit() is none)
+}
+
+test "a poster that doesn't fit still says so with its border off" {
+  print = SmallPrint { foot: ["+= ║┊:| ═╝".char_list()] }
+  poster = lay_out([act("Tilt", :headliner)], Sheet { columns: 40, rows: 5 }, print)
+  expect lines(poster, :ascii, :off).map(line => "[{line}]").join("\n") == """
+    [     DOESN'T FIT: needs 2 more rows     ]
+    [              mmm m m  mmm              ]
+    [               #  # #   #               ]
+    [               #  # #mm #               ]
+    [                                        ]
+    [               += ║┊:| ═╝               ]
+    [                                        ]
+    """
+}
+
+test "and so it does on the smallest sheet" {
+  poster = lay_out([act("Stereophonics", :headliner)], Sheet { columns: 16, rows: 5 })
+  expect lines(poster, each(Ink.all), :off)[0] == "  DOESN'T FIT   "
+}

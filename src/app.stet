@@ -6,7 +6,7 @@ import ./caret { Bar }
 import ./layout_cache { LayoutCache }
 import ./lineup { Lineup }
 import ./poster { Poster, Sheet, head_top, lay_out, min_columns, min_rows }
-import ./printout { Ink }
+import ./printout { Border, Ink }
 import ./small_print { SmallPrint }
 import ./text_box { Spot, TextBox }
 
@@ -31,9 +31,10 @@ pub type Saved {
   paper: Paper,
   sheet: Sheet,
   ink: Ink,
+  border: Border,
   pub readonly text: Text,
 }
-  claim @text == printout.text(lay_out(bill.trimmed(@acts), @sheet, @print), @ink)
+  claim @text == printout.text(lay_out(bill.trimmed(@acts), @sheet, @print), @ink, @border)
 
 pub type Message = saved | problem(Text)
 
@@ -46,6 +47,7 @@ pub data App {
   window: (Int, Int) = (0, 0),
   paper: Paper = :window,
   ink: Ink = :blocks,
+  border: Border = :on,
   // This is shown until the next key.
   message: Message? = none,
   question: Question? = none,
@@ -111,8 +113,8 @@ pub fn App.drop_blanks(edit self) {
 
 // Whether this is what a save would write now.
 pub spec fn App.would_save(self, text: Str) -> Bool {
-  text
-    == printout.text(lay_out(bill.trimmed(@lineup.acts_to_keep()), @sheet(), @small_print()), @ink)
+  poster = lay_out(bill.trimmed(@lineup.acts_to_keep()), @sheet(), @small_print())
+  text == printout.text(poster, @ink, @border)
 }
 
 pub fn App.mark_saved(edit self, text: Str) {
@@ -124,6 +126,7 @@ pub fn App.mark_saved(edit self, text: Str) {
     paper: @paper,
     sheet: @sheet(),
     ink: @ink,
+    border: @border,
     text,
   }
 }
@@ -139,7 +142,8 @@ pub fn App.has_unsaved_work(self) -> Bool {
       and saved.print == @small_print()
       and saved.paper == @paper
       and saved.sheet == @sheet()
-      and saved.ink == @ink)
+      and saved.ink == @ink
+      and saved.border == @border)
 }
 
 // Takes a typed character or a paste. Each line of a paste that isn't empty is an act.
@@ -265,3 +269,7 @@ fn App.go_to_small_print(edit self, focus: Focus, spot: Spot) {
 pub fn App.next_paper(edit self) { @paper = Paper.all[(Int(@paper) + 1) % Paper.all.size] }
 
 pub fn App.next_ink(edit self) { @ink = Ink.all[(Int(@ink) + 1) % Ink.all.size] }
+
+pub fn App.toggle_border(edit self) {
+  @border = if @border is :on { :off } else { :on }
+}

@@ -6,8 +6,8 @@ import ./saving
 
 // Returns false for an event that means nothing to the editor. The poster is saved to `path`.
 pub fn handle(edit app: App, event: Event, path: Path) -> Bool {
-  // Moving about, changing the paper or the ink, saving and answering change no name, billing or
-  // small print. An edit changes only the part that has the caret.
+  // Moving about, changing the paper, the ink or the border, saving and answering change no name,
+  // billing or small print. An edit changes only the part that has the caret.
   spec was = old app
   spec edits = was.question is none and is_edit(event)
   claim (edits and was.focus is :names) or app.named_acts() == was.named_acts()
@@ -44,6 +44,7 @@ pub fn handle(edit app: App, event: Event, path: Path) -> Bool {
     :key(:char('f'), :ctrl) => app.next_focus()
     :key(:char('p'), :ctrl) => app.next_paper()
     :key(:char('t'), :ctrl) => app.next_ink()
+    :key(:char('e'), :ctrl) => app.toggle_border()
     :key(:char('s'), :ctrl) => save(edit app, path, may_replace: false, then_quit: false)
     :key(:escape, _) | :key(:char('q'), :ctrl) => {
       if app.has_unsaved_work() { app.question = :save_before_quitting } else { ui.quit() }

@@ -24,6 +24,7 @@ table Key      | bytes: Str {
   page_up      | "\x1b[5~"
   page_down    | "\x1b[6~"
   ink          | "\x14"
+  border       | "\x05"
   save         | "\x13"
 }
 
@@ -87,7 +88,7 @@ fn Model.press(edit self, key: Key) {
     :letter => @head.add("A")
     :other_letter => @head.add("B")
     :space => @head.add(" ")
-    :unknown | :ink => {}
+    :unknown | :ink | :border => {}
     :paste_word => @head.add("CD")
     // The paste ends in a line break, so it goes above whatever is after the caret.
     :paste_lines if not @tail.is_blank() => for step in [Key.enter, :left, :paste_lines, :right] {

@@ -12,6 +12,7 @@ with Env = FakeEnv.new(),
   Terminal = FakeTerminal.new()
 
 const save = "\x13"
+const ctrl_e = "\x05"
 const ctrl_f = "\x06"
 const escape = "\x1b"
 
@@ -42,6 +43,10 @@ test "a poster is saved in the file that's named, and saved again without a ques
 
 test "quitting offers to save, and Esc goes back" {
   expect run_with(["Low", escape, escape, escape, "x", "y"]) == 0 and is_poster(saved())
+}
+
+test "the question waits through Ctrl-E, and the poster keeps its border" {
+  expect run_with(["Low", escape, ctrl_e, "y"]) == 0 and is_poster(saved())
 }
 
 test "she can quit without saving" {

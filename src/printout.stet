@@ -31,7 +31,7 @@ pub fn advice(misfit: Misfit) -> Text {
   }
 }
 
-pub fn cells(poster: Poster, ink: Ink, border: Border = :on) -> List<List<Char>> {
+pub fn cells(poster: Poster, ink: Ink, border: Border) -> List<List<Char>> {
   // A poster that fits is exactly the size of its sheet.
   spec columns = poster.sheet.columns
   spec rows = poster.rows()
@@ -150,7 +150,7 @@ pub fn lines(poster: Poster, ink: Ink = :blocks, border: Border = :on) -> List<T
 }
 
 // What's saved in a file.
-pub fn text(poster: Poster, ink: Ink, border: Border = :on) -> Text {
+pub fn text(poster: Poster, ink: Ink, border: Border) -> Text {
   claim result.bytes == lines(poster, ink, border).flat_map(line => line.bytes + ['\n'])
 
   var whole = ""

@@ -11,12 +11,13 @@ pub type Outcome = saved | not_saved | needs_permission
 
 // `may_replace` is the organizer's permission to save over something that this run didn't write.
 pub fn save(edit app: App, path: Path, may_replace: Bool) -> Outcome {
-  // What's written is the poster of the acts, the small print, the paper and the ink that the
-  // editor is left showing.
+  // What's written is the poster of the acts, the small print, the paper, the ink and the border
+  // that the editor is left showing.
   claim every write(_, _, text, _) returned _ {
     text == printout.text(
       lay_out(bill.trimmed(app.lineup.acts), app.sheet(), app.shown_small_print()),
       app.ink,
+      app.border,
     )
       and app.saved is some(saved)
       and saved.text == text
@@ -43,7 +44,7 @@ pub fn save(edit app: App, path: Path, may_replace: Bool) -> Outcome {
   }
 
   app.drop_blanks()
-  text = printout.text(app.poster(), app.ink)
+  text = printout.text(app.poster(), app.ink, app.border)
   write(app, path, text, may_replace) catch e {
     match e {
       Occupied(_) => return :needs_permission

@@ -12,7 +12,7 @@ fn editor_with(name: Str) -> App {
 
 fn poster_of(name: Str) -> Text {
   app = editor_with(name)
-  printout.text(lay_out(app.lineup.acts, app.sheet()), app.ink)
+  printout.text(lay_out(app.lineup.acts, app.sheet()), app.ink, app.border)
 }
 
 fn on_disk() -> Text? { Fs.files.get("poster.txt").map(bytes => bytes.utf8_lossy()) }

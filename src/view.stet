@@ -70,7 +70,7 @@ fn origin(length: Int, window: Int, focus: Int) -> Int {
 }
 
 fn draw_poster(edit pane: Frame, app: App, poster: Poster) {
-  grid = printout.cells(poster, app.ink)
+  grid = printout.cells(poster, app.ink, app.border)
   bar = app.bar(poster)
   left = origin(poster.sheet.columns, pane.columns, bar.column)
   top = origin(grid.size, pane.rows, bar.top + bar.height / 2)

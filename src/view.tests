@@ -6,7 +6,7 @@ import ./app { Paper }
 import ./fixtures { AnyBill, AnyLines, Pieces, act, acts_of, ink, lines_of, name_of }
 import ./bill { Act, Billing }
 import ./characters
-import ./printout { Ink }
+import ./printout { Border, Ink }
 import ./saving
 
 with Fs, Disk, FileInfo, FileControl = FakeDisk.new()
@@ -17,6 +17,7 @@ const left = "\x1b[D"
 const page_up = "\x1b[5~"
 const page_down = "\x1b[6~"
 const home = "\x1b[H"
+const ctrl_e = "\x05"
 const ctrl_f = "\x06"
 
 // Returns the text on the screen after these keys are typed.
@@ -141,12 +142,15 @@ fn render(edit session: ui.Session, edit app: App) -> Text {
 }
 
 // Whether each cell of the window has the file's character, if the file's top left corner is at
-// this column and row. Only the caret may stand on a blank, and a billing's initial on the border.
+// this column and row. Only the caret may stand on a blank, and a billing's initial on the left
+// border, or in its place if it's off.
 fn is_view_of(window: [List<Char>], file: [List<Char>], edge: Int, top: Int) -> Bool {
   for y, row in window {
     for x, shown in row {
       saved = file.get(y - top)?.get(x - edge) else ' '
-      is_initial = x == edge and saved is '║' | '┊' | '|' | ':' and shown is 'H' | 'E' | 'S'
+      is_side =
+        saved is '║' | '┊' | '|' | ':' or (file[0][0] == ' ' and 0 < y - top < file.size - 1)
+      is_initial = x == edge and is_side and shown is 'H' | 'E' | 'S'
       if not (shown == saved or is_initial or (shown == '┃' and saved == ' ')) { return false }
     }
   }
@@ -237,16 +241,18 @@ type ActCount = Int where 1 <= it <= 20
 test "the screen has a warning just when the poster does, whatever else there is to say" (
   count: ActCount,
   paper: Paper,
+  border: Border,
   columns: WindowColumns,
   rows: WindowRows,
 ) {
   size = (max(columns, poster.min_columns), Int(rows))
   acts = List.filled(count, act("I", :support))
   var app = editor_with(acts, paper, :blocks), session = ui.Session.new(size)
+  app.border = border
   for key in ["♥", up, "\x13"] {
     session.send_keys(key)
     screen = render(edit session, edit app)
-    printed = printout.text(app.poster(), app.ink)
+    printed = printout.text(app.poster(), app.ink, app.border)
     expect screen.upper_ascii().contains("DOESN'T FIT") == printed.contains("DOESN'T FIT")
   }
 }
@@ -276,8 +282,8 @@ test "the ink that's chosen is shown and saved" {
   expect screen_after("Low\x14\x13").contains("####") and saved_poster().is_ascii()
 }
 
-test "changing the paper or the ink is unsaved work" {
-  expect screen_after("Low\x13{each("\x10", "\x14")}\x11").contains("before quitting?")
+test "changing the paper, the ink or the border is unsaved work" {
+  expect screen_after("Low\x13{each("\x10", "\x14", ctrl_e)}\x11").contains("before quitting?")
 }
 
 test "the help fits in 80 columns" { expect screen_after("").contains("Esc quit") }
@@ -447,6 +453,7 @@ type Change =
   | focus
   | paper
   | ink
+  | border
   | save
   | resize(Window)
 
@@ -476,6 +483,7 @@ test "it only quits unasked, or says that it's saved, if saving again would writ
       :focus => session.send_keys(ctrl_f)
       :paper => session.send_keys("\x10")
       :ink => session.send_keys("\x14")
+      :border => session.send_keys(ctrl_e)
       :save => session.send_keys("\x13")
       :resize(window) => session.resize(window.size)
     }
@@ -533,7 +541,7 @@ test "at any width, nothing but a billing's initial covers the poster's border o
   var app = App {}, session = ui.Session.new((columns, 12))
   session.send_keys(keys)
   screen = render(edit session, edit app).lines().map(line => line.char_list())
-  for y, row in printout.cells(app.poster(), app.ink) {
+  for y, row in printout.cells(app.poster(), app.ink, app.border) {
     for x, cell in row {
       expect cell == ' ' or screen[y][x] == cell or (x == 0 and screen[y][x] is 'H' | 'E' | 'S')
     }
@@ -802,4 +810,93 @@ test "every character that small print keeps has its own cell, on the screen and
   expect_file_on_screen(render(edit session, edit app), size)
   expect saved_poster().lines()[5..5 + rows.size].map(line => line[1..line.size - 1].trim())
     == rows.map(row => row[..])
+}
+
+const readme_names = "Lava Lamps\rThe Kettles"
+
+fn readme_poster_without_border() -> Text {
+  blank = " ".repeat(80)
+  "{blank}\n{readme_poster.lines()[1..21].join("\n").replace("║", " ")}\n{blank}\n"
+}
+
+test "Ctrl-E takes the border off the saved poster, and nothing grows into its place" {
+  expect file_after("{readme_names}{ctrl_e}") == readme_poster_without_border()
+}
+
+test "and so it does in ASCII, whichever is chosen first" {
+  expect file_after("{readme_names}{each("\x14{ctrl_e}", "{ctrl_e}\x14")}")
+    == readme_poster_without_border().replace("█", "#").replace("▀", "\"").replace("▄", "m")
+}
+
+// Every row of an 80 by 24 screen, at its full width.
+fn cells_after(keys: Str) -> List<List<Char>> {
+  screen_after(keys, (80, 24)).lines().map(line => line.pad_end(80).char_list())
+}
+
+test "on the screen, the letters, the caret and the billings' initials stay where they were" {
+  keys = "{readme_names}{each("", left, "{ctrl_f}Friday", "\r", "\rIvy".repeat(9))}"
+  expect cells_after("{keys}{ctrl_e}")
+    == cells_after(keys)
+      .map(row => row.map(char => if "╔═╗║┊╚╝".chars.has(char) { ' ' } else { char }))
+}
+
+test "a second Ctrl-E puts the border back" {
+  keys = "{readme_names}{ctrl_e}{ctrl_e}"
+  expect frame_after(keys).runs() == frame_after(readme_names).runs()
+  expect file_after(keys) == "{readme_poster}\n"
+}
+
+test "and leaves no unsaved work" {
+  var (session, app) = resized_after_saving("Low{each("", ctrl_e)}", [])
+  session.send_keys("{ctrl_e}{ctrl_e}\x11")
+  _ = render(edit session, edit app)
+  expect session.has_quit()
+}
+
+test "Ctrl-E works from the small print, and takes off none that looks like a border" {
+  rows = saved_rows("Low\x10\x10\x10{ctrl_f}=== Fri | £8 ║ ═══{ctrl_e}!")
+  expect rows.map(row => row.char_count()) == List.filled(24, 60)
+  expect rows[22..] == ["{" ".repeat(20)}=== Fri | £8 ║ ═══!{" ".repeat(21)}", " ".repeat(60)]
+}
+
+fn has_only_letters(file: Str) -> Bool { file.chars.all(char => " █▀▄\n".chars.has(char)) }
+
+test "the border stays off through a save and a change of paper" {
+  rows = saved_rows("{ctrl_e}Low\x13\x10")
+  expect rows.map(row => row.char_count()) == List.filled(60, 80)
+  expect has_only_letters(saved_poster()) and ink(rows) > 0
+}
+
+test "and through a resize" {
+  var (session, app) = resized_after_saving("{ctrl_e}Low", [(60, 20)])
+  session.send_keys("\x13")
+  _ = render(edit session, edit app)
+  expect saved_poster().lines().size == 18 and has_only_letters(saved_poster())
+}
+
+test "Ctrl-E does nothing during a question" {
+  Fs.files["poster.txt"] = copy "last month".bytes
+  asking = "Low{each("\x11", "\x13")}"
+  expect frame_after("{asking}{ctrl_e}").runs() == frame_after(asking).runs()
+}
+
+test "with the border off, a poster that doesn't fit is saved with its notice" {
+  expect saved_rows("{"I\r".repeat(9)}{ctrl_e}")[0].trim() == "DOESN'T FIT: needs 15 more rows"
+}
+
+test "with the border off, the saved poster is the one on the screen" (
+  bill: AnyBill,
+  foot: AnyLines,
+  paper: Paper,
+  ink: Ink,
+  columns: WindowColumns,
+  rows: WindowRows,
+  moves_up: Moves,
+) {
+  var app = editor_with(acts_of(bill) + [act("I", :support)], paper, ink)
+  var session = ui.Session.new((columns, rows))
+  typed = lines_of(foot).map(line => paste(Text.from_chars(line))).join("\r")
+  session.send_keys("{ctrl_f}{typed}{ctrl_e}{up.repeat(moves_up)}\x13")
+  expect_file_on_screen(render(edit session, edit app), (columns, rows))
+  expect saved_poster().lines().all(line => line.starts_with(" ") and line.ends_with(" "))
 }

@@ -20,6 +20,9 @@ const help = [
   ("Esc", "quit"),
 ]
 
+// The line of help is full, so this ends the status line.
+const border_help = ("^E", "border")
+
 const answers = [("y", "yes"), ("n", "no"), ("Esc", "back")]
 
 table color_of(billing: Billing) -> Color {
@@ -161,6 +164,11 @@ fn draw_status(edit frame: Frame, row: Int, app: App, poster: Poster, path: Path
   }
 
   frame.append("  {app.paper.name} {poster.sheet.columns}×{poster.sheet.rows}", Style { dim: true })
+  (key, action) = border_help
+  if frame.write_position().0 + "  {key} {action}".size <= frame.columns {
+    frame.append("  {key}", Style { bold: true })
+    frame.append(" {action}", Style { dim: true })
+  }
 }
 
 fn draw_billings(edit frame: Frame, current: Billing) {

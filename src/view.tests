@@ -572,11 +572,12 @@ test "three of them come back to the same screen, caret and all" {
 }
 
 test "the status line says small print in place of the billings" {
-  expect rows_after("Low{ctrl_f.repeat(each(1, 2))}")[22] == "[small print]  window 80×22"
+  expect rows_after("Low{ctrl_f.repeat(each(1, 2))}")[22]
+    == "[small print]  window 80×22  ^E border"
 }
 
-test "the help has Ctrl-F and every other key in 80 columns" {
-  expect rows_after(each("", ctrl_f))[23]
+test "the help has Ctrl-F and every other key but Ctrl-E in 80 columns" {
+  expect rows_after(each("", ctrl_f, readme_names, ctrl_e))[23]
     == "Enter new act Tab billing PgUp/Dn move ^F text ^P paper ^T ink ^S save Esc quit"
 }
 
@@ -899,4 +900,21 @@ test "with the border off, the saved poster is the one on the screen" (
   session.send_keys("{ctrl_f}{typed}{ctrl_e}{up.repeat(moves_up)}\x13")
   expect_file_on_screen(render(edit session, edit app), (columns, rows))
   expect saved_poster().lines().all(line => line.starts_with(" ") and line.ends_with(" "))
+}
+
+test "in 80 columns the status line has a hint for Ctrl-E, on any paper" {
+  keys = "{readme_names}{"\x10".repeat(each(0..4))}{each("", ctrl_f, ctrl_e)}"
+  expect rows_after(keys)[22].ends_with("  ^E border")
+}
+
+test "it gives way to a message, a question or a long warning" {
+  expect not screen_after("Low{each("♥", "\x13", "\x11", "\rI".repeat(9))}")
+    .lines()[12]
+    .contains("^")
+}
+
+test "and in a narrow window it's shown whole or not at all" {
+  columns = each(30..=60)
+  status = screen_after("Low", (columns, 12)).lines()[10]
+  expect if columns >= 53 { status.ends_with("  ^E border") } else { not status.contains("^") }
 }

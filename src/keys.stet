@@ -14,6 +14,14 @@ pub fn handle(edit app: App, event: Event, path: Path) -> Bool {
   claim (edits and was.focus is :head) or app.small_print().head == was.small_print().head
   claim (edits and was.focus is :foot) or app.small_print().foot == was.small_print().foot
 
+  // Ctrl-E switches the border, except during a question, and no other key does. It leaves all the
+  // rest as it was, caret and all, apart from clearing a message.
+  spec switches = was.question is none and event is :key(:char('e'), :ctrl)
+  claim (app.border != was.border) == switches
+  claim if switches {
+    identical(app, App { ..was, border: app.border, message: none })
+  }
+
   // Only a yes to the question about replacing the file gives permission to.
   claim before saving.save(_, target, may_replace) {
     target == path

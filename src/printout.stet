@@ -69,6 +69,12 @@ pub fn cells(poster: Poster, ink: Ink, border: Border) -> List<List<Char>> {
     has_warning(result[0])
   }
 
+  // **No border.** When it's off, the first and last columns are blank, and so is the bottom row.
+  claim if border is :off {
+    (every row in result { row[0] == ' ' and row[columns - 1] == ' ' })
+      and every char in result[rows - 1] { char == ' ' }
+  }
+
   drawn = in_blocks(poster, border)
   prove every at in 0..columns {
     if has_warning_at(drawn[0], at) { has_warning_at(drawn[0].map(char => in_ascii(char)), at) }
@@ -111,6 +117,17 @@ pub fn cells(poster: Poster, ink: Ink, border: Border) -> List<List<Char>> {
   }
 
   grid
+}
+
+// **Nothing moves.** With the border off, the poster is the same size, and all that was inside the
+// border is just as it was.
+pub proof fn taking_the_border_off_moves_nothing(poster: Poster, ink: Ink) {
+  claim if cells(poster, ink, :on) returns framed and cells(poster, ink, :off) returns bare {
+    bare.size == framed.size and every y in 1..framed.size - 1 {
+      bare[y].size == framed[y].size
+        and every x in 1..framed[y].size - 1 { bare[y][x] == framed[y][x] }
+    }
+  }
 }
 
 // What a reader takes each character of the lettering to mean.

@@ -53,6 +53,15 @@ fn main() {
     panic("some small print was dropped")
   }
 
+  // Taking the border off changes nothing else, and the poster still says that it doesn't fit.
+  terminal.add("\x05".bytes)
+  wait_for(terminal, edit screen, "[small print]")
+  terminal.add("\x13".bytes)
+  wait_for(terminal, edit screen, "Doesn't fit  Saved as poster.txt.")
+  var bare = saved
+  for piece in "╔═╗║┊╚╝".chars { bare = bare.replace("{piece}", " ") }
+  if io.read_text("poster.txt") != bare { panic("Ctrl-E didn't take off just the border") }
+
   terminal.add("\x1b".bytes)
 
   // Read to the end, since it can't end while the terminal's buffer is full.

@@ -44,8 +44,12 @@ In an 80 by 24 terminal, type `Lava Lamps`, Enter, `The Kettles` and Ctrl-S, and
 | Ctrl-F | Goes to the small print: the foot, then the head, and then back to the names |
 | Ctrl-P | Changes the paper: the window, a page (80×60), landscape (110×42) or a note (60×24) |
 | Ctrl-T | Changes the ink: block characters or plain ASCII |
+| Ctrl-E | Takes the border off, or puts it back |
 | Ctrl-S | Saves |
 | Esc, Ctrl-Q | Quits, and offers to save first |
+
+With the border off, its place is blank, so the poster keeps its size and nothing moves. A poster
+that doesn't fit still says DOESN'T FIT in its top row.
 
 In the smallest letters, which are 3 rows tall, an accented E, S or Z is drawn as the plain letter,
 since it couldn't be read otherwise. The name keeps its accent, which shows from 4 rows up. Other
@@ -62,7 +66,7 @@ Lower case, £, €, Ł and curly quotes all are. Wide ones such as 東 and 🎸
 line names them. So is an accent that Unicode can't join to its letter as one character.
 
 ## What's proved
-These hold for any acts and small print, on any sheet, in either ink.
+These hold for any acts and small print, on any sheet, in either ink, with the border on or off.
 
 **The layout**
 - Acts with the same billing get lines of the same height. No act is taller than a headliner, or
@@ -91,8 +95,11 @@ These hold for any acts and small print, on any sheet, in either ink.
   fits. The head is just under the top border and the foot just above the bottom one, and each row
   is centered. It's never on the border or on a row that has any strokes, and a row with no strokes
   parts it from the names.
-- The top border has the warning exactly when a word is chopped or a line is past the end of the
+- The top row has the warning exactly when a word is chopped or a line is past the end of the
   sheet. Otherwise no word is chopped, and the poster is the size of its sheet.
+- Taking the border off changes neither the poster's size nor anything inside the border. The first
+  and last columns and the bottom row are then spaces, and so is the top row if the poster fits.
+  That it otherwise has nothing but the warning is only tested.
 
 **Editing**
 - In a name, typing and pasting add their letters at the caret, and keep every other letter. Turning typed
@@ -103,16 +110,18 @@ These hold for any acts and small print, on any sheet, in either ink.
 - Splitting a name loses no letter. Backspace and Delete remove one letter, or join two names and
   lose none. None of these edits, nor changing an act's billing, changes any other act.
 - A whole name keeps its billing when it's pushed down, or joined to a line with no letters.
-- Moving the caret, changing the paper or the ink, answering a question and saving keep every named
-  act, with its billing and in its order. Moving an act only reorders the acts.
+- Moving the caret, changing the paper, the ink or the border, answering a question and saving keep
+  every named act, with its billing and in its order. Moving an act only reorders the acts.
 - They keep every line of small print that has any text, too. A key that edits the names, the head
   or the foot changes no text in the other two.
+- Ctrl-E switches the border, except during a question, and no other key does. Apart from clearing a
+  message it changes nothing else in the editor, so the caret stays where it is.
 
 **Saving**
 - Nothing but a save touches a file, and it's only recorded as done if the write succeeded. What the
   status line says about it is only tested.
-- What's written is every row of the printed poster, for the current acts, small print, sheet and
-  ink.
+- What's written is every row of the printed poster, for the current acts, small print, sheet, ink
+  and border.
 - A key only quits if there are no names and no small print, or the last save wrote just what a save
   would write now, or she has just saved, or has just said no to saving. Ctrl-C is the exception.
   That the editor knows the window's size, and does quit when it may, are only tested.
@@ -134,9 +143,11 @@ These hold for any acts and small print, on any sheet, in either ink.
 - That the names are set just as on a sheet that's shorter by the small print's rows. Generated
   posters are compared with ones that are put together by hand.
 - What Ctrl-C prints.
+- That the editor starts with the border on, and that a resize doesn't put it back.
 - The caret and the screen. So "the saved poster is the one on the screen" is proved as far as the
   characters that both are made from, and tested from there: the file is compared with the screen,
-  cell by cell, for generated bills, small print and windows, on every paper and in each ink.
+  cell by cell, for generated bills, small print and windows, on every paper, in each ink, and with
+  the border on and off.
 - That a failing disk or a power cut leaves one whole poster, and that the question about unsaved
   work is shown.
 

@@ -80,12 +80,14 @@ These hold for any acts and small print, on any sheet, in either ink, with the b
 - If the names can be made to fit in the smallest letters, by any breaks at spaces and hyphens, in
   the rows that the small print leaves, then they fit. If they don't, they're all in the smallest
   letters.
-- If the smallest letters fit, then no heights that fit, each in its narrowest cut, score better
-  than the chosen ones. That the score picks good sizes is only tested.
+- If the smallest letters fit, the search for letter heights finds the best-scoring ones that fit in
+  their narrowest letters. That the poster then uses those heights, and that the score favors good
+  sizes, such as a headliner that's taller than its support, are only tested.
 - Spaces before and after a name make no difference to the poster that's shown or saved, and so none
   to whether it fits. The spaces between its words are all kept.
-- Small print only has a chopped word if that word is longer than a row. That each row has as many
-  words as fit, and keeps the spaces between them, is only tested.
+- Small print counts as too wide exactly when one of its words is longer than a row. That each line
+  starts a new row, and that a row has as many whole words as fit, with the spaces between them, are
+  only tested.
 - The layout that's kept between keys is never out of date.
 
 **The printed poster**
@@ -95,25 +97,26 @@ These hold for any acts and small print, on any sheet, in either ink, with the b
   fits. The head is just under the top border and the foot just above the bottom one, and each row
   is centered. It's never on the border or on a row that has any strokes, and a row with no strokes
   parts it from the names.
-- The top row has the warning exactly when a word is chopped or a line is past the end of the
-  sheet. Otherwise no word is chopped, and the poster is the size of its sheet.
+- The top row has the warning exactly when a word is too wide or a line is past the end of the
+  sheet. Otherwise no word of a name is chopped, and the poster is the size of its sheet.
 - Taking the border off changes neither the poster's size nor anything inside the border. The first
   and last columns and the bottom row are then spaces, and so is the top row if the poster fits.
-  That it otherwise has nothing but the warning is only tested.
+  If it doesn't fit, the top row still has the warning. That the rest of that row is blank is only
+  tested.
 
 **Editing**
-- In a name, typing and pasting add their letters at the caret, and keep every other letter. Turning typed
-  characters into letters, which lines of a paste are skipped as blank, where it starts a new act,
-  and how that's billed are only tested.
+- In a name, typing and pasting add their letters at the caret, and keep every other letter. Which
+  letters the characters become, and how a paste is split into acts, are only tested.
 - An accent that's typed into a name as its own key changes nothing but the letter before the caret.
   That it makes the same letter as a paste would is only tested.
 - Splitting a name loses no letter. Backspace and Delete remove one letter, or join two names and
   lose none. None of these edits, nor changing an act's billing, changes any other act.
-- A whole name keeps its billing when it's pushed down, or joined to a line with no letters.
+- A whole name keeps its billing when Enter pushes it down, or it's joined to a line with no
+  letters. The billing of a name that a paste adds or pushes down is only tested.
 - Moving the caret, changing the paper, the ink or the border, answering a question and saving keep
   every named act, with its billing and in its order. Moving an act only reorders the acts.
-- They keep every line of small print that has any text, too. A key that edits the names, the head
-  or the foot changes no text in the other two.
+- All of those keep every line of small print that has any text, too. A key that edits the names,
+  the head or the foot changes no text in the other two.
 - Ctrl-E switches the border, except during a question, and no other key does. Apart from clearing a
   message it changes nothing else in the editor, so the caret stays where it is.
 
@@ -122,10 +125,11 @@ These hold for any acts and small print, on any sheet, in either ink, with the b
   status line says about it is only tested.
 - What's written is every row of the printed poster, for the current acts, small print, sheet, ink
   and border.
-- A key only quits if there are no names and no small print, or the last save wrote just what a save
-  would write now, or she has just saved, or has just said no to saving. Ctrl-C is the exception.
-  That the editor knows the window's size, and does quit when it may, are only tested.
-- A file is only replaced if it holds just what this run last wrote, or she has just said yes to
+- No key but Ctrl-C quits unless the poster is empty, or your last save wrote just what a save would
+  write now, or you've just said no to saving. Quitting doesn't look at the file, so it won't notice
+  if that has been changed or deleted since. That the editor knows the window's size, and does quit
+  when it may, are only tested.
+- A file is only replaced if it holds just what this run last wrote, or you've just said yes to
   replacing it. This relies on the standard library's `io.update`, which can miss a change that
   another program makes in the instant before the new file takes its place.
 

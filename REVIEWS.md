@@ -48,3 +48,46 @@ All in the built program, on a terminal, apart from the alphabet.
   100,000 letters in under 1 s. Where the terminal sends a paste as single keys, 60 acts take 2 s
   and 300 take 21 s.
 - **The alphabet:** looked at in 37 of the smaller faces, and accents compared in all 115.
+
+## 2027-01-09, a second look, at a67d76e
+One small bug. The code hasn't changed since the review above, so its findings stand, and this one
+looked elsewhere. Windows are 80x24.
+
+### Bug
+1. **In small print, the rainbow flag becomes a white flag.** Type `Low` and Ctrl-F, paste
+   `Pride 🏳️‍🌈 night` (the flag is U+1F3F3 U+FE0F U+200D U+1F308), and save. The flag is one wide
+   character, so by README.md it should be left out and named, as 🇬🇧 and 🤷‍♀️ are. Instead the file
+   has `Pride 🏳 night`, and the status line says only that 🌈 was left out. The transgender flag
+   becomes `🏳⚧`, and 🕵️‍♀️ becomes `🕵♀`, both with no message at all.
+
+### For the owner to decide
+- **Typing on through a question can answer it.** With last week's poster in poster.txt, type `Low`
+  and Ctrl-S, miss the question, and type `Yo La Tengo`. The Y replaces the old poster, and the rest
+  goes into the name. Likewise, after a stray Esc, the N of `Nirvana` quits, and the names are
+  neither saved nor printed. Should an answer that loses work take more than one letter?
+- **A refused letter can go unreported.** The message lasts until the next key. So if `Łona` arrives
+  as single keys all at once, as from a terminal that doesn't mark pastes, the poster says ONA and
+  the message is never drawn. Of `東京事変` sent that way, only 変 is named. Should the message last?
+- **Small print with no names says DOESN'T FIT while there's room for it.** Paste 17 short lines into
+  the foot of an empty poster, and save. The sheet has 20 rows inside its border, but the file is a
+  row too long and has the warning, since the empty act that stays takes 4. Should it take any?
+- **Closing the terminal loses unsaved work.** There's nowhere left to print the names, and no file
+  is written. Should they be kept somewhere?
+
+### What was tried
+All in the built program, on a terminal, apart from the alphabet. Nothing else showed a fault.
+- **Sizes:** 600 random bills, with and without small print, on sheets up to 220x80, against a
+  separate model that tries every height. The 500 that fit were read back pixel by pixel, and each
+  had every letter and the best-scoring heights. The other 100 warned, and any count of missing rows
+  was right.
+- **Small print:** every character from U+00A1 to U+1FFFF was pasted, and the widths of the 30,487
+  that were kept were compared with the C library's. Only nine rare ones differ. The screen matched
+  the file, except in two rows that had long runs of vowel signs with no letters.
+- **The caret:** it stayed in sight through 3,000 random moves and edits, on every paper, in windows
+  down to 16x7.
+- **Starting and saving:** odd arguments and file names, redirected input and output, four terminal
+  and locale settings, Ctrl-Z with a resize, a file's permissions, a hard link, a deleted folder, and
+  a write that fails part way, which left the old file whole.
+- **Speed:** a key takes about 10 ms with 150 acts in a 400x120 window. Ctrl-C printed all of 300,000
+  pasted acts, in order.
+- **The alphabet:** looked at in every cut of 10, 13, 17, 20 and 24 rows.

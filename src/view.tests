@@ -19,6 +19,9 @@ const page_down = "\x1b[6~"
 const home = "\x1b[H"
 const ctrl_e = "\x05"
 const ctrl_f = "\x06"
+const ctrl_n = "\x0e"
+const ctrl_y = "\x19"
+const escape = "\x1b"
 
 // Returns the text on the screen after these keys are typed.
 fn screen_after(keys: Str, size: (Int, Int) = (80, 14)) -> Text {
@@ -917,4 +920,41 @@ test "and in a narrow window it's shown whole or not at all" {
   columns = each(30..=60)
   status = screen_after("Low", (columns, 12)).lines()[10]
   expect if columns >= 53 { status.ends_with("  ^E border") } else { not status.contains("^") }
+}
+
+// Sends these keys to an editor that's already running, and returns its screen.
+fn press(edit session: ui.Session, edit app: App, keys: Str) -> Text {
+  session.send_keys(keys)
+  render(edit session, edit app)
+}
+
+test "typing on through the question about replacing doesn't answer it" {
+  poster = file_after("Low")
+  Fs.files["poster.txt"] = copy "last week".bytes
+  var app = App {}, session = ui.Session.new((80, 24))
+  asking = press(edit session, edit app, "Low\x13")
+  expect asking.contains("Replace what's already in poster.txt?")
+  expect press(edit session, edit app, "Yo La Tengo\ry\r{paste("y")}") == asking
+  expect saved_poster() == "last week"
+
+  (answer, message, file) =
+    each((ctrl_y, "Saved as", poster[..]), (ctrl_n, "Not saved.", "last week"))
+  expect press(edit session, edit app, answer).contains(message) and saved_poster() == file
+}
+
+test "nor does typing on after a stray Esc, and the answers do nothing once she has gone back" {
+  poster = file_after("Low")
+  Fs.files.clear()
+  var app = App {}, session = ui.Session.new((80, 24))
+  before = press(edit session, edit app, "Low\r")
+  asking = press(edit session, edit app, escape)
+  expect asking.contains("before quitting?")
+  expect press(edit session, edit app, "Nirvana\r") == asking and not session.has_quit()
+  for key in [escape, ctrl_y, ctrl_n] { expect press(edit session, edit app, key) == before }
+  expect Fs.files.is_empty() and not session.has_quit()
+
+  answer = each(ctrl_y, ctrl_n)
+  _ = press(edit session, edit app, "\x11{answer}")
+  expect session.has_quit()
+  expect if answer == ctrl_y { saved_poster() == poster } else { Fs.files.is_empty() }
 }

@@ -22,6 +22,12 @@ pub fn handle(edit app: App, event: Event, path: Path) -> Bool {
     identical(app, App { ..was, border: app.border, message: none })
   }
 
+  // **Typing never answers.** During a question, whatever could have edited a name or the small
+  // print does nothing at all.
+  claim if was.question is not none and is_edit(event) {
+    identical(app, was) and saving.save never called and ui.quit never called
+  }
+
   // Only a yes to the question about replacing the file gives permission to.
   claim before saving.save(_, target, may_replace) {
     target == path

@@ -19,6 +19,7 @@
 9. Every character of the small print is on the poster, in order, whether or not it fits, and never
    on a row of giant letters or on the border.
 10. Taking the border off never moves or changes a letter or any small print.
+11. Nothing that can be typed or pasted as a name or as small print ever answers a question.
 
 ## Other rules
 - There are three billings, and "equal" is the middle one, below headliner and above support.
@@ -60,6 +61,8 @@
   unsaved work. On the window's paper so is a sheet of another size than the saved one, and "Saved
   as" doesn't show until it's back at that size. On the other papers, resizing is never unsaved
   work.
+- Outside a question, Ctrl-Y and Ctrl-N do nothing, like any other key that has no use. They still
+  count as a key, so they clear a message.
 - Ctrl-C or a signal quits without saving. If there's unsaved work, it prints the head, the names
   and the foot, in that order, so that they can be pasted back.
 - On the window's paper, the poster follows the window's size, down to 16 columns by 5 rows. A

@@ -47,6 +47,7 @@ In an 80 by 24 terminal, type `Lava Lamps`, Enter, `The Kettles` and Ctrl-S, and
 | Ctrl-E | Takes the border off, or puts it back |
 | Ctrl-S | Saves |
 | Esc, Ctrl-Q | Quits, and offers to save first |
+| Ctrl-Y, Ctrl-N | Answers a question with yes or no. Esc goes back, and typing does nothing |
 
 With the border off, its place is blank, so the poster keeps its size and nothing moves. A poster
 that doesn't fit still says DOESN'T FIT in its top row.
@@ -121,6 +122,9 @@ These hold for any acts and small print, on any sheet, in either ink, with the b
   message it changes nothing else in the editor, so the caret stays where it is.
 
 **Saving**
+- During a question, no paste, and no key that could edit a name or the small print, changes
+  anything, saves or quits. Only Ctrl-Y is a yes to replacing the file, and only Ctrl-N a no to
+  saving. That Esc goes back is only tested.
 - Nothing but a save touches a file, and it's only recorded as done if the write succeeded. What the
   status line says about it is only tested.
 - What's written is every row of the printed poster, for the current acts, small print, sheet, ink

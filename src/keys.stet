@@ -32,7 +32,7 @@ pub fn handle(edit app: App, event: Event, path: Path) -> Bool {
   claim before saving.save(_, target, may_replace) {
     target == path
       and if may_replace {
-        (old app).question is some(:replace_file(_)) and event is :key(:char('y' | 'Y'), :plain)
+        (old app).question is some(:replace_file(_)) and event is :key(:char('y'), :ctrl)
       } else {
         true
       }
@@ -47,7 +47,7 @@ pub fn handle(edit app: App, event: Event, path: Path) -> Bool {
         and was.small_print().foot.is_empty())
       or (was.saved is some(saved) and was.would_save(saved.text))
       or saving.save returned :saved
-      or (was.question is some(:save_before_quitting) and event is :key(:char('n' | 'N'), :plain))
+      or (was.question is some(:save_before_quitting) and event is :key(:char('n'), :ctrl))
   }
 
   if app.question is some(question) { return answer(edit app, question, event, path) }
@@ -119,11 +119,11 @@ spec fn is_edit(event: Event) -> Bool {
     | :key(:enter | :backspace | :delete | :tab | :page_up | :page_down, _)
 }
 
-// A question takes y, n or Esc, and waits through any other key.
+// A question takes Ctrl-Y, Ctrl-N or Esc, and waits through any other key.
 fn answer(edit app: App, question: Question, event: Event, path: Path) -> Bool {
-  if event is not :key(:char('y' | 'Y' | 'n' | 'N') | :escape, :plain) { return false }
+  if event is not :key(:char('y' | 'n'), :ctrl) | :key(:escape, :plain) { return false }
 
-  is_yes = event is :key(:char('y' | 'Y'), _)
+  is_yes = event is :key(:char('y'), _)
   app.question = none
   match question {
     _ if event is :key(:escape, _) => {}

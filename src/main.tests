@@ -14,6 +14,8 @@ with Env = FakeEnv.new(),
 const save = "\x13"
 const ctrl_e = "\x05"
 const ctrl_f = "\x06"
+const yes = "\x19"
+const no = "\x0e"
 const escape = "\x1b"
 
 // Runs the program, and types each group of keys a second after the one before it.
@@ -42,27 +44,27 @@ test "a poster is saved in the file that's named, and saved again without a ques
 }
 
 test "quitting offers to save, and Esc goes back" {
-  expect run_with(["Low", escape, escape, escape, "x", "y"]) == 0 and is_poster(saved())
+  expect run_with(["Low", escape, escape, escape, "x", yes]) == 0 and is_poster(saved())
 }
 
 test "the question waits through Ctrl-E, and the poster keeps its border" {
-  expect run_with(["Low", escape, ctrl_e, "y"]) == 0 and is_poster(saved())
+  expect run_with(["Low", escape, ctrl_e, yes]) == 0 and is_poster(saved())
 }
 
 test "she can quit without saving" {
-  expect run_with(["Low", escape, "n"]) == 0 and saved() is none
+  expect run_with(["Low", escape, no]) == 0 and saved() is none
 }
 
 test "another file is kept unless she says to replace it" {
   Fs.files["poster.txt"] = copy "last month".bytes
-  expect run_with(["Low", save, each("n", escape), escape, "y", "n", escape, "n"]) == 0
+  expect run_with(["Low", save, each(no, escape), escape, yes, no, escape, no]) == 0
   expect saved() == "last month"
-  expect run_with(["Low", escape, "y", "y"]) == 0 and is_poster(saved())
+  expect run_with(["Low", escape, yes, yes]) == 0 and is_poster(saved())
 }
 
 test "a save that fails says so, and doesn't quit" {
   Fs.free_bytes = 0
-  expect run_with(["Low", escape, "y", "\x03"]) == 130
+  expect run_with(["Low", escape, yes, "\x03"]) == 130
   expect Stdout.out.contains("Not saved") and saved() is none
 }
 
@@ -87,7 +89,7 @@ test "and so it does if only the small print has changed since the save" {
 }
 
 test "quitting offers to save small print that has no names" {
-  expect run_with(["{ctrl_f}Cancelled", escape, "y"]) == 0
+  expect run_with(["{ctrl_f}Cancelled", escape, yes]) == 0
   var rows = List.filled(20, "║{" ".repeat(78)}║")
   rows[19] = "║{" ".repeat(34)}Cancelled{" ".repeat(35)}║"
   expect saved() == "╔{"═".repeat(78)}╗\n{rows.join("\n")}\n╚{"═".repeat(78)}╝\n"

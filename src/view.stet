@@ -23,7 +23,7 @@ const help = [
 // The line of help is full, so this ends the status line.
 const border_help = ("^E", "border")
 
-const answers = [("y", "yes"), ("n", "no"), ("Esc", "back")]
+const answers = [("^Y", "yes"), ("^N", "no"), ("Esc", "back")]
 
 table color_of(billing: Billing) -> Color {
   :headliner => :red

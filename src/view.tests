@@ -234,7 +234,7 @@ test "if the window is resized while she's asked about replacing, the new poster
   session.send_keys("Low\x13")
   expect render(edit session, edit app).contains("Replace what's already in poster.txt?")
   session.resize((50, 16))
-  session.send_keys("y")
+  session.send_keys(ctrl_y)
   expect_file_on_screen(render(edit session, edit app), (50, 16))
   expect saved_poster().lines().size == 14
 }
@@ -420,7 +420,7 @@ test "resizing the window's paper is unsaved work" {
   expect not render(edit session, edit app).contains("Saved as")
   session.send_keys("\x11")
   expect render(edit session, edit app).contains("before quitting?") and not session.has_quit()
-  session.send_keys("y")
+  session.send_keys(ctrl_y)
   _ = render(edit session, edit app)
   expect session.has_quit()
   expect saved_poster().lines().map(line => line.char_count()) == List.filled(18, 60)
@@ -585,7 +585,7 @@ test "the help has Ctrl-F and every other key but Ctrl-E in 80 columns" {
 }
 
 test "the answers to a question have room to stand apart" {
-  expect rows_after("Low\x11")[23] == "y yes  n no  Esc back"
+  expect rows_after("Low\x11")[23] == "^Y yes  ^N no  Esc back"
 }
 
 test "an empty line keeps its row, and says small print while the caret is in it" {

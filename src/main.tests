@@ -1,6 +1,7 @@
 // These tests run the real main on a fake terminal. Time is simulated, so waiting takes no time.
 import sockets { FakeSignals }
 import system { FakeDisk, FakeEnv, FakeLog, FakeStdin, FakeStdout }
+import tasks
 import unix { FakeTerminal }
 
 with Env = FakeEnv.new(),
@@ -86,6 +87,30 @@ test "it prints the small print too, in the poster's order" {
 test "and so it does if only the small print has changed since the save" {
   expect run_with(["Low{ctrl_f}Friday", save, "!", "\x03"]) == 130
   expect Stdout.out.ends_with("LOW\nFriday!\n")
+}
+
+// Saves a poster, lets another program at the file, and then stops the editor by Ctrl-C or else by
+// a signal.
+fn stop_after_saving(is_signal: Bool, meddle: concurrent fn()) {
+  if is_signal { Signals.after(3s, :term) } else { Stdin.after(3s, "\x03") }
+  _ = tasks.all(
+    () => run_with(["Low{ctrl_f}Friday", save]),
+    () => {
+      _ = tasks.sleep(2500ms)
+      expect is_poster(saved())
+      meddle()
+    },
+  )
+}
+
+test "Ctrl-C or a signal prints what was saved if the file has been deleted, and writes none" {
+  stop_after_saving(is_signal: each(false, true), () => Fs.files.clear())
+  expect Stdout.out.ends_with("LOW\nFriday\n") and Fs.files.is_empty()
+}
+
+test "but prints nothing if it's still there" {
+  stop_after_saving(is_signal: each(false, true), () => {})
+  expect not Stdout.out.contains("LOW") and is_poster(saved())
 }
 
 test "quitting offers to save small print that has no names" {

@@ -958,3 +958,31 @@ test "nor does typing on after a stray Esc, and the answers do nothing once she 
   expect session.has_quit()
   expect if answer == ctrl_y { saved_poster() == poster } else { Fs.files.is_empty() }
 }
+
+test "after she declines to replace a file that was overwritten, quitting asks about both" {
+  var (session, app) = resized_after_saving("Low", [])
+  poster = saved_poster()
+  Fs.files["poster.txt"] = copy "other".bytes
+  expect press(edit session, edit app, "\x13{ctrl_n}").contains("Not saved.")
+  expect press(edit session, edit app, escape).contains("before quitting?")
+  expect press(edit session, edit app, ctrl_y).contains("Replace what's already in poster.txt?")
+  expect saved_poster() == "other" and not session.has_quit()
+  _ = press(edit session, edit app, ctrl_y)
+  expect saved_poster() == poster and session.has_quit()
+}
+
+test "quitting asks if the file was deleted, unless it's been put back" {
+  var (session, app) = resized_after_saving("Low{ctrl_f}Friday", [])
+  poster = saved_poster()
+  Fs.files.clear()
+  expect press(edit session, edit app, escape).contains("before quitting?") and Fs.files.is_empty()
+  if each(true, false) {
+    _ = press(edit session, edit app, ctrl_y)
+  } else {
+    _ = press(edit session, edit app, escape)
+    Fs.files["poster.txt"] = copy poster.bytes
+    _ = press(edit session, edit app, escape)
+  }
+
+  expect saved_poster() == poster and session.has_quit()
+}

@@ -1,4 +1,5 @@
 // What each key does.
+import io
 import extra/term_ui as ui
 import extra/tui { Event }
 import ./app { App, Question }
@@ -38,14 +39,18 @@ pub fn handle(edit app: App, event: Event, path: Path) -> Bool {
       }
   }
 
-  // **Never lost without asking.** It only quits if there are no names and no small print, or the
-  // last save wrote just what a save would write now, or she has just saved, or has just said no to
-  // saving.
+  // **Never lost without asking.** It only quits if there are no names and no small print, or it
+  // has just read the file and found what the last save wrote, which is what a save would write
+  // now, or she has just saved, or has just said no to saving.
   claim before ui.quit() {
     (was.named_acts().is_empty()
         and was.small_print().head.is_empty()
         and was.small_print().foot.is_empty())
-      or (was.saved is some(saved) and was.would_save(saved.text))
+      or (was.saved is some(saved)
+        and was.would_save(saved.text)
+        and any io.read(from, _) returned contents {
+          from == path and contents == saved.text.bytes
+        })
       or saving.save returned :saved
       or (was.question is some(:save_before_quitting) and event is :key(:char('n'), :ctrl))
   }

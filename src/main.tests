@@ -1,4 +1,5 @@
 // These tests run the real main on a fake terminal. Time is simulated, so waiting takes no time.
+import file_details
 import sockets { FakeSignals }
 import system { FakeDisk, FakeEnv, FakeLog, FakeStdin, FakeStdout }
 import tasks
@@ -111,6 +112,60 @@ test "Ctrl-C or a signal prints what was saved if the file has been deleted, and
 test "but prints nothing if it's still there" {
   stop_after_saving(is_signal: each(false, true), () => {})
   expect not Stdout.out.contains("LOW") and is_poster(saved())
+}
+
+// What may become of a saved file. Only the first two leave the poster there to be read.
+type Fate =
+  | untouched
+  | put_back
+  | deleted
+  | emptied
+  | cut_short
+  | added_to
+  | altered
+  | unreadable
+  | now_a_folder
+  | now_a_pipe
+
+fn befall(fate: Fate) {
+  var bytes = copy Fs.files["poster.txt"]
+  if fate is :put_back | :deleted | :now_a_folder | :now_a_pipe { io.remove("poster.txt") }
+  match fate {
+    :untouched | :deleted => {}
+    :put_back => io.save("poster.txt", bytes)
+    :emptied => Fs.files["poster.txt"].clear()
+    :cut_short => Fs.files["poster.txt"].truncate(bytes.size - 1)
+    :added_to => Fs.files["poster.txt"].push('\n')
+    :altered => Fs.files["poster.txt"] = bytes.replace("Friday", "Monday")
+    :unreadable => Fs.denied = ["poster.txt"]
+    :now_a_folder => io.make_folders("poster.txt")
+    :now_a_pipe => file_details.make_pipe("poster.txt", 0o600)
+  }
+}
+
+type WayOut = escape | ctrl_q | ctrl_c | signal
+
+test "however it ends, it asks or prints just when the file has lost the poster, and leaves it be" {
+  (fate, way) = (each(Fate.all), each(WayOut.all))
+  match way {
+    :escape => Stdin.after(3s, escape)
+    :ctrl_q => Stdin.after(3s, "\x11")
+    :ctrl_c => Stdin.after(3s, "\x03")
+    :signal => Signals.after(3s, :term)
+  }
+
+  (_, changes) = tasks.all(
+    () => run_with(["Low{ctrl_f}Friday", save, "", no]),
+    () => {
+      _ = tasks.sleep(2500ms)
+      befall(fate)
+      Fs.changes_tried
+    },
+  )
+
+  warning = if way is :escape | :ctrl_q { "before quitting?" } else { "LOW\nFriday\n" }
+  expect Stdout.out.contains(warning) == (fate is not :untouched | :put_back)
+  expect Fs.changes_tried == changes
 }
 
 test "quitting offers to save small print that has no names" {

@@ -14,8 +14,8 @@
    smallest letters don't fit either. Small print counts against the fit.
 6. The saved poster is the one on the screen, and it never replaces another file without asking.
 7. Spaces before or after a name never change the saved poster, or whether it fits.
-8. Esc and Ctrl-Q never quit without asking while there are names or small print, and a save would
-   write something other than what this run last saved.
+8. Esc and Ctrl-Q never quit without asking while there are names or small print, and the file
+   doesn't hold just what a save would write.
 9. Every character of the small print is on the poster, in order, whether or not it fits, and never
    on a row of giant letters or on the border.
 10. Taking the border off never moves or changes a letter or any small print.
@@ -61,6 +61,9 @@
   unsaved work. On the window's paper so is a sheet of another size than the saved one, and "Saved
   as" doesn't show until it's back at that size. On the other papers, resizing is never unsaved
   work.
+- If the file is missing, can't be read, isn't a regular file, or holds anything but what this run
+  last wrote, any names or small print are unsaved work. The file is only looked at for this when
+  quitting, and only a save changes it.
 - Outside a question, Ctrl-Y and Ctrl-N do nothing, like any other key that has no use. They still
   count as a key, so they clear a message.
 - Ctrl-C or a signal quits without saving. If there's unsaved work, it prints the head, the names

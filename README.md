@@ -125,14 +125,13 @@ These hold for any acts and small print, on any sheet, in either ink, with the b
 - During a question, no paste, and no key that could edit a name or the small print, changes
   anything, saves or quits. Only Ctrl-Y is a yes to replacing the file, and only Ctrl-N a no to
   saving. That Esc goes back is only tested.
-- Nothing but a save touches a file, and it's only recorded as done if the write succeeded. What the
+- Nothing but a save changes a file, and it's only recorded as done if the write succeeded. What the
   status line says about it is only tested.
 - What's written is every row of the printed poster, for the current acts, small print, sheet, ink
   and border.
-- No key but Ctrl-C quits unless the poster is empty, or your last save wrote just what a save would
-  write now, or you've just said no to saving. Quitting doesn't look at the file, so it won't notice
-  if that has been changed or deleted since. That the editor knows the window's size, and does quit
-  when it may, are only tested.
+- No key but Ctrl-C quits unless the poster is empty, or the file has just been read and held just
+  what a save would write now, or you've just saved it or said no to saving. That the editor knows
+  the window's size, and does quit when it may, are only tested.
 - A file is only replaced if it holds just what this run last wrote, or you've just said yes to
   replacing it. This relies on the standard library's `io.update`, which can miss a change that
   another program makes in the instant before the new file takes its place.
@@ -150,7 +149,7 @@ These hold for any acts and small print, on any sheet, in either ink, with the b
 - Typing, pasting and editing within the small print, and which characters it keeps.
 - That the names are set just as on a sheet that's shorter by the small print's rows. Generated
   posters are compared with ones that are put together by hand.
-- What Ctrl-C prints.
+- What Ctrl-C or a signal prints, and when.
 - That the editor starts with the border on, and that a resize doesn't put it back.
 - The caret and the screen. So "the saved poster is the one on the screen" is proved as far as the
   characters that both are made from, and tested from there: the file is compared with the screen,

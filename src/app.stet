@@ -135,7 +135,8 @@ pub fn App.has_written(self, contents: [u8]) -> Bool {
   @saved is some(saved) and saved.text.bytes == contents
 }
 
-pub fn App.has_unsaved_work(self) -> Bool {
+// This goes by the last save, whatever has become of its file since.
+pub fn App.has_unsaved_changes(self) -> Bool {
   not @is_blank()
     and not (@saved is some(saved)
       and saved.acts == @lineup.acts_to_keep()

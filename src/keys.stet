@@ -66,7 +66,11 @@ pub fn handle(edit app: App, event: Event, path: Path) -> Bool {
     :key(:char('e'), :ctrl) => app.toggle_border()
     :key(:char('s'), :ctrl) => save(edit app, path, may_replace: false, then_quit: false)
     :key(:escape, _) | :key(:char('q'), :ctrl) => {
-      if app.has_unsaved_work() { app.question = :save_before_quitting } else { ui.quit() }
+      if saving.has_unsaved_work(app, path) {
+        app.question = :save_before_quitting
+      } else {
+        ui.quit()
+      }
     }
     _ if app.focus is :names => return edit_names(edit app, event)
     else => return edit_small_print(edit app, event)

@@ -78,3 +78,21 @@ fn write(app: App, path: Path, text: Str, may_replace: Bool) {
     copy text.bytes
   })
 }
+
+// Whether quitting now would lose any names or small print. Another program may have changed or
+// deleted the file since the last save, so this looks at it.
+pub fn has_unsaved_work(app: App, path: Path) -> Bool {
+  claim never uses files except [files.read]
+
+  if app.is_blank() { return false }
+  saved = app.saved else return true
+  app.has_unsaved_changes() or not is_in_file(saved.text, path)
+}
+
+// A file that can't be read is no safe copy, whatever the reason. Only a regular file is read,
+// since a pipe or a terminal could keep the editor waiting forever.
+fn is_in_file(text: Str, path: Path) -> Bool {
+  (io.stat(path)?.kind == :file and io.read(path, max_bytes: text.size) == text.bytes) catch _ {
+    false
+  }
+}

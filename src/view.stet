@@ -139,7 +139,7 @@ fn draw_caret(edit pane: Frame, column: Int, row: Int, cell: Char, is_on_text: B
 // A message lasts until the next key, but a resize can undo a save before then.
 fn message_to_show(app: App, path: Path) -> Text? {
   match try app.message {
-    :saved => if app.has_unsaved_work() { none } else { "Saved as {path.display()}." }
+    :saved => if app.has_unsaved_changes() { none } else { "Saved as {path.display()}." }
     :problem(text) => text
   }
 }

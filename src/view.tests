@@ -198,7 +198,7 @@ fn expect_save_to_match_screen(
     return
   }
 
-  expect app.lineup.acts == named and not app.has_unsaved_work()
+  expect app.lineup.acts == named and not app.has_unsaved_changes()
   expect saved_poster().is_ascii() == (ink is :ascii)
   expect_file_on_screen(screen, size)
 }
@@ -742,7 +742,7 @@ test "the saved small print is the one on the screen, wherever the caret is" (
   // With no names, the screen asks for one while the caret is there.
   shown = screen.replace("type a name", " ".repeat(11)).replace("name", "    ")
   expect_file_on_screen(shown, (columns, rows))
-  expect not app.has_unsaved_work()
+  expect not app.has_unsaved_changes()
 }
 
 test "small print never joins a name" {

@@ -986,3 +986,38 @@ test "quitting asks if the file was deleted, unless it's been put back" {
 
   expect saved_poster() == poster and session.has_quit()
 }
+
+test "a paste that follows one that ended in a line break starts a new act" {
+  (first, second) = (paste("Lava Lamps\n"), paste("The Kettles\n"))
+  expect file_after("{first}{second}") == "{readme_poster}\n"
+  tab = each("\t", "\x1b[Z")
+  expect file_after("{first}{tab}{second}") == file_after("Lava Lamps{tab}\rThe Kettles")
+}
+
+test "or a new line of small print" {
+  start = "Low{ctrl_f.repeat(each(1, 2))}"
+  expect rows_after("{start}{paste("Fri\n")}{each("", "\t", "\x1b[Z")}{paste("8pm\n")}")
+    == rows_after("{start}Fri\r8pm")
+}
+
+test "and so it does after a resize" {
+  var app = App {}, session = ui.Session.new((50, 16))
+  _ = press(edit session, edit app, paste("Lava Lamps\n"))
+  session.resize((80, 24))
+  _ = render(edit session, edit app)
+  expect press(edit session, edit app, paste("The Kettles\n"))
+    == screen_after(readme_names, (80, 24))
+}
+
+test "but after any other key it carries on from the caret, and so does typing" {
+  start = each("", ctrl_f)
+  keys = each("\r", "\x1b[F", "!", "♥", down, page_up, ctrl_e, ctrl_y, ctrl_f.repeat(3), "\x13")
+  screen = rows_after("{start}{paste("Lava\n")}{keys}{paste("Ivy\n")}")
+  Fs.files.clear()  // Otherwise the next editor would ask before replacing it.
+  expect screen == rows_after("{start}Lava{keys}Ivy")
+}
+
+test "and so it does after a paste that didn't end in a line break" {
+  start = each("", ctrl_f)
+  expect rows_after("{start}{paste("Lava ")}{paste("Lamps")}") == rows_after("{start}Lava Lamps")
+}

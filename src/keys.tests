@@ -37,6 +37,7 @@ type Model {
   tail: Text = "",
   billing: Billing = :headliner,
   below: List<PlainAct> = [],
+  is_after_line_break: Bool = false,
 }
 
 fn Model.current(self) -> PlainAct { PlainAct { name: @head + @tail, billing: @billing } }
@@ -83,6 +84,15 @@ table next_billing(billing: Billing) -> Billing {
 }
 
 fn Model.press(edit self, key: Key) {
+  // A paste that ended in a line break, with no text after the caret, parts itself from the next.
+  if @is_after_line_break and key is :paste_word | :paste_lines { @enter() }
+  is_after_line_break = match key {
+    :paste_lines => @tail.is_blank()
+    :tab | :shift_tab => @is_after_line_break
+    else => false
+  }
+
+  @is_after_line_break = false
   current = @current()
   match key {
     :letter => @head.add("A")
@@ -124,6 +134,8 @@ fn Model.press(edit self, key: Key) {
     :page_down => if not @below.is_empty() { @above.push(@below.remove(0)) }
     :save => @drop_blank_acts()
   }
+
+  @is_after_line_break = is_after_line_break
 }
 
 // Nothing is drawn, so that a key costs no layout unless it needs one.
@@ -219,6 +231,35 @@ test "a paste leaves the names that it would in a plain text, one to a line" (
 
   // A name that's still whole has its billing.
   expect acts.all(act => alphabet.plain_text(act.name) != "LOW" or act.billing == billing)
+}
+
+table Scrap | text: Str {
+  word      | "x"
+  spaced    | " y z "
+  empty     | ""
+  spaces    | " \t"
+}
+
+// One line of a text, and whether a paste ends with it.
+data PastedLine { scrap: Scrap, line_break: LineBreak, ends_paste: Bool }
+
+test "a text gives the same acts or small print, whichever of its lines each paste ends with" (
+  lines: List<PastedLine>,
+  last: Scrap,
+) {
+  // The caret is at the end of a line or in an empty one, and there may be another below it.
+  start = "{each("", "\x06")}{each("", "Low", "Low \rIvy{Key.left.bytes.repeat(5)}")}"
+  var whole = "", parts = ""
+  for line in lines {
+    text = "{line.scrap.text}{line_breaks[line.line_break]}"
+    whole.add(text)
+    parts.add(if line.ends_paste { "{text}\x1b[201~\x1b[200~" } else { text })
+  }
+
+  var at_once = App {}, in_parts = App {}
+  press(edit at_once, "{start}\x1b[200~{whole}{last.text}\x1b[201~")
+  press(edit in_parts, "{start}\x1b[200~{parts}{last.text}\x1b[201~")
+  expect in_parts.lineup == at_once.lineup and in_parts.foot == at_once.foot
 }
 
 // Pastes the lines at one end of a name, with these spaces on each side of it and of every line.

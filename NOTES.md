@@ -53,6 +53,10 @@
 - Each line of a paste is an act, and lines that are empty or have only spaces are skipped. The
   first line carries on from what's before the caret, and the last runs into what's after it, unless
   the paste ends in a line break. Then any letters after the caret are pushed down, as by Enter.
+- If a paste ends in a line break with no text after the caret in its name or line, the break leaves
+  no empty act or line, and is kept for the next paste. That starts a new act, billed as by Enter,
+  or a new line of small print. The break outlasts Tab, Shift-Tab, a resize and a paste that has
+  nothing to add but spaces. Any other key forgets it.
 - Saving removes acts with no name, from the screen too. The caret, the colors and the H, E and S in
   the border aren't saved.
 - A saved poster can't be opened again for editing. Saving asks first if the file holds anything but

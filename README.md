@@ -49,6 +49,9 @@ In an 80 by 24 terminal, type `Lava Lamps`, Enter, `The Kettles` and Ctrl-S, and
 | Esc, Ctrl-Q | Quits, and offers to save first |
 | Ctrl-Y, Ctrl-N | Answers a question with yes or no. Esc goes back, and typing does nothing |
 
+Each line of a paste is an act. If a paste ends in a line break, the next paste starts a new act, as
+long as you've pressed nothing but Tab or Shift-Tab between them.
+
 With the border off, its place is blank, so the poster keeps its size and nothing moves. A poster
 that doesn't fit still says DOESN'T FIT in its top row.
 
@@ -107,7 +110,8 @@ These hold for any acts and small print, on any sheet, in either ink, with the b
 
 **Editing**
 - In a name, typing and pasting add their letters at the caret, and keep every other letter. Which
-  letters the characters become, and how a paste is split into acts, are only tested.
+  letters the characters become, how a paste is split into acts, and when a second paste starts a new
+  one, are only tested.
 - An accent that's typed into a name as its own key changes nothing but the letter before the caret.
   That it makes the same letter as a paste would is only tested.
 - Splitting a name loses no letter. Backspace and Delete remove one letter, or join two names and
@@ -118,8 +122,9 @@ These hold for any acts and small print, on any sheet, in either ink, with the b
   every named act, with its billing and in its order. Moving an act only reorders the acts.
 - All of those keep every line of small print that has any text, too. A key that edits the names,
   the head or the foot changes no text in the other two.
-- Ctrl-E switches the border, except during a question, and no other key does. Apart from clearing a
-  message it changes nothing else in the editor, so the caret stays where it is.
+- Ctrl-E switches the border, except during a question, and no other key does. Like other keys, it
+  clears a message and forgets a paste's final line break. It changes nothing else in the editor, so
+  the caret stays where it is.
 
 **Saving**
 - During a question, no paste, and no key that could edit a name or the small print, changes

@@ -3,11 +3,12 @@ import unicode
 import ./alphabet
 import ./bill { Act }
 import ./caret { Bar }
+import ./characters
 import ./layout_cache { LayoutCache }
 import ./lineup { Lineup }
 import ./poster { Poster, Sheet, head_top, lay_out, min_columns, min_rows }
 import ./printout { Border, Ink }
-import ./small_print { SmallPrint }
+import ./small_print { SmallPrint, is_blank }
 import ./text_box { Spot, TextBox }
 
 // The sheets to choose from, in columns and rows. The two pages suit A4 or Letter paper in 10-point
@@ -50,6 +51,8 @@ pub data App {
   border: Border = :on,
   // This is shown until the next key.
   message: Message? = none,
+  // Whether the last paste ended in a line break that's being kept for the next one.
+  has_spare_break: Bool = false,
   question: Question? = none,
   saved: Saved? = none,
   layouts: LayoutCache = LayoutCache.new(),
@@ -145,6 +148,23 @@ pub fn App.has_unsaved_changes(self) -> Bool {
       and saved.sheet == @sheet()
       and saved.ink == @ink
       and saved.border == @border)
+}
+
+// Takes a paste, for the part that has the caret.
+pub fn App.paste(edit self, pasted: Str) {
+  text = if @has_spare_break { "\n{pasted}" } else { pasted }
+  @has_spare_break = @leaves_spare_break(text)
+  if @focus is :names { @type_text(text) } else { @type_small_print(text) }
+}
+
+// A line break at the end of a paste has nothing to do yet if there's no text after the caret.
+fn App.leaves_spare_break(self, text: Str) -> Bool {
+  [_, .., last] = lines_of(text) else return false
+  if @text_box() is some(box) {
+    box.is_at_end() and is_blank(characters.spell(last).chars)
+  } else {
+    @lineup.is_at_end() and last.is_empty()
+  }
 }
 
 // Takes a typed character or a paste. Each line of a paste that isn't empty is an act.

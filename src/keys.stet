@@ -16,11 +16,11 @@ pub fn handle(edit app: App, event: Event, path: Path) -> Bool {
   claim (edits and was.focus is :foot) or app.small_print().foot == was.small_print().foot
 
   // Ctrl-E switches the border, except during a question, and no other key does. It leaves all the
-  // rest as it was, caret and all, apart from clearing a message.
+  // rest as it was, caret and all, apart from forgetting a message and a paste's spare line break.
   spec switches = was.question is none and event is :key(:char('e'), :ctrl)
   claim (app.border != was.border) == switches
   claim if switches {
-    identical(app, App { ..was, border: app.border, message: none })
+    identical(app, App { ..was, border: app.border, message: none, has_spare_break: false })
   }
 
   // **Typing never answers.** During a question, whatever could have edited a name or the small
@@ -57,7 +57,12 @@ pub fn handle(edit app: App, event: Event, path: Path) -> Bool {
 
   if app.question is some(question) { return answer(edit app, question, event, path) }
   if event is :key(_, _) | :paste(_) { app.message = none }
+  if event is :key(_, _) and event is not :key(:tab, :plain | :shift) {
+    app.has_spare_break = false
+  }
+
   match event {
+    :paste(text) => app.paste(text)
     :key(:up, _) => app.change_line(-1)
     :key(:down, _) => app.change_line(1)
     :key(:char('f'), :ctrl) => app.next_focus()
@@ -82,7 +87,6 @@ pub fn handle(edit app: App, event: Event, path: Path) -> Bool {
 fn edit_names(edit app: App, event: Event) -> Bool {
   match event {
     :key(:char(char), :plain) => if not app.lineup.add_accent(char) { app.type_text("{char}") }
-    :paste(text) => app.type_text(text)
     :key(:enter, :plain) | :key(:char('j'), :ctrl) => app.lineup.split_act()
     :key(:backspace, _) | :key(:char('h'), :ctrl) => app.lineup.backspace()
     :key(:delete, _) => app.lineup.delete()
@@ -104,7 +108,6 @@ fn edit_small_print(edit app: App, event: Event) -> Bool {
   edit box = app.text_box() else panic("the caret is in the names")
   match event {
     :key(:char(char), :plain) => if not box.add_accent(char) { app.type_small_print("{char}") }
-    :paste(text) => app.type_small_print(text)
     :key(:enter, :plain) | :key(:char('j'), :ctrl) => box.split_line()
     :key(:backspace, _) | :key(:char('h'), :ctrl) => box.backspace()
     :key(:delete, _) => box.delete()

@@ -12,6 +12,9 @@ pub fn TextBox.new() -> TextBox { TextBox { lines: [[]], caret: Spot { line: 0, 
 
 pub fn TextBox.current(self) -> read Line { @lines[@caret.line] }
 
+// Whether the caret is at the end of its line, if spaces aren't counted.
+pub fn TextBox.is_at_end(self) -> Bool { is_blank(@current()[@caret.at..]) }
+
 pub fn TextBox.has_text(self) -> Bool { @lines.any(line => not is_blank(line)) }
 
 pub fn TextBox.lines_with_text(self) -> List<Line> {
@@ -30,7 +33,7 @@ pub fn TextBox.type_lines(edit self, lines: [Str]) -> Text {
     if lines.size == 1 or not is_blank(spelling.chars) {
       if index > 0 { @start_line() }
       @insert(spelling.chars)
-    } else if index == lines.size - 1 and not is_blank(@current()[@caret.at..]) {
+    } else if index == lines.size - 1 and not @is_at_end() {
       // A line break at the end parts the paste from what's after the caret.
       @start_line()
     }

@@ -1021,3 +1021,19 @@ test "and so it does after a paste that didn't end in a line break" {
   start = each("", ctrl_f)
   expect rows_after("{start}{paste("Lava ")}{paste("Lamps")}") == rows_after("{start}Lava Lamps")
 }
+
+test "a last line that's all left out doesn't cost the headliner its billing" {
+  last = each("\u{200b}", "東京事変")
+  keys = "Muse{home}{paste("Low\n{last}")}"
+  status = rows_after(keys)[22]
+  expect status.starts_with(if last == "東京事変" { "Left out 東京事変" } else { "[headliner]" })
+  expect file_after(keys) == file_after("Muse{home}{paste("Low\n")}")
+  expect file_after(keys) == file_after("Low\rMuse\t")
+}
+
+test "nor does it leave an empty act that stops a full bill from fitting" {
+  bill = paste("A\nB\nC\nD\nE\n\u{200b}")
+  expect rows_after(bill) == rows_after("A\rB\rC\rD\rE")
+  expect not screen_after(bill, (80, 24)).upper_ascii().contains("DOESN'T FIT")
+  expect rows_after("{bill}{paste("F")}") == rows_after("A\rB\rC\rD\rE\rF")
+}

@@ -282,6 +282,51 @@ test "stray spaces make no difference to the acts that a paste leaves, or to the
     == acts_after_paste(name, is_at_start, lines, "")
 }
 
+// Characters that neither a name nor small print keeps, and what the status line calls them.
+table LeftOut      | text: Str  | called: Str {
+  zero_width_space | "\u{200b}" | ""
+  soft_hyphen      | "\u{ad}"   | ""
+  wide             | "東"       | "東"
+  emoji            | "🎸"       | "🎸"
+  thin_space       | "\u{2009}" | "<U+2009>"
+  control          | "\x01"     | "<U+0001>"
+}
+
+type Piece = letter | space | line_break | left_out(LeftOut)
+type Pastes = List<List<Piece>> where it.size <= 3
+
+test "characters that are left out of any pastes change no act or line, and are named" (
+  pastes: Pastes,
+) {
+  start = "{each("", "\x06")}{each("", "Low")}{Key.left.bytes.repeat(each(0, 1, 3))}"
+  var app = App {}, without = App {}
+  press(edit app, start)
+  press(edit without, start)
+  for pieces in pastes {
+    var pasted = "", kept = "", named = ""
+    for piece in pieces {
+      text = match piece {
+        :letter => "x"
+        :space => " "
+        :line_break => "\n"
+        :left_out(char) => char.text
+      }
+
+      pasted.add(text)
+      if piece is :left_out(char) { named.add(char.called) } else { kept.add(text) }
+    }
+
+    press(edit app, "\x1b[200~{pasted}\x1b[201~")
+    press(edit without, "\x1b[200~{kept}\x1b[201~")
+    expect app.lineup == without.lineup and app.foot == without.foot
+    expect if named.is_empty() {
+      app.message is none
+    } else {
+      app.message is some(:problem(text)) and text.contains(" {named} ")
+    }
+  }
+}
+
 fn typed_between_two_letters(keys: Str) -> App {
   var app = App {}
   press(edit app, "LW{Key.left.bytes}{keys}")

@@ -20,6 +20,7 @@
    on a row of giant letters or on the border.
 10. Taking the border off never moves or changes a letter or any small print.
 11. Nothing that can be typed or pasted as a name or as small print ever answers a question.
+12. Characters that are left out of a paste never change which acts there are, or their billings.
 
 ## Other rules
 - There are three billings, and "equal" is the middle one, below headliner and above support.
@@ -50,9 +51,11 @@
 - The first act is a headliner. A new act is billed like the one before it, except that support
   follows a headliner. A whole name that Enter pushes down keeps its billing. Two names that are
   joined take the first one's billing, unless only the second has any letters. Spaces don't count.
-- Each line of a paste is an act, and lines that are empty or have only spaces are skipped. The
-  first line carries on from what's before the caret, and the last runs into what's after it, unless
-  the paste ends in a line break. Then any letters after the caret are pushed down, as by Enter.
+- Each line of a paste is an act, and empty lines are skipped. Among several lines, one with nothing
+  that can be kept, apart from spaces, counts as empty, though what's refused in it is still named.
+  The first line carries on from what's before the caret, and the last runs into what's after it,
+  unless the paste ends in a line break. Then any letters after the caret are pushed down, as by
+  Enter.
 - If a paste ends in a line break with no text after the caret in its name or line, the break leaves
   no empty act or line, and is kept for the next paste. That starts a new act, billed as by Enter,
   or a new line of small print. The break outlasts Tab, Shift-Tab, a resize and a paste that has

@@ -151,6 +151,7 @@ These hold for any acts and small print, on any sheet, in either ink, with the b
 - The rest of the border, the wording of the warning, and that the screen shows it.
 - Which key makes which edit, and the billing that Tab or Enter gives. These are compared with a
   plain editor.
+- That characters which are left out of a paste change no act or billing.
 - Typing, pasting and editing within the small print, and which characters it keeps.
 - That the names are set just as on a sheet that's shorter by the small print's rows. Generated
   posters are compared with ones that are put together by hand.

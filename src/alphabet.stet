@@ -86,6 +86,8 @@ pub fn Letter.is_space(self) -> Bool { @symbol is :space }
 // `missing` has the characters that aren't in the alphabet, so that the typist can be told.
 pub data Spelling { letters: List<Letter> = [], missing: Text = "" }
 
+pub fn Spelling.is_blank(self) -> Bool { @letters.all(letter => letter.is_space()) }
+
 // Characters that are never seen, such as a joiner or a soft hyphen, are passed over.
 pub fn spell(text: Str) -> Spelling {
   var spelling = Spelling {}
@@ -139,8 +141,6 @@ fn symbol_for(char: Char) -> Symbol? {
   plain = without_typography(char)
   Symbol.all.first_where(each => each.char == plain)
 }
-
-pub fn is_only_spaces(text: Str) -> Bool { text.chars.all(char => without_typography(char) == ' ') }
 
 // Names that are pasted from a web page or a message often have these.
 table without_typography(char: Char) -> Char {

@@ -1,6 +1,6 @@
 // The state of the editor. This module knows nothing about the screen.
 import unicode
-import ./alphabet
+import ./alphabet { Letter, Spelling }
 import ./bill { Act }
 import ./caret { Bar }
 import ./characters
@@ -163,7 +163,7 @@ fn App.leaves_spare_break(self, text: Str) -> Bool {
   if @text_box() is some(box) {
     box.is_at_end() and is_blank(characters.spell(last).chars)
   } else {
-    @lineup.is_at_end() and last.is_empty()
+    @lineup.is_at_end() and alphabet.spell(last).is_blank()
   }
 }
 
@@ -171,16 +171,20 @@ fn App.leaves_spare_break(self, text: Str) -> Bool {
 pub fn App.type_text(edit self, text: Str) {
   // All that can be spelled goes in at the caret, in order, and every other letter stays.
   spec was = old @lineup
-  claim @lineup.letters_before() == was.letters_before() + spelled(lines_of(text))
+  claim @lineup.letters_before() == was.letters_before() + joined(letters_of(spell_lines(text)))
   claim @lineup.tail() == was.tail()
 
   // The other acts are left alone, and the caret's act keeps its billing.
   claim @lineup.acts[..was.caret.act] == was.above() and @lineup.below() == was.below()
   claim @lineup.acts[was.caret.act].billing == was.billing()
 
+  // The acts are made from the letters alone, so what's left out has no say in them.
+  spellings = spell_lines(text)
+  lines = letters_of(spellings)
+  @report_left_out(spellings.map(spelling => spelling.missing[..]).join(""))
+
   // A line break at the end parts the paste from what's after the caret. That's pushed down first,
   // so that a whole name keeps its billing.
-  lines = lines_of(text)
   pushes_down = lines.size > 1 and lines[lines.size - 1].is_empty() and not @lineup.is_at_end()
   if pushes_down {
     @lineup.split_act()
@@ -191,36 +195,35 @@ pub fn App.type_text(edit self, text: Str) {
   if pushes_down { @lineup.go_right() }
 }
 
-// Word processors end a line with more than CR and LF. Among several lines, one that has only
-// spaces counts as empty.
+// Word processors end a line with more than CR and LF.
 fn lines_of(text: Str) -> List<Str> {
-  lines =
-    unicode.split_where(text, char => char is '\n'..='\r' | '\u{85}' | '\u{2028}' | '\u{2029}')
-  lines.map(line => if lines.size > 1 and alphabet.is_only_spaces(line) { "" } else { line })
+  unicode.split_where(text, char => char is '\n'..='\r' | '\u{85}' | '\u{2028}' | '\u{2029}')
 }
 
-fn App.type_lines(edit self, lines: [Str]) {
+fn spell_lines(text: Str) -> List<Spelling> { lines_of(text).map(line => alphabet.spell(line)) }
+
+// Among several lines, one that has nothing but spaces to keep counts as empty.
+fn letters_of(lines: [Spelling]) -> List<List<Letter>> {
+  lines.map(line => if lines.size > 1 and line.is_blank() { [] } else { line.letters })
+}
+
+fn App.type_lines(edit self, lines: [List<Letter>]) {
   spec was = old @lineup
-  claim @lineup.letters_before() == was.letters_before() + spelled(lines)
+  claim @lineup.letters_before() == was.letters_before() + joined(lines)
   claim @lineup.tail() == was.tail() and @lineup.caret.act >= was.caret.act
   claim @lineup.acts[..was.caret.act] == was.above() and @lineup.below() == was.below()
   claim @lineup.acts[was.caret.act].billing == was.billing()
 
-  var missing = ""
   for index, line in lines {
-    invariant @lineup.letters_before() == was.letters_before() + spelled(lines[..index])
+    invariant @lineup.letters_before() == was.letters_before() + joined(lines[..index])
     invariant @lineup.tail() == was.tail() and @lineup.caret.act >= was.caret.act
     invariant @lineup.acts[..was.caret.act] == was.above() and @lineup.below() == was.below()
     invariant @lineup.acts[was.caret.act].billing == was.billing()
 
     if line.is_empty() { continue }
     if index > 0 and not @lineup.is_at_start() { @lineup.split_act() }
-    spelling = alphabet.spell(line)
-    @lineup.insert(spelling.letters)
-    missing.add(spelling.missing)
+    @lineup.insert(line)
   }
-
-  @report_left_out(missing)
 }
 
 // Takes a typed character or a paste, for the head or the foot that has the caret.
@@ -237,9 +240,7 @@ fn App.report_left_out(edit self, missing: Str) {
   }
 }
 
-spec fn spelled(lines: [Str]) -> [alphabet.Letter] {
-  lines.flat_map(line => if line.is_empty() { [] } else { alphabet.spell(line).letters })
-}
+spec fn joined(lines: [List<Letter>]) -> [Letter] { lines.flat_map(line => line) }
 
 pub fn App.sheet(self) -> Sheet {
   (columns, rows) = @paper.size else @window

@@ -1037,3 +1037,19 @@ test "nor does it leave an empty act that stops a full bill from fitting" {
   expect not screen_after(bill, (80, 24)).upper_ascii().contains("DOESN'T FIT")
   expect rows_after("{bill}{paste("F")}") == rows_after("A\rB\rC\rD\rE\rF")
 }
+
+test "a joined emoji is left out of small print whole, though its parts are narrow" {
+  (emoji, name) = each(
+    ("\u{1f3f3}\u{fe0f}\u{200d}\u{1f308}", "🏳🌈"),
+    ("\u{1f3f3}\u{fe0f}\u{200d}\u{26a7}\u{fe0f}", "🏳⚧"),
+    ("\u{1f575}\u{fe0f}\u{200d}\u{2640}\u{fe0f}", "🕵♀"),
+  )
+
+  rows = rows_after("Low{ctrl_f}{paste("Pride {emoji} night")}")
+  expect rows[20] == "Pride  night┃" and rows[22].starts_with("Left out {name} ")
+}
+
+test "but a lone narrow symbol stays, and so do letters with a joiner between them" {
+  rows = rows_after("Low{ctrl_f}{paste("a\u{200d}b \u{2764}\u{fe0f}")}")
+  expect rows[20] == "ab ❤┃" and rows[22].starts_with("[small print]")
+}

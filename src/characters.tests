@@ -30,6 +30,39 @@ test "a wide character is left out whole, and named" {
   expect spelled("🤷\u{200d}♀\u{fe0f}") == ("", "🤷♀")
 }
 
+// Every emoji that can be a part of a joined one, which digits, skin tones and flags' letters
+// can't.
+fn emoji() -> List<Char> {
+  ends = unicode.property_ranges("Emoji") else panic("it's a property")
+  var all = List<Char>()
+  for range in ends.chunks(2) {
+    for code in range[0]..=range[1] { all.push(Char.of(u32(code)) else panic("it's a character")) }
+  }
+
+  all.filter(char => char is not '#'..='9' | '\u{1f3fb}'..='\u{1f3ff}' | '\u{1f1e6}'..='\u{1f1ff}')
+}
+
+test "any emoji that's joined from several is left out whole, and each part is named" {
+  (before, after) = each(("", "♀"), ("♀", ""), ("❤", "♀"))
+  (style, style_name) = each(("", ""), ("\u{fe0f}", ""), ("🏽", "🏽"))
+  for char in emoji() {
+    parts = [before, "{char}{style}", after].filter(part => not part.is_empty())
+    expect spelled("a{parts.join("\u{200d}")}b") == ("ab", "{before}{char}{style_name}{after}")
+  }
+}
+
+test "a joiner makes no difference to an emoji that it doesn't join to another" {
+  for char in emoji() {
+    expect spelled("a\u{200d}{char}\u{fe0f}\u{200d}b{char}\u{200d}") == spelled("a{char}b{char}")
+  }
+}
+
+test "nor to letters, even where it makes one shape of them" {
+  (first, second) = each(("a", "b"), ("ل", "ا"), ("क\u{94d}", "ष"))
+  expect spelled("{first}\u{200d}{second}") == spelled("{first}{second}")
+  expect spelled("{first}\u{200d}{second}").0.char_count() == 2
+}
+
 test "a control character is named by its number" { expect spelled("a\x1bb") == ("ab", "<U+001B>") }
 
 test "any character is kept in one column, or can't be seen, or is named" {

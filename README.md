@@ -67,7 +67,10 @@ names are sized to fill the rows that are left.
 
 It's kept as typed, in either ink, but **only characters that are one column wide** can be used.
 Lower case, £, €, Ł and curly quotes all are. Wide ones such as 東 and 🎸 are left out, and the status
-line names them. So is an accent that Unicode can't join to its letter as one character.
+line names them. So is an accent that Unicode can't join to its letter as one character, and an emoji
+that's joined from several, such as the rainbow flag. A lone narrow symbol such as ❤ stays. A joined
+emoji is only left out whole when it's pasted. If it arrives as separate keys, as it may from an
+emoji picker or a terminal that doesn't mark pastes, it can come apart and leave its narrow parts.
 
 ## What's proved
 These hold for any acts and small print, on any sheet, in either ink, with the border on or off.

@@ -4,6 +4,10 @@ import ./alphabet
 
 const joiner: Char = '\u{200d}'
 
+// The first and last code of each range of the characters that a joiner can make one emoji of.
+const pictograph_ranges: List<Int> =
+  unicode.property_ranges("Extended_Pictographic") else panic("Unicode has this property")
+
 // `missing` names the characters that were left out, so that the typist can be told.
 pub data Spelling { chars: List<Char> = [], missing: Text = "" }
 
@@ -15,8 +19,7 @@ pub fn spell(text: Str) -> Spelling {
   for character in unicode.graphemes(Text.from_chars(joined)) {
     seen = composed(character.chars.filter(char => char != joiner))
 
-    // A joined emoji goes as a whole, though a part of it may be narrow.
-    if seen.first() is some(first) and is_wide(first) {
+    if is_joined_emoji(character) or (seen.first() is some(first) and is_wide(first)) {
       spelling.missing.add(alphabet.name_of(Text.from_chars(seen)))
     } else {
       for char in seen { spelling.add(char) }
@@ -47,6 +50,15 @@ fn Spelling.add(edit self, char: Char) {
   } else {
     @missing.add(alphabet.name_of("{char}"))
   }
+}
+
+// A terminal draws this as one wide picture, though each of its parts may be narrow.
+fn is_joined_emoji(character: Str) -> Bool {
+  character.chars.has(joiner) and character.char_list().count(char => is_pictograph(char)) > 1
+}
+
+fn is_pictograph(char: Char) -> Bool {
+  pictograph_ranges.chunks(2).any(range => range[0] <= Int(char) <= range[1])
 }
 
 // Each of a flag's two letters is narrow, but a terminal joins them.

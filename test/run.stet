@@ -62,9 +62,14 @@ fn main() {
   for piece in "╔═╗║┊╚╝".chars { bare = bare.replace("{piece}", " ") }
   if io.read_text("poster.txt") != bare { panic("Ctrl-E didn't take off just the border") }
 
+  // With its file gone the poster is unsaved work, and only Ctrl-Y saves it again.
+  io.remove("poster.txt")
   terminal.add("\x1b".bytes)
+  wait_for(terminal, edit screen, "Save the poster before quitting?")
+  terminal.add("Nirvana\r\x1b[200~n\x0e\x1b[201~\x19".bytes)
 
   // Read to the end, since it can't end while the terminal's buffer is full.
   while tasks.limit_waits(10s, () => terminal.next()) is not none {}
   if not exec.wait_for_end(child) is :exited(0) { panic("it didn't end cleanly") }
+  if io.read_text("poster.txt") != bare { panic("the poster wasn't saved again") }
 }

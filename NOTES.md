@@ -1,9 +1,9 @@
 # Notes
 
 ## Open questions
-- Should a poster that doesn't fit still say so with its border off? The ticket for Ctrl-E says that
-  the top row is then spaces, but that row is where a poster says DOESN'T FIT, which rule 5 and
-  SPEC.md require. So the notice stays, and only the border around it goes.
+- Should a paste of nothing but empty lines, just before a name, leave an empty act above it? It
+  pushes the name down as Enter does, so that act stays until it's saved. A final line break leaves
+  no empty act anywhere else, and none in small print. The ticket on pastes didn't name this case.
 
 ## Rules that must always hold
 1. Acts with the same billing have the same letter height.
@@ -106,6 +106,8 @@
 - An accent that makes no single character with the letter before it is left out and named, and the
   letter stays, whether they're typed or pasted. So is an accent at the very start of a paste. Tabs
   and non-breaking spaces are spaces, and characters that are never seen are ignored.
+- A pasted emoji that's joined from several by U+200D is named by its parts, without the joiners.
+  Letters with a joiner between them stay.
 - An empty line, or one of only spaces, keeps its row until it's saved. An empty one says "small
   print" while the caret is in it, if there's room beside the caret. A head or foot with no text is
   emptied when the caret leaves it, and takes no room. If saving removes the caret's whole head or

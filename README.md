@@ -49,8 +49,11 @@ In an 80 by 24 terminal, type `Lava Lamps`, Enter, `The Kettles` and Ctrl-S, and
 | Esc, Ctrl-Q | Quits, and offers to save first |
 | Ctrl-Y, Ctrl-N | Answers a question with yes or no. Esc goes back, and typing does nothing |
 
-Each line of a paste is an act. If a paste ends in a line break, the next paste starts a new act, as
-long as you've pressed nothing but Tab or Shift-Tab between them.
+Each line of a paste is an act, or a line of small print. If a paste ends in a line break, the next
+paste starts a new one, as long as you've pressed nothing but Tab or Shift-Tab between them.
+
+Quitting looks at the file, and offers to save if it has been changed or deleted since you saved.
+Ctrl-C can't ask, so it prints any names and small print that would be lost.
 
 With the border off, its place is blank, so the poster keeps its size and nothing moves. A poster
 that doesn't fit still says DOESN'T FIT in its top row.
@@ -67,10 +70,11 @@ names are sized to fill the rows that are left.
 
 It's kept as typed, in either ink, but **only characters that are one column wide** can be used.
 Lower case, £, €, Ł and curly quotes all are. Wide ones such as 東 and 🎸 are left out, and the status
-line names them. So is an accent that Unicode can't join to its letter as one character, and an emoji
-that's joined from several, such as the rainbow flag. A lone narrow symbol such as ❤ stays. A joined
-emoji is only left out whole when it's pasted. If it arrives as separate keys, as it may from an
-emoji picker or a terminal that doesn't mark pastes, it can come apart and leave its narrow parts.
+line names them. So is an accent that Unicode can't join to its letter as one character, and an
+emoji that's joined from several, such as the rainbow flag. A lone narrow symbol such as ❤ stays.
+
+A joined emoji is only left out whole when it's pasted. If it arrives as separate keys, as it may
+from a terminal that doesn't mark pastes, it can come apart and leave its narrow parts.
 
 ## What's proved
 These hold for any acts and small print, on any sheet, in either ink, with the border on or off.
@@ -113,8 +117,8 @@ These hold for any acts and small print, on any sheet, in either ink, with the b
 
 **Editing**
 - In a name, typing and pasting add their letters at the caret, and keep every other letter. Which
-  letters the characters become, how a paste is split into acts, and when a second paste starts a new
-  one, are only tested.
+  letters the characters become, how a paste is split into acts, and when a second paste starts a
+  new one, are only tested.
 - An accent that's typed into a name as its own key changes nothing but the letter before the caret.
   That it makes the same letter as a paste would is only tested.
 - Splitting a name loses no letter. Backspace and Delete remove one letter, or join two names and
@@ -125,9 +129,9 @@ These hold for any acts and small print, on any sheet, in either ink, with the b
   every named act, with its billing and in its order. Moving an act only reorders the acts.
 - All of those keep every line of small print that has any text, too. A key that edits the names,
   the head or the foot changes no text in the other two.
-- Ctrl-E switches the border, except during a question, and no other key does. Like other keys, it
-  clears a message and forgets a paste's final line break. It changes nothing else in the editor, so
-  the caret stays where it is.
+- Ctrl-E switches the border, except during a question, and no other key does. Apart from
+  forgetting a message and a paste's final line break, it changes nothing else in the editor, so the
+  caret stays where it is.
 
 **Saving**
 - During a question, no paste, and no key that could edit a name or the small print, changes

@@ -2,6 +2,10 @@
 import system { FakeDisk }
 import ./alphabet
 import ./bill { Act, Billing }
+import ./keyboard {
+  backspace, ctrl_e, ctrl_f, ctrl_h, ctrl_j, ctrl_s, ctrl_t, delete, down, end, enter, home, left,
+  page_down, page_up, pasted, right, shift_tab, tab, up,
+}
 
 with Fs, Disk, FileInfo, FileControl = FakeDisk.new()
 
@@ -10,22 +14,22 @@ table Key      | bytes: Str {
   other_letter | "b"
   space        | " "
   unknown      | "♥"
-  paste_word   | "\x1b[200~c♥d\x1b[201~"
-  paste_lines  | "\x1b[200~e\r\n\r\nf g\nh\n\x1b[201~"
-  enter        | "\r"
-  backspace    | "\x7f"
-  delete       | "\x1b[3~"
-  left         | "\x1b[D"
-  right        | "\x1b[C"
-  home         | "\x1b[H"
-  end          | "\x1b[F"
-  tab          | "\t"
-  shift_tab    | "\x1b[Z"
-  page_up      | "\x1b[5~"
-  page_down    | "\x1b[6~"
-  ink          | "\x14"
-  border       | "\x05"
-  save         | "\x13"
+  paste_word   | pasted("c♥d")
+  paste_lines  | pasted("e\r\n\r\nf g\nh\n")
+  enter        | enter
+  backspace    | backspace
+  delete       | delete
+  left         | left
+  right        | right
+  home         | home
+  end          | end
+  tab          | tab
+  shift_tab    | shift_tab
+  page_up      | page_up
+  page_down    | page_down
+  ink          | ctrl_t
+  border       | ctrl_e
+  save         | ctrl_s
 }
 
 data PlainAct { name: Text, billing: Billing }
@@ -175,8 +179,8 @@ test "and so they do for any two keys, from the middle of a bill" {
 
 // What the VT100, xterm, rxvt and the Linux console may send instead.
 const other_encodings: List<(Key, Text)> = [
-  (:enter, "\n"),
-  (:backspace, "\x08"),
+  (:enter, ctrl_j),
+  (:backspace, ctrl_h),
   (:left, "\x1bOD"),
   (:right, "\x1bOC"),
   (:home, "\x1bOH"),
@@ -190,8 +194,8 @@ const other_encodings: List<(Key, Text)> = [
 test "a key does the same however the terminal sends it" {
   (key, bytes) = each(other_encodings)
   var usual = App {}, other = App {}
-  press(edit usual, "Lava{Key.left.bytes.repeat(2)}{key.bytes}")
-  press(edit other, "Lava{Key.left.bytes.repeat(2)}{bytes}")
+  press(edit usual, "Lava{left.repeat(2)}{key.bytes}")
+  press(edit other, "Lava{left.repeat(2)}{bytes}")
   expect other.lineup == usual.lineup
 }
 
@@ -216,15 +220,15 @@ test "a paste leaves the names that it would in a plain text, one to a line" (
   at: Place,
   billing: Billing,
 ) {
-  var app = App {}, pasted = "", plain: Text = "LOW"[..at]
+  var app = App {}, whole = "", plain: Text = "LOW"[..at]
   app.type_text("Low")
   while app.lineup.current().billing != billing { app.lineup.cycle_billing(1) }
   for piece in pieces {
-    pasted.add(if piece is :line_break(kind) { line_breaks[kind] } else { "x" })
+    whole.add(if piece is :line_break(kind) { line_breaks[kind] } else { "x" })
     plain.add(if piece is :letter { "X" } else { "\n" })
   }
 
-  press(edit app, "\x1b[H{Key.right.bytes.repeat(at)}\x1b[200~{pasted}\x1b[201~")
+  press(edit app, "{home}{right.repeat(at)}{pasted(whole)}")
   plain.add("LOW"[at..])
   acts = app.named_acts()
   expect acts.map(act => alphabet.plain_text(act.name)).join(" ") == plain.words().list().join(" ")
@@ -248,17 +252,17 @@ test "a text gives the same acts or small print, whichever of its lines each pas
   last: Scrap,
 ) {
   // The caret is at the end of a line or in an empty one, and there may be another below it.
-  start = "{each("", "\x06")}{each("", "Low", "Low \rIvy{Key.left.bytes.repeat(5)}")}"
-  var whole = "", parts = ""
+  start = "{each("", ctrl_f)}{each("", "Low", "Low {enter}Ivy{left.repeat(5)}")}"
+  var parts: List<Text> = [""]
   for line in lines {
-    text = "{line.scrap.text}{line_breaks[line.line_break]}"
-    whole.add(text)
-    parts.add(if line.ends_paste { "{text}\x1b[201~\x1b[200~" } else { text })
+    parts[parts.size - 1].add("{line.scrap.text}{line_breaks[line.line_break]}")
+    if line.ends_paste { parts.push("") }
   }
 
+  parts[parts.size - 1].add(last.text)
   var at_once = App {}, in_parts = App {}
-  press(edit at_once, "{start}\x1b[200~{whole}{last.text}\x1b[201~")
-  press(edit in_parts, "{start}\x1b[200~{parts}{last.text}\x1b[201~")
+  press(edit at_once, "{start}{pasted(parts.join(""))}")
+  press(edit in_parts, "{start}{parts.map(part => pasted(part)).join("")}")
   expect in_parts.lineup == at_once.lineup and in_parts.foot == at_once.foot
 }
 
@@ -267,8 +271,8 @@ fn acts_after_paste(name: Str, is_at_start: Bool, lines: [Str], spaces: Str) -> 
   var app = App {}
   app.type_text("{spaces}{name}{spaces}")
   to_start = if is_at_start { name.size } else { 0 }
-  pasted = lines.map(line => "{spaces}{line}{spaces}").join("\n")
-  press(edit app, "{Key.left.bytes.repeat(spaces.size + to_start)}\x1b[200~{pasted}\x1b[201~")
+  whole = lines.map(line => "{spaces}{line}{spaces}").join("\n")
+  press(edit app, "{left.repeat(spaces.size + to_start)}{pasted(whole)}")
 
   // Spaces that end up between two words are meant to stay, so they aren't compared.
   app.lineup.acts.map(act => Act { ..act, name: act.name.filter(letter => not letter.is_space()) })
@@ -298,12 +302,12 @@ type Pastes = List<List<Piece>> where it.size <= 3
 test "characters that are left out of any pastes change no act or line, and are named" (
   pastes: Pastes,
 ) {
-  start = "{each("", "\x06")}{each("", "Low")}{Key.left.bytes.repeat(each(0, 1, 3))}"
+  start = "{each("", ctrl_f)}{each("", "Low")}{left.repeat(each(0, 1, 3))}"
   var app = App {}, without = App {}
   press(edit app, start)
   press(edit without, start)
   for pieces in pastes {
-    var pasted = "", kept = "", named = ""
+    var whole = "", kept = "", named = ""
     for piece in pieces {
       text = match piece {
         :letter => "x"
@@ -312,12 +316,12 @@ test "characters that are left out of any pastes change no act or line, and are 
         :left_out(char) => char.text
       }
 
-      pasted.add(text)
+      whole.add(text)
       if piece is :left_out(char) { named.add(char.called) } else { kept.add(text) }
     }
 
-    press(edit app, "\x1b[200~{pasted}\x1b[201~")
-    press(edit without, "\x1b[200~{kept}\x1b[201~")
+    press(edit app, pasted(whole))
+    press(edit without, pasted(kept))
     expect app.lineup == without.lineup and app.foot == without.foot
     expect if named.is_empty() {
       app.message is none
@@ -329,7 +333,7 @@ test "characters that are left out of any pastes change no act or line, and are 
 
 fn typed_between_two_letters(keys: Str) -> App {
   var app = App {}
-  press(edit app, "LW{Key.left.bytes}{keys}")
+  press(edit app, "LW{left}{keys}")
   app
 }
 
@@ -339,24 +343,24 @@ test "any combining mark does the same typed as pasted, or else is refused and t
   for code in 0x300..=0x36f {
     mark = Char.of(u32(code)) else panic("it's a character")
     typed = typed_between_two_letters("{base}{mark}")
-    pasted = typed_between_two_letters("\x1b[200~{base}{mark}\x1b[201~")
-    expect typed.lineup == if pasted.message is none { pasted.lineup } else { alone.lineup }
-    expect (typed.message is none) == (pasted.message is none)
+    in_paste = typed_between_two_letters(pasted("{base}{mark}"))
+    expect typed.lineup == if in_paste.message is none { in_paste.lineup } else { alone.lineup }
+    expect (typed.message is none) == (in_paste.message is none)
   }
 }
 
 test "Down and Up go between acts, and change none" {
   var app = App {}
-  press(edit app, "Low\rIvy\x1b[A")
+  press(edit app, "Low{enter}Ivy{up}")
   acts = copy app.lineup.acts
   expect app.lineup.caret.act == 0
-  press(edit app, "\x1b[B")
+  press(edit app, down)
   expect app.lineup.caret.act == 1 and app.lineup.acts == acts
 }
 
 test "no editing key crosses between the names, the foot and the head" (keys: List<Key>) {
   var app = App {}
-  press(edit app, "Low\x06Friday\x06Tonight{"\x06".repeat(each(1..=3))}")
+  press(edit app, "Low{ctrl_f}Friday{ctrl_f}Tonight{ctrl_f.repeat(each(1..=3))}")
   before = copy app
   for key in keys {
     press(edit app, if key is :save { "" } else { key.bytes })
@@ -371,14 +375,14 @@ test "no editing key crosses between the names, the foot and the head" (keys: Li
 test "a key does the same in small print however the terminal sends it" {
   (key, bytes) = each(other_encodings)
   var usual = App {}, other = App {}
-  press(edit usual, "\x06Lava{Key.left.bytes.repeat(2)}{key.bytes}")
-  press(edit other, "\x06Lava{Key.left.bytes.repeat(2)}{bytes}")
+  press(edit usual, "{ctrl_f}Lava{left.repeat(2)}{key.bytes}")
+  press(edit other, "{ctrl_f}Lava{left.repeat(2)}{bytes}")
   expect other.foot == usual.foot
 }
 
 test "each editing key does in small print what it does in a name" (keys: List<Key>) {
   var names = App {}, print = App {}
-  press(edit print, "\x06")
+  press(edit print, ctrl_f)
   for key in keys.filter(key => key is not :unknown | :paste_word | :paste_lines | :save) {
     press(edit names, key.bytes)
     press(edit print, key.bytes)

@@ -4,6 +4,7 @@ import sockets { FakeSignals }
 import system { FakeDisk, FakeEnv, FakeLog, FakeStdin, FakeStdout }
 import tasks
 import unix { FakeTerminal }
+import ./keyboard { ctrl_c, ctrl_e, ctrl_f, ctrl_n, ctrl_q, ctrl_s, ctrl_y, enter, escape }
 
 with Env = FakeEnv.new(),
   Fs, Disk, FileInfo, FileControl = FakeDisk.new(),
@@ -12,13 +13,6 @@ with Env = FakeEnv.new(),
   Stdin = FakeStdin { input: [], stays_open: true },
   Stdout, Console = FakeStdout.new(),
   Terminal = FakeTerminal.new()
-
-const save = "\x13"
-const ctrl_e = "\x05"
-const ctrl_f = "\x06"
-const yes = "\x19"
-const no = "\x0e"
-const escape = "\x1b"
 
 // Runs the program, and types each group of keys a second after the one before it.
 fn run_with(groups: [Str]) -> u8 {
@@ -35,67 +29,68 @@ fn is_poster(text: Text?) -> Bool {
 }
 
 test "Esc quits an empty poster, and the terminal is put back" {
-  expect run_with([save, escape]) == 0 and Terminal.mode is :normal
+  expect run_with([ctrl_s, escape]) == 0 and Terminal.mode is :normal
   expect Stdout.out.contains("nothing to save") and Fs.files.is_empty()
 }
 
 test "a poster is saved in the file that's named, and saved again without a question" {
   Env.arguments = ["gig.txt"]
-  expect run_with(["Low", save, "er", save, escape]) == 0
+  expect run_with(["Low", ctrl_s, "er", ctrl_s, escape]) == 0
   expect is_poster(saved("gig.txt")) and saved() is none
 }
 
 test "quitting offers to save, and Esc goes back" {
-  expect run_with(["Low", escape, escape, escape, "x", yes]) == 0 and is_poster(saved())
+  expect run_with(["Low", escape, escape, escape, "x", ctrl_y]) == 0 and is_poster(saved())
 }
 
 test "the question waits through Ctrl-E, and the poster keeps its border" {
-  expect run_with(["Low", escape, ctrl_e, yes]) == 0 and is_poster(saved())
+  expect run_with(["Low", escape, ctrl_e, ctrl_y]) == 0 and is_poster(saved())
 }
 
 test "she can quit without saving" {
-  expect run_with(["Low", escape, no]) == 0 and saved() is none
+  expect run_with(["Low", escape, ctrl_n]) == 0 and saved() is none
 }
 
 test "another file is kept unless she says to replace it" {
   Fs.files["poster.txt"] = copy "last month".bytes
-  expect run_with(["Low", save, each(no, escape), escape, yes, no, escape, no]) == 0
+  expect run_with(["Low", ctrl_s, each(ctrl_n, escape), escape, ctrl_y, ctrl_n, escape, ctrl_n])
+    == 0
   expect saved() == "last month"
-  expect run_with(["Low", escape, yes, yes]) == 0 and is_poster(saved())
+  expect run_with(["Low", escape, ctrl_y, ctrl_y]) == 0 and is_poster(saved())
 }
 
 test "a save that fails says so, and doesn't quit" {
   Fs.free_bytes = 0
-  expect run_with(["Low", escape, yes, "\x03"]) == 130
+  expect run_with(["Low", escape, ctrl_y, ctrl_c]) == 130
   expect Stdout.out.contains("Not saved") and saved() is none
 }
 
 test "Ctrl-C isn't a success, and prints the names that weren't saved" {
-  expect run_with(["Low\rBjörk", "\x03"]) == 130 and Stdout.out.ends_with("LOW\nBJÖRK\n")
+  expect run_with(["Low{enter}Björk", ctrl_c]) == 130 and Stdout.out.ends_with("LOW\nBJÖRK\n")
 }
 
 test "and so it does if the poster was resized after it was saved" {
   Terminal.after(2500ms, 60, 20)
   Signals.after(2500ms, :winch)
-  expect run_with(["Low", save, "\x03"]) == 130 and Stdout.out.ends_with("LOW\n")
+  expect run_with(["Low", ctrl_s, ctrl_c]) == 130 and Stdout.out.ends_with("LOW\n")
 }
 
 test "it prints the small print too, in the poster's order" {
-  expect run_with(["Low{ctrl_f}Friday\r\r£8{ctrl_f}Night Owl", "\x03"]) == 130
+  expect run_with(["Low{ctrl_f}Friday{enter}{enter}£8{ctrl_f}Night Owl", ctrl_c]) == 130
   expect Stdout.out.ends_with("Night Owl\nLOW\nFriday\n£8\n")
 }
 
 test "and so it does if only the small print has changed since the save" {
-  expect run_with(["Low{ctrl_f}Friday", save, "!", "\x03"]) == 130
+  expect run_with(["Low{ctrl_f}Friday", ctrl_s, "!", ctrl_c]) == 130
   expect Stdout.out.ends_with("LOW\nFriday!\n")
 }
 
 // Saves a poster, lets another program at the file, and then stops the editor by Ctrl-C or else by
 // a signal.
 fn stop_after_saving(is_signal: Bool, meddle: concurrent fn()) {
-  if is_signal { Signals.after(3s, :term) } else { Stdin.after(3s, "\x03") }
+  if is_signal { Signals.after(3s, :term) } else { Stdin.after(3s, ctrl_c) }
   _ = tasks.all(
-    () => run_with(["Low{ctrl_f}Friday", save]),
+    () => run_with(["Low{ctrl_f}Friday", ctrl_s]),
     () => {
       _ = tasks.sleep(2500ms)
       expect is_poster(saved())
@@ -149,13 +144,13 @@ test "however it ends, it asks or prints just when the file has lost the poster,
   (fate, way) = (each(Fate.all), each(WayOut.all))
   match way {
     :escape => Stdin.after(3s, escape)
-    :ctrl_q => Stdin.after(3s, "\x11")
-    :ctrl_c => Stdin.after(3s, "\x03")
+    :ctrl_q => Stdin.after(3s, ctrl_q)
+    :ctrl_c => Stdin.after(3s, ctrl_c)
     :signal => Signals.after(3s, :term)
   }
 
   (_, changes) = tasks.all(
-    () => run_with(["Low{ctrl_f}Friday", save, "", no]),
+    () => run_with(["Low{ctrl_f}Friday", ctrl_s, "", ctrl_n]),
     () => {
       _ = tasks.sleep(2500ms)
       befall(fate)
@@ -169,7 +164,7 @@ test "however it ends, it asks or prints just when the file has lost the poster,
 }
 
 test "quitting offers to save small print that has no names" {
-  expect run_with(["{ctrl_f}Cancelled", escape, yes]) == 0
+  expect run_with(["{ctrl_f}Cancelled", escape, ctrl_y]) == 0
   var rows = List.filled(20, "║{" ".repeat(78)}║")
   rows[19] = "║{" ".repeat(34)}Cancelled{" ".repeat(35)}║"
   expect saved() == "╔{"═".repeat(78)}╗\n{rows.join("\n")}\n╚{"═".repeat(78)}╝\n"

@@ -3,25 +3,17 @@
 import system { FakeDisk }
 import ./alphabet
 import ./app { Paper }
-import ./fixtures { AnyBill, AnyLines, Pieces, act, acts_of, ink, lines_of, name_of }
 import ./bill { Act, Billing }
 import ./characters
+import ./fixtures { AnyBill, AnyLines, Pieces, act, acts_of, ink, lines_of, name_of }
+import ./keyboard {
+  backspace, ctrl_e, ctrl_f, ctrl_h, ctrl_j, ctrl_n, ctrl_p, ctrl_q, ctrl_s, ctrl_t, ctrl_y, delete,
+  down, end, enter, escape, home, left, page_down, page_up, pasted, shift_tab, tab, up,
+}
 import ./printout { Border, Ink }
 import ./saving
 
 with Fs, Disk, FileInfo, FileControl = FakeDisk.new()
-
-const up = "\x1b[A"
-const down = "\x1b[B"
-const left = "\x1b[D"
-const page_up = "\x1b[5~"
-const page_down = "\x1b[6~"
-const home = "\x1b[H"
-const ctrl_e = "\x05"
-const ctrl_f = "\x06"
-const ctrl_n = "\x0e"
-const ctrl_y = "\x19"
-const escape = "\x1b"
 
 // Returns the text on the screen after these keys are typed.
 fn screen_after(keys: Str, size: (Int, Int) = (80, 14)) -> Text {
@@ -34,29 +26,29 @@ fn screen_after(keys: Str, size: (Int, Int) = (80, 14)) -> Text {
 
 test "what's typed appears in large letters" { expect screen_after("hi").contains("█████████████") }
 
-test "Backspace takes a letter off" { expect screen_after("hix\x7f") == screen_after("hi") }
+test "Backspace takes a letter off" { expect screen_after("hix{backspace}") == screen_after("hi") }
 
 test "and so it does on a terminal that sends Ctrl-H for it" {
-  expect screen_after("hix\x08") == screen_after("hi")
+  expect screen_after("hix{ctrl_h}") == screen_after("hi")
 }
 
 test "each line of a paste is an act" {
-  expect screen_after("\x1b[200~hi\r\n\r\nho\r\n\x1b[201~") == screen_after("hi\rho")
-  expect screen_after("hi\x1b[200~\nho\x1b[201~") == screen_after("hi\nho")
+  expect screen_after(pasted("hi\r\n\r\nho\r\n")) == screen_after("hi{enter}ho")
+  expect screen_after("hi{pasted("\nho")}") == screen_after("hi{ctrl_j}ho")
 }
 
 test "names that are pasted above the headliner don't run into it, or take its billing" {
-  expect screen_after("Low\x1b[H\x1b[200~Ivy\nU2\n\x1b[201~")
-    == screen_after("Ivy\rU2\rLow\t\x1b[H")
+  expect screen_after("Low{home}{pasted("Ivy\nU2\n")}")
+    == screen_after("Ivy{enter}U2{enter}Low{tab}{home}")
 }
 
 test "a word processor's line break starts an act too" {
-  expect screen_after("\x1b[200~hi{each("\x0b", "\u{2028}")}ho\x1b[201~") == screen_after("hi\rho")
+  expect screen_after(pasted("hi{each("\x0b", "\u{2028}")}ho")) == screen_after("hi{enter}ho")
 }
 
 test "Tab and Shift-Tab change the billing" {
-  expect screen_after("hi\rho\t") != screen_after("hi\rho")
-  expect screen_after("hi\rho\t\x1b[Z") == screen_after("hi\rho")
+  expect screen_after("hi{enter}ho{tab}") != screen_after("hi{enter}ho")
+  expect screen_after("hi{enter}ho{tab}{shift_tab}") == screen_after("hi{enter}ho")
 }
 
 test "a character that isn't in the alphabet is reported until the next key" {
@@ -65,7 +57,7 @@ test "a character that isn't in the alphabet is reported until the next key" {
 }
 
 test "a hidden character in a paste doesn't take a letter with it" {
-  expect screen_after("\x1b[200~Lo\u{200c}w\x1b[201~") == screen_after("Low")
+  expect screen_after(pasted("Lo\u{200c}w")) == screen_after("Low")
 }
 
 test "a character that's refused is named so that she can tell what it was" {
@@ -83,19 +75,19 @@ test "the caret hides no ink between two letters that are tucked together" {
 }
 
 test "Up goes to the line above, and Page Up takes the act there" {
-  expect screen_after("hi\rho{up}").contains("[headliner]")
-  expect screen_after("hi\rho{page_up}") == screen_after("ho\t\t\rhi\t{up}\x1b[F")
+  expect screen_after("hi{enter}ho{up}").contains("[headliner]")
+  expect screen_after("hi{enter}ho{page_up}") == screen_after("ho{tab}{tab}{enter}hi{tab}{up}{end}")
 }
 
 test "a poster that doesn't fit says so, and scrolls to follow the caret" {
-  screen = screen_after("a\rb\rc\rd\re\rf")
+  screen = screen_after("a{enter}b{enter}c{enter}d{enter}e{enter}f")
   expect screen.contains("Doesn't fit: needs 13 more rows") and screen.count("┃") == 3
   expect screen.contains("╚") and not screen.contains("╔")
 }
 
 test "it still says so beside a message, and in a narrow window" {
-  expect screen_after("a\rb\rc\rd\re\rf♥").contains("Doesn't fit")
-  expect screen_after("a\rb\rc\rd\re\rf", (30, 12)).contains("Doesn't fit")
+  expect screen_after("a{enter}b{enter}c{enter}d{enter}e{enter}f♥").contains("Doesn't fit")
+  expect screen_after("a{enter}b{enter}c{enter}d{enter}e{enter}f", (30, 12)).contains("Doesn't fit")
 }
 
 type ScreenColumns = Int where 0 <= it <= 90
@@ -103,7 +95,7 @@ type ScreenRows = Int where 0 <= it <= 26
 
 // The names are pasted, so that the screen isn't drawn again for every letter.
 fn expect_caret_in_sight(columns: Int, rows: Int) {
-  screen = screen_after("\x1b[200~The Wedding Present\rIvy\x1b[201~{up}\x1b[F", (columns, rows))
+  screen = screen_after("{pasted("The Wedding Present\rIvy")}{up}{end}", (columns, rows))
   if columns >= 1 and rows >= 3 { expect screen.contains("┃") }
 }
 
@@ -121,7 +113,7 @@ test "and on a very large or lopsided one" {
 fn saved_poster() -> Text { Fs.files["poster.txt"].utf8_lossy() }
 
 test "the saved poster is the one on the screen, without the caret and the billing marks" {
-  screen = screen_after("Lava\rTilt\r\x13")
+  screen = screen_after("Lava{enter}Tilt{enter}{ctrl_s}")
   shown = screen.lines()[..12].join("\n").replace("┃", " ").replace("H", "║").replace("S", "║")
   expect saved_poster() == shown + "\n"
   expect screen.contains("Saved as poster.txt.")
@@ -190,7 +182,7 @@ fn expect_save_to_match_screen(
   moves_up: Size,
 ) {
   var app = editor_with(acts, paper, ink), session = ui.Session.new(size)
-  session.send_keys("{up.repeat(moves_up)}\x13")
+  session.send_keys("{up.repeat(moves_up)}{ctrl_s}")
   screen = render(edit session, edit app)
   named = acts.filter(each => not alphabet.plain_text(each.name).is_blank())
   if named.is_empty() {
@@ -231,7 +223,7 @@ test "and on every paper in each ink, in a window that shows all of it" {
 test "if the window is resized while she's asked about replacing, the new poster is saved" {
   Fs.files["poster.txt"] = copy "last month".bytes
   var app = App {}, session = ui.Session.new((80, 24))
-  session.send_keys("Low\x13")
+  session.send_keys("Low{ctrl_s}")
   expect render(edit session, edit app).contains("Replace what's already in poster.txt?")
   session.resize((50, 16))
   session.send_keys(ctrl_y)
@@ -252,7 +244,7 @@ test "the screen has a warning just when the poster does, whatever else there is
   acts = List.filled(count, act("I", :support))
   var app = editor_with(acts, paper, :blocks), session = ui.Session.new(size)
   app.border = border
-  for key in ["♥", up, "\x13"] {
+  for key in ["♥", up, ctrl_s] {
     session.send_keys(key)
     screen = render(edit session, edit app)
     printed = printout.text(app.poster(), app.ink, app.border)
@@ -261,7 +253,8 @@ test "the screen has a warning just when the poster does, whatever else there is
 }
 
 test "a poster that doesn't fit is saved whole, and says so" {
-  expect screen_after("{"I\r".repeat(9)}\x13").contains("Doesn't fit  Saved as poster.txt.")
+  expect screen_after("{"I{enter}".repeat(9)}{ctrl_s}")
+    .contains("Doesn't fit  Saved as poster.txt.")
   expect saved_poster().contains("DOESN'T FIT") and ink([saved_poster()]) == 9 * 5
 }
 
@@ -275,25 +268,26 @@ test "a file that was changed since the last save isn't replaced without asking"
 }
 
 test "a page is saved at its own size, whatever the window's" {
-  expect screen_after("Low\x10").contains("page 80×60")
-  _ = screen_after("Low\x10\x13", (30, 8))
+  expect screen_after("Low{ctrl_p}").contains("page 80×60")
+  _ = screen_after("Low{ctrl_p}{ctrl_s}", (30, 8))
   expect saved_poster().lines().size == 60
   expect saved_poster().lines().all(line => line.char_count() == 80)
 }
 
 test "the ink that's chosen is shown and saved" {
-  expect screen_after("Low\x14\x13").contains("####") and saved_poster().is_ascii()
+  expect screen_after("Low{ctrl_t}{ctrl_s}").contains("####") and saved_poster().is_ascii()
 }
 
 test "changing the paper, the ink or the border is unsaved work" {
-  expect screen_after("Low\x13{each("\x10", "\x14", ctrl_e)}\x11").contains("before quitting?")
+  expect screen_after("Low{ctrl_s}{each(ctrl_p, ctrl_t, ctrl_e)}{ctrl_q}")
+    .contains("before quitting?")
 }
 
 test "the help fits in 80 columns" { expect screen_after("").contains("Esc quit") }
 
 test "the poster is laid out again when the window is resized" {
   var app = App {}, session = ui.Session.new((80, 24))
-  session.send_keys("Lava\rTilt")
+  session.send_keys("Lava{enter}Tilt")
   _ = session.render((edit provider) => with ui.View = edit provider {
     show(edit app, "poster.txt")
   })
@@ -301,17 +295,15 @@ test "the poster is laid out again when the window is resized" {
   session.resize((50, 16))
   frame =
     session.render((edit provider) => with ui.View = edit provider { show(edit app, "poster.txt") })
-  expect frame.text() == screen_after("Lava\rTilt", (50, 16))
+  expect frame.text() == screen_after("Lava{enter}Tilt", (50, 16))
 }
 
 // The file that a new editor saves after these keys.
 fn file_after(keys: Str, size: (Int, Int) = (80, 24)) -> Text {
   Fs.files.clear()
-  _ = screen_after("{keys}\x13", size)
+  _ = screen_after("{keys}{ctrl_s}", size)
   saved_poster()
 }
-
-fn paste(text: Str) -> Text { "\x1b[200~{text}\x1b[201~" }
 
 const readme_poster = """
   ╔══════════════════════════════════════════════════════════════════════════════╗
@@ -340,19 +332,20 @@ const readme_poster = """
 
 test "indented names make the poster in README.md" {
   indent = each("", "    ", "\t")
-  expect file_after(paste("{indent}Lava Lamps\n{indent}The Kettles")) == "{readme_poster}\n"
+  expect file_after(pasted("{indent}Lava Lamps\n{indent}The Kettles")) == "{readme_poster}\n"
 }
 
 test "an indent doesn't stop a full bill from fitting" {
-  indented = "Low\rIvy\rU2\rAsh\r    Godspeed You Black"
+  indented = "Low{enter}Ivy{enter}U2{enter}Ash{enter}    Godspeed You Black"
   expect not screen_after(indented, (80, 24)).upper_ascii().contains("DOESN'T FIT")
-  expect file_after(indented) == file_after("Low\rIvy\rU2\rAsh\rGodspeed You Black")
+  expect file_after(indented)
+    == file_after("Low{enter}Ivy{enter}U2{enter}Ash{enter}Godspeed You Black")
 }
 
 test "the space that's left by splitting a name takes no room until they're joined again" {
-  split = "Lava Lamps{left.repeat(6)}\r"
-  expect file_after(split) == file_after("Lava\rLamps")
-  expect file_after("{split}\x13\x7f") == file_after("Lava Lamps")
+  split = "Lava Lamps{left.repeat(6)}{enter}"
+  expect file_after(split) == file_after("Lava{enter}Lamps")
+  expect file_after("{split}{ctrl_s}{backspace}") == file_after("Lava Lamps")
 }
 
 test "a caret in an indent stands just before the first letter" {
@@ -360,12 +353,12 @@ test "a caret in an indent stands just before the first letter" {
 }
 
 test "spaces on a line of their own in a paste don't cost the headliner its billing" {
-  expect file_after(paste("  \nLava\nIvy")) == file_after("Lava\rIvy")
-  expect file_after("Low\x1b[H{paste("  Ivy\n  ")}") == file_after("Ivy\rLow\t")
+  expect file_after(pasted("  \nLava\nIvy")) == file_after("Lava{enter}Ivy")
+  expect file_after("Low{home}{pasted("  Ivy\n  ")}") == file_after("Ivy{enter}Low{tab}")
 }
 
 test "nor do they stop a full bill from fitting" {
-  screen = screen_after(paste("  Low\n  \n  Ivy\n  U2\n  Ash\n  Lava\n  "), (80, 24))
+  screen = screen_after(pasted("  Low\n  \n  Ivy\n  U2\n  Ash\n  Lava\n  "), (80, 24))
   expect not screen.upper_ascii().contains("DOESN'T FIT")
 }
 
@@ -378,7 +371,7 @@ fn shown_and_saved(acts: [Act], paper: Paper, size: (Int, Int)) -> (Text, Text) 
   Fs.files.clear()
   var app = editor_with(acts, paper, :blocks), session = ui.Session.new(size)
   screen = render(edit session, edit app)
-  session.send_keys("\x13")
+  session.send_keys(ctrl_s)
   _ = render(edit session, edit app)
   (screen, saved_poster())
 }
@@ -405,7 +398,7 @@ test "spaces before and after the names change neither the screen nor the file" 
 // An editor that has saved after these keys, and whose window has then had each of these sizes.
 fn resized_after_saving(keys: Str, sizes: [(Int, Int)]) -> (ui.Session, App) {
   var app = App {}, session = ui.Session.new((80, 24))
-  session.send_keys("{keys}\x13")
+  session.send_keys("{keys}{ctrl_s}")
   expect render(edit session, edit app).contains("Saved as")
   for size in sizes {
     session.resize(size)
@@ -416,9 +409,9 @@ fn resized_after_saving(keys: Str, sizes: [(Int, Int)]) -> (ui.Session, App) {
 }
 
 test "resizing the window's paper is unsaved work" {
-  var (session, app) = resized_after_saving("Low\rIvy", [(60, 20)])
+  var (session, app) = resized_after_saving("Low{enter}Ivy", [(60, 20)])
   expect not render(edit session, edit app).contains("Saved as")
-  session.send_keys("\x11")
+  session.send_keys(ctrl_q)
   expect render(edit session, edit app).contains("before quitting?") and not session.has_quit()
   session.send_keys(ctrl_y)
   _ = render(edit session, edit app)
@@ -428,12 +421,12 @@ test "resizing the window's paper is unsaved work" {
 
 test "but not once it's back at the saved size, or on another paper" {
   var (session, app) = each(
-    resized_after_saving("Low\rIvy", [(60, 20), (80, 24)]),
-    resized_after_saving("Low\rIvy\x10", [(60, 20)]),
+    resized_after_saving("Low{enter}Ivy", [(60, 20), (80, 24)]),
+    resized_after_saving("Low{enter}Ivy{ctrl_p}", [(60, 20)]),
   )
 
   expect render(edit session, edit app).contains("Saved as")
-  session.send_keys("\x11")
+  session.send_keys(ctrl_q)
   _ = render(edit session, edit app)
   expect session.has_quit()
 }
@@ -479,21 +472,21 @@ test "it only quits unasked, or says that it's saved, if saving again would writ
     match change {
       :letter => session.send_keys("i")
       :space => session.send_keys(" ")
-      :backspace => session.send_keys("\x7f")
-      :enter => session.send_keys("\r")
-      :billing => session.send_keys("\t")
+      :backspace => session.send_keys(backspace)
+      :enter => session.send_keys(enter)
+      :billing => session.send_keys(tab)
       :move => session.send_keys(page_up)
       :focus => session.send_keys(ctrl_f)
-      :paper => session.send_keys("\x10")
-      :ink => session.send_keys("\x14")
+      :paper => session.send_keys(ctrl_p)
+      :ink => session.send_keys(ctrl_t)
       :border => session.send_keys(ctrl_e)
-      :save => session.send_keys("\x13")
+      :save => session.send_keys(ctrl_s)
       :resize(window) => session.resize(window.size)
     }
 
     says_saved = render(edit session, edit app).contains("Saved as")
     var quitting = copy app, other = ui.Session.new((app.window.0, app.window.1 + 2))
-    other.send_keys("\x11")
+    other.send_keys(ctrl_q)
     _ = render(edit other, edit quitting)
     if (says_saved or other.has_quit()) and not app.is_blank() {
       expect saving.save(edit quitting, "again.txt", may_replace: true) is :saved
@@ -513,7 +506,7 @@ test "the accent shows again when the letters grow" {
   session.send_keys("Beyoncé")
   _ = render(edit session, edit app)
   session.resize((80, 24))
-  session.send_keys("\x13")
+  session.send_keys(ctrl_s)
   _ = render(edit session, edit app)
   enlarged = saved_poster()
   expect enlarged == file_after("Beyoncé") and enlarged != file_after("Beyonce")
@@ -522,11 +515,11 @@ test "the accent shows again when the letters grow" {
 test "an accent that's typed as its own key goes on the letter before the caret" {
   expect screen_after("Beyonce\u{301}") == screen_after("Beyoncé")
   expect file_after("Beyonce\u{301}") == file_after("Beyoncé")
-  expect screen_after("Beyonce\u{301}\x7f") == screen_after("Beyonc")
+  expect screen_after("Beyonce\u{301}{backspace}") == screen_after("Beyonc")
 }
 
 test "but it's refused at the start of a name" {
-  before = each("", "Low\r", "Low\x1b[H", " ")
+  before = each("", "Low{enter}", "Low{home}", " ")
   screen = screen_after("{before}\u{301}")
   expect screen.contains("Left out <U+0301>")
   expect screen.lines()[..12] == screen_after(before).lines()[..12]
@@ -540,7 +533,8 @@ test "in a narrow window, asking for a name leaves the right border whole" {
 }
 
 test "at any width, nothing but a billing's initial covers the poster's border or its letters" {
-  (keys, columns) = (each("", " ", "I\r", "I\x1b[H\r{up}", "I{" ".repeat(20)}"), each(16..=40))
+  (keys, columns) =
+    (each("", " ", "I{enter}", "I{home}{enter}{up}", "I{" ".repeat(20)}"), each(16..=40))
   var app = App {}, session = ui.Session.new((columns, 12))
   session.send_keys(keys)
   screen = render(edit session, edit app).lines().map(line => line.char_list())
@@ -563,13 +557,13 @@ fn rows_after(keys: Str) -> List<Text> {
 }
 
 test "Ctrl-F goes to the end of the foot, and then to the end of the head" {
-  rows = rows_after("Low{ctrl_f}a\rb{home}{left}{ctrl_f}c{home}{ctrl_f}{ctrl_f}d{ctrl_f}e")
+  rows = rows_after("Low{ctrl_f}a{enter}b{home}{left}{ctrl_f}c{home}{ctrl_f}{ctrl_f}d{ctrl_f}e")
   expect rows[1] == "ce┃" and rows[19..21] == ["a", "bd"]
 }
 
 test "three of them come back to the same screen, caret and all" {
-  names = "Lava Lamps\rThe Kettles{left}"
-  blanks = each("", " \r\r")
+  names = "Lava Lamps{enter}The Kettles{left}"
+  blanks = each("", " {enter}{enter}")
   expect frame_after("{names}{ctrl_f}{blanks}{ctrl_f}{blanks}{ctrl_f}").runs()
     == frame_after(names).runs()
 }
@@ -585,12 +579,12 @@ test "the help has Ctrl-F and every other key but Ctrl-E in 80 columns" {
 }
 
 test "the answers to a question have room to stand apart" {
-  expect rows_after("Low\x11")[23] == "^Y yes  ^N no  Esc back"
+  expect rows_after("Low{ctrl_q}")[23] == "^Y yes  ^N no  Esc back"
 }
 
 test "an empty line keeps its row, and says small print while the caret is in it" {
-  expect rows_after("{ctrl_f}a\r\r")[17..21] == ["", "a", "", "┃ small print"]
-  expect rows_after("{ctrl_f}a\r\r{ctrl_f}{ctrl_f}")[18..21] == ["a", "", ""]
+  expect rows_after("{ctrl_f}a{enter}{enter}")[17..21] == ["", "a", "", "┃ small print"]
+  expect rows_after("{ctrl_f}a{enter}{enter}{ctrl_f}{ctrl_f}")[18..21] == ["a", "", ""]
   expect not screen_after(ctrl_f).contains("type a name")
 }
 
@@ -612,30 +606,31 @@ test "the caret in small print is one row tall, and hides no character" {
 
 test "it moves on over the spaces after a line, and waits inside the border" {
   expect rows_after("{ctrl_f}a  ")[20] == "a  ┃"
-  expect screen_after("{ctrl_f}{paste(each("a{" ".repeat(90)}", "x".repeat(76)))}").contains("┃║")
+  expect screen_after("{ctrl_f}{pasted(each("a{" ".repeat(90)}", "x".repeat(76)))}").contains("┃║")
 }
 
 test "the poster scrolls to follow it" {
-  keys = "Low\rIvy\rU2\rAsh\x10{ctrl_f}Friday"
+  keys = "Low{enter}Ivy{enter}U2{enter}Ash{ctrl_p}{ctrl_f}Friday"
   expect screen_after(keys, (30, 8)).contains("Friday┃")
   expect screen_after("{keys}{ctrl_f}Tonight", (30, 8)).contains("Tonight┃")
 }
 
 test "a paste of small print skips blank lines, joins accents and names what's left out" {
-  rows = rows_after("Low{ctrl_f}{paste("   Łódź €5 🎸\n   \nCafe\u{301}")}")
+  rows = rows_after("Low{ctrl_f}{pasted("   Łódź €5 🎸\n   \nCafe\u{301}")}")
   expect rows[18..21] == ["", "Łódź €5", "Café┃"] and rows[22].starts_with("Left out 🎸")
 }
 
 test "an accent in small print does the same typed as pasted" {
   text = each("Cafe\u{301}", "Vie\u{302}\u{323}t", "q\u{301}", "\u{301}")
-  expect rows_after("{ctrl_f}{text}") == rows_after("{ctrl_f}{paste(text)}")
+  expect rows_after("{ctrl_f}{text}") == rows_after("{ctrl_f}{pasted(text)}")
 }
 
 test "Page Up and Page Down move a line within its head or foot" {
   start = "Low{ctrl_f.repeat(each(1, 2))}"
-  expect rows_after("{start}a\rb{page_up.repeat(3)}{page_down.repeat(3)}")
-    == rows_after("{start}a\rb")
-  expect rows_after("{start}a\rb{page_up.repeat(3)}") == rows_after("{start}b\ra{left}{left}")
+  expect rows_after("{start}a{enter}b{page_up.repeat(3)}{page_down.repeat(3)}")
+    == rows_after("{start}a{enter}b")
+  expect rows_after("{start}a{enter}b{page_up.repeat(3)}")
+    == rows_after("{start}b{enter}a{left}{left}")
 }
 
 fn padded(before: Int, text: Str, after: Int) -> Text {
@@ -650,29 +645,29 @@ const date = "Fri 14 May, The Old Crown"
 const price = "Doors 7.30pm, £8 adv"
 
 test "a foot is saved under names that are set on a shorter sheet, in either ink" {
-  names = "Lava Lamps\rThe Kettles"
-  rows = saved_rows("{names}{ctrl_f}{date}\r{price}")
+  names = "Lava Lamps{enter}The Kettles"
+  rows = saved_rows("{names}{ctrl_f}{date}{enter}{price}")
   expect rows.size == 22 and rows[..18] == saved_rows(names, (80, 21))[..18]
   expect rows[18..21] == [padded(39, "", 39), padded(26, date, 27), padded(29, price, 29)]
-  expect saved_rows("{names}{ctrl_f}{date}\r{price}\x14")[19..21]
+  expect saved_rows("{names}{ctrl_f}{date}{enter}{price}{ctrl_t}")[19..21]
     == rows[19..21].map(row => row.replace("║", "|"))
 }
 
 test "small print counts against the fit" {
-  names = "Low\rIvy\rU2\rAsh"
-  keys = "{names}{ctrl_f}{date}\r{price}{ctrl_f}Night Owl presents"
+  names = "Low{enter}Ivy{enter}U2{enter}Ash"
+  keys = "{names}{ctrl_f}{date}{enter}{price}{ctrl_f}Night Owl presents"
   rows = saved_rows(keys)
   expect rows.size == 22 and not rows[0].contains("DOESN'T FIT")
   expect rows[1..3] == [padded(30, "Night Owl presents", 30), padded(39, "", 39)]
   expect rows[3..18] == saved_rows(names, (80, 19))[1..16]
 
-  longer = saved_rows("{keys}{ctrl_f}{ctrl_f}\rOver-18s only")
+  longer = saved_rows("{keys}{ctrl_f}{ctrl_f}{enter}Over-18s only")
   expect longer[0].contains("DOESN'T FIT: needs 1 more row ")
   expect longer.size == 23 and longer[21].contains("Over-18s only")
 }
 
 test "a long line of small print breaks, and a long word is chopped" {
-  note = "Low\x10\x10\x10{ctrl_f}"
+  note = "Low{ctrl_p}{ctrl_p}{ctrl_p}{ctrl_f}"
   (upper, lower) =
     ("Tickets £8 from the bar or £10 on the door, for over-18s", "only, and no readmission")
   expect saved_rows("{note}{upper} {lower}")[21..23] == [padded(1, upper, 1), padded(17, lower, 17)]
@@ -683,35 +678,36 @@ test "a long line of small print breaks, and a long word is chopped" {
 }
 
 test "a head or a foot with no text isn't saved, and the caret returns to the names" {
-  names = "Lava Lamps\rThe Kettles{left}"
+  names = "Lava Lamps{enter}The Kettles{left}"
   keys = "{names}{ctrl_f.repeat(each(1..=3))}"
   expect file_after(keys) == "{readme_poster}\n"
   Fs.files.clear()  // Otherwise the next editor would ask before replacing it.
-  expect frame_after("{keys}\x13x").runs() == frame_after("{names}x").runs()
+  expect frame_after("{keys}{ctrl_s}x").runs() == frame_after("{names}x").runs()
 }
 
 test "saving removes empty lines, from the screen too" {
-  keys = "Low{ctrl_f}\ra\r  \rb\r"
-  expect rows_after("{keys}\x13!")[18..21] == ["", "a", "b!┃"]
-  expect file_after(keys) == file_after("Low{ctrl_f}a\rb")
+  keys = "Low{ctrl_f}{enter}a{enter}  {enter}b{enter}"
+  expect rows_after("{keys}{ctrl_s}!")[18..21] == ["", "a", "b!┃"]
+  expect file_after(keys) == file_after("Low{ctrl_f}a{enter}b")
 }
 
 test "with no names, one empty act stays, however many there were" {
-  expect file_after("{"\r ".repeat(9)}{ctrl_f}Cancelled") == file_after("{ctrl_f}Cancelled")
+  expect file_after("{"{enter} ".repeat(9)}{ctrl_f}Cancelled") == file_after("{ctrl_f}Cancelled")
 }
 
 test "blank small print is nothing to save" {
-  expect screen_after("{ctrl_f} \r\x13").contains("nothing to save") and Fs.files.is_empty()
+  expect screen_after("{ctrl_f} {enter}{ctrl_s}").contains("nothing to save")
+    and Fs.files.is_empty()
 }
 
 test "changing the small print is unsaved work, with names or without" {
-  start = "{each("Low", "")}{ctrl_f.repeat(each(1, 2))}Friday\r£8\x13"
-  expect screen_after("{start}{each("!", "\x7f", page_up)}\x11").contains("before quitting?")
+  start = "{each("Low", "")}{ctrl_f.repeat(each(1, 2))}Friday{enter}£8{ctrl_s}"
+  expect screen_after("{start}{each("!", backspace, page_up)}{ctrl_q}").contains("before quitting?")
 }
 
 test "but moving about and adding empty lines aren't" {
   var (session, app) = resized_after_saving("{each("Low", "")}{ctrl_f}Friday", [])
-  session.send_keys("\r{ctrl_f}\r{ctrl_f}\r\x11")
+  session.send_keys("{enter}{ctrl_f}{enter}{ctrl_f}{enter}{ctrl_q}")
   _ = render(edit session, edit app)
   expect session.has_quit()
 }
@@ -728,11 +724,11 @@ test "the saved small print is the one on the screen, wherever the caret is" (
 ) {
   var app = editor_with(acts_of(bill), paper, ink), session = ui.Session.new((columns, rows))
   for lines in [foot, head] {
-    typed = lines_of(lines).map(line => paste(Text.from_chars(line))).join("\r")
+    typed = lines_of(lines).map(line => pasted(Text.from_chars(line))).join(enter)
     session.send_keys("{ctrl_f}{typed}")
   }
 
-  session.send_keys("{ctrl_f.repeat(moves)}\x13")
+  session.send_keys("{ctrl_f.repeat(moves)}{ctrl_s}")
   screen = render(edit session, edit app)
   if app.is_blank() {
     expect Fs.files.is_empty()
@@ -746,22 +742,22 @@ test "the saved small print is the one on the screen, wherever the caret is" (
 }
 
 test "small print never joins a name" {
-  keys = "Low{ctrl_f}Friday{home}\x7f{left}\t"
+  keys = "Low{ctrl_f}Friday{home}{backspace}{left}{tab}"
   expect frame_after(keys).runs() == frame_after("Low{ctrl_f}Friday{home}").runs()
-  expect frame_after("{keys}{up}\x1b[F\x1b[3~er").runs()
+  expect frame_after("{keys}{up}{end}{delete}er").runs()
     == frame_after("Lower{ctrl_f}Friday{ctrl_f}{ctrl_f}").runs()
 }
 
 test "Up and Down don't go into small print that isn't showing" {
   expect screen_after("Low{each(up, down)}") == screen_after("Low")
-  expect screen_after("Low{ctrl_f}\r{up}{up}{down}\x1b[F") == screen_after("Low")
-  expect screen_after("Low{ctrl_f}{ctrl_f}{down}{up}\x1b[F") == screen_after("Low")
+  expect screen_after("Low{ctrl_f}{enter}{up}{up}{down}{end}") == screen_after("Low")
+  expect screen_after("Low{ctrl_f}{ctrl_f}{down}{up}{end}") == screen_after("Low")
 }
 
 test "in small print they keep to the nearest column" {
-  expect rows_after("{ctrl_f}abcdef\rgh{up}!")[19] == "abcd!ef"
-  expect rows_after("{ctrl_f}  ab\rcdefgh{home}{up}!")[19] == "!ab"
-  expect rows_after("{ctrl_f}ab\rcdefgh{up}!")[19] == "ab!┃"
+  expect rows_after("{ctrl_f}abcdef{enter}gh{up}!")[19] == "abcd!ef"
+  expect rows_after("{ctrl_f}  ab{enter}cdefgh{home}{up}!")[19] == "!ab"
+  expect rows_after("{ctrl_f}ab{enter}cdefgh{up}!")[19] == "ab!┃"
 }
 
 test "and so they do between it and the names" {
@@ -810,13 +806,13 @@ test "every character that small print keeps has its own cell, on the screen and
   rows = kept.chunks(120).map(row => row.map(char => ".{char}").join(""))
   size = (250, rows.size + 8)
   var app = App { ink: :ascii }, session = ui.Session.new(size)
-  session.send_keys("{ctrl_f}{paste(rows.join("\n"))}\x13")
+  session.send_keys("{ctrl_f}{pasted(rows.join("\n"))}{ctrl_s}")
   expect_file_on_screen(render(edit session, edit app), size)
   expect saved_poster().lines()[5..5 + rows.size].map(line => line[1..line.size - 1].trim())
     == rows.map(row => row[..])
 }
 
-const readme_names = "Lava Lamps\rThe Kettles"
+const readme_names = "Lava Lamps{enter}The Kettles"
 
 fn readme_poster_without_border() -> Text {
   blank = " ".repeat(80)
@@ -828,7 +824,7 @@ test "Ctrl-E takes the border off the saved poster, and nothing grows into its p
 }
 
 test "and so it does in ASCII, whichever is chosen first" {
-  expect file_after("{readme_names}{each("\x14{ctrl_e}", "{ctrl_e}\x14")}")
+  expect file_after("{readme_names}{each("{ctrl_t}{ctrl_e}", "{ctrl_e}{ctrl_t}")}")
     == readme_poster_without_border().replace("█", "#").replace("▀", "\"").replace("▄", "m")
 }
 
@@ -838,7 +834,7 @@ fn cells_after(keys: Str) -> List<List<Char>> {
 }
 
 test "on the screen, the letters, the caret and the billings' initials stay where they were" {
-  keys = "{readme_names}{each("", left, "{ctrl_f}Friday", "\r", "\rIvy".repeat(9))}"
+  keys = "{readme_names}{each("", left, "{ctrl_f}Friday", enter, "{enter}Ivy".repeat(9))}"
   expect cells_after("{keys}{ctrl_e}")
     == cells_after(keys)
       .map(row => row.map(char => if "╔═╗║┊╚╝".chars.has(char) { ' ' } else { char }))
@@ -852,13 +848,13 @@ test "a second Ctrl-E puts the border back" {
 
 test "and leaves no unsaved work" {
   var (session, app) = resized_after_saving("Low{each("", ctrl_e)}", [])
-  session.send_keys("{ctrl_e}{ctrl_e}\x11")
+  session.send_keys("{ctrl_e}{ctrl_e}{ctrl_q}")
   _ = render(edit session, edit app)
   expect session.has_quit()
 }
 
 test "Ctrl-E works from the small print, and takes off none that looks like a border" {
-  rows = saved_rows("Low\x10\x10\x10{ctrl_f}=== Fri | £8 ║ ═══{ctrl_e}!")
+  rows = saved_rows("Low{ctrl_p}{ctrl_p}{ctrl_p}{ctrl_f}=== Fri | £8 ║ ═══{ctrl_e}!")
   expect rows.map(row => row.char_count()) == List.filled(24, 60)
   expect rows[22..] == ["{" ".repeat(20)}=== Fri | £8 ║ ═══!{" ".repeat(21)}", " ".repeat(60)]
 }
@@ -866,26 +862,26 @@ test "Ctrl-E works from the small print, and takes off none that looks like a bo
 fn has_only_letters(file: Str) -> Bool { file.chars.all(char => " █▀▄\n".chars.has(char)) }
 
 test "the border stays off through a save and a change of paper" {
-  rows = saved_rows("{ctrl_e}Low\x13\x10")
+  rows = saved_rows("{ctrl_e}Low{ctrl_s}{ctrl_p}")
   expect rows.map(row => row.char_count()) == List.filled(60, 80)
   expect has_only_letters(saved_poster()) and ink(rows) > 0
 }
 
 test "and through a resize" {
   var (session, app) = resized_after_saving("{ctrl_e}Low", [(60, 20)])
-  session.send_keys("\x13")
+  session.send_keys(ctrl_s)
   _ = render(edit session, edit app)
   expect saved_poster().lines().size == 18 and has_only_letters(saved_poster())
 }
 
 test "Ctrl-E does nothing during a question" {
   Fs.files["poster.txt"] = copy "last month".bytes
-  asking = "Low{each("\x11", "\x13")}"
+  asking = "Low{each(ctrl_q, ctrl_s)}"
   expect frame_after("{asking}{ctrl_e}").runs() == frame_after(asking).runs()
 }
 
 test "with the border off, a poster that doesn't fit is saved with its notice" {
-  expect saved_rows("{"I\r".repeat(9)}{ctrl_e}")[0].trim() == "DOESN'T FIT: needs 15 more rows"
+  expect saved_rows("{"I{enter}".repeat(9)}{ctrl_e}")[0].trim() == "DOESN'T FIT: needs 15 more rows"
 }
 
 test "with the border off, the saved poster is the one on the screen" (
@@ -899,19 +895,19 @@ test "with the border off, the saved poster is the one on the screen" (
 ) {
   var app = editor_with(acts_of(bill) + [act("I", :support)], paper, ink)
   var session = ui.Session.new((columns, rows))
-  typed = lines_of(foot).map(line => paste(Text.from_chars(line))).join("\r")
-  session.send_keys("{ctrl_f}{typed}{ctrl_e}{up.repeat(moves_up)}\x13")
+  typed = lines_of(foot).map(line => pasted(Text.from_chars(line))).join(enter)
+  session.send_keys("{ctrl_f}{typed}{ctrl_e}{up.repeat(moves_up)}{ctrl_s}")
   expect_file_on_screen(render(edit session, edit app), (columns, rows))
   expect saved_poster().lines().all(line => line.starts_with(" ") and line.ends_with(" "))
 }
 
 test "in 80 columns the status line has a hint for Ctrl-E, on any paper" {
-  keys = "{readme_names}{"\x10".repeat(each(0..4))}{each("", ctrl_f, ctrl_e)}"
+  keys = "{readme_names}{ctrl_p.repeat(each(0..4))}{each("", ctrl_f, ctrl_e)}"
   expect rows_after(keys)[22].ends_with("  ^E border")
 }
 
 test "it gives way to a message, a question or a long warning" {
-  expect not screen_after("Low{each("♥", "\x13", "\x11", "\rI".repeat(9))}")
+  expect not screen_after("Low{each("♥", ctrl_s, ctrl_q, "{enter}I".repeat(9))}")
     .lines()[12]
     .contains("^")
 }
@@ -932,9 +928,9 @@ test "typing on through the question about replacing doesn't answer it" {
   poster = file_after("Low")
   Fs.files["poster.txt"] = copy "last week".bytes
   var app = App {}, session = ui.Session.new((80, 24))
-  asking = press(edit session, edit app, "Low\x13")
+  asking = press(edit session, edit app, "Low{ctrl_s}")
   expect asking.contains("Replace what's already in poster.txt?")
-  expect press(edit session, edit app, "Yo La Tengo\ry\r{paste("y")}") == asking
+  expect press(edit session, edit app, "Yo La Tengo{enter}y{enter}{pasted("y")}") == asking
   expect saved_poster() == "last week"
 
   (answer, message, file) =
@@ -946,15 +942,15 @@ test "nor does typing on after a stray Esc, and the answers do nothing once she 
   poster = file_after("Low")
   Fs.files.clear()
   var app = App {}, session = ui.Session.new((80, 24))
-  before = press(edit session, edit app, "Low\r")
+  before = press(edit session, edit app, "Low{enter}")
   asking = press(edit session, edit app, escape)
   expect asking.contains("before quitting?")
-  expect press(edit session, edit app, "Nirvana\r") == asking and not session.has_quit()
+  expect press(edit session, edit app, "Nirvana{enter}") == asking and not session.has_quit()
   for key in [escape, ctrl_y, ctrl_n] { expect press(edit session, edit app, key) == before }
   expect Fs.files.is_empty() and not session.has_quit()
 
   answer = each(ctrl_y, ctrl_n)
-  _ = press(edit session, edit app, "\x11{answer}")
+  _ = press(edit session, edit app, "{ctrl_q}{answer}")
   expect session.has_quit()
   expect if answer == ctrl_y { saved_poster() == poster } else { Fs.files.is_empty() }
 }
@@ -963,7 +959,7 @@ test "after she declines to replace a file that was overwritten, quitting asks a
   var (session, app) = resized_after_saving("Low", [])
   poster = saved_poster()
   Fs.files["poster.txt"] = copy "other".bytes
-  expect press(edit session, edit app, "\x13{ctrl_n}").contains("Not saved.")
+  expect press(edit session, edit app, "{ctrl_s}{ctrl_n}").contains("Not saved.")
   expect press(edit session, edit app, escape).contains("before quitting?")
   expect press(edit session, edit app, ctrl_y).contains("Replace what's already in poster.txt?")
   expect saved_poster() == "other" and not session.has_quit()
@@ -988,54 +984,56 @@ test "quitting asks if the file was deleted, unless it's been put back" {
 }
 
 test "a paste that follows one that ended in a line break starts a new act" {
-  (first, second) = (paste("Lava Lamps\n"), paste("The Kettles\n"))
+  (first, second) = (pasted("Lava Lamps\n"), pasted("The Kettles\n"))
   expect file_after("{first}{second}") == "{readme_poster}\n"
-  tab = each("\t", "\x1b[Z")
-  expect file_after("{first}{tab}{second}") == file_after("Lava Lamps{tab}\rThe Kettles")
+  billing = each(tab, shift_tab)
+  expect file_after("{first}{billing}{second}")
+    == file_after("Lava Lamps{billing}{enter}The Kettles")
 }
 
 test "or a new line of small print" {
   start = "Low{ctrl_f.repeat(each(1, 2))}"
-  expect rows_after("{start}{paste("Fri\n")}{each("", "\t", "\x1b[Z")}{paste("8pm\n")}")
-    == rows_after("{start}Fri\r8pm")
+  expect rows_after("{start}{pasted("Fri\n")}{each("", tab, shift_tab)}{pasted("8pm\n")}")
+    == rows_after("{start}Fri{enter}8pm")
 }
 
 test "and so it does after a resize" {
   var app = App {}, session = ui.Session.new((50, 16))
-  _ = press(edit session, edit app, paste("Lava Lamps\n"))
+  _ = press(edit session, edit app, pasted("Lava Lamps\n"))
   session.resize((80, 24))
   _ = render(edit session, edit app)
-  expect press(edit session, edit app, paste("The Kettles\n"))
+  expect press(edit session, edit app, pasted("The Kettles\n"))
     == screen_after(readme_names, (80, 24))
 }
 
 test "but after any other key it carries on from the caret, and so does typing" {
   start = each("", ctrl_f)
-  keys = each("\r", "\x1b[F", "!", "♥", down, page_up, ctrl_e, ctrl_y, ctrl_f.repeat(3), "\x13")
-  screen = rows_after("{start}{paste("Lava\n")}{keys}{paste("Ivy\n")}")
+  keys = each(enter, end, "!", "♥", down, page_up, ctrl_e, ctrl_y, ctrl_f.repeat(3), ctrl_s)
+  screen = rows_after("{start}{pasted("Lava\n")}{keys}{pasted("Ivy\n")}")
   Fs.files.clear()  // Otherwise the next editor would ask before replacing it.
   expect screen == rows_after("{start}Lava{keys}Ivy")
 }
 
 test "and so it does after a paste that didn't end in a line break" {
   start = each("", ctrl_f)
-  expect rows_after("{start}{paste("Lava ")}{paste("Lamps")}") == rows_after("{start}Lava Lamps")
+  expect rows_after("{start}{pasted("Lava ")}{pasted("Lamps")}") == rows_after("{start}Lava Lamps")
 }
 
 test "a last line that's all left out doesn't cost the headliner its billing" {
   last = each("\u{200b}", "東京事変")
-  keys = "Muse{home}{paste("Low\n{last}")}"
+  keys = "Muse{home}{pasted("Low\n{last}")}"
   status = rows_after(keys)[22]
   expect status.starts_with(if last == "東京事変" { "Left out 東京事変" } else { "[headliner]" })
-  expect file_after(keys) == file_after("Muse{home}{paste("Low\n")}")
-  expect file_after(keys) == file_after("Low\rMuse\t")
+  expect file_after(keys) == file_after("Muse{home}{pasted("Low\n")}")
+  expect file_after(keys) == file_after("Low{enter}Muse{tab}")
 }
 
 test "nor does it leave an empty act that stops a full bill from fitting" {
-  bill = paste("A\nB\nC\nD\nE\n\u{200b}")
-  expect rows_after(bill) == rows_after("A\rB\rC\rD\rE")
+  bill = pasted("A\nB\nC\nD\nE\n\u{200b}")
+  expect rows_after(bill) == rows_after("A{enter}B{enter}C{enter}D{enter}E")
   expect not screen_after(bill, (80, 24)).upper_ascii().contains("DOESN'T FIT")
-  expect rows_after("{bill}{paste("F")}") == rows_after("A\rB\rC\rD\rE\rF")
+  expect rows_after("{bill}{pasted("F")}")
+    == rows_after("A{enter}B{enter}C{enter}D{enter}E{enter}F")
 }
 
 test "a joined emoji is left out of small print whole, though its parts are narrow" {
@@ -1045,11 +1043,11 @@ test "a joined emoji is left out of small print whole, though its parts are narr
     ("\u{1f575}\u{fe0f}\u{200d}\u{2640}\u{fe0f}", "🕵♀"),
   )
 
-  rows = rows_after("Low{ctrl_f}{paste("Pride {emoji} night")}")
+  rows = rows_after("Low{ctrl_f}{pasted("Pride {emoji} night")}")
   expect rows[20] == "Pride  night┃" and rows[22].starts_with("Left out {name} ")
 }
 
 test "but a lone narrow symbol stays, and so do letters with a joiner between them" {
-  rows = rows_after("Low{ctrl_f}{paste("a\u{200d}b \u{2764}\u{fe0f}")}")
+  rows = rows_after("Low{ctrl_f}{pasted("a\u{200d}b \u{2764}\u{fe0f}")}")
   expect rows[20] == "ab ❤┃" and rows[22].starts_with("[small print]")
 }

@@ -1,0 +1,31 @@
+// What a terminal sends for each key, and for a paste.
+
+pub const enter = "\r"
+pub const backspace = "\x7f"
+pub const delete = "\x1b[3~"
+pub const tab = "\t"
+pub const shift_tab = "\x1b[Z"
+pub const escape = "\x1b"
+
+pub const up = "\x1b[A"
+pub const down = "\x1b[B"
+pub const right = "\x1b[C"
+pub const left = "\x1b[D"
+pub const home = "\x1b[H"
+pub const end = "\x1b[F"
+pub const page_up = "\x1b[5~"
+pub const page_down = "\x1b[6~"
+
+pub const ctrl_c = "\x03"
+pub const ctrl_e = "\x05"
+pub const ctrl_f = "\x06"
+pub const ctrl_h = "\x08"
+pub const ctrl_j = "\n"
+pub const ctrl_n = "\x0e"
+pub const ctrl_p = "\x10"
+pub const ctrl_q = "\x11"
+pub const ctrl_s = "\x13"
+pub const ctrl_t = "\x14"
+pub const ctrl_y = "\x19"
+
+pub fn pasted(text: Str) -> Text { "\x1b[200~{text}\x1b[201~" }

@@ -1,10 +1,12 @@
-// A Session runs the view with no terminal.
-
 import system { FakeDisk }
 import ./alphabet
 import ./app { Paper }
 import ./bill { Act, Billing }
 import ./characters
+import ./editor {
+  Editor, app_with_acts, editor_after, editor_after_saving, file_after, rows_after, saved_poster,
+  saved_rows, screen_after, styled_after,
+}
 import ./fixtures { AnyBill, AnyLines, Pieces, act, acts_of, ink, lines_of, name_of }
 import ./keyboard {
   backspace, ctrl_e, ctrl_f, ctrl_h, ctrl_j, ctrl_n, ctrl_p, ctrl_q, ctrl_s, ctrl_t, ctrl_y, delete,
@@ -15,16 +17,12 @@ import ./saving
 
 with Fs, Disk, FileInfo, FileControl = FakeDisk.new()
 
-// Returns the text on the screen after these keys are typed.
-fn screen_after(keys: Str, size: (Int, Int) = (80, 14)) -> Text {
-  var app = App {}, session = ui.Session.new(size)
-  session.send_keys(keys)
-  frame =
-    session.render((edit provider) => with ui.View = edit provider { show(edit app, "poster.txt") })
-  frame.text()
-}
+// Three acts are too many for this.
+const short_window = (80, 14)
 
-test "what's typed appears in large letters" { expect screen_after("hi").contains("█████████████") }
+test "what's typed appears in large letters" {
+  expect screen_after("hi", short_window).contains("█████████████")
+}
 
 test "Backspace takes a letter off" { expect screen_after("hix{backspace}") == screen_after("hi") }
 
@@ -67,11 +65,12 @@ test "a character that's refused is named so that she can tell what it was" {
 }
 
 test "an empty poster has a caret as tall as the sheet allows, and asks for a name" {
-  expect screen_after("").count("┃") == 10 and screen_after("").contains("type a name")
+  screen = screen_after("", short_window)
+  expect screen.count("┃") == 10 and screen.contains("type a name")
 }
 
 test "the caret hides no ink between two letters that are tucked together" {
-  expect ink([screen_after("av{left}")]) == ink([screen_after("av")])
+  expect ink([screen_after("av{left}", short_window)]) == ink([screen_after("av", short_window)])
 }
 
 test "Up goes to the line above, and Page Up takes the act there" {
@@ -80,13 +79,14 @@ test "Up goes to the line above, and Page Up takes the act there" {
 }
 
 test "a poster that doesn't fit says so, and scrolls to follow the caret" {
-  screen = screen_after("a{enter}b{enter}c{enter}d{enter}e{enter}f")
+  screen = screen_after("a{enter}b{enter}c{enter}d{enter}e{enter}f", short_window)
   expect screen.contains("Doesn't fit: needs 13 more rows") and screen.count("┃") == 3
   expect screen.contains("╚") and not screen.contains("╔")
 }
 
 test "it still says so beside a message, and in a narrow window" {
-  expect screen_after("a{enter}b{enter}c{enter}d{enter}e{enter}f♥").contains("Doesn't fit")
+  expect screen_after("a{enter}b{enter}c{enter}d{enter}e{enter}f♥", short_window)
+    .contains("Doesn't fit")
   expect screen_after("a{enter}b{enter}c{enter}d{enter}e{enter}f", (30, 12)).contains("Doesn't fit")
 }
 
@@ -110,30 +110,11 @@ test "and on a very large or lopsided one" {
   expect_caret_in_sight(each(0, 1, 17, 255, 500), each(0, 1, 8, 255))
 }
 
-fn saved_poster() -> Text { Fs.files["poster.txt"].utf8_lossy() }
-
 test "the saved poster is the one on the screen, without the caret and the billing marks" {
-  screen = screen_after("Lava{enter}Tilt{enter}{ctrl_s}")
+  screen = screen_after("Lava{enter}Tilt{enter}{ctrl_s}", short_window)
   shown = screen.lines()[..12].join("\n").replace("┃", " ").replace("H", "║").replace("S", "║")
   expect saved_poster() == shown + "\n"
   expect screen.contains("Saved as poster.txt.")
-}
-
-fn editor_with(acts: [Act], paper: Paper, ink: Ink) -> App {
-  var app = App { paper, ink }
-  for index, each in acts {
-    if index > 0 { app.lineup.split_act() }
-    app.lineup.insert(each.name)
-    while app.lineup.current().billing != each.billing { app.lineup.cycle_billing(1) }
-  }
-
-  app
-}
-
-fn render(edit session: ui.Session, edit app: App) -> Text {
-  session
-    .render((edit provider) => with ui.View = edit provider { show(edit app, "poster.txt") })
-    .text()
 }
 
 // Whether each cell of the window has the file's character, if the file's top left corner is at
@@ -181,16 +162,16 @@ fn expect_save_to_match_screen(
   size: (Int, Int),
   moves_up: Size,
 ) {
-  var app = editor_with(acts, paper, ink), session = ui.Session.new(size)
-  session.send_keys("{up.repeat(moves_up)}{ctrl_s}")
-  screen = render(edit session, edit app)
+  var editor = Editor.new(size, app_with_acts(acts, paper, ink))
+  editor.press("{up.repeat(moves_up)}{ctrl_s}")
+  screen = editor.screen()
   named = acts.filter(each => not alphabet.plain_text(each.name).is_blank())
   if named.is_empty() {
     expect Fs.files.is_empty()
     return
   }
 
-  expect app.lineup.acts == named and not app.has_unsaved_changes()
+  expect editor.app.lineup.acts == named and not editor.app.has_unsaved_changes()
   expect saved_poster().is_ascii() == (ink is :ascii)
   expect_file_on_screen(screen, size)
 }
@@ -222,12 +203,11 @@ test "and on every paper in each ink, in a window that shows all of it" {
 
 test "if the window is resized while she's asked about replacing, the new poster is saved" {
   Fs.files["poster.txt"] = copy "last month".bytes
-  var app = App {}, session = ui.Session.new((80, 24))
-  session.send_keys("Low{ctrl_s}")
-  expect render(edit session, edit app).contains("Replace what's already in poster.txt?")
-  session.resize((50, 16))
-  session.send_keys(ctrl_y)
-  expect_file_on_screen(render(edit session, edit app), (50, 16))
+  var editor = editor_after("Low{ctrl_s}")
+  expect editor.shows("Replace what's already in poster.txt?")
+  editor.session.resize((50, 16))  // The next key comes before anything is drawn.
+  editor.press(ctrl_y)
+  expect_file_on_screen(editor.screen(), (50, 16))
   expect saved_poster().lines().size == 14
 }
 
@@ -242,12 +222,12 @@ test "the screen has a warning just when the poster does, whatever else there is
 ) {
   size = (max(columns, poster.min_columns), Int(rows))
   acts = List.filled(count, act("I", :support))
-  var app = editor_with(acts, paper, :blocks), session = ui.Session.new(size)
-  app.border = border
+  var editor = Editor.new(size, app_with_acts(acts, paper))
+  editor.app.border = border
   for key in ["♥", up, ctrl_s] {
-    session.send_keys(key)
-    screen = render(edit session, edit app)
-    printed = printout.text(app.poster(), app.ink, app.border)
+    editor.press(key)
+    screen = editor.screen()
+    printed = printout.text(editor.app.poster(), editor.app.ink, editor.app.border)
     expect screen.upper_ascii().contains("DOESN'T FIT") == printed.contains("DOESN'T FIT")
   }
 }
@@ -286,23 +266,9 @@ test "changing the paper, the ink or the border is unsaved work" {
 test "the help fits in 80 columns" { expect screen_after("").contains("Esc quit") }
 
 test "the poster is laid out again when the window is resized" {
-  var app = App {}, session = ui.Session.new((80, 24))
-  session.send_keys("Lava{enter}Tilt")
-  _ = session.render((edit provider) => with ui.View = edit provider {
-    show(edit app, "poster.txt")
-  })
-
-  session.resize((50, 16))
-  frame =
-    session.render((edit provider) => with ui.View = edit provider { show(edit app, "poster.txt") })
-  expect frame.text() == screen_after("Lava{enter}Tilt", (50, 16))
-}
-
-// The file that a new editor saves after these keys.
-fn file_after(keys: Str, size: (Int, Int) = (80, 24)) -> Text {
-  Fs.files.clear()
-  _ = screen_after("{keys}{ctrl_s}", size)
-  saved_poster()
+  var editor = editor_after("Lava{enter}Tilt")
+  editor.resize((50, 16))
+  expect editor.screen() == screen_after("Lava{enter}Tilt", (50, 16))
 }
 
 const readme_poster = """
@@ -337,7 +303,7 @@ test "indented names make the poster in README.md" {
 
 test "an indent doesn't stop a full bill from fitting" {
   indented = "Low{enter}Ivy{enter}U2{enter}Ash{enter}    Godspeed You Black"
-  expect not screen_after(indented, (80, 24)).upper_ascii().contains("DOESN'T FIT")
+  expect not screen_after(indented).upper_ascii().contains("DOESN'T FIT")
   expect file_after(indented)
     == file_after("Low{enter}Ivy{enter}U2{enter}Ash{enter}Godspeed You Black")
 }
@@ -358,7 +324,7 @@ test "spaces on a line of their own in a paste don't cost the headliner its bill
 }
 
 test "nor do they stop a full bill from fitting" {
-  screen = screen_after(pasted("  Low\n  \n  Ivy\n  U2\n  Ash\n  Lava\n  "), (80, 24))
+  screen = screen_after(pasted("  Low\n  \n  Ivy\n  U2\n  Ash\n  Lava\n  "))
   expect not screen.upper_ascii().contains("DOESN'T FIT")
 }
 
@@ -369,10 +335,10 @@ type SpacedBill = List<SpacedAct> where 1 <= it.size <= 5
 // The screen before saving, and then the file.
 fn shown_and_saved(acts: [Act], paper: Paper, size: (Int, Int)) -> (Text, Text) {
   Fs.files.clear()
-  var app = editor_with(acts, paper, :blocks), session = ui.Session.new(size)
-  screen = render(edit session, edit app)
-  session.send_keys(ctrl_s)
-  _ = render(edit session, edit app)
+  var editor = Editor.new(size, app_with_acts(acts, paper))
+  editor.draw()
+  screen = editor.screen()
+  editor.press(ctrl_s)
   (screen, saved_poster())
 }
 
@@ -395,48 +361,32 @@ test "spaces before and after the names change neither the screen nor the file" 
     == shown_and_saved(bare + [last], paper, (columns, rows))
 }
 
-// An editor that has saved after these keys, and whose window has then had each of these sizes.
-fn resized_after_saving(keys: Str, sizes: [(Int, Int)]) -> (ui.Session, App) {
-  var app = App {}, session = ui.Session.new((80, 24))
-  session.send_keys("{keys}{ctrl_s}")
-  expect render(edit session, edit app).contains("Saved as")
-  for size in sizes {
-    session.resize(size)
-    _ = render(edit session, edit app)
-  }
-
-  (session, app)
-}
-
 test "resizing the window's paper is unsaved work" {
-  var (session, app) = resized_after_saving("Low{enter}Ivy", [(60, 20)])
-  expect not render(edit session, edit app).contains("Saved as")
-  session.send_keys(ctrl_q)
-  expect render(edit session, edit app).contains("before quitting?") and not session.has_quit()
-  session.send_keys(ctrl_y)
-  _ = render(edit session, edit app)
-  expect session.has_quit()
+  var editor = editor_after_saving("Low{enter}Ivy")
+  editor.resize((60, 20))
+  expect not editor.shows("Saved as")
+  editor.press(ctrl_q)
+  expect editor.shows("before quitting?") and not editor.has_quit()
+  editor.press(ctrl_y)
+  expect editor.has_quit()
   expect saved_poster().lines().map(line => line.char_count()) == List.filled(18, 60)
 }
 
 test "but not once it's back at the saved size, or on another paper" {
-  var (session, app) = each(
-    resized_after_saving("Low{enter}Ivy", [(60, 20), (80, 24)]),
-    resized_after_saving("Low{enter}Ivy{ctrl_p}", [(60, 20)]),
-  )
-
-  expect render(edit session, edit app).contains("Saved as")
-  session.send_keys(ctrl_q)
-  _ = render(edit session, edit app)
-  expect session.has_quit()
+  is_on_a_page = each(false, true)
+  var editor = editor_after_saving("Low{enter}Ivy{if is_on_a_page { ctrl_p } else { "" }}")
+  editor.resize((60, 20))
+  if not is_on_a_page { editor.resize((80, 24)) }
+  expect editor.shows("Saved as")
+  editor.press(ctrl_q)
+  expect editor.has_quit()
 }
 
 test "any other message outlasts a resize" {
-  var (session, app) = resized_after_saving("Low", [])
-  session.send_keys("♥")
-  _ = render(edit session, edit app)
-  session.resize((60, 20))
-  expect render(edit session, edit app).contains("Left out ♥")
+  var editor = editor_after_saving("Low")
+  editor.press("♥")
+  editor.resize((60, 20))
+  expect editor.shows("Left out ♥")
 }
 
 type Change =
@@ -467,29 +417,28 @@ test "it only quits unasked, or says that it's saved, if saving again would writ
   changes: Changes,
   last: Window,
 ) {
-  var app = App {}, session = ui.Session.new(Window.smallest.size)
+  var editor = Editor.new(Window.smallest.size)
   for change in [:letter, :save] + changes + [:resize(last)] {
     match change {
-      :letter => session.send_keys("i")
-      :space => session.send_keys(" ")
-      :backspace => session.send_keys(backspace)
-      :enter => session.send_keys(enter)
-      :billing => session.send_keys(tab)
-      :move => session.send_keys(page_up)
-      :focus => session.send_keys(ctrl_f)
-      :paper => session.send_keys(ctrl_p)
-      :ink => session.send_keys(ctrl_t)
-      :border => session.send_keys(ctrl_e)
-      :save => session.send_keys(ctrl_s)
-      :resize(window) => session.resize(window.size)
+      :letter => editor.press("i")
+      :space => editor.press(" ")
+      :backspace => editor.press(backspace)
+      :enter => editor.press(enter)
+      :billing => editor.press(tab)
+      :move => editor.press(page_up)
+      :focus => editor.press(ctrl_f)
+      :paper => editor.press(ctrl_p)
+      :ink => editor.press(ctrl_t)
+      :border => editor.press(ctrl_e)
+      :save => editor.press(ctrl_s)
+      :resize(window) => editor.resize(window.size)
     }
 
-    says_saved = render(edit session, edit app).contains("Saved as")
-    var quitting = copy app, other = ui.Session.new((app.window.0, app.window.1 + 2))
-    other.send_keys(ctrl_q)
-    _ = render(edit other, edit quitting)
-    if (says_saved or other.has_quit()) and not app.is_blank() {
-      expect saving.save(edit quitting, "again.txt", may_replace: true) is :saved
+    (columns, rows) = editor.app.window
+    var quitting = Editor.new((columns, rows + 2), editor.app)
+    quitting.press(ctrl_q)
+    if (editor.shows("Saved as") or quitting.has_quit()) and not editor.app.is_blank() {
+      expect saving.save(edit quitting.app, "again.txt", may_replace: true) is :saved
       expect Fs.files["again.txt"] == Fs.files["poster.txt"]
     }
   }
@@ -502,12 +451,9 @@ test "at 3 rows, an accented E, S or Z is the plain letter, and others keep thei
 }
 
 test "the accent shows again when the letters grow" {
-  var app = App {}, session = ui.Session.new((80, 7))
-  session.send_keys("Beyoncé")
-  _ = render(edit session, edit app)
-  session.resize((80, 24))
-  session.send_keys(ctrl_s)
-  _ = render(edit session, edit app)
+  var editor = editor_after("Beyoncé", (80, 7))
+  editor.session.resize((80, 24))  // The next key comes before anything is drawn.
+  editor.press(ctrl_s)
   enlarged = saved_poster()
   expect enlarged == file_after("Beyoncé") and enlarged != file_after("Beyonce")
 }
@@ -522,7 +468,7 @@ test "but it's refused at the start of a name" {
   before = each("", "Low{enter}", "Low{home}", " ")
   screen = screen_after("{before}\u{301}")
   expect screen.contains("Left out <U+0301>")
-  expect screen.lines()[..12] == screen_after(before).lines()[..12]
+  expect screen.lines()[..22] == screen_after(before).lines()[..22]
 }
 
 test "in a narrow window, asking for a name leaves the right border whole" {
@@ -535,25 +481,13 @@ test "in a narrow window, asking for a name leaves the right border whole" {
 test "at any width, nothing but a billing's initial covers the poster's border or its letters" {
   (keys, columns) =
     (each("", " ", "I{enter}", "I{home}{enter}{up}", "I{" ".repeat(20)}"), each(16..=40))
-  var app = App {}, session = ui.Session.new((columns, 12))
-  session.send_keys(keys)
-  screen = render(edit session, edit app).lines().map(line => line.char_list())
-  for y, row in printout.cells(app.poster(), app.ink, app.border) {
+  var editor = editor_after(keys, (columns, 12))
+  screen = editor.screen().lines().map(line => line.char_list())
+  for y, row in printout.cells(editor.app.poster(), editor.app.ink, editor.app.border) {
     for x, cell in row {
       expect cell == ' ' or screen[y][x] == cell or (x == 0 and screen[y][x] is 'H' | 'E' | 'S')
     }
   }
-}
-
-fn frame_after(keys: Str, size: (Int, Int) = (80, 24)) -> Frame {
-  var app = App {}, session = ui.Session.new(size)
-  session.send_keys(keys)
-  session.render((edit provider) => with ui.View = edit provider { show(edit app, "poster.txt") })
-}
-
-// The rows of an 80 by 24 screen, with what's inside the poster's border trimmed.
-fn rows_after(keys: Str) -> List<Text> {
-  frame_after(keys).text().lines().map(line => Text(line.replace("║", "").trim()))
 }
 
 test "Ctrl-F goes to the end of the foot, and then to the end of the head" {
@@ -564,8 +498,7 @@ test "Ctrl-F goes to the end of the foot, and then to the end of the head" {
 test "three of them come back to the same screen, caret and all" {
   names = "Lava Lamps{enter}The Kettles{left}"
   blanks = each("", " {enter}{enter}")
-  expect frame_after("{names}{ctrl_f}{blanks}{ctrl_f}{blanks}{ctrl_f}").runs()
-    == frame_after(names).runs()
+  expect styled_after("{names}{ctrl_f}{blanks}{ctrl_f}{blanks}{ctrl_f}") == styled_after(names)
 }
 
 test "the status line says small print in place of the billings" {
@@ -598,9 +531,9 @@ test "but only if it has room inside the border" {
 test "the caret in small print is one row tall, and hides no character" {
   line = "a £8 █"
   back = each(1..=6)
-  frame = frame_after("Low{ctrl_f}{line}{left.repeat(back)}")
-  expect frame.text().contains(line) and not frame.text().contains("┃")
-  expect frame.runs()[20].filter(run => run.style.reverse).map(run => run.text)
+  editor = editor_after("Low{ctrl_f}{line}{left.repeat(back)}")
+  expect editor.shows(line) and not editor.shows("┃")
+  expect editor.frame.runs()[20].filter(run => run.style.reverse).map(run => run.text)
     == ["{line.char_list()[6 - back]}"]
 }
 
@@ -635,10 +568,6 @@ test "Page Up and Page Down move a line within its head or foot" {
 
 fn padded(before: Int, text: Str, after: Int) -> Text {
   "║{" ".repeat(before)}{text}{" ".repeat(after)}║"
-}
-
-fn saved_rows(keys: Str, size: (Int, Int) = (80, 24)) -> List<Text> {
-  file_after(keys, size).lines().map(line => Text(line))
 }
 
 const date = "Fri 14 May, The Old Crown"
@@ -682,7 +611,7 @@ test "a head or a foot with no text isn't saved, and the caret returns to the na
   keys = "{names}{ctrl_f.repeat(each(1..=3))}"
   expect file_after(keys) == "{readme_poster}\n"
   Fs.files.clear()  // Otherwise the next editor would ask before replacing it.
-  expect frame_after("{keys}{ctrl_s}x").runs() == frame_after("{names}x").runs()
+  expect styled_after("{keys}{ctrl_s}x") == styled_after("{names}x")
 }
 
 test "saving removes empty lines, from the screen too" {
@@ -706,10 +635,9 @@ test "changing the small print is unsaved work, with names or without" {
 }
 
 test "but moving about and adding empty lines aren't" {
-  var (session, app) = resized_after_saving("{each("Low", "")}{ctrl_f}Friday", [])
-  session.send_keys("{enter}{ctrl_f}{enter}{ctrl_f}{enter}{ctrl_q}")
-  _ = render(edit session, edit app)
-  expect session.has_quit()
+  var editor = editor_after_saving("{each("Low", "")}{ctrl_f}Friday")
+  editor.press("{enter}{ctrl_f}{enter}{ctrl_f}{enter}{ctrl_q}")
+  expect editor.has_quit()
 }
 
 test "the saved small print is the one on the screen, wherever the caret is" (
@@ -722,15 +650,15 @@ test "the saved small print is the one on the screen, wherever the caret is" (
   rows: WindowRows,
   moves: Moves,
 ) {
-  var app = editor_with(acts_of(bill), paper, ink), session = ui.Session.new((columns, rows))
+  var editor = Editor.new((columns, rows), app_with_acts(acts_of(bill), paper, ink))
   for lines in [foot, head] {
     typed = lines_of(lines).map(line => pasted(Text.from_chars(line))).join(enter)
-    session.send_keys("{ctrl_f}{typed}")
+    editor.press("{ctrl_f}{typed}")
   }
 
-  session.send_keys("{ctrl_f.repeat(moves)}{ctrl_s}")
-  screen = render(edit session, edit app)
-  if app.is_blank() {
+  editor.press("{ctrl_f.repeat(moves)}{ctrl_s}")
+  screen = editor.screen()
+  if editor.app.is_blank() {
     expect Fs.files.is_empty()
     return
   }
@@ -738,14 +666,14 @@ test "the saved small print is the one on the screen, wherever the caret is" (
   // With no names, the screen asks for one while the caret is there.
   shown = screen.replace("type a name", " ".repeat(11)).replace("name", "    ")
   expect_file_on_screen(shown, (columns, rows))
-  expect not app.has_unsaved_changes()
+  expect not editor.app.has_unsaved_changes()
 }
 
 test "small print never joins a name" {
   keys = "Low{ctrl_f}Friday{home}{backspace}{left}{tab}"
-  expect frame_after(keys).runs() == frame_after("Low{ctrl_f}Friday{home}").runs()
-  expect frame_after("{keys}{up}{end}{delete}er").runs()
-    == frame_after("Lower{ctrl_f}Friday{ctrl_f}{ctrl_f}").runs()
+  expect styled_after(keys) == styled_after("Low{ctrl_f}Friday{home}")
+  expect styled_after("{keys}{up}{end}{delete}er")
+    == styled_after("Lower{ctrl_f}Friday{ctrl_f}{ctrl_f}")
 }
 
 test "Up and Down don't go into small print that isn't showing" {
@@ -772,7 +700,7 @@ test "they stop at every row of small print and every line of the names, and at 
   foot: AnyLines,
   columns: WindowColumns,
 ) {
-  var app = editor_with(acts_of(bill), :window, :blocks)
+  var app = app_with_acts(acts_of(bill))
   app.window = (columns, 30)
   for lines in [foot, head] {
     app.next_focus()
@@ -805,9 +733,9 @@ test "every character that small print keeps has its own cell, on the screen and
     .filter(char => characters.spell("{char}").chars == [char])
   rows = kept.chunks(120).map(row => row.map(char => ".{char}").join(""))
   size = (250, rows.size + 8)
-  var app = App { ink: :ascii }, session = ui.Session.new(size)
-  session.send_keys("{ctrl_f}{pasted(rows.join("\n"))}{ctrl_s}")
-  expect_file_on_screen(render(edit session, edit app), size)
+  var editor = Editor.new(size, App { ink: :ascii })
+  editor.press("{ctrl_f}{pasted(rows.join("\n"))}{ctrl_s}")
+  expect_file_on_screen(editor.screen(), size)
   expect saved_poster().lines()[5..5 + rows.size].map(line => line[1..line.size - 1].trim())
     == rows.map(row => row[..])
 }
@@ -830,7 +758,7 @@ test "and so it does in ASCII, whichever is chosen first" {
 
 // Every row of an 80 by 24 screen, at its full width.
 fn cells_after(keys: Str) -> List<List<Char>> {
-  screen_after(keys, (80, 24)).lines().map(line => line.pad_end(80).char_list())
+  screen_after(keys).lines().map(line => line.pad_end(80).char_list())
 }
 
 test "on the screen, the letters, the caret and the billings' initials stay where they were" {
@@ -842,15 +770,14 @@ test "on the screen, the letters, the caret and the billings' initials stay wher
 
 test "a second Ctrl-E puts the border back" {
   keys = "{readme_names}{ctrl_e}{ctrl_e}"
-  expect frame_after(keys).runs() == frame_after(readme_names).runs()
+  expect styled_after(keys) == styled_after(readme_names)
   expect file_after(keys) == "{readme_poster}\n"
 }
 
 test "and leaves no unsaved work" {
-  var (session, app) = resized_after_saving("Low{each("", ctrl_e)}", [])
-  session.send_keys("{ctrl_e}{ctrl_e}{ctrl_q}")
-  _ = render(edit session, edit app)
-  expect session.has_quit()
+  var editor = editor_after_saving("Low{each("", ctrl_e)}")
+  editor.press("{ctrl_e}{ctrl_e}{ctrl_q}")
+  expect editor.has_quit()
 }
 
 test "Ctrl-E works from the small print, and takes off none that looks like a border" {
@@ -868,16 +795,16 @@ test "the border stays off through a save and a change of paper" {
 }
 
 test "and through a resize" {
-  var (session, app) = resized_after_saving("{ctrl_e}Low", [(60, 20)])
-  session.send_keys(ctrl_s)
-  _ = render(edit session, edit app)
+  var editor = editor_after_saving("{ctrl_e}Low")
+  editor.resize((60, 20))
+  editor.press(ctrl_s)
   expect saved_poster().lines().size == 18 and has_only_letters(saved_poster())
 }
 
 test "Ctrl-E does nothing during a question" {
   Fs.files["poster.txt"] = copy "last month".bytes
   asking = "Low{each(ctrl_q, ctrl_s)}"
-  expect frame_after("{asking}{ctrl_e}").runs() == frame_after(asking).runs()
+  expect styled_after("{asking}{ctrl_e}") == styled_after(asking)
 }
 
 test "with the border off, a poster that doesn't fit is saved with its notice" {
@@ -893,11 +820,11 @@ test "with the border off, the saved poster is the one on the screen" (
   rows: WindowRows,
   moves_up: Moves,
 ) {
-  var app = editor_with(acts_of(bill) + [act("I", :support)], paper, ink)
-  var session = ui.Session.new((columns, rows))
+  var editor =
+    Editor.new((columns, rows), app_with_acts(acts_of(bill) + [act("I", :support)], paper, ink))
   typed = lines_of(foot).map(line => pasted(Text.from_chars(line))).join(enter)
-  session.send_keys("{ctrl_f}{typed}{ctrl_e}{up.repeat(moves_up)}{ctrl_s}")
-  expect_file_on_screen(render(edit session, edit app), (columns, rows))
+  editor.press("{ctrl_f}{typed}{ctrl_e}{up.repeat(moves_up)}{ctrl_s}")
+  expect_file_on_screen(editor.screen(), (columns, rows))
   expect saved_poster().lines().all(line => line.starts_with(" ") and line.ends_with(" "))
 }
 
@@ -908,7 +835,7 @@ test "in 80 columns the status line has a hint for Ctrl-E, on any paper" {
 
 test "it gives way to a message, a question or a long warning" {
   expect not screen_after("Low{each("♥", ctrl_s, ctrl_q, "{enter}I".repeat(9))}")
-    .lines()[12]
+    .lines()[22]
     .contains("^")
 }
 
@@ -918,69 +845,75 @@ test "and in a narrow window it's shown whole or not at all" {
   expect if columns >= 53 { status.ends_with("  ^E border") } else { not status.contains("^") }
 }
 
-// Sends these keys to an editor that's already running, and returns its screen.
-fn press(edit session: ui.Session, edit app: App, keys: Str) -> Text {
-  session.send_keys(keys)
-  render(edit session, edit app)
-}
-
 test "typing on through the question about replacing doesn't answer it" {
   poster = file_after("Low")
   Fs.files["poster.txt"] = copy "last week".bytes
-  var app = App {}, session = ui.Session.new((80, 24))
-  asking = press(edit session, edit app, "Low{ctrl_s}")
+  var editor = editor_after("Low{ctrl_s}")
+  asking = editor.screen()
   expect asking.contains("Replace what's already in poster.txt?")
-  expect press(edit session, edit app, "Yo La Tengo{enter}y{enter}{pasted("y")}") == asking
+  editor.press("Yo La Tengo{enter}y{enter}{pasted("y")}")
+  expect editor.screen() == asking
   expect saved_poster() == "last week"
 
   (answer, message, file) =
     each((ctrl_y, "Saved as", poster[..]), (ctrl_n, "Not saved.", "last week"))
-  expect press(edit session, edit app, answer).contains(message) and saved_poster() == file
+  editor.press(answer)
+  expect editor.shows(message) and saved_poster() == file
 }
 
 test "nor does typing on after a stray Esc, and the answers do nothing once she has gone back" {
   poster = file_after("Low")
   Fs.files.clear()
-  var app = App {}, session = ui.Session.new((80, 24))
-  before = press(edit session, edit app, "Low{enter}")
-  asking = press(edit session, edit app, escape)
+  var editor = editor_after("Low{enter}")
+  before = editor.screen()
+  editor.press(escape)
+  asking = editor.screen()
   expect asking.contains("before quitting?")
-  expect press(edit session, edit app, "Nirvana{enter}") == asking and not session.has_quit()
-  for key in [escape, ctrl_y, ctrl_n] { expect press(edit session, edit app, key) == before }
-  expect Fs.files.is_empty() and not session.has_quit()
+  editor.press("Nirvana{enter}")
+  expect editor.screen() == asking and not editor.has_quit()
+  for key in [escape, ctrl_y, ctrl_n] {
+    editor.press(key)
+    expect editor.screen() == before
+  }
+
+  expect Fs.files.is_empty() and not editor.has_quit()
 
   answer = each(ctrl_y, ctrl_n)
-  _ = press(edit session, edit app, "{ctrl_q}{answer}")
-  expect session.has_quit()
+  editor.press("{ctrl_q}{answer}")
+  expect editor.has_quit()
   expect if answer == ctrl_y { saved_poster() == poster } else { Fs.files.is_empty() }
 }
 
 test "after she declines to replace a file that was overwritten, quitting asks about both" {
-  var (session, app) = resized_after_saving("Low", [])
+  var editor = editor_after_saving("Low")
   poster = saved_poster()
   Fs.files["poster.txt"] = copy "other".bytes
-  expect press(edit session, edit app, "{ctrl_s}{ctrl_n}").contains("Not saved.")
-  expect press(edit session, edit app, escape).contains("before quitting?")
-  expect press(edit session, edit app, ctrl_y).contains("Replace what's already in poster.txt?")
-  expect saved_poster() == "other" and not session.has_quit()
-  _ = press(edit session, edit app, ctrl_y)
-  expect saved_poster() == poster and session.has_quit()
+  editor.press("{ctrl_s}{ctrl_n}")
+  expect editor.shows("Not saved.")
+  editor.press(escape)
+  expect editor.shows("before quitting?")
+  editor.press(ctrl_y)
+  expect editor.shows("Replace what's already in poster.txt?")
+  expect saved_poster() == "other" and not editor.has_quit()
+  editor.press(ctrl_y)
+  expect saved_poster() == poster and editor.has_quit()
 }
 
 test "quitting asks if the file was deleted, unless it's been put back" {
-  var (session, app) = resized_after_saving("Low{ctrl_f}Friday", [])
+  var editor = editor_after_saving("Low{ctrl_f}Friday")
   poster = saved_poster()
   Fs.files.clear()
-  expect press(edit session, edit app, escape).contains("before quitting?") and Fs.files.is_empty()
+  editor.press(escape)
+  expect editor.shows("before quitting?") and Fs.files.is_empty()
   if each(true, false) {
-    _ = press(edit session, edit app, ctrl_y)
+    editor.press(ctrl_y)
   } else {
-    _ = press(edit session, edit app, escape)
+    editor.press(escape)
     Fs.files["poster.txt"] = copy poster.bytes
-    _ = press(edit session, edit app, escape)
+    editor.press(escape)
   }
 
-  expect saved_poster() == poster and session.has_quit()
+  expect saved_poster() == poster and editor.has_quit()
 }
 
 test "a paste that follows one that ended in a line break starts a new act" {
@@ -998,12 +931,10 @@ test "or a new line of small print" {
 }
 
 test "and so it does after a resize" {
-  var app = App {}, session = ui.Session.new((50, 16))
-  _ = press(edit session, edit app, pasted("Lava Lamps\n"))
-  session.resize((80, 24))
-  _ = render(edit session, edit app)
-  expect press(edit session, edit app, pasted("The Kettles\n"))
-    == screen_after(readme_names, (80, 24))
+  var editor = editor_after(pasted("Lava Lamps\n"), (50, 16))
+  editor.resize((80, 24))
+  editor.press(pasted("The Kettles\n"))
+  expect editor.screen() == screen_after(readme_names)
 }
 
 test "but after any other key it carries on from the caret, and so does typing" {
@@ -1031,7 +962,7 @@ test "a last line that's all left out doesn't cost the headliner its billing" {
 test "nor does it leave an empty act that stops a full bill from fitting" {
   bill = pasted("A\nB\nC\nD\nE\n\u{200b}")
   expect rows_after(bill) == rows_after("A{enter}B{enter}C{enter}D{enter}E")
-  expect not screen_after(bill, (80, 24)).upper_ascii().contains("DOESN'T FIT")
+  expect not screen_after(bill).upper_ascii().contains("DOESN'T FIT")
   expect rows_after("{bill}{pasted("F")}")
     == rows_after("A{enter}B{enter}C{enter}D{enter}E{enter}F")
 }

@@ -37,7 +37,7 @@ test "the caret moves on over each space after a name" {
   expect columns[0] == columns[1] and columns[1] < columns[2] < columns[3] < columns[4]
 }
 
-test "and waits inside the border, however many there are" {
+test "the caret waits inside the border, however many spaces follow a name" {
   acts = [act("I{" ".repeat(100)}", :equal)]
   expect bar(poster_of(acts), acts, Caret { act: 0, at: each(60..=101) }).column == 58
 }

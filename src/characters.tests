@@ -57,7 +57,7 @@ test "a joiner makes no difference to an emoji that it doesn't join to another" 
   }
 }
 
-test "nor to letters, even where it makes one shape of them" {
+test "a joiner makes no difference to letters, even where it makes one shape of them" {
   (first, second) = each(("a", "b"), ("ل", "ا"), ("क\u{94d}", "ष"))
   expect spelled("{first}\u{200d}{second}") == spelled("{first}{second}")
   expect spelled("{first}\u{200d}{second}").0.char_count() == 2

@@ -69,7 +69,7 @@ test "every accent shows above every letter, except that at 3 rows E, S and Z ar
   }
 }
 
-test "and no two letters look alike under the same accent" {
+test "no two letters look alike under the same accent" {
   accent = each(Accent.all)
   for face in all_faces() {
     capitals = alphabet.spell("ABCDEFGHIJKLMNOPQRSTUVWXYZ").letters

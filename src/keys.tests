@@ -172,7 +172,7 @@ test "the names, the billings and the caret agree with a plain editor's" (keys: 
 }
 
 // Random keys seldom leave the caret in an empty act that's between two others.
-test "and so they do for any two keys, from the middle of a bill" {
+test "any two keys from the middle of a bill agree with a plain editor" {
   start: List<Key> = [:letter, :enter, :enter, :other_letter, :tab, :tab, :left, :left]
   expect_same_as_model(start + [each(Key.all), each(Key.all)])
 }
@@ -191,7 +191,7 @@ const other_encodings: List<(Key, Text)> = [
   (:end, "\x1b[8~"),
 ]
 
-test "a key does the same however the terminal sends it" {
+test "a key does the same in a name however the terminal sends it" {
   (key, bytes) = each(other_encodings)
   var usual = App {}, other = App {}
   press(edit usual, "Lava{left.repeat(2)}{key.bytes}")

@@ -69,18 +69,18 @@ test "Ctrl-C isn't a success, and prints the names that weren't saved" {
   expect run_with(["Low{enter}Björk", ctrl_c]) == 130 and Stdout.out.ends_with("LOW\nBJÖRK\n")
 }
 
-test "and so it does if the poster was resized after it was saved" {
+test "Ctrl-C prints the names if the poster was resized after it was saved" {
   Terminal.after(2500ms, 60, 20)
   Signals.after(2500ms, :winch)
   expect run_with(["Low", ctrl_s, ctrl_c]) == 130 and Stdout.out.ends_with("LOW\n")
 }
 
-test "it prints the small print too, in the poster's order" {
+test "Ctrl-C prints the small print and the names in the poster's order" {
   expect run_with(["Low{ctrl_f}Friday{enter}{enter}£8{ctrl_f}Night Owl", ctrl_c]) == 130
   expect Stdout.out.ends_with("Night Owl\nLOW\nFriday\n£8\n")
 }
 
-test "and so it does if only the small print has changed since the save" {
+test "Ctrl-C prints the text if only the small print has changed since the save" {
   expect run_with(["Low{ctrl_f}Friday", ctrl_s, "!", ctrl_c]) == 130
   expect Stdout.out.ends_with("LOW\nFriday!\n")
 }
@@ -104,7 +104,7 @@ test "Ctrl-C or a signal prints what was saved if the file has been deleted, and
   expect Stdout.out.ends_with("LOW\nFriday\n") and Fs.files.is_empty()
 }
 
-test "but prints nothing if it's still there" {
+test "Ctrl-C or a signal prints nothing if the saved poster is still in its file" {
   stop_after_saving(is_signal: each(false, true), () => {})
   expect not Stdout.out.contains("LOW") and is_poster(saved())
 }
@@ -140,7 +140,7 @@ fn befall(fate: Fate) {
 
 type WayOut = escape | ctrl_q | ctrl_c | signal
 
-test "however it ends, it asks or prints just when the file has lost the poster, and leaves it be" {
+test "every way out asks or prints just when the file has lost the poster, and leaves it be" {
   (fate, way) = (each(Fate.all), each(WayOut.all))
   match way {
     :escape => Stdin.after(3s, escape)
@@ -177,7 +177,7 @@ test "the terminal is put back after SIGTERM" {
   expect Terminal.mode is :normal and Signals.exit_signal == :term
 }
 
-test "it says so if there's no terminal" {
+test "the program says so if there's no terminal" {
   Terminal.attached = false
   expect main() == 1 and Log.lines.any(line => line.contains("can't use the terminal"))
 }

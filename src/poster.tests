@@ -109,7 +109,7 @@ test "names fit a sheet that's just large enough, and not one that's a row short
   )
 }
 
-test "and so does a festival whose names have to break at their hyphens" {
+test "a festival whose names have to break at their hyphens fits a sheet that's just large enough" {
   names = ["Sleater-Kinney", "Rag-and-Bone Man", "A-ha", "  Wu-Tang  Clan ", ""]
   acts = List.filled_by(100, i => act(names[i % names.size], Billing.all[i % 3]))
   expect_fit_to_the_row(acts, each(32, 33, 34, 40, 60))

@@ -38,7 +38,7 @@ test "a poster that doesn't fit says so, and keeps every name" {
     """
 }
 
-test "even the smallest sheet has room to say so" {
+test "the smallest sheet has room to say that a poster doesn't fit" {
   poster = lay_out([act("Stereophonics", :headliner)], Sheet { columns: 16, rows: 5 })
   expect lines(poster)[0].contains("DOESN'T FIT")
 }
@@ -131,7 +131,7 @@ test "a printed poster reads as its names, in letters whose heights follow the b
   proofread(acts, size.sheet(), ink)
 }
 
-test "and so it does however a long, a middling and a short name are billed" {
+test "letter heights follow the billing, however a long, a middling and a short name are billed" {
   acts = [
     act("The Wedding Present", each(Billing.all)),
     act("Stereolab", each(Billing.all)),
@@ -230,7 +230,7 @@ test "the names are set between the head and the foot as they would be on a shor
   expect_names_between_small_print(acts_of(bill), print, size.sheet(), ink)
 }
 
-test "and so they are when the small print leaves them few rows, or none" {
+test "the names are set as on a shorter sheet when the small print leaves few rows, or none" {
   line = "Doors at 8".char_list()
   print = SmallPrint { head: List.filled(each(0..3), line), foot: List.filled(each(0..3), line) }
   sheet = Sheet { columns: 16, rows: each(5..=13) }
@@ -271,7 +271,7 @@ test "a poster that doesn't fit still says so with its border off" {
     """
 }
 
-test "and so it does on the smallest sheet" {
+test "the smallest sheet has room to say that a poster doesn't fit, with the border off" {
   poster = lay_out([act("Stereophonics", :headliner)], Sheet { columns: 16, rows: 5 })
   expect lines(poster, each(Ink.all), :off)[0] == "  DOESN'T FIT   "
 }

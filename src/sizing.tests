@@ -72,7 +72,7 @@ test "a name on its own is as tall as any height that fits" (name: Word, billing
   for height in shortest..=tallest { expect_to_fill_its_own_space(Act { name, billing }, height) }
 }
 
-test "and so is any pair of symbols, repeated, in the size above the smallest" {
+test "any pair of symbols, repeated, is set in the size above the smallest if that just fits" {
   first = each(alphabet.Symbol.all)
   for second in alphabet.Symbol.all {
     expect_to_fill_its_own_space(act("{first.char}{second.char}".repeat(3), :equal), shortest + 1)

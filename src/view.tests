@@ -26,7 +26,7 @@ test "what's typed appears in large letters" {
 
 test "Backspace takes a letter off" { expect screen_after("hix{backspace}") == screen_after("hi") }
 
-test "and so it does on a terminal that sends Ctrl-H for it" {
+test "Backspace takes a letter off on a terminal that sends Ctrl-H for it" {
   expect screen_after("hix{ctrl_h}") == screen_after("hi")
 }
 
@@ -40,7 +40,7 @@ test "names that are pasted above the headliner don't run into it, or take its b
     == screen_after("Ivy{enter}U2{enter}Low{tab}{home}")
 }
 
-test "a word processor's line break starts an act too" {
+test "a word processor's line break in a paste starts an act" {
   expect screen_after(pasted("hi{each("\x0b", "\u{2028}")}ho")) == screen_after("hi{enter}ho")
 }
 
@@ -84,7 +84,7 @@ test "a poster that doesn't fit says so, and scrolls to follow the caret" {
   expect screen.contains("╚") and not screen.contains("╔")
 }
 
-test "it still says so beside a message, and in a narrow window" {
+test "the status line says that a poster doesn't fit beside a message, and in a narrow window" {
   expect screen_after("a{enter}b{enter}c{enter}d{enter}e{enter}f♥", short_window)
     .contains("Doesn't fit")
   expect screen_after("a{enter}b{enter}c{enter}d{enter}e{enter}f", (30, 12)).contains("Doesn't fit")
@@ -106,7 +106,7 @@ test "the caret is in sight on a screen of any ordinary size" (
   expect_caret_in_sight(columns, rows)
 }
 
-test "and on a very large or lopsided one" {
+test "the caret is in sight on a very large or lopsided screen" {
   expect_caret_in_sight(each(0, 1, 17, 255, 500), each(0, 1, 8, 255))
 }
 
@@ -180,7 +180,7 @@ type WindowColumns = Int where 10 <= it <= 120
 type WindowRows = Int where 4 <= it <= 48
 type Moves = Int where 0 <= it <= 3
 
-test "and so it is for any bill, paper, ink and window, wherever it has scrolled to" (
+test "the saved names are the ones on the screen, wherever it has scrolled to" (
   bill: AnyBill,
   paper: Paper,
   ink: Ink,
@@ -191,7 +191,7 @@ test "and so it is for any bill, paper, ink and window, wherever it has scrolled
   expect_save_to_match_screen(acts_of(bill), paper, ink, (columns, rows), moves_up)
 }
 
-test "and on every paper in each ink, in a window that shows all of it" {
+test "the saved poster is the one on the screen, on every paper and in each ink" {
   acts = [
     act("Motörhead", :headliner),
     act(" ", :equal),
@@ -323,7 +323,7 @@ test "spaces on a line of their own in a paste don't cost the headliner its bill
   expect file_after("Low{home}{pasted("  Ivy\n  ")}") == file_after("Ivy{enter}Low{tab}")
 }
 
-test "nor do they stop a full bill from fitting" {
+test "spaces on a line of their own in a paste don't stop a full bill from fitting" {
   screen = screen_after(pasted("  Low\n  \n  Ivy\n  U2\n  Ash\n  Lava\n  "))
   expect not screen.upper_ascii().contains("DOESN'T FIT")
 }
@@ -372,7 +372,7 @@ test "resizing the window's paper is unsaved work" {
   expect saved_poster().lines().map(line => line.char_count()) == List.filled(18, 60)
 }
 
-test "but not once it's back at the saved size, or on another paper" {
+test "a resize isn't unsaved work once it's back at the saved size, or on another paper" {
   is_on_a_page = each(false, true)
   var editor = editor_after_saving("Low{enter}Ivy{if is_on_a_page { ctrl_p } else { "" }}")
   editor.resize((60, 20))
@@ -382,7 +382,7 @@ test "but not once it's back at the saved size, or on another paper" {
   expect editor.has_quit()
 }
 
-test "any other message outlasts a resize" {
+test "a message about a refused character outlasts a resize" {
   var editor = editor_after_saving("Low")
   editor.press("♥")
   editor.resize((60, 20))
@@ -413,7 +413,7 @@ table Window | size: (Int, Int) {
   taller     | (16, 10)
 }
 
-test "it only quits unasked, or says that it's saved, if saving again would write the same" (
+test "the editor only quits unasked, or says it's saved, if saving again would write the same" (
   changes: Changes,
   last: Window,
 ) {
@@ -450,7 +450,7 @@ test "at 3 rows, an accented E, S or Z is the plain letter, and others keep thei
   expect file_after("Mötley", (80, 7)) != file_after("Motley", (80, 7))
 }
 
-test "the accent shows again when the letters grow" {
+test "an accent that's hidden at 3 rows shows again when the letters grow" {
   var editor = editor_after("Beyoncé", (80, 7))
   editor.session.resize((80, 24))  // The next key comes before anything is drawn.
   editor.press(ctrl_s)
@@ -464,7 +464,7 @@ test "an accent that's typed as its own key goes on the letter before the caret"
   expect screen_after("Beyonce\u{301}{backspace}") == screen_after("Beyonc")
 }
 
-test "but it's refused at the start of a name" {
+test "an accent that's typed as its own key is refused at the start of a name" {
   before = each("", "Low{enter}", "Low{home}", " ")
   screen = screen_after("{before}\u{301}")
   expect screen.contains("Left out <U+0301>")
@@ -495,7 +495,7 @@ test "Ctrl-F goes to the end of the foot, and then to the end of the head" {
   expect rows[1] == "ce┃" and rows[19..21] == ["a", "bd"]
 }
 
-test "three of them come back to the same screen, caret and all" {
+test "three presses of Ctrl-F come back to the same screen, caret and all" {
   names = "Lava Lamps{enter}The Kettles{left}"
   blanks = each("", " {enter}{enter}")
   expect styled_after("{names}{ctrl_f}{blanks}{ctrl_f}{blanks}{ctrl_f}") == styled_after(names)
@@ -521,7 +521,7 @@ test "an empty line keeps its row, and says small print while the caret is in it
   expect not screen_after(ctrl_f).contains("type a name")
 }
 
-test "but only if it has room inside the border" {
+test "an empty line only says small print if that has room inside the border" {
   columns = each(16..=40)
   row = screen_after(ctrl_f, (columns, 12)).lines()[8]
   expect row.char_count() == columns and row.ends_with("║")
@@ -537,12 +537,12 @@ test "the caret in small print is one row tall, and hides no character" {
     == ["{line.char_list()[6 - back]}"]
 }
 
-test "it moves on over the spaces after a line, and waits inside the border" {
+test "the caret moves on over the spaces after a line of small print, and waits inside the border" {
   expect rows_after("{ctrl_f}a  ")[20] == "a  ┃"
   expect screen_after("{ctrl_f}{pasted(each("a{" ".repeat(90)}", "x".repeat(76)))}").contains("┃║")
 }
 
-test "the poster scrolls to follow it" {
+test "the poster scrolls to follow the caret in small print" {
   keys = "Low{enter}Ivy{enter}U2{enter}Ash{ctrl_p}{ctrl_f}Friday"
   expect screen_after(keys, (30, 8)).contains("Friday┃")
   expect screen_after("{keys}{ctrl_f}Tonight", (30, 8)).contains("Tonight┃")
@@ -634,7 +634,7 @@ test "changing the small print is unsaved work, with names or without" {
   expect screen_after("{start}{each("!", backspace, page_up)}{ctrl_q}").contains("before quitting?")
 }
 
-test "but moving about and adding empty lines aren't" {
+test "moving about and adding empty lines aren't unsaved work" {
   var editor = editor_after_saving("{each("Low", "")}{ctrl_f}Friday")
   editor.press("{enter}{ctrl_f}{enter}{ctrl_f}{enter}{ctrl_q}")
   expect editor.has_quit()
@@ -682,19 +682,19 @@ test "Up and Down don't go into small print that isn't showing" {
   expect screen_after("Low{ctrl_f}{ctrl_f}{down}{up}{end}") == screen_after("Low")
 }
 
-test "in small print they keep to the nearest column" {
+test "Up and Down keep to the nearest column in small print" {
   expect rows_after("{ctrl_f}abcdef{enter}gh{up}!")[19] == "abcd!ef"
   expect rows_after("{ctrl_f}  ab{enter}cdefgh{home}{up}!")[19] == "!ab"
   expect rows_after("{ctrl_f}ab{enter}cdefgh{up}!")[19] == "ab!┃"
 }
 
-test "and so they do between it and the names" {
+test "Up and Down keep to the nearest column between the small print and the names" {
   start = "Low{ctrl_f}{"a".repeat(76)}{ctrl_f}bc"
   expect file_after("{start}{ctrl_f}{ctrl_f}{home}{up}S") == file_after("S{start}")
   expect rows_after("{start}{ctrl_f}{home}{up}!")[1] == "!bc"
 }
 
-test "they stop at every row of small print and every line of the names, and at the ends" (
+test "Up and Down stop at every row of small print and every line of the names, and at the ends" (
   bill: AnyBill,
   head: AnyLines,
   foot: AnyLines,
@@ -751,7 +751,7 @@ test "Ctrl-E takes the border off the saved poster, and nothing grows into its p
   expect file_after("{readme_names}{ctrl_e}") == readme_poster_without_border()
 }
 
-test "and so it does in ASCII, whichever is chosen first" {
+test "Ctrl-E takes the border off in ASCII, whether it or the ink is chosen first" {
   expect file_after("{readme_names}{each("{ctrl_t}{ctrl_e}", "{ctrl_e}{ctrl_t}")}")
     == readme_poster_without_border().replace("█", "#").replace("▀", "\"").replace("▄", "m")
 }
@@ -761,7 +761,7 @@ fn cells_after(keys: Str) -> List<List<Char>> {
   screen_after(keys).lines().map(line => line.pad_end(80).char_list())
 }
 
-test "on the screen, the letters, the caret and the billings' initials stay where they were" {
+test "Ctrl-E leaves the letters, the caret and the billings' initials where they were" {
   keys = "{readme_names}{each("", left, "{ctrl_f}Friday", enter, "{enter}Ivy".repeat(9))}"
   expect cells_after("{keys}{ctrl_e}")
     == cells_after(keys)
@@ -774,7 +774,7 @@ test "a second Ctrl-E puts the border back" {
   expect file_after(keys) == "{readme_poster}\n"
 }
 
-test "and leaves no unsaved work" {
+test "two presses of Ctrl-E leave no unsaved work" {
   var editor = editor_after_saving("Low{each("", ctrl_e)}")
   editor.press("{ctrl_e}{ctrl_e}{ctrl_q}")
   expect editor.has_quit()
@@ -794,7 +794,7 @@ test "the border stays off through a save and a change of paper" {
   expect has_only_letters(saved_poster()) and ink(rows) > 0
 }
 
-test "and through a resize" {
+test "the border stays off through a resize" {
   var editor = editor_after_saving("{ctrl_e}Low")
   editor.resize((60, 20))
   editor.press(ctrl_s)
@@ -833,13 +833,13 @@ test "in 80 columns the status line has a hint for Ctrl-E, on any paper" {
   expect rows_after(keys)[22].ends_with("  ^E border")
 }
 
-test "it gives way to a message, a question or a long warning" {
+test "the hint for Ctrl-E gives way to a message, a question or a long warning" {
   expect not screen_after("Low{each("♥", ctrl_s, ctrl_q, "{enter}I".repeat(9))}")
     .lines()[22]
     .contains("^")
 }
 
-test "and in a narrow window it's shown whole or not at all" {
+test "in a narrow window the hint for Ctrl-E is shown whole or not at all" {
   columns = each(30..=60)
   status = screen_after("Low", (columns, 12)).lines()[10]
   expect if columns >= 53 { status.ends_with("  ^E border") } else { not status.contains("^") }
@@ -861,7 +861,7 @@ test "typing on through the question about replacing doesn't answer it" {
   expect editor.shows(message) and saved_poster() == file
 }
 
-test "nor does typing on after a stray Esc, and the answers do nothing once she has gone back" {
+test "typing on after a stray Esc doesn't answer, and the answers do nothing once she goes back" {
   poster = file_after("Low")
   Fs.files.clear()
   var editor = editor_after("Low{enter}")
@@ -924,20 +924,20 @@ test "a paste that follows one that ended in a line break starts a new act" {
     == file_after("Lava Lamps{billing}{enter}The Kettles")
 }
 
-test "or a new line of small print" {
+test "in small print, a paste that follows one that ended in a line break starts a new line" {
   start = "Low{ctrl_f.repeat(each(1, 2))}"
   expect rows_after("{start}{pasted("Fri\n")}{each("", tab, shift_tab)}{pasted("8pm\n")}")
     == rows_after("{start}Fri{enter}8pm")
 }
 
-test "and so it does after a resize" {
+test "a paste's final line break outlasts a resize" {
   var editor = editor_after(pasted("Lava Lamps\n"), (50, 16))
   editor.resize((80, 24))
   editor.press(pasted("The Kettles\n"))
   expect editor.screen() == screen_after(readme_names)
 }
 
-test "but after any other key it carries on from the caret, and so does typing" {
+test "any key but Tab or Shift-Tab forgets a paste's final line break" {
   start = each("", ctrl_f)
   keys = each(enter, end, "!", "♥", down, page_up, ctrl_e, ctrl_y, ctrl_f.repeat(3), ctrl_s)
   screen = rows_after("{start}{pasted("Lava\n")}{keys}{pasted("Ivy\n")}")
@@ -945,12 +945,12 @@ test "but after any other key it carries on from the caret, and so does typing" 
   expect screen == rows_after("{start}Lava{keys}Ivy")
 }
 
-test "and so it does after a paste that didn't end in a line break" {
+test "a paste carries on from one that didn't end in a line break" {
   start = each("", ctrl_f)
   expect rows_after("{start}{pasted("Lava ")}{pasted("Lamps")}") == rows_after("{start}Lava Lamps")
 }
 
-test "a last line that's all left out doesn't cost the headliner its billing" {
+test "a paste's last line that's all left out doesn't cost the headliner its billing" {
   last = each("\u{200b}", "東京事変")
   keys = "Muse{home}{pasted("Low\n{last}")}"
   status = rows_after(keys)[22]
@@ -959,7 +959,7 @@ test "a last line that's all left out doesn't cost the headliner its billing" {
   expect file_after(keys) == file_after("Low{enter}Muse{tab}")
 }
 
-test "nor does it leave an empty act that stops a full bill from fitting" {
+test "a paste's last line that's all left out doesn't stop a full bill from fitting" {
   bill = pasted("A\nB\nC\nD\nE\n\u{200b}")
   expect rows_after(bill) == rows_after("A{enter}B{enter}C{enter}D{enter}E")
   expect not screen_after(bill).upper_ascii().contains("DOESN'T FIT")
@@ -978,7 +978,7 @@ test "a joined emoji is left out of small print whole, though its parts are narr
   expect rows[20] == "Pride  night┃" and rows[22].starts_with("Left out {name} ")
 }
 
-test "but a lone narrow symbol stays, and so do letters with a joiner between them" {
+test "a lone narrow symbol stays in small print, and so do letters with a joiner between them" {
   rows = rows_after("Low{ctrl_f}{pasted("a\u{200d}b \u{2764}\u{fe0f}")}")
   expect rows[20] == "ab ❤┃" and rows[22].starts_with("[small print]")
 }

@@ -14,6 +14,12 @@ with Fs, Disk, FileInfo, FileControl = FakeDisk.new()
 // A test gets this window unless it names another.
 const usual_window = (80, 24)
 
+// Three acts are too many for this.
+pub const short_window = (80, 14)
+
+pub type WindowColumns = Int where 10 <= it <= 120
+pub type WindowRows = Int where 4 <= it <= 48
+
 // `frame` is what was last drawn.
 pub data Editor { app: App, session: ui.Session, frame: Frame }
 

@@ -2,12 +2,41 @@
 import ./alphabet { Letter }
 import ./bill { Act, Billing }
 import ./face { Face }
+import ./keyboard { enter }
 import ./poster { Sheet }
 import ./small_print { Line }
 
 pub fn act(name: Str, billing: Billing) -> Act {
   Act { name: alphabet.spell(name).letters, billing }
 }
+
+// The example in README.md: what's typed, and what's saved.
+pub const readme_names = "Lava Lamps{enter}The Kettles"
+
+pub const readme_poster = """
+  ╔══════════════════════════════════════════════════════════════════════════════╗
+  ║    ▄▄       ▄▄   ▄▄  ▄▄   ▄▄       ▄▄       ▄▄   ▄▄      ▄▄ ▄▄▄▄▄   ▄▄▄▄     ║
+  ║    ██      ▄██▄  ██  ██  ▄██▄      ██      ▄██▄  ██▄    ▄██ ██▀▀██ ██▀▀██    ║
+  ║    ██     ▄████▄ ██  ██ ▄████▄     ██     ▄████▄ ███    ███ ██  ██ ██  ▀▀    ║
+  ║    ██     ██  ██ ██  ██ ██  ██     ██     ██  ██ ████  ████ ██  ██ ██        ║
+  ║    ██     ██  ██ ██  ██ ██  ██     ██     ██  ██ ████▄▄████ ██  ██ ██        ║
+  ║    ██     ██  ██ ██  ██ ██  ██     ██     ██  ██ ██ ████ ██ █████▀ ▀████▄    ║
+  ║    ██     ██▄▄██ ██▄▄██ ██▄▄██     ██     ██▄▄██ ██ ▀██▀ ██ ██         ██    ║
+  ║    ██     ██▀▀██  ████  ██▀▀██     ██     ██▀▀██ ██  ▀▀  ██ ██         ██    ║
+  ║    ██     ██  ██  ████  ██  ██     ██     ██  ██ ██      ██ ██         ██    ║
+  ║    ██     ██  ██  ▀██▀  ██  ██     ██     ██  ██ ██      ██ ██     ██  ██    ║
+  ║    ██████ ██  ██   ██   ██  ██     ██████ ██  ██ ██      ██ ██     ▀████▀    ║
+  ║                                                                              ║
+  ║  ▄▄▄▄▄▄ ▄▄  ▄▄ ▄▄▄▄▄▄     ▄▄   ▄▄ ▄▄▄▄▄▄ ▄▄▄▄▄▄ ▄▄▄▄▄▄ ▄▄     ▄▄▄▄▄▄  ▄▄▄▄   ║
+  ║  ▀▀██▀▀ ██  ██ ██▀▀▀▀     ██   ██ ██▀▀▀▀ ▀▀██▀▀ ▀▀██▀▀ ██     ██▀▀▀▀ ██▀▀██  ║
+  ║    ██   ██  ██ ██         ██ ▄██▀ ██       ██     ██   ██     ██     ██  ▀▀  ║
+  ║    ██   ██▄▄██ ██▄▄▄      ██▄██   ██▄▄▄    ██     ██   ██     ██▄▄▄  ██▄▄▄   ║
+  ║    ██   ██▀▀██ ██▀▀▀      ██▀██   ██▀▀▀    ██     ██   ██     ██▀▀▀   ▀▀▀██  ║
+  ║    ██   ██  ██ ██         ██ ▀██  ██       ██     ██   ██     ██         ██  ║
+  ║    ██   ██  ██ ██         ██  ▀██ ██       ██     ██   ██     ██     ██  ██  ║
+  ║    ██   ██  ██ ██████     ██   ██ ██████   ██     ██   ██████ ██████ ▀████▀  ║
+  ╚══════════════════════════════════════════════════════════════════════════════╝
+  """
 
 // Letters that are drawn at random are seldom spaces, so a generated name is made of words.
 pub type Word = List<Letter> where it.size <= 9

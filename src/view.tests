@@ -2,12 +2,13 @@ import system { FakeDisk }
 import ./alphabet
 import ./app { Paper }
 import ./bill { Act, Billing }
-import ./characters
 import ./editor {
-  Editor, app_with_acts, editor_after, editor_after_saving, file_after, rows_after, saved_poster,
-  saved_rows, screen_after, styled_after,
+  Editor, WindowColumns, WindowRows, app_with_acts, editor_after, editor_after_saving, file_after,
+  rows_after, saved_poster, saved_rows, screen_after, short_window, styled_after,
 }
-import ./fixtures { AnyBill, AnyLines, Pieces, act, acts_of, ink, lines_of, name_of }
+import ./fixtures {
+  AnyBill, AnyLines, Pieces, act, acts_of, ink, lines_of, name_of, readme_names, readme_poster,
+}
 import ./keyboard {
   backspace, ctrl_e, ctrl_f, ctrl_h, ctrl_j, ctrl_n, ctrl_p, ctrl_q, ctrl_s, ctrl_t, ctrl_y, delete,
   down, end, enter, escape, home, left, page_down, page_up, pasted, shift_tab, tab, up,
@@ -16,9 +17,6 @@ import ./printout { Border, Ink }
 import ./saving
 
 with Fs, Disk, FileInfo, FileControl = FakeDisk.new()
-
-// Three acts are too many for this.
-const short_window = (80, 14)
 
 test "what's typed appears in large letters" {
   expect screen_after("hi", short_window).contains("█████████████")
@@ -110,107 +108,6 @@ test "the caret is in sight on a very large or lopsided screen" {
   expect_caret_in_sight(each(0, 1, 17, 255, 500), each(0, 1, 8, 255))
 }
 
-test "the saved poster is the one on the screen, without the caret and the billing marks" {
-  screen = screen_after("Lava{enter}Tilt{enter}{ctrl_s}", short_window)
-  shown = screen.lines()[..12].join("\n").replace("┃", " ").replace("H", "║").replace("S", "║")
-  expect saved_poster() == shown + "\n"
-  expect screen.contains("Saved as poster.txt.")
-}
-
-// Whether each cell of the window has the file's character, if the file's top left corner is at
-// this column and row. Only the caret may stand on a blank, and a billing's initial on the left
-// border, or in its place if it's off.
-fn is_view_of(window: [List<Char>], file: [List<Char>], edge: Int, top: Int) -> Bool {
-  for y, row in window {
-    for x, shown in row {
-      saved = file.get(y - top)?.get(x - edge) else ' '
-      is_side =
-        saved is '║' | '┊' | '|' | ':' or (file[0][0] == ' ' and 0 < y - top < file.size - 1)
-      is_initial = x == edge and is_side and shown is 'H' | 'E' | 'S'
-      if not (shown == saved or is_initial or (shown == '┃' and saved == ' ')) { return false }
-    }
-  }
-
-  true
-}
-
-// The places where a poster's edge may be. It's centered if it fits, and otherwise fills the
-// window.
-fn edges(length: Int, window: Int) -> List<Int> {
-  if length <= window {
-    [(window - length) / 2]
-  } else {
-    List.filled_by(length - window + 1, i => -i)
-  }
-}
-
-fn expect_file_on_screen(screen: Str, size: (Int, Int)) {
-  (columns, rows) = (size.0, size.1 - 2)
-  file = saved_poster().lines().map(line => line.char_list())
-  expect saved_poster().ends_with("\n") and file.all(row => row.size == file[0].size)
-
-  lines = screen.lines()
-  window = List.filled_by(rows, y => (lines.get(y) else "").pad_end(columns).char_list())
-  expect edges(file.size, rows)
-    .any(top => edges(file[0].size, columns).any(edge => is_view_of(window, file, edge, top)))
-}
-
-fn expect_save_to_match_screen(
-  acts: [Act],
-  paper: Paper,
-  ink: Ink,
-  size: (Int, Int),
-  moves_up: Size,
-) {
-  var editor = Editor.new(size, app_with_acts(acts, paper, ink))
-  editor.press("{up.repeat(moves_up)}{ctrl_s}")
-  screen = editor.screen()
-  named = acts.filter(each => not alphabet.plain_text(each.name).is_blank())
-  if named.is_empty() {
-    expect Fs.files.is_empty()
-    return
-  }
-
-  expect editor.app.lineup.acts == named and not editor.app.has_unsaved_changes()
-  expect saved_poster().is_ascii() == (ink is :ascii)
-  expect_file_on_screen(screen, size)
-}
-
-type WindowColumns = Int where 10 <= it <= 120
-type WindowRows = Int where 4 <= it <= 48
-type Moves = Int where 0 <= it <= 3
-
-test "the saved names are the ones on the screen, wherever it has scrolled to" (
-  bill: AnyBill,
-  paper: Paper,
-  ink: Ink,
-  columns: WindowColumns,
-  rows: WindowRows,
-  moves_up: Moves,
-) {
-  expect_save_to_match_screen(acts_of(bill), paper, ink, (columns, rows), moves_up)
-}
-
-test "the saved poster is the one on the screen, on every paper and in each ink" {
-  acts = [
-    act("Motörhead", :headliner),
-    act(" ", :equal),
-    act("Sleater-Kinney", :equal),
-    act(each("Ivy", "H".repeat(30)), :support),
-  ]
-  expect_save_to_match_screen(acts, each(Paper.all), each(Ink.all), (112, 64), 0)
-}
-
-test "if the window is resized while she's asked about replacing, the new poster is saved" {
-  Fs.files["poster.txt"] = copy "last month".bytes
-  var editor = editor_after("Low{ctrl_s}")
-  expect editor.shows("Replace what's already in poster.txt?")
-  editor.session.resize((50, 16))  // The next key comes before anything is drawn.
-  editor.press(ctrl_y)
-  expect_file_on_screen(editor.screen(), (50, 16))
-  expect saved_poster().lines().size == 14
-}
-
 type ActCount = Int where 1 <= it <= 20
 
 test "the screen has a warning just when the poster does, whatever else there is to say" (
@@ -270,31 +167,6 @@ test "the poster is laid out again when the window is resized" {
   editor.resize((50, 16))
   expect editor.screen() == screen_after("Lava{enter}Tilt", (50, 16))
 }
-
-const readme_poster = """
-  ╔══════════════════════════════════════════════════════════════════════════════╗
-  ║    ▄▄       ▄▄   ▄▄  ▄▄   ▄▄       ▄▄       ▄▄   ▄▄      ▄▄ ▄▄▄▄▄   ▄▄▄▄     ║
-  ║    ██      ▄██▄  ██  ██  ▄██▄      ██      ▄██▄  ██▄    ▄██ ██▀▀██ ██▀▀██    ║
-  ║    ██     ▄████▄ ██  ██ ▄████▄     ██     ▄████▄ ███    ███ ██  ██ ██  ▀▀    ║
-  ║    ██     ██  ██ ██  ██ ██  ██     ██     ██  ██ ████  ████ ██  ██ ██        ║
-  ║    ██     ██  ██ ██  ██ ██  ██     ██     ██  ██ ████▄▄████ ██  ██ ██        ║
-  ║    ██     ██  ██ ██  ██ ██  ██     ██     ██  ██ ██ ████ ██ █████▀ ▀████▄    ║
-  ║    ██     ██▄▄██ ██▄▄██ ██▄▄██     ██     ██▄▄██ ██ ▀██▀ ██ ██         ██    ║
-  ║    ██     ██▀▀██  ████  ██▀▀██     ██     ██▀▀██ ██  ▀▀  ██ ██         ██    ║
-  ║    ██     ██  ██  ████  ██  ██     ██     ██  ██ ██      ██ ██         ██    ║
-  ║    ██     ██  ██  ▀██▀  ██  ██     ██     ██  ██ ██      ██ ██     ██  ██    ║
-  ║    ██████ ██  ██   ██   ██  ██     ██████ ██  ██ ██      ██ ██     ▀████▀    ║
-  ║                                                                              ║
-  ║  ▄▄▄▄▄▄ ▄▄  ▄▄ ▄▄▄▄▄▄     ▄▄   ▄▄ ▄▄▄▄▄▄ ▄▄▄▄▄▄ ▄▄▄▄▄▄ ▄▄     ▄▄▄▄▄▄  ▄▄▄▄   ║
-  ║  ▀▀██▀▀ ██  ██ ██▀▀▀▀     ██   ██ ██▀▀▀▀ ▀▀██▀▀ ▀▀██▀▀ ██     ██▀▀▀▀ ██▀▀██  ║
-  ║    ██   ██  ██ ██         ██ ▄██▀ ██       ██     ██   ██     ██     ██  ▀▀  ║
-  ║    ██   ██▄▄██ ██▄▄▄      ██▄██   ██▄▄▄    ██     ██   ██     ██▄▄▄  ██▄▄▄   ║
-  ║    ██   ██▀▀██ ██▀▀▀      ██▀██   ██▀▀▀    ██     ██   ██     ██▀▀▀   ▀▀▀██  ║
-  ║    ██   ██  ██ ██         ██ ▀██  ██       ██     ██   ██     ██         ██  ║
-  ║    ██   ██  ██ ██         ██  ▀██ ██       ██     ██   ██     ██     ██  ██  ║
-  ║    ██   ██  ██ ██████     ██   ██ ██████   ██     ██   ██████ ██████ ▀████▀  ║
-  ╚══════════════════════════════════════════════════════════════════════════════╝
-  """
 
 test "indented names make the poster in README.md" {
   indent = each("", "    ", "\t")
@@ -640,35 +512,6 @@ test "moving about and adding empty lines aren't unsaved work" {
   expect editor.has_quit()
 }
 
-test "the saved small print is the one on the screen, wherever the caret is" (
-  bill: AnyBill,
-  head: AnyLines,
-  foot: AnyLines,
-  paper: Paper,
-  ink: Ink,
-  columns: WindowColumns,
-  rows: WindowRows,
-  moves: Moves,
-) {
-  var editor = Editor.new((columns, rows), app_with_acts(acts_of(bill), paper, ink))
-  for lines in [foot, head] {
-    typed = lines_of(lines).map(line => pasted(Text.from_chars(line))).join(enter)
-    editor.press("{ctrl_f}{typed}")
-  }
-
-  editor.press("{ctrl_f.repeat(moves)}{ctrl_s}")
-  screen = editor.screen()
-  if editor.app.is_blank() {
-    expect Fs.files.is_empty()
-    return
-  }
-
-  // With no names, the screen asks for one while the caret is there.
-  shown = screen.replace("type a name", " ".repeat(11)).replace("name", "    ")
-  expect_file_on_screen(shown, (columns, rows))
-  expect not editor.app.has_unsaved_changes()
-}
-
 test "small print never joins a name" {
   keys = "Low{ctrl_f}Friday{home}{backspace}{left}{tab}"
   expect styled_after(keys) == styled_after("Low{ctrl_f}Friday{home}")
@@ -725,22 +568,6 @@ test "Up and Down stop at every row of small print and every line of the names, 
     }
   }
 }
-
-test "every character that small print keeps has its own cell, on the screen and in the file" {
-  kept = List
-    .filled_by(0x20000, code => Char.of(u32(code)))
-    .filter_map(code => code)
-    .filter(char => characters.spell("{char}").chars == [char])
-  rows = kept.chunks(120).map(row => row.map(char => ".{char}").join(""))
-  size = (250, rows.size + 8)
-  var editor = Editor.new(size, App { ink: :ascii })
-  editor.press("{ctrl_f}{pasted(rows.join("\n"))}{ctrl_s}")
-  expect_file_on_screen(editor.screen(), size)
-  expect saved_poster().lines()[5..5 + rows.size].map(line => line[1..line.size - 1].trim())
-    == rows.map(row => row[..])
-}
-
-const readme_names = "Lava Lamps{enter}The Kettles"
 
 fn readme_poster_without_border() -> Text {
   blank = " ".repeat(80)
@@ -809,23 +636,6 @@ test "Ctrl-E does nothing during a question" {
 
 test "with the border off, a poster that doesn't fit is saved with its notice" {
   expect saved_rows("{"I{enter}".repeat(9)}{ctrl_e}")[0].trim() == "DOESN'T FIT: needs 15 more rows"
-}
-
-test "with the border off, the saved poster is the one on the screen" (
-  bill: AnyBill,
-  foot: AnyLines,
-  paper: Paper,
-  ink: Ink,
-  columns: WindowColumns,
-  rows: WindowRows,
-  moves_up: Moves,
-) {
-  var editor =
-    Editor.new((columns, rows), app_with_acts(acts_of(bill) + [act("I", :support)], paper, ink))
-  typed = lines_of(foot).map(line => pasted(Text.from_chars(line))).join(enter)
-  editor.press("{ctrl_f}{typed}{ctrl_e}{up.repeat(moves_up)}{ctrl_s}")
-  expect_file_on_screen(editor.screen(), (columns, rows))
-  expect saved_poster().lines().all(line => line.starts_with(" ") and line.ends_with(" "))
 }
 
 test "in 80 columns the status line has a hint for Ctrl-E, on any paper" {

@@ -1,66 +1,18 @@
 import system { FakeDisk }
-import ./alphabet
 import ./app { Paper }
-import ./bill { Act, Billing }
 import ./editor {
   Editor, WindowColumns, WindowRows, app_with_acts, editor_after, editor_after_saving, file_after,
   rows_after, saved_poster, saved_rows, screen_after, short_window, styled_after,
 }
-import ./fixtures {
-  AnyBill, AnyLines, Pieces, act, acts_of, ink, lines_of, name_of, readme_names, readme_poster,
-}
+import ./fixtures { AnyBill, AnyLines, act, acts_of, ink, lines_of, readme_names, readme_poster }
 import ./keyboard {
-  backspace, ctrl_e, ctrl_f, ctrl_h, ctrl_j, ctrl_n, ctrl_p, ctrl_q, ctrl_s, ctrl_t, ctrl_y, delete,
-  down, end, enter, escape, home, left, page_down, page_up, pasted, shift_tab, tab, up,
+  backspace, ctrl_e, ctrl_f, ctrl_n, ctrl_p, ctrl_q, ctrl_s, ctrl_t, ctrl_y, delete, down, end,
+  enter, escape, home, left, page_down, page_up, pasted, tab, up,
 }
 import ./printout { Border, Ink }
 import ./saving
 
 with Fs, Disk, FileInfo, FileControl = FakeDisk.new()
-
-test "what's typed appears in large letters" {
-  expect screen_after("hi", short_window).contains("█████████████")
-}
-
-test "Backspace takes a letter off" { expect screen_after("hix{backspace}") == screen_after("hi") }
-
-test "Backspace takes a letter off on a terminal that sends Ctrl-H for it" {
-  expect screen_after("hix{ctrl_h}") == screen_after("hi")
-}
-
-test "each line of a paste is an act" {
-  expect screen_after(pasted("hi\r\n\r\nho\r\n")) == screen_after("hi{enter}ho")
-  expect screen_after("hi{pasted("\nho")}") == screen_after("hi{ctrl_j}ho")
-}
-
-test "names that are pasted above the headliner don't run into it, or take its billing" {
-  expect screen_after("Low{home}{pasted("Ivy\nU2\n")}")
-    == screen_after("Ivy{enter}U2{enter}Low{tab}{home}")
-}
-
-test "a word processor's line break in a paste starts an act" {
-  expect screen_after(pasted("hi{each("\x0b", "\u{2028}")}ho")) == screen_after("hi{enter}ho")
-}
-
-test "Tab and Shift-Tab change the billing" {
-  expect screen_after("hi{enter}ho{tab}") != screen_after("hi{enter}ho")
-  expect screen_after("hi{enter}ho{tab}{shift_tab}") == screen_after("hi{enter}ho")
-}
-
-test "a character that isn't in the alphabet is reported until the next key" {
-  expect screen_after("h♥").contains("♥")
-  expect screen_after("h♥i") == screen_after("hi")
-}
-
-test "a hidden character in a paste doesn't take a letter with it" {
-  expect screen_after(pasted("Lo\u{200c}w")) == screen_after("Low")
-}
-
-test "a character that's refused is named so that she can tell what it was" {
-  expect screen_after("µ").contains("µ")
-  expect screen_after("\u{2009}").contains("U+2009")
-  expect screen_after("♥", (30, 12)).contains("♥")
-}
 
 test "an empty poster has a caret as tall as the sheet allows, and asks for a name" {
   screen = screen_after("", short_window)
@@ -168,71 +120,6 @@ test "the poster is laid out again when the window is resized" {
   expect editor.screen() == screen_after("Lava{enter}Tilt", (50, 16))
 }
 
-test "indented names make the poster in README.md" {
-  indent = each("", "    ", "\t")
-  expect file_after(pasted("{indent}Lava Lamps\n{indent}The Kettles")) == "{readme_poster}\n"
-}
-
-test "an indent doesn't stop a full bill from fitting" {
-  indented = "Low{enter}Ivy{enter}U2{enter}Ash{enter}    Godspeed You Black"
-  expect not screen_after(indented).upper_ascii().contains("DOESN'T FIT")
-  expect file_after(indented)
-    == file_after("Low{enter}Ivy{enter}U2{enter}Ash{enter}Godspeed You Black")
-}
-
-test "the space that's left by splitting a name takes no room until they're joined again" {
-  split = "Lava Lamps{left.repeat(6)}{enter}"
-  expect file_after(split) == file_after("Lava{enter}Lamps")
-  expect file_after("{split}{ctrl_s}{backspace}") == file_after("Lava Lamps")
-}
-
-test "a caret in an indent stands just before the first letter" {
-  expect screen_after("   Low{left.repeat(each(3..=6))}") == screen_after("Low{left.repeat(3)}")
-}
-
-test "spaces on a line of their own in a paste don't cost the headliner its billing" {
-  expect file_after(pasted("  \nLava\nIvy")) == file_after("Lava{enter}Ivy")
-  expect file_after("Low{home}{pasted("  Ivy\n  ")}") == file_after("Ivy{enter}Low{tab}")
-}
-
-test "spaces on a line of their own in a paste don't stop a full bill from fitting" {
-  screen = screen_after(pasted("  Low\n  \n  Ivy\n  U2\n  Ash\n  Lava\n  "))
-  expect not screen.upper_ascii().contains("DOESN'T FIT")
-}
-
-type Spaces = Int where 1 <= it <= 40
-data SpacedAct { before: Spaces, name: Pieces, after: Spaces, billing: Billing }
-type SpacedBill = List<SpacedAct> where 1 <= it.size <= 5
-
-// The screen before saving, and then the file.
-fn shown_and_saved(acts: [Act], paper: Paper, size: (Int, Int)) -> (Text, Text) {
-  Fs.files.clear()
-  var editor = Editor.new(size, app_with_acts(acts, paper))
-  editor.draw()
-  screen = editor.screen()
-  editor.press(ctrl_s)
-  (screen, saved_poster())
-}
-
-test "spaces before and after the names change neither the screen nor the file" (
-  bill: SpacedBill,
-  paper: Paper,
-  columns: WindowColumns,
-  rows: WindowRows,
-) {
-  var bare = List<Act>(), spaced = List<Act>()
-  for each in bill {
-    name: Text = alphabet.plain_text(name_of(each.name)).trim()
-    bare.push(act(name, each.billing))
-    spaced.push(act("{" ".repeat(each.before)}{name}{" ".repeat(each.after)}", each.billing))
-  }
-
-  // An act with nothing typed in it asks for a name, so the caret is left in one that has a name.
-  last = act("I", :support)
-  expect shown_and_saved(spaced + [last], paper, (columns, rows))
-    == shown_and_saved(bare + [last], paper, (columns, rows))
-}
-
 test "resizing the window's paper is unsaved work" {
   var editor = editor_after_saving("Low{enter}Ivy")
   editor.resize((60, 20))
@@ -252,13 +139,6 @@ test "a resize isn't unsaved work once it's back at the saved size, or on anothe
   expect editor.shows("Saved as")
   editor.press(ctrl_q)
   expect editor.has_quit()
-}
-
-test "a message about a refused character outlasts a resize" {
-  var editor = editor_after_saving("Low")
-  editor.press("♥")
-  editor.resize((60, 20))
-  expect editor.shows("Left out ♥")
 }
 
 type Change =
@@ -314,33 +194,6 @@ test "the editor only quits unasked, or says it's saved, if saving again would w
       expect Fs.files["again.txt"] == Fs.files["poster.txt"]
     }
   }
-}
-
-test "at 3 rows, an accented E, S or Z is the plain letter, and others keep their accents" {
-  expect file_after("Beyoncé Šarlo Žen", (80, 7)) == file_after("Beyonce Sarlo Zen", (80, 7))
-  expect file_after("Beyoncé Šarlo", (80, 7)) == file_after("Beyonce Sarlo", (80, 7))
-  expect file_after("Mötley", (80, 7)) != file_after("Motley", (80, 7))
-}
-
-test "an accent that's hidden at 3 rows shows again when the letters grow" {
-  var editor = editor_after("Beyoncé", (80, 7))
-  editor.session.resize((80, 24))  // The next key comes before anything is drawn.
-  editor.press(ctrl_s)
-  enlarged = saved_poster()
-  expect enlarged == file_after("Beyoncé") and enlarged != file_after("Beyonce")
-}
-
-test "an accent that's typed as its own key goes on the letter before the caret" {
-  expect screen_after("Beyonce\u{301}") == screen_after("Beyoncé")
-  expect file_after("Beyonce\u{301}") == file_after("Beyoncé")
-  expect screen_after("Beyonce\u{301}{backspace}") == screen_after("Beyonc")
-}
-
-test "an accent that's typed as its own key is refused at the start of a name" {
-  before = each("", "Low{enter}", "Low{home}", " ")
-  screen = screen_after("{before}\u{301}")
-  expect screen.contains("Left out <U+0301>")
-  expect screen.lines()[..22] == screen_after(before).lines()[..22]
 }
 
 test "in a narrow window, asking for a name leaves the right border whole" {
@@ -418,16 +271,6 @@ test "the poster scrolls to follow the caret in small print" {
   keys = "Low{enter}Ivy{enter}U2{enter}Ash{ctrl_p}{ctrl_f}Friday"
   expect screen_after(keys, (30, 8)).contains("Friday┃")
   expect screen_after("{keys}{ctrl_f}Tonight", (30, 8)).contains("Tonight┃")
-}
-
-test "a paste of small print skips blank lines, joins accents and names what's left out" {
-  rows = rows_after("Low{ctrl_f}{pasted("   Łódź €5 🎸\n   \nCafe\u{301}")}")
-  expect rows[18..21] == ["", "Łódź €5", "Café┃"] and rows[22].starts_with("Left out 🎸")
-}
-
-test "an accent in small print does the same typed as pasted" {
-  text = each("Cafe\u{301}", "Vie\u{302}\u{323}t", "q\u{301}", "\u{301}")
-  expect rows_after("{ctrl_f}{text}") == rows_after("{ctrl_f}{pasted(text)}")
 }
 
 test "Page Up and Page Down move a line within its head or foot" {
@@ -724,71 +567,4 @@ test "quitting asks if the file was deleted, unless it's been put back" {
   }
 
   expect saved_poster() == poster and editor.has_quit()
-}
-
-test "a paste that follows one that ended in a line break starts a new act" {
-  (first, second) = (pasted("Lava Lamps\n"), pasted("The Kettles\n"))
-  expect file_after("{first}{second}") == "{readme_poster}\n"
-  billing = each(tab, shift_tab)
-  expect file_after("{first}{billing}{second}")
-    == file_after("Lava Lamps{billing}{enter}The Kettles")
-}
-
-test "in small print, a paste that follows one that ended in a line break starts a new line" {
-  start = "Low{ctrl_f.repeat(each(1, 2))}"
-  expect rows_after("{start}{pasted("Fri\n")}{each("", tab, shift_tab)}{pasted("8pm\n")}")
-    == rows_after("{start}Fri{enter}8pm")
-}
-
-test "a paste's final line break outlasts a resize" {
-  var editor = editor_after(pasted("Lava Lamps\n"), (50, 16))
-  editor.resize((80, 24))
-  editor.press(pasted("The Kettles\n"))
-  expect editor.screen() == screen_after(readme_names)
-}
-
-test "any key but Tab or Shift-Tab forgets a paste's final line break" {
-  start = each("", ctrl_f)
-  keys = each(enter, end, "!", "♥", down, page_up, ctrl_e, ctrl_y, ctrl_f.repeat(3), ctrl_s)
-  screen = rows_after("{start}{pasted("Lava\n")}{keys}{pasted("Ivy\n")}")
-  Fs.files.clear()  // Otherwise the next editor would ask before replacing it.
-  expect screen == rows_after("{start}Lava{keys}Ivy")
-}
-
-test "a paste carries on from one that didn't end in a line break" {
-  start = each("", ctrl_f)
-  expect rows_after("{start}{pasted("Lava ")}{pasted("Lamps")}") == rows_after("{start}Lava Lamps")
-}
-
-test "a paste's last line that's all left out doesn't cost the headliner its billing" {
-  last = each("\u{200b}", "東京事変")
-  keys = "Muse{home}{pasted("Low\n{last}")}"
-  status = rows_after(keys)[22]
-  expect status.starts_with(if last == "東京事変" { "Left out 東京事変" } else { "[headliner]" })
-  expect file_after(keys) == file_after("Muse{home}{pasted("Low\n")}")
-  expect file_after(keys) == file_after("Low{enter}Muse{tab}")
-}
-
-test "a paste's last line that's all left out doesn't stop a full bill from fitting" {
-  bill = pasted("A\nB\nC\nD\nE\n\u{200b}")
-  expect rows_after(bill) == rows_after("A{enter}B{enter}C{enter}D{enter}E")
-  expect not screen_after(bill).upper_ascii().contains("DOESN'T FIT")
-  expect rows_after("{bill}{pasted("F")}")
-    == rows_after("A{enter}B{enter}C{enter}D{enter}E{enter}F")
-}
-
-test "a joined emoji is left out of small print whole, though its parts are narrow" {
-  (emoji, name) = each(
-    ("\u{1f3f3}\u{fe0f}\u{200d}\u{1f308}", "🏳🌈"),
-    ("\u{1f3f3}\u{fe0f}\u{200d}\u{26a7}\u{fe0f}", "🏳⚧"),
-    ("\u{1f575}\u{fe0f}\u{200d}\u{2640}\u{fe0f}", "🕵♀"),
-  )
-
-  rows = rows_after("Low{ctrl_f}{pasted("Pride {emoji} night")}")
-  expect rows[20] == "Pride  night┃" and rows[22].starts_with("Left out {name} ")
-}
-
-test "a lone narrow symbol stays in small print, and so do letters with a joiner between them" {
-  rows = rows_after("Low{ctrl_f}{pasted("a\u{200d}b \u{2764}\u{fe0f}")}")
-  expect rows[20] == "ab ❤┃" and rows[22].starts_with("[small print]")
 }

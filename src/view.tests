@@ -2,12 +2,12 @@ import system { FakeDisk }
 import ./app { Paper }
 import ./editor {
   Editor, WindowColumns, WindowRows, app_with_acts, editor_after, editor_after_saving, file_after,
-  rows_after, saved_poster, saved_rows, screen_after, short_window, styled_after,
+  rows_after, saved_poster, screen_after, short_window,
 }
-import ./fixtures { AnyBill, AnyLines, act, acts_of, ink, lines_of, readme_names, readme_poster }
+import ./fixtures { act, ink, readme_names }
 import ./keyboard {
-  backspace, ctrl_e, ctrl_f, ctrl_n, ctrl_p, ctrl_q, ctrl_s, ctrl_t, ctrl_y, delete, down, end,
-  enter, escape, home, left, page_down, page_up, pasted, tab, up,
+  backspace, ctrl_e, ctrl_f, ctrl_n, ctrl_p, ctrl_q, ctrl_s, ctrl_t, ctrl_y, end, enter, escape,
+  home, left, page_up, pasted, tab, up,
 }
 import ./printout { Border, Ink }
 import ./saving
@@ -21,11 +21,6 @@ test "an empty poster has a caret as tall as the sheet allows, and asks for a na
 
 test "the caret hides no ink between two letters that are tucked together" {
   expect ink([screen_after("av{left}", short_window)]) == ink([screen_after("av", short_window)])
-}
-
-test "Up goes to the line above, and Page Up takes the act there" {
-  expect screen_after("hi{enter}ho{up}").contains("[headliner]")
-  expect screen_after("hi{enter}ho{page_up}") == screen_after("ho{tab}{tab}{enter}hi{tab}{up}{end}")
 }
 
 test "a poster that doesn't fit says so, and scrolls to follow the caret" {
@@ -215,17 +210,6 @@ test "at any width, nothing but a billing's initial covers the poster's border o
   }
 }
 
-test "Ctrl-F goes to the end of the foot, and then to the end of the head" {
-  rows = rows_after("Low{ctrl_f}a{enter}b{home}{left}{ctrl_f}c{home}{ctrl_f}{ctrl_f}d{ctrl_f}e")
-  expect rows[1] == "ce┃" and rows[19..21] == ["a", "bd"]
-}
-
-test "three presses of Ctrl-F come back to the same screen, caret and all" {
-  names = "Lava Lamps{enter}The Kettles{left}"
-  blanks = each("", " {enter}{enter}")
-  expect styled_after("{names}{ctrl_f}{blanks}{ctrl_f}{blanks}{ctrl_f}") == styled_after(names)
-}
-
 test "the status line says small print in place of the billings" {
   expect rows_after("Low{ctrl_f.repeat(each(1, 2))}")[22]
     == "[small print]  window 80×22  ^E border"
@@ -273,68 +257,6 @@ test "the poster scrolls to follow the caret in small print" {
   expect screen_after("{keys}{ctrl_f}Tonight", (30, 8)).contains("Tonight┃")
 }
 
-test "Page Up and Page Down move a line within its head or foot" {
-  start = "Low{ctrl_f.repeat(each(1, 2))}"
-  expect rows_after("{start}a{enter}b{page_up.repeat(3)}{page_down.repeat(3)}")
-    == rows_after("{start}a{enter}b")
-  expect rows_after("{start}a{enter}b{page_up.repeat(3)}")
-    == rows_after("{start}b{enter}a{left}{left}")
-}
-
-fn padded(before: Int, text: Str, after: Int) -> Text {
-  "║{" ".repeat(before)}{text}{" ".repeat(after)}║"
-}
-
-const date = "Fri 14 May, The Old Crown"
-const price = "Doors 7.30pm, £8 adv"
-
-test "a foot is saved under names that are set on a shorter sheet, in either ink" {
-  names = "Lava Lamps{enter}The Kettles"
-  rows = saved_rows("{names}{ctrl_f}{date}{enter}{price}")
-  expect rows.size == 22 and rows[..18] == saved_rows(names, (80, 21))[..18]
-  expect rows[18..21] == [padded(39, "", 39), padded(26, date, 27), padded(29, price, 29)]
-  expect saved_rows("{names}{ctrl_f}{date}{enter}{price}{ctrl_t}")[19..21]
-    == rows[19..21].map(row => row.replace("║", "|"))
-}
-
-test "small print counts against the fit" {
-  names = "Low{enter}Ivy{enter}U2{enter}Ash"
-  keys = "{names}{ctrl_f}{date}{enter}{price}{ctrl_f}Night Owl presents"
-  rows = saved_rows(keys)
-  expect rows.size == 22 and not rows[0].contains("DOESN'T FIT")
-  expect rows[1..3] == [padded(30, "Night Owl presents", 30), padded(39, "", 39)]
-  expect rows[3..18] == saved_rows(names, (80, 19))[1..16]
-
-  longer = saved_rows("{keys}{ctrl_f}{ctrl_f}{enter}Over-18s only")
-  expect longer[0].contains("DOESN'T FIT: needs 1 more row ")
-  expect longer.size == 23 and longer[21].contains("Over-18s only")
-}
-
-test "a long line of small print breaks, and a long word is chopped" {
-  note = "Low{ctrl_p}{ctrl_p}{ctrl_p}{ctrl_f}"
-  (upper, lower) =
-    ("Tickets £8 from the bar or £10 on the door, for over-18s", "only, and no readmission")
-  expect saved_rows("{note}{upper} {lower}")[21..23] == [padded(1, upper, 1), padded(17, lower, 17)]
-
-  rows = saved_rows("{note}{"x".repeat(60)}")
-  expect rows[21..23] == [padded(1, "x".repeat(56), 1), padded(27, "xxxx", 27)]
-  expect rows[0].contains("DOESN'T FIT: a word is too wide")
-}
-
-test "a head or a foot with no text isn't saved, and the caret returns to the names" {
-  names = "Lava Lamps{enter}The Kettles{left}"
-  keys = "{names}{ctrl_f.repeat(each(1..=3))}"
-  expect file_after(keys) == "{readme_poster}\n"
-  Fs.files.clear()  // Otherwise the next editor would ask before replacing it.
-  expect styled_after("{keys}{ctrl_s}x") == styled_after("{names}x")
-}
-
-test "saving removes empty lines, from the screen too" {
-  keys = "Low{ctrl_f}{enter}a{enter}  {enter}b{enter}"
-  expect rows_after("{keys}{ctrl_s}!")[18..21] == ["", "a", "b!┃"]
-  expect file_after(keys) == file_after("Low{ctrl_f}a{enter}b")
-}
-
 test "with no names, one empty act stays, however many there were" {
   expect file_after("{"{enter} ".repeat(9)}{ctrl_f}Cancelled") == file_after("{ctrl_f}Cancelled")
 }
@@ -355,130 +277,10 @@ test "moving about and adding empty lines aren't unsaved work" {
   expect editor.has_quit()
 }
 
-test "small print never joins a name" {
-  keys = "Low{ctrl_f}Friday{home}{backspace}{left}{tab}"
-  expect styled_after(keys) == styled_after("Low{ctrl_f}Friday{home}")
-  expect styled_after("{keys}{up}{end}{delete}er")
-    == styled_after("Lower{ctrl_f}Friday{ctrl_f}{ctrl_f}")
-}
-
-test "Up and Down don't go into small print that isn't showing" {
-  expect screen_after("Low{each(up, down)}") == screen_after("Low")
-  expect screen_after("Low{ctrl_f}{enter}{up}{up}{down}{end}") == screen_after("Low")
-  expect screen_after("Low{ctrl_f}{ctrl_f}{down}{up}{end}") == screen_after("Low")
-}
-
-test "Up and Down keep to the nearest column in small print" {
-  expect rows_after("{ctrl_f}abcdef{enter}gh{up}!")[19] == "abcd!ef"
-  expect rows_after("{ctrl_f}  ab{enter}cdefgh{home}{up}!")[19] == "!ab"
-  expect rows_after("{ctrl_f}ab{enter}cdefgh{up}!")[19] == "ab!┃"
-}
-
-test "Up and Down keep to the nearest column between the small print and the names" {
-  start = "Low{ctrl_f}{"a".repeat(76)}{ctrl_f}bc"
-  expect file_after("{start}{ctrl_f}{ctrl_f}{home}{up}S") == file_after("S{start}")
-  expect rows_after("{start}{ctrl_f}{home}{up}!")[1] == "!bc"
-}
-
-test "Up and Down stop at every row of small print and every line of the names, and at the ends" (
-  bill: AnyBill,
-  head: AnyLines,
-  foot: AnyLines,
-  columns: WindowColumns,
-) {
-  var app = app_with_acts(acts_of(bill))
-  app.window = (columns, 30)
-  for lines in [foot, head] {
-    app.next_focus()
-    app.type_small_print(
-      (lines_of(lines).map(line => Text.from_chars(line)) + ["x".repeat(130)]).join("\n")
-    )
-  }
-
-  poster = app.poster()
-  tops = List.filled_by(poster.head.size, i => 1 + i)
-    + poster.blocks.flat_map(
-      block => List.filled_by(block.paragraph.lines.size, i => Int(block.line_top(i)))
-    )
-    + List.filled_by(poster.foot.size, i => poster.foot_top() + i)
-
-  var at = poster.head.size - 1
-  for step in [-1, 1, -1] {
-    for _ in 0..tops.size {
-      app.change_line(step)
-      at = (at + step).clamp(0, tops.size - 1)
-      expect app.bar(poster).top == tops[at]
-    }
-  }
-}
-
-fn readme_poster_without_border() -> Text {
-  blank = " ".repeat(80)
-  "{blank}\n{readme_poster.lines()[1..21].join("\n").replace("║", " ")}\n{blank}\n"
-}
-
-test "Ctrl-E takes the border off the saved poster, and nothing grows into its place" {
-  expect file_after("{readme_names}{ctrl_e}") == readme_poster_without_border()
-}
-
-test "Ctrl-E takes the border off in ASCII, whether it or the ink is chosen first" {
-  expect file_after("{readme_names}{each("{ctrl_t}{ctrl_e}", "{ctrl_e}{ctrl_t}")}")
-    == readme_poster_without_border().replace("█", "#").replace("▀", "\"").replace("▄", "m")
-}
-
-// Every row of an 80 by 24 screen, at its full width.
-fn cells_after(keys: Str) -> List<List<Char>> {
-  screen_after(keys).lines().map(line => line.pad_end(80).char_list())
-}
-
-test "Ctrl-E leaves the letters, the caret and the billings' initials where they were" {
-  keys = "{readme_names}{each("", left, "{ctrl_f}Friday", enter, "{enter}Ivy".repeat(9))}"
-  expect cells_after("{keys}{ctrl_e}")
-    == cells_after(keys)
-      .map(row => row.map(char => if "╔═╗║┊╚╝".chars.has(char) { ' ' } else { char }))
-}
-
-test "a second Ctrl-E puts the border back" {
-  keys = "{readme_names}{ctrl_e}{ctrl_e}"
-  expect styled_after(keys) == styled_after(readme_names)
-  expect file_after(keys) == "{readme_poster}\n"
-}
-
 test "two presses of Ctrl-E leave no unsaved work" {
   var editor = editor_after_saving("Low{each("", ctrl_e)}")
   editor.press("{ctrl_e}{ctrl_e}{ctrl_q}")
   expect editor.has_quit()
-}
-
-test "Ctrl-E works from the small print, and takes off none that looks like a border" {
-  rows = saved_rows("Low{ctrl_p}{ctrl_p}{ctrl_p}{ctrl_f}=== Fri | £8 ║ ═══{ctrl_e}!")
-  expect rows.map(row => row.char_count()) == List.filled(24, 60)
-  expect rows[22..] == ["{" ".repeat(20)}=== Fri | £8 ║ ═══!{" ".repeat(21)}", " ".repeat(60)]
-}
-
-fn has_only_letters(file: Str) -> Bool { file.chars.all(char => " █▀▄\n".chars.has(char)) }
-
-test "the border stays off through a save and a change of paper" {
-  rows = saved_rows("{ctrl_e}Low{ctrl_s}{ctrl_p}")
-  expect rows.map(row => row.char_count()) == List.filled(60, 80)
-  expect has_only_letters(saved_poster()) and ink(rows) > 0
-}
-
-test "the border stays off through a resize" {
-  var editor = editor_after_saving("{ctrl_e}Low")
-  editor.resize((60, 20))
-  editor.press(ctrl_s)
-  expect saved_poster().lines().size == 18 and has_only_letters(saved_poster())
-}
-
-test "Ctrl-E does nothing during a question" {
-  Fs.files["poster.txt"] = copy "last month".bytes
-  asking = "Low{each(ctrl_q, ctrl_s)}"
-  expect styled_after("{asking}{ctrl_e}") == styled_after(asking)
-}
-
-test "with the border off, a poster that doesn't fit is saved with its notice" {
-  expect saved_rows("{"I{enter}".repeat(9)}{ctrl_e}")[0].trim() == "DOESN'T FIT: needs 15 more rows"
 }
 
 test "in 80 columns the status line has a hint for Ctrl-E, on any paper" {

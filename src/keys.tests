@@ -143,7 +143,7 @@ fn Model.press(edit self, key: Key) {
 }
 
 // Nothing is drawn, so that a key costs no layout unless it needs one.
-fn press(edit app: App, keys: Str) {
+fn handle_keys(edit app: App, keys: Str) {
   app.window = (60, 22)
   var session = ui.Session.new((60, 24))
   session.send_keys(keys)
@@ -155,7 +155,7 @@ fn press(edit app: App, keys: Str) {
 fn expect_same_as_model(keys: [Key]) {
   var app = App {}, model = Model {}
   for key in keys {
-    press(edit app, key.bytes)
+    handle_keys(edit app, key.bytes)
     model.press(key)
     acts = app.lineup.acts.map(act => PlainAct {
       name: alphabet.plain_text(act.name),
@@ -194,8 +194,8 @@ const other_encodings: List<(Key, Text)> = [
 test "a key does the same in a name however the terminal sends it" {
   (key, bytes) = each(other_encodings)
   var usual = App {}, other = App {}
-  press(edit usual, "Lava{left.repeat(2)}{key.bytes}")
-  press(edit other, "Lava{left.repeat(2)}{bytes}")
+  handle_keys(edit usual, "Lava{left.repeat(2)}{key.bytes}")
+  handle_keys(edit other, "Lava{left.repeat(2)}{bytes}")
   expect other.lineup == usual.lineup
 }
 
@@ -212,11 +212,11 @@ const line_breaks: List<Text> = [
 ]
 
 type LineBreak = Int where 0 <= it < line_breaks.size
-type Pasted = letter | line_break(LineBreak)
+type LetterOrBreak = letter | line_break(LineBreak)
 type Place = Int where 0 <= it <= 3
 
 test "a paste leaves the names that it would in a plain text, one to a line" (
-  pieces: List<Pasted>,
+  pieces: List<LetterOrBreak>,
   at: Place,
   billing: Billing,
 ) {
@@ -228,7 +228,7 @@ test "a paste leaves the names that it would in a plain text, one to a line" (
     plain.add(if piece is :letter { "X" } else { "\n" })
   }
 
-  press(edit app, "{home}{right.repeat(at)}{pasted(whole)}")
+  handle_keys(edit app, "{home}{right.repeat(at)}{pasted(whole)}")
   plain.add("LOW"[at..])
   acts = app.named_acts()
   expect acts.map(act => alphabet.plain_text(act.name)).join(" ") == plain.words().list().join(" ")
@@ -237,32 +237,32 @@ test "a paste leaves the names that it would in a plain text, one to a line" (
   expect acts.all(act => alphabet.plain_text(act.name) != "LOW" or act.billing == billing)
 }
 
-table Scrap | text: Str {
-  word      | "x"
-  spaced    | " y z "
-  empty     | ""
-  spaces    | " \t"
+table LineText | text: Str {
+  word         | "x"
+  spaced       | " y z "
+  empty        | ""
+  spaces       | " \t"
 }
 
 // One line of a text, and whether a paste ends with it.
-data PastedLine { scrap: Scrap, line_break: LineBreak, ends_paste: Bool }
+data PastedLine { content: LineText, line_break: LineBreak, ends_paste: Bool }
 
 test "a text gives the same acts or small print, whichever of its lines each paste ends with" (
   lines: List<PastedLine>,
-  last: Scrap,
+  last: LineText,
 ) {
   // The caret is at the end of a line or in an empty one, and there may be another below it.
   start = "{each("", ctrl_f)}{each("", "Low", "Low {enter}Ivy{left.repeat(5)}")}"
   var parts: List<Text> = [""]
   for line in lines {
-    parts[parts.size - 1].add("{line.scrap.text}{line_breaks[line.line_break]}")
+    parts[parts.size - 1].add("{line.content.text}{line_breaks[line.line_break]}")
     if line.ends_paste { parts.push("") }
   }
 
   parts[parts.size - 1].add(last.text)
   var at_once = App {}, in_parts = App {}
-  press(edit at_once, "{start}{pasted(parts.join(""))}")
-  press(edit in_parts, "{start}{parts.map(part => pasted(part)).join("")}")
+  handle_keys(edit at_once, "{start}{pasted(parts.join(""))}")
+  handle_keys(edit in_parts, "{start}{parts.map(part => pasted(part)).join("")}")
   expect in_parts.lineup == at_once.lineup and in_parts.foot == at_once.foot
 }
 
@@ -272,7 +272,7 @@ fn acts_after_paste(name: Str, is_at_start: Bool, lines: [Str], spaces: Str) -> 
   app.type_text("{spaces}{name}{spaces}")
   to_start = if is_at_start { name.size } else { 0 }
   whole = lines.map(line => "{spaces}{line}{spaces}").join("\n")
-  press(edit app, "{left.repeat(spaces.size + to_start)}{pasted(whole)}")
+  handle_keys(edit app, "{left.repeat(spaces.size + to_start)}{pasted(whole)}")
 
   // Spaces that end up between two words are meant to stay, so they aren't compared.
   app.lineup.acts.map(act => Act { ..act, name: act.name.filter(letter => not letter.is_space()) })
@@ -296,16 +296,16 @@ table LeftOut      | text: Str  | called: Str {
   control          | "\x01"     | "<U+0001>"
 }
 
-type Piece = letter | space | line_break | left_out(LeftOut)
-type Pastes = List<List<Piece>> where it.size <= 3
+type PastedChar = letter | space | line_break | left_out(LeftOut)
+type Pastes = List<List<PastedChar>> where it.size <= 3
 
 test "characters that are left out of any pastes change no act or line, and are named" (
   pastes: Pastes,
 ) {
   start = "{each("", ctrl_f)}{each("", "Low")}{left.repeat(each(0, 1, 3))}"
   var app = App {}, without = App {}
-  press(edit app, start)
-  press(edit without, start)
+  handle_keys(edit app, start)
+  handle_keys(edit without, start)
   for pieces in pastes {
     var whole = "", kept = "", named = ""
     for piece in pieces {
@@ -320,8 +320,8 @@ test "characters that are left out of any pastes change no act or line, and are 
       if piece is :left_out(char) { named.add(char.called) } else { kept.add(text) }
     }
 
-    press(edit app, pasted(whole))
-    press(edit without, pasted(kept))
+    handle_keys(edit app, pasted(whole))
+    handle_keys(edit without, pasted(kept))
     expect app.lineup == without.lineup and app.foot == without.foot
     expect if named.is_empty() {
       app.message is none
@@ -333,7 +333,7 @@ test "characters that are left out of any pastes change no act or line, and are 
 
 fn typed_between_two_letters(keys: Str) -> App {
   var app = App {}
-  press(edit app, "LW{left}{keys}")
+  handle_keys(edit app, "LW{left}{keys}")
   app
 }
 
@@ -351,19 +351,19 @@ test "any combining mark does the same typed as pasted, or else is refused and t
 
 test "Down and Up go between acts, and change none" {
   var app = App {}
-  press(edit app, "Low{enter}Ivy{up}")
+  handle_keys(edit app, "Low{enter}Ivy{up}")
   acts = copy app.lineup.acts
   expect app.lineup.caret.act == 0
-  press(edit app, down)
+  handle_keys(edit app, down)
   expect app.lineup.caret.act == 1 and app.lineup.acts == acts
 }
 
 test "no editing key crosses between the names, the foot and the head" (keys: List<Key>) {
   var app = App {}
-  press(edit app, "Low{ctrl_f}Friday{ctrl_f}Tonight{ctrl_f.repeat(each(1..=3))}")
+  handle_keys(edit app, "Low{ctrl_f}Friday{ctrl_f}Tonight{ctrl_f.repeat(each(1..=3))}")
   before = copy app
   for key in keys {
-    press(edit app, if key is :save { "" } else { key.bytes })
+    handle_keys(edit app, if key is :save { "" } else { key.bytes })
   }
 
   expect app.focus == before.focus
@@ -375,17 +375,17 @@ test "no editing key crosses between the names, the foot and the head" (keys: Li
 test "a key does the same in small print however the terminal sends it" {
   (key, bytes) = each(other_encodings)
   var usual = App {}, other = App {}
-  press(edit usual, "{ctrl_f}Lava{left.repeat(2)}{key.bytes}")
-  press(edit other, "{ctrl_f}Lava{left.repeat(2)}{bytes}")
+  handle_keys(edit usual, "{ctrl_f}Lava{left.repeat(2)}{key.bytes}")
+  handle_keys(edit other, "{ctrl_f}Lava{left.repeat(2)}{bytes}")
   expect other.foot == usual.foot
 }
 
 test "each editing key does in small print what it does in a name" (keys: List<Key>) {
   var names = App {}, print = App {}
-  press(edit print, ctrl_f)
+  handle_keys(edit print, ctrl_f)
   for key in keys.filter(key => key is not :unknown | :paste_word | :paste_lines | :save) {
-    press(edit names, key.bytes)
-    press(edit print, key.bytes)
+    handle_keys(edit names, key.bytes)
+    handle_keys(edit print, key.bytes)
     expect print.foot.lines.map(line => Text.from_chars(line).upper_ascii())
       == names.lineup.acts.map(act => alphabet.plain_text(act.name))
     expect (print.foot.caret.line, print.foot.caret.at)

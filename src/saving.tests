@@ -4,14 +4,14 @@ import tasks
 
 with Fs, Disk, FileInfo, FileControl = FakeDisk.new()
 
-fn editor_with(name: Str) -> App {
+fn app_with_name(name: Str) -> App {
   var app = App { window: (30, 8) }
   app.type_text(name)
   app
 }
 
 fn poster_of(name: Str) -> Text {
-  app = editor_with(name)
+  app = app_with_name(name)
   printout.text(lay_out(app.lineup.acts, app.sheet()), app.ink, app.border)
 }
 
@@ -20,13 +20,13 @@ fn on_disk() -> Text? { Fs.files.get("poster.txt").map(bytes => bytes.utf8_lossy
 test "a file that this run didn't write isn't replaced, even if it's empty or is a poster" {
   other = each("", "\n", poster_of("Ivy"))
   Fs.files["poster.txt"] = copy other.bytes
-  var app = editor_with("Low")
+  var app = app_with_name("Low")
   expect save(edit app, "poster.txt", may_replace: false) is :needs_permission
   expect on_disk() == other and app.has_unsaved_changes()
 }
 
 test "permission to replace a file lasts for one save" {
-  var app = editor_with("Low")
+  var app = app_with_name("Low")
   Fs.files["poster.txt"] = copy "last month".bytes
   expect save(edit app, "poster.txt", may_replace: true) is :saved
   Fs.files["poster.txt"] = copy "last month".bytes
@@ -36,7 +36,7 @@ test "permission to replace a file lasts for one save" {
 test "when three editors save to a new file at once, one does and the others ask" {
   names: List<Text> = ["Low", "Ivy", "U2"]
   outcomes = simulate(only: [], () => tasks.map(names, name => {
-    var app = editor_with(name)
+    var app = app_with_name(name)
     save(edit app, "poster.txt", may_replace: false)
   }))
 
@@ -45,7 +45,7 @@ test "when three editors save to a new file at once, one does and the others ask
 }
 
 test "whatever fails, the file has one whole poster, and it's the new one if that's reported" {
-  var app = editor_with("Low")
+  var app = app_with_name("Low")
   expect save(edit app, "poster.txt", may_replace: false) is :saved
   app.type_text("er")
   outcome = simulate(() => save(edit app, "poster.txt", may_replace: false))

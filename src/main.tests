@@ -65,6 +65,12 @@ test "a save that fails says so, and doesn't quit" {
   expect Stdout.out.contains("Not saved") and saved() is none
 }
 
+test "a save to a folder that isn't there says so, and doesn't quit" {
+  Env.arguments = ["nowhere/p.txt"]
+  expect run_with(["Low", ctrl_q, ctrl_y, ctrl_c]) == 130
+  expect Stdout.out.contains("Not saved: nowhere/p.txt: no such file or folder")
+}
+
 test "Ctrl-C isn't a success, and prints the names that weren't saved" {
   expect run_with(["Low{enter}Björk", ctrl_c]) == 130 and Stdout.out.ends_with("LOW\nBJÖRK\n")
 }
@@ -83,6 +89,19 @@ test "Ctrl-C prints the small print and the names in the poster's order" {
 test "Ctrl-C prints the text if only the small print has changed since the save" {
   expect run_with(["Low{ctrl_f}Friday", ctrl_s, "!", ctrl_c]) == 130
   expect Stdout.out.ends_with("LOW\nFriday!\n")
+}
+
+test "Ctrl-C during the question about saving prints the text, and writes no file" {
+  expect run_with(["Low{ctrl_f}Friday", ctrl_q, ctrl_c]) == 130
+  expect Stdout.out.contains("before quitting?") and Stdout.out.ends_with("LOW\nFriday\n")
+  expect Fs.files.is_empty()
+}
+
+test "Ctrl-C during the question about replacing prints the text, and leaves the file" {
+  Fs.files["poster.txt"] = copy "last week".bytes
+  expect run_with(["Low{ctrl_f}Friday", ctrl_s, ctrl_c]) == 130
+  expect Stdout.out.contains("Replace what's") and Stdout.out.ends_with("LOW\nFriday\n")
+  expect saved() == "last week"
 }
 
 // Saves a poster, lets another program at the file, and then stops the editor by Ctrl-C or else by

@@ -5,10 +5,12 @@ import ../app { Paper }
 import ../bill { Act, Billing }
 import ../editor {
   Editor, WindowColumns, WindowRows, app_with_acts, editor_after, editor_after_saving, file_after,
-  saved_poster, screen_after, short_window,
+  rows_after, saved_poster, screen_after, short_window, styled_after,
 }
 import ../fixtures { Pieces, act, name_of, readme_poster }
-import ../keyboard { backspace, ctrl_h, ctrl_s, enter, home, left, pasted, shift_tab, tab }
+import ../keyboard {
+  backspace, ctrl_h, ctrl_n, ctrl_s, ctrl_y, enter, home, left, pasted, shift_tab, tab,
+}
 
 with Fs, Disk, FileInfo, FileControl = FakeDisk.new()
 
@@ -50,6 +52,11 @@ test "a character that's refused is named so that she can tell what it was" {
   expect screen_after("µ").contains("µ")
   expect screen_after("\u{2009}").contains("U+2009")
   expect screen_after("♥", (30, 12)).contains("♥")
+}
+
+test "outside a question, Ctrl-Y and Ctrl-N only clear a message" {
+  expect rows_after("Low♥")[22] == "Left out ♥ (not in the alphabet)"
+  expect styled_after("Low♥{each(ctrl_y, ctrl_n)}") == styled_after("Low")
 }
 
 test "a message about a refused character outlasts a resize" {

@@ -1,9 +1,10 @@
 // Pastes, into the names and the small print.
 import system { FakeDisk }
-import ../editor { editor_after, file_after, rows_after, screen_after }
-import ../fixtures { readme_names, readme_poster }
+import ../editor { editor_after, file_after, rows_after, saved_rows, screen_after, styled_after }
+import ../fixtures { act, readme_names, readme_poster }
 import ../keyboard {
-  ctrl_e, ctrl_f, ctrl_j, ctrl_s, ctrl_y, down, end, enter, home, page_up, pasted, shift_tab, tab,
+  ctrl_e, ctrl_f, ctrl_j, ctrl_s, ctrl_y, down, end, enter, home, left, page_up, pasted, shift_tab,
+  tab,
 }
 
 with Fs, Disk, FileInfo, FileControl = FakeDisk.new()
@@ -20,6 +21,24 @@ test "a word processor's line break in a paste starts an act" {
 test "names that are pasted above the headliner don't run into it, or take its billing" {
   expect screen_after("Low{home}{pasted("Ivy\nU2\n")}")
     == screen_after("Ivy{enter}U2{enter}Low{tab}{home}")
+}
+
+test "a paste of only empty lines just before a name pushes it down, as Enter does" {
+  keys = "Muse{home}{pasted("\n\n\n")}"
+  expect styled_after(keys) == styled_after("Muse{home}{enter}")
+  expect editor_after(keys).app.lineup.acts == [act("", :headliner), act("Muse", :headliner)]
+  expect file_after(keys) == file_after("Muse")
+}
+
+test "a pasted line break just before a line of small print changes nothing" {
+  start = "{ctrl_f}Fri{home}"
+  expect styled_after("{start}{pasted("\n")}") == styled_after(start)
+}
+
+test "a line separator that arrives as a key is like a pasted one, but isn't kept for later" {
+  start = "{each("", ctrl_f)}Lava"
+  expect rows_after("{start}{left}\u{2028}") == rows_after("{start}{left}{pasted("\n")}")
+  expect rows_after("{start}\u{2028}{pasted("Ivy")}") == rows_after("{start}Ivy")
 }
 
 test "a hidden character in a paste doesn't take a letter with it" {
@@ -79,6 +98,11 @@ test "a lone narrow symbol stays in small print, and so do letters with a joiner
   expect rows[20] == "ab ❤┃" and rows[22].starts_with("[small print]")
 }
 
+test "a narrow emoji in small print loses just its skin tone, which is named" {
+  rows = rows_after("Low{ctrl_f}{pasted("Up \u{261d}\u{1f3fd} here")}")
+  expect rows[20] == "Up ☝ here┃" and rows[22].starts_with("Left out \u{1f3fd} ")
+}
+
 test "a paste that follows one that ended in a line break starts a new act" {
   (first, second) = (pasted("Lava Lamps\n"), pasted("The Kettles\n"))
   expect file_after("{first}{second}") == "{readme_poster}\n"
@@ -91,6 +115,15 @@ test "in small print, a paste that follows one that ended in a line break starts
   start = "Low{ctrl_f.repeat(each(1, 2))}"
   expect rows_after("{start}{pasted("Fri\n")}{each("", tab, shift_tab)}{pasted("8pm\n")}")
     == rows_after("{start}Fri{enter}8pm")
+}
+
+test "a paste's final line break outlasts a paste of only spaces" {
+  keys = "{pasted("Lava\n")}{pasted("  ")}{pasted("Ivy")}"
+  expect styled_after(keys) == styled_after("Lava{enter}Ivy")
+  expect file_after(keys) == file_after("Lava{enter}Ivy")
+
+  foot = "{ctrl_f}{pasted("Fri\n")}{pasted("  ")}{pasted("8pm")}"
+  expect saved_rows(foot)[19..21].map(row => Text(row.replace("║", "").trim())) == ["Fri", "8pm"]
 }
 
 test "a paste's final line break outlasts a resize" {

@@ -1,7 +1,7 @@
 // What Ctrl-S writes, and the question that it may ask first.
 import system { FakeDisk }
 import ../app { App }
-import ../editor { editor_after, file_after, saved_poster, screen_after }
+import ../editor { editor_after, file_after, rows_after, saved_poster, saved_rows, screen_after }
 import ../fixtures { ink }
 import ../keyboard { ctrl_f, ctrl_n, ctrl_p, ctrl_s, ctrl_t, ctrl_y, enter, pasted }
 import ../saving
@@ -19,6 +19,13 @@ test "a page is saved at its own size, whatever the window's" {
   _ = screen_after("Low{ctrl_p}{ctrl_s}", (30, 8))
   expect saved_poster().lines().size == 60
   expect saved_poster().lines().all(line => line.char_count() == 80)
+}
+
+test "two presses of Ctrl-P give landscape, and two more the window again" {
+  keys = "Low{ctrl_p}{ctrl_p}"
+  expect rows_after(keys)[22].contains("landscape 110×42")
+  expect saved_rows(keys).map(row => row.char_count()) == List.filled(42, 110)
+  expect rows_after("{keys}{ctrl_p}{ctrl_p}")[22].contains("window 80×22")
 }
 
 test "the ink that's chosen is shown and saved" {

@@ -4,7 +4,7 @@ import ../editor { file_after, rows_after, saved_rows, styled_after }
 import ../fixtures { readme_poster }
 import ../keyboard {
   backspace, ctrl_f, ctrl_p, ctrl_s, ctrl_t, delete, end, enter, home, left, page_down, page_up,
-  tab, up,
+  pasted, tab, up,
 }
 
 with Fs, Disk, FileInfo, FileControl = FakeDisk.new()
@@ -62,6 +62,14 @@ test "small print counts against the fit" {
   longer = saved_rows("{keys}{ctrl_f}{ctrl_f}{enter}Over-18s only")
   expect longer[0].contains("DOESN'T FIT: needs 1 more row ")
   expect longer.size == 23 and longer[21].contains("Over-18s only")
+}
+
+test "with no names, an empty act still takes room from the small print" {
+  rows = saved_rows("{ctrl_f}{pasted("x\n".repeat(16))}")
+  expect rows.size == 22 and not rows[0].contains("DOESN'T FIT")
+
+  longer = saved_rows("{ctrl_f}{pasted("x\n".repeat(17))}")
+  expect longer.size == 23 and longer[0].contains("DOESN'T FIT: needs 1 more row ")
 }
 
 test "a long line of small print breaks, and a long word is chopped" {

@@ -1,4 +1,4 @@
-// The characters that a poster can show. The alphabet has only capitals.
+// The giant letters that a name can have, and how text is spelled in them. There are only capitals.
 import unicode
 
 pub table Symbol | char: Char {

@@ -159,7 +159,7 @@ pub fn App.paste(edit self, pasted: Str) {
 
 // A line break at the end of a paste has nothing to do yet if there's no text after the caret.
 fn App.leaves_spare_break(self, text: Str) -> Bool {
-  [_, .., last] = lines_of(text) else return false
+  [_, .., last] = split_lines(text) else return false
   if @text_box() is some(box) {
     box.is_at_end() and is_blank(characters.spell(last).chars)
   } else {
@@ -171,8 +171,9 @@ fn App.leaves_spare_break(self, text: Str) -> Bool {
 pub fn App.type_text(edit self, text: Str) {
   // All that can be spelled goes in at the caret, in order, and every other letter stays.
   spec was = old @lineup
-  claim @lineup.letters_before() == was.letters_before() + joined(letters_of(spell_lines(text)))
-  claim @lineup.tail() == was.tail()
+  claim @lineup.letters_up_to_caret()
+    == was.letters_up_to_caret() + joined(letters_to_add(spell_lines(text)))
+  claim @lineup.after_caret() == was.after_caret()
 
   // The other acts are left alone, and the caret's act keeps its billing.
   claim @lineup.acts[..was.caret.act] == was.above() and @lineup.below() == was.below()
@@ -180,7 +181,7 @@ pub fn App.type_text(edit self, text: Str) {
 
   // The acts are made from the letters alone, so what's left out has no say in them.
   spellings = spell_lines(text)
-  lines = letters_of(spellings)
+  lines = letters_to_add(spellings)
   @report_left_out(spellings.map(spelling => spelling.missing[..]).join(""))
 
   // A line break at the end parts the paste from what's after the caret. That's pushed down first,
@@ -196,27 +197,27 @@ pub fn App.type_text(edit self, text: Str) {
 }
 
 // Word processors end a line with more than CR and LF.
-fn lines_of(text: Str) -> List<Str> {
+fn split_lines(text: Str) -> List<Str> {
   unicode.split_where(text, char => char is '\n'..='\r' | '\u{85}' | '\u{2028}' | '\u{2029}')
 }
 
-fn spell_lines(text: Str) -> List<Spelling> { lines_of(text).map(line => alphabet.spell(line)) }
+fn spell_lines(text: Str) -> List<Spelling> { split_lines(text).map(line => alphabet.spell(line)) }
 
 // Among several lines, one that has nothing but spaces to keep counts as empty.
-fn letters_of(lines: [Spelling]) -> List<List<Letter>> {
+fn letters_to_add(lines: [Spelling]) -> List<List<Letter>> {
   lines.map(line => if lines.size > 1 and line.is_blank() { [] } else { line.letters })
 }
 
 fn App.type_lines(edit self, lines: [List<Letter>]) {
   spec was = old @lineup
-  claim @lineup.letters_before() == was.letters_before() + joined(lines)
-  claim @lineup.tail() == was.tail() and @lineup.caret.act >= was.caret.act
+  claim @lineup.letters_up_to_caret() == was.letters_up_to_caret() + joined(lines)
+  claim @lineup.after_caret() == was.after_caret() and @lineup.caret.act >= was.caret.act
   claim @lineup.acts[..was.caret.act] == was.above() and @lineup.below() == was.below()
   claim @lineup.acts[was.caret.act].billing == was.billing()
 
   for index, line in lines {
-    invariant @lineup.letters_before() == was.letters_before() + joined(lines[..index])
-    invariant @lineup.tail() == was.tail() and @lineup.caret.act >= was.caret.act
+    invariant @lineup.letters_up_to_caret() == was.letters_up_to_caret() + joined(lines[..index])
+    invariant @lineup.after_caret() == was.after_caret() and @lineup.caret.act >= was.caret.act
     invariant @lineup.acts[..was.caret.act] == was.above() and @lineup.below() == was.below()
     invariant @lineup.acts[was.caret.act].billing == was.billing()
 
@@ -229,7 +230,7 @@ fn App.type_lines(edit self, lines: [List<Letter>]) {
 // Takes a typed character or a paste, for the head or the foot that has the caret.
 pub fn App.type_small_print(edit self, text: Str) {
   edit box = @text_box() else panic("the caret is in the names")
-  missing = box.type_lines(lines_of(text))
+  missing = box.type_lines(split_lines(text))
   @report_left_out(missing)
 }
 

@@ -12,15 +12,15 @@ import ./text_box { Spot }
 pub data Bar { column: Int, top: Size, height: Size }
 
 // One line of the poster. `start` is the position in the act's name of its first letter.
-data Line { act: Size, start: Size, top: Size, strip: read Strip, is_last: Bool }
+data NameLine { act: Size, start: Size, top: Size, strip: read Strip, is_last: Bool }
 
-fn lines_of(poster: Poster, acts: [Act]) -> List<Line> {
-  var lines = List<Line>()
+fn name_lines(poster: Poster, acts: [Act]) -> List<NameLine> {
+  var lines = List<NameLine>()
   for act, block in poster.blocks {
     var start = acts[act].indent()
     for index, strip in block.paragraph.lines {
       is_last = index + 1 == block.paragraph.lines.size
-      lines.push(Line { act, start, top: block.line_top(index), strip, is_last })
+      lines.push(NameLine { act, start, top: block.line_top(index), strip, is_last })
       start += strip.placed.size
     }
   }
@@ -28,10 +28,10 @@ fn lines_of(poster: Poster, acts: [Act]) -> List<Line> {
   lines
 }
 
-fn Line.end(self) -> Size { @start + @strip.placed.size }
+fn NameLine.end(self) -> Size { @start + @strip.placed.size }
 
 // The place between two lines of a name belongs to the lower one.
-fn line_with(caret: Caret, lines: [Line]) -> Size {
+fn line_with(caret: Caret, lines: [NameLine]) -> Size {
   lines.find_where(line => line.act == caret.act and (caret.at < line.end() or line.is_last))
     else panic("the caret isn't on the poster")
 }
@@ -39,7 +39,7 @@ fn line_with(caret: Caret, lines: [Line]) -> Size {
 // The column of each place on the line, from `start` on. The caret moves on over the spaces after a
 // name, to show where the next word will go. Those that are sure to be past the border are left
 // out.
-fn Line.columns(self, poster: Poster, acts: [Act]) -> List<Int> {
+fn NameLine.columns(self, poster: Poster, acts: [Act]) -> List<Int> {
   var strip = copy @strip
   if @is_last {
     spaces = acts[@act].name[@end()..].first_items(poster.sheet.columns)
@@ -67,7 +67,7 @@ fn column_before(letter: Size, strip: Strip, poster: Poster) -> Int {
 
 // Among the spaces before a name, the caret stands just before its first letter.
 pub fn bar(poster: Poster, acts: [Act], caret: Caret) -> Bar {
-  lines = lines_of(poster, acts)
+  lines = name_lines(poster, acts)
   line = lines[line_with(caret, lines)]
   columns = line.columns(poster, acts)
   column = columns[(caret.at - line.start).clamp(0, columns.size - 1)]
@@ -76,18 +76,18 @@ pub fn bar(poster: Poster, acts: [Act], caret: Caret) -> Bar {
 
 // The nearest place on the line below for a step of 1, or above for -1, if there is such a line.
 pub fn on_next_line(poster: Poster, acts: [Act], caret: Caret, step: Int) -> Caret? {
-  lines = lines_of(poster, acts)
+  lines = name_lines(poster, acts)
   line = try lines.get(line_with(caret, lines) + step)
   line.nearest(poster, acts, bar(poster, acts, caret).column)
 }
 
 // Where the caret comes into the names, from the head for a step of 1, or from the foot for -1.
 pub fn into_names(poster: Poster, acts: [Act], column: Int, step: Int) -> Caret {
-  lines = lines_of(poster, acts)
+  lines = name_lines(poster, acts)
   lines[if step > 0 { 0 } else { lines.size - 1 }].nearest(poster, acts, column)
 }
 
-fn Line.nearest(self, poster: Poster, acts: [Act], column: Int) -> Caret {
+fn NameLine.nearest(self, poster: Poster, acts: [Act], column: Int) -> Caret {
   place = @columns(poster, acts).find_min_by(each => (each - column).abs())
     else panic("a line has no place for the caret")
   Caret { act: @act, at: @start + place }

@@ -126,7 +126,7 @@ pub table Scrap | spelling: Str {
 pub type Scraps = List<Scrap> where it.size <= 12
 pub type AnyLines = List<Scraps> where it.size <= 3
 
-pub fn lines_of(lines: AnyLines) -> List<Line> {
+pub fn spelled_lines(lines: AnyLines) -> List<Line> {
   lines.map(scraps => scraps.flat_map(scrap => scrap.spelling.char_list()))
 }
 

@@ -34,43 +34,47 @@ table Key      | bytes: Str {
 
 data PlainAct { name: Text, billing: Billing }
 
-// The caret is between `head` and `tail`, in an act with this `billing`.
+// The caret is between `before` and `after`, in an act with this `billing`.
 type Model {
   above: List<PlainAct> = [],
-  head: Text = "",
-  tail: Text = "",
+  before: Text = "",
+  after: Text = "",
   billing: Billing = :headliner,
   below: List<PlainAct> = [],
   is_after_line_break: Bool = false,
 }
 
-fn Model.current(self) -> PlainAct { PlainAct { name: @head + @tail, billing: @billing } }
+fn Model.current(self) -> PlainAct { PlainAct { name: @before + @after, billing: @billing } }
 
 fn Model.acts(self) -> List<PlainAct> { @above + [@current()] + @below }
 
 fn Model.move_to(edit self, at: Size) {
-  name = @head + @tail
-  @head = name[..at]
-  @tail = name[at..]
+  name = @before + @after
+  @before = name[..at]
+  @after = name[at..]
 }
 
 fn Model.open(edit self, act: PlainAct, at: Size) {
-  @head = act.name[..at]
-  @tail = act.name[at..]
+  @before = act.name[..at]
+  @after = act.name[at..]
   @billing = act.billing
 }
 
 fn Model.enter(edit self) {
-  @above.push(PlainAct { name: @head, billing: @billing })
-  is_whole_name = @head.is_blank() and not @tail.is_blank()
+  @above.push(PlainAct { name: @before, billing: @billing })
+  is_whole_name = @before.is_blank() and not @after.is_blank()
   if @billing is :headliner and not is_whole_name { @billing = :support }
-  @head.clear()
+  @before.clear()
 }
 
 fn Model.join(edit self, first: PlainAct, second: PlainAct) {
-  @head = first.name
-  @tail = second.name
-  @billing = if @head.is_blank() and not @tail.is_blank() { second.billing } else { first.billing }
+  @before = first.name
+  @after = second.name
+  @billing = if @before.is_blank() and not @after.is_blank() {
+    second.billing
+  } else {
+    first.billing
+  }
 }
 
 fn Model.drop_blank_acts(edit self) {
@@ -91,7 +95,7 @@ fn Model.press(edit self, key: Key) {
   // A paste that ended in a line break, with no text after the caret, parts itself from the next.
   if @is_after_line_break and key is :paste_word | :paste_lines { @enter() }
   is_after_line_break = match key {
-    :paste_lines => @tail.is_blank()
+    :paste_lines => @after.is_blank()
     :tab | :shift_tab => @is_after_line_break
     else => false
   }
@@ -99,33 +103,33 @@ fn Model.press(edit self, key: Key) {
   @is_after_line_break = false
   current = @current()
   match key {
-    :letter => @head.add("A")
-    :other_letter => @head.add("B")
-    :space => @head.add(" ")
+    :letter => @before.add("A")
+    :other_letter => @before.add("B")
+    :space => @before.add(" ")
     :unknown | :ink | :border => {}
-    :paste_word => @head.add("CD")
+    :paste_word => @before.add("CD")
     // The paste ends in a line break, so it goes above whatever is after the caret.
-    :paste_lines if not @tail.is_blank() => for step in [Key.enter, :left, :paste_lines, :right] {
+    :paste_lines if not @after.is_blank() => for step in [Key.enter, :left, :paste_lines, :right] {
       @press(step)
     }
     :paste_lines => {
-      @head.add("E")
+      @before.add("E")
       for line in ["F G", "H"] {
         @enter()
-        @head.add(line)
+        @before.add(line)
       }
     }
     :enter => @enter()
-    :backspace if not @head.is_empty() => { _ = @head.pop() }
+    :backspace if not @before.is_empty() => { _ = @before.pop() }
     :backspace => if @above.pop() is some(act) { @join(act, current) }
-    :delete if not @tail.is_empty() => @tail = @tail[1..]
+    :delete if not @after.is_empty() => @after = @after[1..]
     :delete => if not @below.is_empty() { @join(current, @below.remove(0)) }
-    :left if not @head.is_empty() => @move_to(@head.size - 1)
+    :left if not @before.is_empty() => @move_to(@before.size - 1)
     :left => if @above.pop() is some(act) {
       @below.insert(0, current)
       @open(act, act.name.size)
     }
-    :right if not @tail.is_empty() => @move_to(@head.size + 1)
+    :right if not @after.is_empty() => @move_to(@before.size + 1)
     :right => if not @below.is_empty() {
       @above.push(current)
       @open(@below.remove(0), 0)
@@ -163,7 +167,7 @@ fn expect_same_as_model(keys: [Key]) {
     })
 
     expect acts == model.acts()
-    expect app.lineup.caret.act == model.above.size and app.lineup.caret.at == model.head.size
+    expect app.lineup.caret.act == model.above.size and app.lineup.caret.at == model.before.size
   }
 }
 

@@ -22,9 +22,9 @@ pub fn Lineup.is_at_end(self) -> Bool {
 }
 
 // The parts of the current name on each side of the caret.
-pub spec fn Lineup.head(self) -> [Letter] { @acts[@caret.act].name[..@caret.at] }
+pub spec fn Lineup.before_caret(self) -> [Letter] { @acts[@caret.act].name[..@caret.at] }
 
-pub spec fn Lineup.tail(self) -> [Letter] { @acts[@caret.act].name[@caret.at..] }
+pub spec fn Lineup.after_caret(self) -> [Letter] { @acts[@caret.act].name[@caret.at..] }
 
 // The acts on each side of the current one.
 pub spec fn Lineup.above(self) -> [Act] { @acts[..@caret.act] }
@@ -34,11 +34,14 @@ pub spec fn Lineup.below(self) -> [Act] { @acts[@caret.act + 1..] }
 pub spec fn Lineup.billing(self) -> Billing { @acts[@caret.act].billing }
 
 // The letters of every name, as far as the caret.
-pub spec fn Lineup.letters_before(self) -> [Letter] { @above().flat_map(act => act.name) + @head() }
+pub spec fn Lineup.letters_up_to_caret(self) -> [Letter] {
+  @above().flat_map(act => act.name) + @before_caret()
+}
 
 pub fn Lineup.insert(edit self, letters: [Letter]) {
   // The letters go in at the caret, and nothing else changes.
-  claim @head() == (old self).head() + letters and @tail() == (old self).tail()
+  claim @before_caret() == (old self).before_caret() + letters
+    and @after_caret() == (old self).after_caret()
   claim @billing() == (old self).billing()
   claim @above() == (old self).above() and @below() == (old self).below()
 
@@ -52,13 +55,13 @@ pub fn Lineup.insert(edit self, letters: [Letter]) {
 pub fn Lineup.add_accent(edit self, mark: Char) -> Bool {
   // That letter changes if it can, and nothing else does.
   spec was = old self
-  claim if was.head().last() is some(last) and last.with_mark(mark) is some(marked) {
-    result and @head() == was.head()[..was.caret.at - 1] + [marked]
+  claim if was.before_caret().last() is some(last) and last.with_mark(mark) is some(marked) {
+    result and @before_caret() == was.before_caret()[..was.caret.at - 1] + [marked]
   } else {
     not result and self == was
   }
 
-  claim @tail() == was.tail() and @billing() == was.billing()
+  claim @after_caret() == was.after_caret() and @billing() == was.billing()
   claim @above() == was.above() and @below() == was.below()
 
   if @caret.at == 0 { return false }
@@ -72,13 +75,18 @@ pub fn Lineup.add_accent(edit self, mark: Char) -> Bool {
 pub fn Lineup.split_act(edit self) {
   // The two halves have all of the name, and the first has its billing. No other act changes.
   spec was = old self
-  claim @caret.act == was.caret.act + 1 and @head().is_empty() and @tail() == was.tail()
-  claim @acts[was.caret.act].name == was.head() and @acts[was.caret.act].billing == was.billing()
+  claim @caret.act == was.caret.act + 1
+    and @before_caret().is_empty()
+    and @after_caret() == was.after_caret()
+  claim @acts[was.caret.act].name == was.before_caret()
+    and @acts[was.caret.act].billing == was.billing()
   claim @acts[..was.caret.act] == was.above() and @below() == was.below()
 
   // The second half has the billing too, unless it follows a headliner. A whole name always has.
   claim @billing() == was.billing() or (was.billing() is :headliner and @billing() is :support)
-  claim if has_letters(was.tail()) and not has_letters(was.head()) { @billing() == was.billing() }
+  claim if has_letters(was.after_caret()) and not has_letters(was.before_caret()) {
+    @billing() == was.billing()
+  }
 
   billing = @current().billing
   name = @acts[@caret.act].name.split_off(@caret.at)
@@ -94,11 +102,13 @@ pub fn Lineup.split_act(edit self) {
 pub fn Lineup.delete(edit self) {
   // One letter goes, or one break between names, and nothing else does.
   spec was = old self
-  claim @head() == was.head() and @above() == was.above()
-  claim if not was.tail().is_empty() {
-    @tail() == was.tail()[1..] and @billing() == was.billing() and @below() == was.below()
+  claim @before_caret() == was.before_caret() and @above() == was.above()
+  claim if not was.after_caret().is_empty() {
+    @after_caret() == was.after_caret()[1..]
+      and @billing() == was.billing()
+      and @below() == was.below()
   } else if was.below() is [next, ..] {
-    @tail() == next.name
+    @after_caret() == next.name
       and @billing() == joined_billing(was.acts[was.caret.act], next)
       and @below() == was.below()[1..]
   } else {
@@ -128,13 +138,13 @@ spec fn has_letters(name: [Letter]) -> Bool { name.any(letter => letter.symbol !
 pub fn Lineup.backspace(edit self) {
   // One letter goes, or one break between names, and nothing else does.
   spec was = old self
-  claim @tail() == was.tail() and @below() == was.below()
-  claim if not was.head().is_empty() {
-    @head() == was.head()[..was.caret.at - 1]
+  claim @after_caret() == was.after_caret() and @below() == was.below()
+  claim if not was.before_caret().is_empty() {
+    @before_caret() == was.before_caret()[..was.caret.at - 1]
       and @billing() == was.billing()
       and @above() == was.above()
   } else if was.above().last() is some(previous) {
-    @head() == previous.name
+    @before_caret() == previous.name
       and @billing() == joined_billing(previous, was.acts[was.caret.act])
       and @above() == was.acts[..was.caret.act - 1]
   } else {
@@ -174,7 +184,7 @@ pub fn Lineup.go_to_end(edit self) { @caret.at = @current().name.size }
 
 // Goes through the billings, and round again. A step of 1 is down the bill, and -1 is up it.
 pub fn Lineup.cycle_billing(edit self, step: Int) {
-  claim @head() == (old self).head() and @tail() == (old self).tail()
+  claim @before_caret() == (old self).before_caret() and @after_caret() == (old self).after_caret()
   claim @above() == (old self).above() and @below() == (old self).below()
 
   edit act = @acts[@caret.act]

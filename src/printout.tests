@@ -1,6 +1,6 @@
 import ./alphabet { Letter, Symbol }
 import ./bill { Act, Billing }
-import ./fixtures { AnyBill, AnyLines, AnySheet, act, acts_of, ink, lines_of, plain_rows }
+import ./fixtures { AnyBill, AnyLines, AnySheet, act, acts_of, ink, spelled_lines, plain_rows }
 import ./poster { Sheet, lay_out }
 import ./proofreader
 import ./small_print { SmallPrint }
@@ -226,7 +226,7 @@ test "the names are set between the head and the foot as they would be on a shor
   size: AnySheet,
   ink: Ink,
 ) {
-  print = SmallPrint { head: lines_of(head), foot: lines_of(foot) }
+  print = SmallPrint { head: spelled_lines(head), foot: spelled_lines(foot) }
   expect_names_between_small_print(acts_of(bill), print, size.sheet(), ink)
 }
 
@@ -250,7 +250,7 @@ test "with the border off, its place is blank and nothing else changes" (
   size: AnySheet,
   ink: Ink,
 ) {
-  print = SmallPrint { head: lines_of(head), foot: lines_of(foot) }
+  print = SmallPrint { head: spelled_lines(head), foot: spelled_lines(foot) }
   poster = lay_out(acts_of(bill), size.sheet(), print)
   printed = lines(poster, ink, :off)
   expect printed == without_border(lines(poster, ink, :on))

@@ -1,4 +1,4 @@
-import ./fixtures { AnyLines, lines_of, plain_rows }
+import ./fixtures { AnyLines, spelled_lines, plain_rows }
 
 fn rows_of(line: Str, width: Size) -> List<Text> {
   wrap([line.char_list()], width).map(row => Text.from_chars(row.chars))
@@ -27,7 +27,7 @@ test "the rows are those of a plain typesetter, and each knows its place in its 
   any_lines: AnyLines,
   width: Width,
 ) {
-  lines = lines_of(any_lines)
+  lines = spelled_lines(any_lines)
   rows = wrap(lines, width)
   expect rows.map(row => Text.from_chars(row.chars)) == plain_rows(lines, width)
   expect rows.all(row => lines[row.line][row.start..row.end()] == row.chars)

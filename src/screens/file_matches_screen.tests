@@ -8,7 +8,7 @@ import ../editor {
   Editor, WindowColumns, WindowRows, app_with_acts, editor_after, saved_poster, screen_after,
   short_window,
 }
-import ../fixtures { AnyBill, AnyLines, act, acts_of, ink, lines_of }
+import ../fixtures { AnyBill, AnyLines, act, acts_of, ink, spelled_lines }
 import ../keyboard { ctrl_e, ctrl_f, ctrl_s, ctrl_y, enter, pasted, up }
 import ../printout { Ink }
 
@@ -82,7 +82,7 @@ fn expect_save_to_match_screen(acts: [Act], setup: Setup, keys: Str) {
 
 // The keys that go on to the next part of the small print, and put these lines in it.
 fn next_small_print(lines: AnyLines) -> Text {
-  "{ctrl_f}{lines_of(lines).map(line => pasted(Text.from_chars(line))).join(enter)}"
+  "{ctrl_f}{spelled_lines(lines).map(line => pasted(Text.from_chars(line))).join(enter)}"
 }
 
 test "the saved poster is the one on the screen, without the caret and the billing marks" {

@@ -1,7 +1,7 @@
 // Up and Down, through the names and the small print.
 import system { FakeDisk }
 import ../editor { WindowColumns, app_with_acts, file_after, rows_after, screen_after }
-import ../fixtures { AnyBill, AnyLines, acts_of, lines_of }
+import ../fixtures { AnyBill, AnyLines, acts_of, spelled_lines }
 import ../keyboard { ctrl_f, down, end, enter, home, page_up, tab, up }
 
 with Fs, Disk, FileInfo, FileControl = FakeDisk.new()
@@ -40,7 +40,7 @@ test "Up and Down stop at every row of small print and every line of the names, 
   for lines in [foot, head] {
     app.next_focus()
     app.type_small_print(
-      (lines_of(lines).map(line => Text.from_chars(line)) + ["x".repeat(130)]).join("\n")
+      (spelled_lines(lines).map(line => Text.from_chars(line)) + ["x".repeat(130)]).join("\n")
     )
   }
 

@@ -1,9 +1,11 @@
-import ./fixtures { AnyBill, AnySheet, act, acts_of }
-import ./poster { Sheet, lay_out }
+import ./fixtures { AnyBill, AnySheet, act, acts_of, lay_out_names }
+import ./poster { Sheet }
 
 const two_acts: List<Act> = [act("Paper Lanterns", :headliner), act("Ivy", :support)]
 
-fn poster_of(acts: [Act]) -> Poster { lay_out(bill.trimmed(acts), Sheet { columns: 60, rows: 22 }) }
+fn poster_of(acts: [Act]) -> Poster {
+  lay_out_names(bill.trimmed(acts), Sheet { columns: 60, rows: 22 })
+}
 
 test "the caret is as tall as the act that it's in" {
   poster = poster_of(two_acts)
@@ -47,7 +49,7 @@ test "the caret stays inside the border, and moves forward through a name" (
   size: AnySheet,
 ) {
   acts = acts_of(names)
-  poster = lay_out(bill.trimmed(acts), size.sheet())
+  poster = lay_out_names(bill.trimmed(acts), size.sheet())
   var previous = (0, 0)
   for index, each in acts {
     for at in 0..=each.name.size {

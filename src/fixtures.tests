@@ -3,11 +3,16 @@ import ./alphabet { Letter }
 import ./bill { Act, Billing }
 import ./face { Face }
 import ./keyboard { enter }
-import ./poster { Sheet }
-import ./small_print { Line }
+import ./poster { Poster, Sheet }
+import ./small_print { Line, SmallPrint }
 
 pub fn act(name: Str, billing: Billing) -> Act {
   Act { name: alphabet.spell(name).letters, billing }
+}
+
+// A poster with no small print.
+pub fn lay_out_names(acts: [Act], sheet: Sheet) -> Poster {
+  poster.lay_out(acts, sheet, SmallPrint {})
 }
 
 // The example in README.md: what's typed, and what's saved.

@@ -1,12 +1,10 @@
 import ./alphabet
 import ./fixtures { Pieces, fewest_lines, name_of }
 
-fn small_face() -> Face { face.faces(face.shortest)[0] }
-
 fn Paragraph.texts(self) -> List<Text> { @lines.map(line => alphabet.plain_text(line.letters())) }
 
 fn wrapped(text: Str, width: Int) -> Paragraph {
-  wrap(alphabet.spell(text).letters, small_face(), width)
+  wrap(alphabet.spell(text).letters, face.smallest, width)
 }
 
 test "a line ends at the last space that fits" {
@@ -30,8 +28,8 @@ test "a word that's too wide is chopped, and loses nothing" {
 
 test "even lines don't leave a word stranded" {
   name = alphabet.spell("Echo and the Bunny Men").letters
-  expect wrap(name, small_face(), 70).texts() == ["ECHO AND THE BUNNY ", "MEN"]
-  expect wrap_evenly(name, small_face(), 70).texts() == ["ECHO AND THE ", "BUNNY MEN"]
+  expect wrap(name, face.smallest, 70).texts() == ["ECHO AND THE BUNNY ", "MEN"]
+  expect wrap_evenly(name, face.smallest, 70).texts() == ["ECHO AND THE ", "BUNNY MEN"]
 }
 
 type Word = List<Letter> where it.size <= 6
@@ -42,8 +40,8 @@ test "lines stay within the width, and evening them out adds none" (
   width: Width,
 ) {
   name = words.flat_map(word => word + [Letter { symbol: :space }])
-  plain = wrap(name, small_face(), width)
-  even = wrap_evenly(name, small_face(), width)
+  plain = wrap(name, face.smallest, width)
+  even = wrap_evenly(name, face.smallest, width)
   expect (plain.lines + even.lines).all(line => line.width <= width)
   expect even.lines.size == plain.lines.size and even.is_chopped == plain.is_chopped
 }
@@ -54,7 +52,7 @@ test "no other breaks need fewer lines, or avoid a chop" (
   height: Height,
 ) {
   name = name_of(pieces)
-  for face in [small_face(), face.faces(height)[0]] {
+  for face in [face.smallest, face.faces(height)[0]] {
     lettering = wrap_evenly(name, face, width)
     lines: Int? = if lettering.is_wider_than(width) { none } else { lettering.lines.size }
     expect lines == fewest_lines(name, face, width)

@@ -56,7 +56,7 @@ pub type Poster {
   claim every row in @head { row.chars.size + 4 <= @sheet.columns }
   claim every row in @foot { row.chars.size + 4 <= @sheet.columns }
 
-pub fn lay_out(acts: [Act], sheet: Sheet, print: SmallPrint = SmallPrint {}) -> Poster {
+pub fn lay_out(acts: [Act], sheet: Sheet, print: SmallPrint) -> Poster {
   // **Nothing is dropped.** Each act's lines spell its name, whether or not the names fit.
   claim result.sheet == sheet and result.blocks.size == acts.size
   claim every i in 0..acts.size { result.blocks[i].paragraph.letters() == acts[i].name }

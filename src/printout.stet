@@ -157,7 +157,7 @@ spec fn has_warning_at(row: [Char], at: Int) -> Bool {
   0 <= at <= row.size - warning.size and every i, char in warning { row[at + i] == char }
 }
 
-pub fn lines(poster: Poster, ink: Ink = :blocks, border: Border = :on) -> List<Text> {
+pub fn lines(poster: Poster, ink: Ink, border: Border) -> List<Text> {
   claim result.size == cells(poster, ink, border).size
   claim every i, row in cells(poster, ink, border) {
     utf8_chars(result[i]) == row.map(char => Int(u32(char)))

@@ -1,14 +1,19 @@
 import ./alphabet { Letter, Symbol }
 import ./bill { Act, Billing }
-import ./fixtures { AnyBill, AnyLines, AnySheet, act, acts_of, ink, spelled_lines, plain_rows }
+import ./fixtures {
+  AnyBill, AnyLines, AnySheet, act, acts_of, ink, lay_out_names, plain_rows, spelled_lines,
+}
 import ./poster { Sheet, lay_out }
 import ./proofreader
 import ./small_print { SmallPrint }
 
+// The poster as the editor starts out printing it.
+fn framed(poster: Poster) -> List<Text> { lines(poster, :blocks, :on) }
+
 test "a small poster" {
   poster =
-    lay_out([act("Lava", :headliner), act("Tilt", :support)], Sheet { columns: 30, rows: 11 })
-  expect lines(poster).join("\n") == """
+    lay_out_names([act("Lava", :headliner), act("Tilt", :support)], Sheet { columns: 30, rows: 11 })
+  expect framed(poster).join("\n") == """
     ╔════════════════════════════╗
     ║ ▄        ▄  ▄     ▄  ▄     ║
     ║ █       ▄▀▄ ▀▄   ▄▀ ▄▀▄    ║
@@ -24,8 +29,9 @@ test "a small poster" {
 }
 
 test "a poster that doesn't fit says so, and keeps every name" {
-  poster = lay_out([act("Lava", :headliner), act("Tilt", :support)], Sheet { columns: 40, rows: 6 })
-  expect lines(poster).join("\n") == """
+  poster =
+    lay_out_names([act("Lava", :headliner), act("Tilt", :support)], Sheet { columns: 40, rows: 6 })
+  expect framed(poster).join("\n") == """
     ╔═══ DOESN'T FIT: needs 3 more rows ═══╗
     ║           ▄    ▄  ▄ ▄  ▄             ║
     ║           █   █▄█ █ █ █▄█            ║
@@ -39,16 +45,16 @@ test "a poster that doesn't fit says so, and keeps every name" {
 }
 
 test "the smallest sheet has room to say that a poster doesn't fit" {
-  poster = lay_out([act("Stereophonics", :headliner)], Sheet { columns: 16, rows: 5 })
-  expect lines(poster)[0].contains("DOESN'T FIT")
+  poster = lay_out_names([act("Stereophonics", :headliner)], Sheet { columns: 16, rows: 5 })
+  expect framed(poster)[0].contains("DOESN'T FIT")
 }
 
 test "a poster is the size of its sheet, or else says that it doesn't fit" (
   bill: AnyBill,
   size: AnySheet,
 ) {
-  poster = lay_out(acts_of(bill), size.sheet())
-  printed = lines(poster)
+  poster = lay_out_names(acts_of(bill), size.sheet())
+  printed = framed(poster)
   expect printed.all(line => line.char_count() == size.columns)
   expect printed[0].contains("DOESN'T FIT") == (poster.misfit() is not none)
   expect printed.size == size.rows or printed[0].contains("DOESN'T FIT")
@@ -58,15 +64,15 @@ test "a poster is the size of its sheet, or else says that it doesn't fit" (
 }
 
 test "in ASCII, the same cells are inked" (bill: AnyBill, size: AnySheet) {
-  poster = lay_out(acts_of(bill), size.sheet())
-  plain = lines(poster, :ascii).join("\n")
+  poster = lay_out_names(acts_of(bill), size.sheet())
+  plain = lines(poster, :ascii, :on).join("\n")
   expect plain.is_ascii()
   expect plain.chars.map(char => char == ' ')
-    == lines(poster).join("\n").chars.map(char => char == ' ')
+    == framed(poster).join("\n").chars.map(char => char == ' ')
 }
 
 test "the border is whole, and dotted past the end of the sheet" (bill: AnyBill, size: AnySheet) {
-  rows = lines(lay_out(acts_of(bill), size.sheet())).map(line => line.char_list())
+  rows = framed(lay_out_names(acts_of(bill), size.sheet())).map(line => line.char_list())
   for index, row in rows {
     ends = if index == 0 {
       "╔╗"
@@ -87,7 +93,7 @@ test "the border is whole, and dotted past the end of the sheet" (bill: AnyBill,
 // Checks the rules of SPEC.md on the printed text. Each letter has to be in one piece, and as tall
 // as its line, so these names have only capitals, digits and spaces.
 fn proofread(acts: [Act], sheet: Sheet, ink: Ink) {
-  blots = proofreader.blots(lines(lay_out(acts, sheet), ink))
+  blots = proofreader.blots(lines(lay_out_names(acts, sheet), ink, :on))
   var next = 0, heights = Set<(Billing, Int)>()
   for each in acts {
     for index, letter in each.name.filter(letter => not letter.is_space()) {
@@ -144,19 +150,19 @@ test "letter heights follow the billing, however a long, a middling and a short 
 
 test "support with an accent is no taller than a headliner that shares its height" {
   acts = [act("O", :headliner), act("Ö", :support)]
-  blots = proofreader.blots(lines(lay_out(acts, Sheet { columns: 40, rows: 9 })))
+  blots = proofreader.blots(framed(lay_out_names(acts, Sheet { columns: 40, rows: 9 })))
   [headliner, dot, _, letter] = blots else panic("expected an O, two dots and an O")
   expect letter.top + letter.height - dot.top <= headliner.height
 }
 
 test "an accent doesn't run into the line above" {
-  poster = lay_out([act("Motley Crüe", :headliner)], Sheet { columns: 30, rows: 8 })
-  expect proofreader.blots(lines(poster)).size == "MOTLEYCRUE..".size
+  poster = lay_out_names([act("Motley Crüe", :headliner)], Sheet { columns: 30, rows: 8 })
+  expect proofreader.blots(framed(poster)).size == "MOTLEYCRUE..".size
 }
 
 test "a row through the middle of the @ in Live@Leeds crosses four strokes" {
-  poster = lay_out([act("Live@Leeds", :headliner)], Sheet { columns: 80, rows: 22 })
-  at = proofreader.blots(lines(poster))[4]
+  poster = lay_out_names([act("Live@Leeds", :headliner)], Sheet { columns: 80, rows: 22 })
+  at = proofreader.blots(framed(poster))[4]
   expect at.is_letter(Letter { symbol: :at })
   expect at.pixels.count(((y, x)) => y == at.height / 2 and not at.pixels.has((y, x - 1))) == 4
 }
@@ -164,7 +170,7 @@ test "a row through the middle of the @ in Live@Leeds crosses four strokes" {
 test "a poster that runs on past its sheet has its head, and its foot after the last name" {
   print = SmallPrint { head: ["Tonight".char_list()], foot: ["£8 █".char_list()] }
   poster = lay_out([act("Tilt", :headliner)], Sheet { columns: 40, rows: 6 }, print)
-  expect lines(poster, :ascii).join("\n") == """
+  expect lines(poster, :ascii, :on).join("\n") == """
     +=== DOESN'T FIT: needs 3 more rows ===+
     |               Tonight                |
     |                                      |
@@ -192,13 +198,13 @@ fn expect_names_between_small_print(acts: [Act], print: SmallPrint, sheet: Sheet
   if not head.is_empty() { head.push("") }
   if not foot.is_empty() { foot.insert(0, "") }
   rows_left = max(sheet.rows - head.size - foot.size, poster.min_rows)
-  names = lay_out(acts, Sheet { columns: sheet.columns, rows: rows_left })
+  names = lay_out_names(acts, Sheet { columns: sheet.columns, rows: rows_left })
 
   whole = lay_out(acts, sheet, print)
-  printed = lines(whole, ink)
+  printed = lines(whole, ink, :on)
   expect inside_border(printed)
     == head.map(row => centered(row, width + 2))
-      + inside_border(lines(names, ink))
+      + inside_border(lines(names, ink, :on))
       + foot.map(row => centered(row, width + 2))
 
   is_too_wide = names.misfit() == :too_wide
@@ -272,6 +278,6 @@ test "a poster that doesn't fit still says so with its border off" {
 }
 
 test "the smallest sheet has room to say that a poster doesn't fit, with the border off" {
-  poster = lay_out([act("Stereophonics", :headliner)], Sheet { columns: 16, rows: 5 })
+  poster = lay_out_names([act("Stereophonics", :headliner)], Sheet { columns: 16, rows: 5 })
   expect lines(poster, each(Ink.all), :off)[0] == "  DOESN'T FIT   "
 }

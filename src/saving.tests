@@ -1,6 +1,7 @@
 import sim
 import system { FakeDisk }
 import tasks
+import ./fixtures { lay_out_names }
 
 with Fs, Disk, FileInfo, FileControl = FakeDisk.new()
 
@@ -12,7 +13,7 @@ fn app_with_name(name: Str) -> App {
 
 fn poster_of(name: Str) -> Text {
   app = app_with_name(name)
-  printout.text(lay_out(app.lineup.acts, app.sheet()), app.ink, app.border)
+  printout.text(lay_out_names(app.lineup.acts, app.sheet()), app.ink, app.border)
 }
 
 fn on_disk() -> Text? { Fs.files.get("poster.txt").map(bytes => bytes.utf8_lossy()) }

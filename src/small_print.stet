@@ -10,8 +10,6 @@ pub fn is_blank(chars: [Char]) -> Bool { chars.all(char => char == ' ') }
 // The part of line number `line` that begins at `start`. It's chopped if it ends inside a word.
 pub data Row { line: Size, start: Size, chars: List<Char>, is_chopped: Bool }
 
-pub fn Row.end(self) -> Size { @start + @chars.size }
-
 // Breaks each line into rows. A blank line has one empty row, for the caret to stand on.
 pub fn wrap(lines: [Line], width: Size) -> List<Row> {
   require width >= 1

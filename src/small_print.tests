@@ -30,7 +30,7 @@ test "the rows are those of a plain typesetter, and each knows its place in its 
   lines = spelled_lines(any_lines)
   rows = wrap(lines, width)
   expect rows.map(row => Text.from_chars(row.chars)) == plain_rows(lines, width)
-  expect rows.all(row => lines[row.line][row.start..row.end()] == row.chars)
+  expect rows.all(row => lines[row.line][row.start..row.start + row.chars.size] == row.chars)
   expect rows.any(row => row.is_chopped)
     == lines.any(line => line.split_where(char => char == ' ').any(word => word.size > width))
 }

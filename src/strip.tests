@@ -2,9 +2,7 @@ import ./alphabet
 import ./face
 import ./fixtures { ink }
 
-fn small(text: Str) -> Strip {
-  face.faces(face.shortest)[0].set(alphabet.spell(text).letters)
-}
+fn small(text: Str) -> Strip { face.smallest.set(alphabet.spell(text).letters) }
 
 fn Strip.lines(self) -> List<Text> {
   var picture = Bitmap.new(@width, @rows)

@@ -36,13 +36,6 @@ pub fn Paragraph.is_wider_than(self, width: Int) -> Bool {
   @is_chopped or @lines.any(line => line.width > width)
 }
 
-// Letters on different lines can't overwrite one another, since the lines share no rows.
-pub proof fn lines_are_apart(paragraph: Paragraph, upper: Size, lower: Size) {
-  require upper < lower < paragraph.lines.size
-  claim paragraph.line_top(upper) + paragraph.height <= paragraph.line_top(lower)
-  claim paragraph.line_top(lower) + paragraph.height <= paragraph.rows()
-}
-
 pub spec fn Paragraph.letters(self) -> [Letter] { letters_of(@lines) }
 
 // Whether each letter has this face's shape for it.

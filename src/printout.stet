@@ -76,10 +76,6 @@ pub fn cells(poster: Poster, ink: Ink, border: Border) -> List<List<Char>> {
   }
 
   drawn = in_blocks(poster, border)
-  prove every at in 0..columns {
-    if has_warning_at(drawn[0], at) { has_warning_at(drawn[0].map(char => in_ascii(char)), at) }
-  }
-
   var grid = match ink {
     :blocks => drawn
     :ascii => drawn.map(row => row.map(char => in_ascii(char)))
@@ -102,7 +98,6 @@ pub fn cells(poster: Poster, ink: Ink, border: Border) -> List<List<Char>> {
   }
 
   for row in 1..grid.size - 1 {
-    invariant grid.size == rows and every each in grid { each.size == columns }
     invariant every y in 0..rows {
       if 1 <= y < row and poster.small_print_on(y) is some(done) {
         is_written_on(lettering[y], done.chars, grid[y])

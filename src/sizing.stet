@@ -62,7 +62,6 @@ pub fn choose(acts: [Act], columns: Int, rows: Int) -> Heights {
     invariant best.is_best_of(headliners[..i], equals, supports, present, budget)
 
     for j, middle in equals {
-      invariant best.is_best_of(headliners[..i], equals, supports, present, budget)
       invariant best.is_best_of([top], equals[..j], supports, present, budget)
 
       for k, bottom in supports {

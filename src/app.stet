@@ -4,12 +4,13 @@ import ./alphabet { Letter, Spelling }
 import ./bill { Act }
 import ./caret { Bar }
 import ./characters
+import ./editing { Caret }
 import ./layout_cache { LayoutCache }
 import ./lineup { Lineup }
 import ./poster { Poster, Sheet, head_top, lay_out, min_columns, min_rows }
 import ./printout { Border, Ink }
 import ./small_print { SmallPrint, is_blank }
-import ./text_box { Spot, TextBox }
+import ./text_box { TextBox }
 
 // The sheets to choose from, in columns and rows. The two pages suit A4 or Letter paper in 10-point
 // type, and the note is for pasting into a message.
@@ -176,8 +177,8 @@ pub fn App.type_text(edit self, text: Str) {
   claim @lineup.after_caret() == was.after_caret()
 
   // The other acts are left alone, and the caret's act keeps its billing.
-  claim @lineup.acts[..was.caret.act] == was.above() and @lineup.below() == was.below()
-  claim @lineup.acts[was.caret.act].billing == was.billing()
+  claim @lineup.acts[..was.caret.line] == was.above() and @lineup.below() == was.below()
+  claim @lineup.acts[was.caret.line].billing == was.billing()
 
   // The acts are made from the letters alone, so what's left out has no say in them.
   spellings = spell_lines(text)
@@ -211,15 +212,15 @@ fn letters_to_add(lines: [Spelling]) -> List<List<Letter>> {
 fn App.type_lines(edit self, lines: [List<Letter>]) {
   spec was = old @lineup
   claim @lineup.letters_up_to_caret() == was.letters_up_to_caret() + joined(lines)
-  claim @lineup.after_caret() == was.after_caret() and @lineup.caret.act >= was.caret.act
-  claim @lineup.acts[..was.caret.act] == was.above() and @lineup.below() == was.below()
-  claim @lineup.acts[was.caret.act].billing == was.billing()
+  claim @lineup.after_caret() == was.after_caret() and @lineup.caret.line >= was.caret.line
+  claim @lineup.acts[..was.caret.line] == was.above() and @lineup.below() == was.below()
+  claim @lineup.acts[was.caret.line].billing == was.billing()
 
   for index, line in lines {
     invariant @lineup.letters_up_to_caret() == was.letters_up_to_caret() + joined(lines[..index])
-    invariant @lineup.after_caret() == was.after_caret() and @lineup.caret.act >= was.caret.act
-    invariant @lineup.acts[..was.caret.act] == was.above() and @lineup.below() == was.below()
-    invariant @lineup.acts[was.caret.act].billing == was.billing()
+    invariant @lineup.after_caret() == was.after_caret() and @lineup.caret.line >= was.caret.line
+    invariant @lineup.acts[..was.caret.line] == was.above() and @lineup.below() == was.below()
+    invariant @lineup.acts[was.caret.line].billing == was.billing()
 
     if line.is_empty() { continue }
     if index > 0 and not @lineup.is_at_start() { @lineup.split_act() }
@@ -284,9 +285,9 @@ pub fn App.change_line(edit self, step: Int) {
   }
 }
 
-fn App.go_to_small_print(edit self, focus: Focus, spot: Spot) {
+fn App.go_to_small_print(edit self, focus: Focus, place: Caret) {
   @focus = focus
-  if edit @text_box() is some(box) { box.go_to(spot) }
+  if edit @text_box() is some(box) { box.go_to(place) }
 }
 
 pub fn App.next_paper(edit self) { @paper = Paper.all[(Int(@paper) + 1) % Paper.all.size] }

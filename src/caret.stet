@@ -2,11 +2,10 @@
 // doesn't have the spaces before and after a name, so these functions also take the acts as they
 // were typed.
 import ./bill { Act }
-import ./lineup { Caret }
+import ./editing { Caret }
 import ./poster { Poster }
 import ./small_print { Row }
 import ./strip { Strip }
-import ./text_box { Spot }
 
 // The caret is one column wide, and as tall as its line's lettering.
 pub data Bar { column: Int, top: Size, height: Size }
@@ -32,7 +31,7 @@ fn NameLine.end(self) -> Size { @start + @strip.placed.size }
 
 // The place between two lines of a name belongs to the lower one.
 fn line_with(caret: Caret, lines: [NameLine]) -> Size {
-  lines.find_where(line => line.act == caret.act and (caret.at < line.end() or line.is_last))
+  lines.find_where(line => line.act == caret.line and (caret.at < line.end() or line.is_last))
     else panic("the caret isn't on the poster")
 }
 
@@ -90,28 +89,28 @@ pub fn into_names(poster: Poster, acts: [Act], column: Int, step: Int) -> Caret 
 fn NameLine.nearest(self, poster: Poster, acts: [Act], column: Int) -> Caret {
   place = @columns(poster, acts).find_min_by(each => (each - column).abs())
     else panic("a line has no place for the caret")
-  Caret { act: @act, at: @start + place }
+  Caret { line: @act, at: @start + place }
 }
 
 // The place between two pieces of a chopped word belongs to the lower row, and the spaces at a
 // break to the upper one.
-pub fn row_with(spot: Spot, rows: [Row]) -> Size {
-  rows.find_last_where(row => row.line == spot.line and row.start <= spot.at)
-    else rows.find_where(row => row.line == spot.line)
+pub fn row_with(caret: Caret, rows: [Row]) -> Size {
+  rows.find_last_where(row => row.line == caret.line and row.start <= caret.at)
+    else rows.find_where(row => row.line == caret.line)
     else panic("the caret isn't on the poster")
 }
 
 // In small print that begins at row `top`, the caret is on the character after it. It's on the
 // first while it's among the spaces before a line, and moves on over those after a row, up to the
 // border.
-pub fn bar_in_rows(poster: Poster, rows: [Row], top: Size, spot: Spot) -> Bar {
-  index = row_with(spot, rows)
-  column = poster.row_left(rows[index]) + max(spot.at - rows[index].start, 0)
+pub fn bar_in_rows(poster: Poster, rows: [Row], top: Size, caret: Caret) -> Bar {
+  index = row_with(caret, rows)
+  column = poster.row_left(rows[index]) + max(caret.at - rows[index].start, 0)
   Bar { column: min(column, poster.sheet.columns - 2), top: top + index, height: 1 }
 }
 
 // The place on a row of small print that's nearest to this column.
-pub fn on_row(poster: Poster, row: Row, column: Int) -> Spot {
+pub fn on_row(poster: Poster, row: Row, column: Int) -> Caret {
   last = if row.is_chopped { row.chars.size - 1 } else { row.chars.size }
-  Spot { line: row.line, at: row.start + (column - poster.row_left(row)).clamp(0, last) }
+  Caret { line: row.line, at: row.start + (column - poster.row_left(row)).clamp(0, last) }
 }

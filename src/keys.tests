@@ -167,7 +167,7 @@ fn expect_same_as_model(keys: [Key]) {
     })
 
     expect acts == model.acts()
-    expect app.lineup.caret.act == model.above.size and app.lineup.caret.at == model.before.size
+    expect app.lineup.caret.line == model.above.size and app.lineup.caret.at == model.before.size
   }
 }
 
@@ -357,9 +357,9 @@ test "Down and Up go between acts, and change none" {
   var app = App {}
   handle_keys(edit app, "Low{enter}Ivy{up}")
   acts = copy app.lineup.acts
-  expect app.lineup.caret.act == 0
+  expect app.lineup.caret.line == 0
   handle_keys(edit app, down)
-  expect app.lineup.caret.act == 1 and app.lineup.acts == acts
+  expect app.lineup.caret.line == 1 and app.lineup.acts == acts
 }
 
 test "no editing key crosses between the names, the foot and the head" (keys: List<Key>) {
@@ -392,7 +392,6 @@ test "each editing key does in small print what it does in a name" (keys: List<K
     handle_keys(edit print, key.bytes)
     expect print.foot.lines.map(line => Text.from_chars(line).upper_ascii())
       == names.lineup.acts.map(act => alphabet.plain_text(act.name))
-    expect (print.foot.caret.line, print.foot.caret.at)
-      == (names.lineup.caret.act, names.lineup.caret.at)
+    expect print.foot.caret == names.lineup.caret
   }
 }

@@ -1,18 +1,16 @@
 // The acts as they're being typed, and the caret's place among them.
 import ./alphabet { Letter }
 import ./bill { Act, Billing }
-
-// The caret is before letter number `at` of an act's name, or at its end.
-pub data Caret { act: Size, at: Size }
+import ./editing { Caret }
 
 pub type Lineup { pub readonly acts: List<Act>, pub readonly caret: Caret }
-  claim @caret.act < @acts.size and @caret.at <= @acts[@caret.act].name.size
+  claim @caret.line < @acts.size and @caret.at <= @acts[@caret.line].name.size
 
 pub fn Lineup.new() -> Lineup {
-  Lineup { acts: [Act { billing: :headliner }], caret: Caret { act: 0, at: 0 } }
+  Lineup { acts: [Act { billing: :headliner }], caret: Caret { line: 0, at: 0 } }
 }
 
-pub fn Lineup.current(self) -> read Act { @acts[@caret.act] }
+pub fn Lineup.current(self) -> read Act { @acts[@caret.line] }
 
 // Whether the caret is at the start of its name, or at the end, if spaces aren't counted.
 pub fn Lineup.is_at_start(self) -> Bool { @caret.at <= @current().indent() }
@@ -22,16 +20,16 @@ pub fn Lineup.is_at_end(self) -> Bool {
 }
 
 // The parts of the current name on each side of the caret.
-pub spec fn Lineup.before_caret(self) -> [Letter] { @acts[@caret.act].name[..@caret.at] }
+pub spec fn Lineup.before_caret(self) -> [Letter] { @acts[@caret.line].name[..@caret.at] }
 
-pub spec fn Lineup.after_caret(self) -> [Letter] { @acts[@caret.act].name[@caret.at..] }
+pub spec fn Lineup.after_caret(self) -> [Letter] { @acts[@caret.line].name[@caret.at..] }
 
 // The acts on each side of the current one.
-pub spec fn Lineup.above(self) -> [Act] { @acts[..@caret.act] }
+pub spec fn Lineup.above(self) -> [Act] { @acts[..@caret.line] }
 
-pub spec fn Lineup.below(self) -> [Act] { @acts[@caret.act + 1..] }
+pub spec fn Lineup.below(self) -> [Act] { @acts[@caret.line + 1..] }
 
-pub spec fn Lineup.billing(self) -> Billing { @acts[@caret.act].billing }
+pub spec fn Lineup.billing(self) -> Billing { @acts[@caret.line].billing }
 
 // The letters of every name, as far as the caret.
 pub spec fn Lineup.letters_up_to_caret(self) -> [Letter] {
@@ -45,7 +43,7 @@ pub fn Lineup.insert(edit self, letters: [Letter]) {
   claim @billing() == (old self).billing()
   claim @above() == (old self).above() and @below() == (old self).below()
 
-  edit name = @acts[@caret.act].name
+  edit name = @acts[@caret.line].name
   name = name[..@caret.at] + letters + name[@caret.at..]
   @caret.at += letters.size
 }
@@ -65,7 +63,7 @@ pub fn Lineup.add_accent(edit self, mark: Char) -> Bool {
   claim @above() == was.above() and @below() == was.below()
 
   if @caret.at == 0 { return false }
-  edit letter = @acts[@caret.act].name[@caret.at - 1]
+  edit letter = @acts[@caret.line].name[@caret.at - 1]
   letter = letter.with_mark(mark) else return false
   true
 }
@@ -75,12 +73,12 @@ pub fn Lineup.add_accent(edit self, mark: Char) -> Bool {
 pub fn Lineup.split_act(edit self) {
   // The two halves have all of the name, and the first has its billing. No other act changes.
   spec was = old self
-  claim @caret.act == was.caret.act + 1
+  claim @caret.line == was.caret.line + 1
     and @before_caret().is_empty()
     and @after_caret() == was.after_caret()
-  claim @acts[was.caret.act].name == was.before_caret()
-    and @acts[was.caret.act].billing == was.billing()
-  claim @acts[..was.caret.act] == was.above() and @below() == was.below()
+  claim @acts[was.caret.line].name == was.before_caret()
+    and @acts[was.caret.line].billing == was.billing()
+  claim @acts[..was.caret.line] == was.above() and @below() == was.below()
 
   // The second half has the billing too, unless it follows a headliner. A whole name always has.
   claim @billing() == was.billing() or (was.billing() is :headliner and @billing() is :support)
@@ -89,12 +87,12 @@ pub fn Lineup.split_act(edit self) {
   }
 
   billing = @current().billing
-  name = @acts[@caret.act].name.split_off(@caret.at)
+  name = @acts[@caret.line].name.split_off(@caret.at)
   var next = Act { name, billing }
   is_moving_down = @current().is_blank() and not next.is_blank()
   if billing is :headliner and not is_moving_down { next.billing = :support }
-  @acts.insert(@caret.act + 1, next)
-  @caret = Caret { act: @caret.act + 1, at: 0 }
+  @acts.insert(@caret.line + 1, next)
+  @caret = Caret { line: @caret.line + 1, at: 0 }
 }
 
 // Deletes the letter after the caret. At the end of a name it joins the next name on, and the two
@@ -109,17 +107,17 @@ pub fn Lineup.delete(edit self) {
       and @below() == was.below()
   } else if was.below() is [next, ..] {
     @after_caret() == next.name
-      and @billing() == joined_billing(was.acts[was.caret.act], next)
+      and @billing() == joined_billing(was.acts[was.caret.line], next)
       and @below() == was.below()[1..]
   } else {
     self == was
   }
 
   if @caret.at < @current().name.size {
-    @acts[@caret.act].name.remove(@caret.at)
-  } else if @caret.act + 1 < @acts.size {
-    next = @acts.remove(@caret.act + 1)
-    edit act = @acts[@caret.act]
+    @acts[@caret.line].name.remove(@caret.at)
+  } else if @caret.line + 1 < @acts.size {
+    next = @acts.remove(@caret.line + 1)
+    edit act = @acts[@caret.line]
     if act.is_blank() and not next.is_blank() { act.billing = next.billing }
     act.name.extend(next.name)
   }
@@ -145,19 +143,19 @@ pub fn Lineup.backspace(edit self) {
       and @above() == was.above()
   } else if was.above().last() is some(previous) {
     @before_caret() == previous.name
-      and @billing() == joined_billing(previous, was.acts[was.caret.act])
-      and @above() == was.acts[..was.caret.act - 1]
+      and @billing() == joined_billing(previous, was.acts[was.caret.line])
+      and @above() == was.acts[..was.caret.line - 1]
   } else {
     self == was
   }
 
-  if @caret == (Caret { act: 0, at: 0 }) { return }
+  if @caret == (Caret { line: 0, at: 0 }) { return }
   @go_left()
   @delete()
 }
 
 pub fn Lineup.go_to(edit self, caret: Caret) {
-  require caret.act < @acts.size and caret.at <= @acts[caret.act].name.size
+  require caret.line < @acts.size and caret.at <= @acts[caret.line].name.size
 
   @caret = caret
 }
@@ -165,16 +163,16 @@ pub fn Lineup.go_to(edit self, caret: Caret) {
 pub fn Lineup.go_left(edit self) {
   if @caret.at > 0 {
     @caret.at -= 1
-  } else if @caret.act > 0 {
-    @caret = Caret { act: @caret.act - 1, at: @acts[@caret.act - 1].name.size }
+  } else if @caret.line > 0 {
+    @caret = Caret { line: @caret.line - 1, at: @acts[@caret.line - 1].name.size }
   }
 }
 
 pub fn Lineup.go_right(edit self) {
   if @caret.at < @current().name.size {
     @caret.at += 1
-  } else if @caret.act + 1 < @acts.size {
-    @caret = Caret { act: @caret.act + 1, at: 0 }
+  } else if @caret.line + 1 < @acts.size {
+    @caret = Caret { line: @caret.line + 1, at: 0 }
   }
 }
 
@@ -187,7 +185,7 @@ pub fn Lineup.cycle_billing(edit self, step: Int) {
   claim @before_caret() == (old self).before_caret() and @after_caret() == (old self).after_caret()
   claim @above() == (old self).above() and @below() == (old self).below()
 
-  edit act = @acts[@caret.act]
+  edit act = @acts[@caret.line]
   act.billing = Billing.all[(Int(act.billing) + step).floor_mod(Billing.all.size)]
 }
 
@@ -195,10 +193,10 @@ pub fn Lineup.cycle_billing(edit self, step: Int) {
 pub fn Lineup.move_act(edit self, step: Int) {
   claim is_permutation(@acts, old @acts) and @current() == (old self).current()
 
-  to = @caret.act + step
+  to = @caret.line + step
   if not (0 <= to < @acts.size) { return }
-  @acts.swap(@caret.act, to)
-  @caret.act = to
+  @acts.swap(@caret.line, to)
+  @caret.line = to
 }
 
 // The acts that have a name. If none has, one empty act is kept in their place.
@@ -221,15 +219,15 @@ pub fn Lineup.drop_blank_acts(edit self) {
   claim @acts == (old self).acts_to_keep() and @acts_to_keep() == @acts
 
   kept = @acts_to_keep()
-  above = @acts[..@caret.act].count(act => not act.is_blank())
+  above = @acts[..@caret.line].count(act => not act.is_blank())
   caret = if not @current().is_blank() {
-    Caret { act: above, at: @caret.at }
+    Caret { line: above, at: @caret.at }
   } else if above > 0 {
-    Caret { act: above - 1, at: kept[above - 1].name.size }
+    Caret { line: above - 1, at: kept[above - 1].name.size }
   } else {
-    Caret { act: 0, at: 0 }
+    Caret { line: 0, at: 0 }
   }
 
-  self = Lineup { acts: kept, caret: Caret { act: 0, at: 0 } }
+  self = Lineup { acts: kept, caret: Caret { line: 0, at: 0 } }
   @go_to(caret)
 }

@@ -4,7 +4,7 @@ import ./alphabet { plain_text, spell }
 fn Lineup.shown(self) -> Text {
   names = List.filled_by(@acts.size, i => {
     name = @acts[i].name
-    if i != @caret.act { return plain_text(name) }
+    if i != @caret.line { return plain_text(name) }
     "{plain_text(name[..@caret.at])}|{plain_text(name[@caret.at..])}"
   })
 
@@ -55,7 +55,7 @@ test "a headliner that's pushed down is still the headliner, and so is one that'
 
 test "a stray space above or before the headliner doesn't take its billing" {
   var lineup = typed([" a"])
-  lineup.go_to(Caret { act: 0, at: 1 })
+  lineup.go_to(Caret { line: 0, at: 1 })
   lineup.split_act()
   expect lineup.shown() == " \n|A" and lineup.current().billing is :headliner
   lineup.go_left()
@@ -73,12 +73,12 @@ test "an act moves with its billing and the caret, and stops at the top" {
 
 test "blank acts are dropped, and the caret stays near" {
   var lineup = typed(["", "a", " ", "b", ""])
-  lineup.go_to(each(Caret { act: 4, at: 0 }, Caret { act: 3, at: 1 }))
+  lineup.go_to(each(Caret { line: 4, at: 0 }, Caret { line: 3, at: 1 }))
   lineup.drop_blank_acts()
   expect lineup.shown() == "A\nB|"
 
   lineup = typed(["", "a"])
-  lineup.go_to(Caret { act: 0, at: 0 })
+  lineup.go_to(Caret { line: 0, at: 0 })
   lineup.drop_blank_acts()
   expect lineup.shown() == "|A"
 }

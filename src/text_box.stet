@@ -1,14 +1,12 @@
 // A head or a foot as it's being typed, and the caret's place in it.
 import ./characters
+import ./editing { Caret }
 import ./small_print { Line, is_blank }
 
-// The caret is before character number `at` of a line, or at its end.
-pub data Spot { line: Size, at: Size }
-
-pub type TextBox { pub readonly lines: List<Line>, pub readonly caret: Spot }
+pub type TextBox { pub readonly lines: List<Line>, pub readonly caret: Caret }
   claim @caret.line < @lines.size and @caret.at <= @lines[@caret.line].size
 
-pub fn TextBox.new() -> TextBox { TextBox { lines: [[]], caret: Spot { line: 0, at: 0 } } }
+pub fn TextBox.new() -> TextBox { TextBox { lines: [[]], caret: Caret { line: 0, at: 0 } } }
 
 pub fn TextBox.current(self) -> read Line { @lines[@caret.line] }
 
@@ -63,7 +61,7 @@ pub fn TextBox.add_accent(edit self, mark: Char) -> Bool {
 pub fn TextBox.split_line(edit self) {
   rest = @lines[@caret.line].split_off(@caret.at)
   @lines.insert(@caret.line + 1, rest)
-  @caret = Spot { line: @caret.line + 1, at: 0 }
+  @caret = Caret { line: @caret.line + 1, at: 0 }
 }
 
 pub fn TextBox.delete(edit self) {
@@ -76,18 +74,18 @@ pub fn TextBox.delete(edit self) {
 }
 
 pub fn TextBox.backspace(edit self) {
-  if @caret == (Spot { line: 0, at: 0 }) { return }
+  if @caret == (Caret { line: 0, at: 0 }) { return }
   @go_left()
   @delete()
 }
 
-pub fn TextBox.go_to(edit self, spot: Spot) {
-  require spot.line < @lines.size and spot.at <= @lines[spot.line].size
+pub fn TextBox.go_to(edit self, caret: Caret) {
+  require caret.line < @lines.size and caret.at <= @lines[caret.line].size
 
-  @caret = spot
+  @caret = caret
 }
 
-fn TextBox.end_of(self, line: Size) -> Spot { Spot { line, at: @lines[line].size } }
+fn TextBox.end_of(self, line: Size) -> Caret { Caret { line, at: @lines[line].size } }
 
 pub fn TextBox.go_left(edit self) {
   if @caret.at > 0 { @caret.at -= 1 } else if @caret.line > 0 { @caret = @end_of(@caret.line - 1) }
@@ -97,7 +95,7 @@ pub fn TextBox.go_right(edit self) {
   if @caret.at < @current().size {
     @caret.at += 1
   } else if @caret.line + 1 < @lines.size {
-    @caret = Spot { line: @caret.line + 1, at: 0 }
+    @caret = Caret { line: @caret.line + 1, at: 0 }
   }
 }
 
@@ -123,15 +121,15 @@ pub fn TextBox.drop_blank_lines(edit self) {
 
   kept = @lines_with_text()
   above = @lines[..@caret.line].count(line => not is_blank(line))
-  spot = if not is_blank(@current()) {
-    Spot { line: above, at: @caret.at }
+  caret = if not is_blank(@current()) {
+    Caret { line: above, at: @caret.at }
   } else if above > 0 {
-    Spot { line: above - 1, at: kept[above - 1].size }
+    Caret { line: above - 1, at: kept[above - 1].size }
   } else {
-    Spot { line: 0, at: 0 }
+    Caret { line: 0, at: 0 }
   }
 
   self = TextBox.new()
   if not kept.is_empty() { @lines = kept }
-  @go_to(spot)
+  @go_to(caret)
 }

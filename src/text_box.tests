@@ -9,7 +9,7 @@ fn box_showing(text: Str) -> TextBox {
   lines = text.split('\n').map(line => line.char_list())
   line = lines.find_where(each => each.has('|')) else panic("it has no caret")
   at = lines[line].find('|') else panic("it was just found")
-  TextBox { lines: lines.map(each => each.filter(char => char != '|')), caret: Spot { line, at } }
+  TextBox { lines: lines.map(each => each.filter(char => char != '|')), caret: Caret { line, at } }
 }
 
 fn after_paste(text: Str, pasted: Str) -> Text {

@@ -4,7 +4,7 @@ import ./alphabet { Letter, Spelling }
 import ./bill { Act }
 import ./caret { Bar }
 import ./characters
-import ./editing { Caret }
+import ./editing { Caret, Command }
 import ./layout_cache { LayoutCache }
 import ./lineup { Lineup }
 import ./poster { Poster, Sheet, head_top, lay_out, min_columns, min_rows }
@@ -151,6 +151,19 @@ pub fn App.has_unsaved_changes(self) -> Bool {
       and saved.border == @border)
 }
 
+// Edits the part that has the caret.
+pub fn App.apply(edit self, command: Command) {
+  if edit @text_box() is some(box) { box.apply(command) } else { @lineup.apply(command) }
+}
+
+pub fn App.type_char(edit self, char: Char) {
+  if edit @text_box() is some(box) {
+    if not box.add_accent(char) { @type_small_print("{char}") }
+  } else if not @lineup.add_accent(char) {
+    @type_text("{char}")
+  }
+}
+
 // Takes a paste, for the part that has the caret.
 pub fn App.paste(edit self, pasted: Str) {
   text = if @has_spare_break { "\n{pasted}" } else { pasted }
@@ -189,12 +202,12 @@ pub fn App.type_text(edit self, text: Str) {
   // so that a whole name keeps its billing.
   pushes_down = lines.size > 1 and lines[lines.size - 1].is_empty() and not @lineup.is_at_end()
   if pushes_down {
-    @lineup.split_act()
-    @lineup.go_left()
+    @lineup.apply(:split)
+    @lineup.apply(:left)
   }
 
   @type_lines(lines)
-  if pushes_down { @lineup.go_right() }
+  if pushes_down { @lineup.apply(:right) }
 }
 
 // Word processors end a line with more than CR and LF.
@@ -223,7 +236,7 @@ fn App.type_lines(edit self, lines: [List<Letter>]) {
     invariant @lineup.acts[was.caret.line].billing == was.billing()
 
     if line.is_empty() { continue }
-    if index > 0 and not @lineup.is_at_start() { @lineup.split_act() }
+    if index > 0 and not @lineup.is_at_start() { @lineup.apply(:split) }
     @lineup.insert(line)
   }
 }

@@ -1,5 +1,6 @@
 // Who is playing, and how each act is billed.
 import ./alphabet { Letter }
+import ./editing { Editable }
 
 // These are in order from the top of the bill.
 pub table Billing | rank: Int {
@@ -11,6 +12,27 @@ pub table Billing | rank: Int {
 pub data Act { name: List<Letter> = [], billing: Billing }
 
 pub fn Act.is_blank(self) -> Bool { @name.all(letter => letter.is_space()) }
+
+// An act is edited as its name, and these are the rules for what becomes of its billing.
+pub Act is Editable {
+  fn length(self) -> Size { @name.size }
+  fn remove_at(edit self, at: Size) { _ = @name.remove(at) }
+
+  // The new act is billed like this one, except that support follows a headliner. A name that only
+  // moves down to make room keeps its billing.
+  fn split_at(edit self, at: Size) -> Act {
+    var next = Act { name: @name.split_off(at), billing: @billing }
+    is_moving_down = @is_blank() and not next.is_blank()
+    if @billing is :headliner and not is_moving_down { next.billing = :support }
+    next
+  }
+
+  // The two have the first one's billing, unless only the second has any letters.
+  fn join_with(edit self, take next: Act) {
+    if @is_blank() and not next.is_blank() { @billing = next.billing }
+    @name.extend(next.name)
+  }
+}
 
 // The number of spaces before the name's first letter.
 pub fn Act.indent(self) -> Size {

@@ -90,7 +90,7 @@ pub fn saved_rows(keys: Str, size: (Int, Int) = usual_window) -> List<Text> {
 pub fn app_with_acts(acts: [Act], paper: Paper = :window, ink: Ink = :blocks) -> App {
   var app = App { paper, ink }
   for index, each in acts {
-    if index > 0 { app.lineup.split_act() }
+    if index > 0 { app.lineup.apply(:split) }
     app.lineup.insert(each.name)
     while app.lineup.current().billing != each.billing { app.lineup.cycle_billing(1) }
   }

@@ -3,6 +3,7 @@ import io
 import extra/term_ui as ui
 import extra/tui { Event }
 import ./app { App, Question }
+import ./editing { Command }
 import ./saving
 
 // Returns false for an event that means nothing to the editor. The poster is saved to `path`.
@@ -77,51 +78,31 @@ pub fn handle(edit app: App, event: Event, path: Path) -> Bool {
         ui.quit()
       }
     }
-    _ if app.focus is :names => return edit_names(edit app, event)
-    else => return edit_small_print(edit app, event)
-  }
-
-  true
-}
-
-fn edit_names(edit app: App, event: Event) -> Bool {
-  match event {
-    :key(:char(char), :plain) => if not app.lineup.add_accent(char) { app.type_text("{char}") }
-    :key(:enter, :plain) | :key(:char('j'), :ctrl) => app.lineup.split_act()
-    :key(:backspace, _) | :key(:char('h'), :ctrl) => app.lineup.backspace()
-    :key(:delete, _) => app.lineup.delete()
-    :key(:left, _) => app.lineup.go_left()
-    :key(:right, _) => app.lineup.go_right()
-    :key(:home, _) => app.lineup.go_home()
-    :key(:end, _) => app.lineup.go_to_end()
+    :key(:char(char), :plain) => app.type_char(char)
+    :key(:tab, _) if app.focus is not :names => {}  // Small print has no billing.
     :key(:tab, :plain) => app.lineup.cycle_billing(1)
     :key(:tab, :shift) => app.lineup.cycle_billing(-1)
-    :key(:page_up, _) => app.lineup.move_act(-1)
-    :key(:page_down, _) => app.lineup.move_act(1)
+    _ if command_for(event) is some(command) => app.apply(command)
     else => return false
   }
 
   true
 }
 
-fn edit_small_print(edit app: App, event: Event) -> Bool {
-  edit box = app.text_box() else panic("the caret is in the names")
+// The keys that edit the names and the small print alike.
+fn command_for(event: Event) -> Command? {
   match event {
-    :key(:char(char), :plain) => if not box.add_accent(char) { app.type_small_print("{char}") }
-    :key(:enter, :plain) | :key(:char('j'), :ctrl) => box.split_line()
-    :key(:backspace, _) | :key(:char('h'), :ctrl) => box.backspace()
-    :key(:delete, _) => box.delete()
-    :key(:left, _) => box.go_left()
-    :key(:right, _) => box.go_right()
-    :key(:home, _) => box.go_home()
-    :key(:end, _) => box.go_to_end()
-    :key(:tab, _) => {}
-    :key(:page_up, _) => box.move_line(-1)
-    :key(:page_down, _) => box.move_line(1)
-    else => return false
+    :key(:enter, :plain) | :key(:char('j'), :ctrl) => :split
+    :key(:backspace, _) | :key(:char('h'), :ctrl) => :backspace
+    :key(:delete, _) => :delete
+    :key(:left, _) => :left
+    :key(:right, _) => :right
+    :key(:home, _) => :home
+    :key(:end, _) => :end
+    :key(:page_up, _) => :move_up
+    :key(:page_down, _) => :move_down
+    else => none
   }
-
-  true
 }
 
 spec fn is_edit(event: Event) -> Bool {

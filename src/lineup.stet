@@ -1,7 +1,7 @@
 // The acts as they're being typed, and the caret's place among them.
 import ./alphabet { Letter }
 import ./bill { Act, Billing }
-import ./editing { Caret }
+import ./editing { Caret, Command }
 
 pub type Lineup { pub readonly acts: List<Act>, pub readonly caret: Caret }
   claim @caret.line < @acts.size and @caret.at <= @acts[@caret.line].name.size
@@ -68,40 +68,38 @@ pub fn Lineup.add_accent(edit self, mark: Char) -> Bool {
   true
 }
 
-// Starts a new act with whatever is after the caret. It's billed like this one, except that support
-// follows a headliner. A name that only moves down to make room keeps its billing.
-pub fn Lineup.split_act(edit self) {
-  // The two halves have all of the name, and the first has its billing. No other act changes.
+pub fn Lineup.apply(edit self, command: Command) {
   spec was = old self
-  claim @caret.line == was.caret.line + 1
-    and @before_caret().is_empty()
-    and @after_caret() == was.after_caret()
-  claim @acts[was.caret.line].name == was.before_caret()
-    and @acts[was.caret.line].billing == was.billing()
-  claim @acts[..was.caret.line] == was.above() and @below() == was.below()
-
-  // The second half has the billing too, unless it follows a headliner. A whole name always has.
-  claim @billing() == was.billing() or (was.billing() is :headliner and @billing() is :support)
-  claim if has_letters(was.after_caret()) and not has_letters(was.before_caret()) {
-    @billing() == was.billing()
+  claim if command is :split { @is_split_of(was) }
+  claim if command is :delete { @is_after_delete(was) }
+  claim if command is :backspace { @is_after_backspace(was) }
+  claim if command is :left | :right | :home | :end { @acts == was.acts }
+  claim if command is :move_up | :move_down {
+    is_permutation(@acts, was.acts) and @current() == was.current()
   }
 
-  billing = @current().billing
-  name = @acts[@caret.line].name.split_off(@caret.at)
-  var next = Act { name, billing }
-  is_moving_down = @current().is_blank() and not next.is_blank()
-  if billing is :headliner and not is_moving_down { next.billing = :support }
-  @acts.insert(@caret.line + 1, next)
-  @caret = Caret { line: @caret.line + 1, at: 0 }
+  editing.apply(command, edit @acts, edit @caret)
 }
 
-// Deletes the letter after the caret. At the end of a name it joins the next name on, and the two
-// have the first one's billing, unless only the second has any letters.
-pub fn Lineup.delete(edit self) {
-  // One letter goes, or one break between names, and nothing else does.
-  spec was = old self
-  claim @before_caret() == was.before_caret() and @above() == was.above()
-  claim if not was.after_caret().is_empty() {
+// The two halves have all of the name, and the first has its billing. No other act changes. The
+// second half has the billing too, unless it follows a headliner. A whole name always has.
+spec fn Lineup.is_split_of(self, was: Lineup) -> Bool {
+  is_whole_name = has_letters(was.after_caret()) and not has_letters(was.before_caret())
+  @caret.line == was.caret.line + 1
+    and @before_caret().is_empty()
+    and @after_caret() == was.after_caret()
+    and @acts[was.caret.line].name == was.before_caret()
+    and @acts[was.caret.line].billing == was.billing()
+    and @acts[..was.caret.line] == was.above()
+    and @below() == was.below()
+    and (@billing() == was.billing()
+      or (not is_whole_name and was.billing() is :headliner and @billing() is :support))
+}
+
+// The letter after the caret has gone, or else the break between two names, and nothing else has.
+spec fn Lineup.is_after_delete(self, was: Lineup) -> Bool {
+  if @before_caret() != was.before_caret() or @above() != was.above() { return false }
+  if not was.after_caret().is_empty() {
     @after_caret() == was.after_caret()[1..]
       and @billing() == was.billing()
       and @below() == was.below()
@@ -112,14 +110,21 @@ pub fn Lineup.delete(edit self) {
   } else {
     self == was
   }
+}
 
-  if @caret.at < @current().name.size {
-    @acts[@caret.line].name.remove(@caret.at)
-  } else if @caret.line + 1 < @acts.size {
-    next = @acts.remove(@caret.line + 1)
-    edit act = @acts[@caret.line]
-    if act.is_blank() and not next.is_blank() { act.billing = next.billing }
-    act.name.extend(next.name)
+// The letter before the caret has gone, or else the break between two names, and nothing else has.
+spec fn Lineup.is_after_backspace(self, was: Lineup) -> Bool {
+  if @after_caret() != was.after_caret() or @below() != was.below() { return false }
+  if not was.before_caret().is_empty() {
+    @before_caret() == was.before_caret()[..was.caret.at - 1]
+      and @billing() == was.billing()
+      and @above() == was.above()
+  } else if was.above().last() is some(previous) {
+    @before_caret() == previous.name
+      and @billing() == joined_billing(previous, was.acts[was.caret.line])
+      and @above() == was.acts[..was.caret.line - 1]
+  } else {
+    self == was
   }
 }
 
@@ -133,52 +138,11 @@ spec fn joined_billing(first: Act, second: Act) -> Billing {
 
 spec fn has_letters(name: [Letter]) -> Bool { name.any(letter => letter.symbol != :space) }
 
-pub fn Lineup.backspace(edit self) {
-  // One letter goes, or one break between names, and nothing else does.
-  spec was = old self
-  claim @after_caret() == was.after_caret() and @below() == was.below()
-  claim if not was.before_caret().is_empty() {
-    @before_caret() == was.before_caret()[..was.caret.at - 1]
-      and @billing() == was.billing()
-      and @above() == was.above()
-  } else if was.above().last() is some(previous) {
-    @before_caret() == previous.name
-      and @billing() == joined_billing(previous, was.acts[was.caret.line])
-      and @above() == was.acts[..was.caret.line - 1]
-  } else {
-    self == was
-  }
-
-  if @caret == (Caret { line: 0, at: 0 }) { return }
-  @go_left()
-  @delete()
-}
-
 pub fn Lineup.go_to(edit self, caret: Caret) {
   require caret.line < @acts.size and caret.at <= @acts[caret.line].name.size
 
   @caret = caret
 }
-
-pub fn Lineup.go_left(edit self) {
-  if @caret.at > 0 {
-    @caret.at -= 1
-  } else if @caret.line > 0 {
-    @caret = Caret { line: @caret.line - 1, at: @acts[@caret.line - 1].name.size }
-  }
-}
-
-pub fn Lineup.go_right(edit self) {
-  if @caret.at < @current().name.size {
-    @caret.at += 1
-  } else if @caret.line + 1 < @acts.size {
-    @caret = Caret { line: @caret.line + 1, at: 0 }
-  }
-}
-
-pub fn Lineup.go_home(edit self) { @caret.at = 0 }
-
-pub fn Lineup.go_to_end(edit self) { @caret.at = @current().name.size }
 
 // Goes through the billings, and round again. A step of 1 is down the bill, and -1 is up it.
 pub fn Lineup.cycle_billing(edit self, step: Int) {
@@ -187,16 +151,6 @@ pub fn Lineup.cycle_billing(edit self, step: Int) {
 
   edit act = @acts[@caret.line]
   act.billing = Billing.all[(Int(act.billing) + step).floor_mod(Billing.all.size)]
-}
-
-// Swaps the caret's act with the one below it for a step of 1, or above it for -1, if there is one.
-pub fn Lineup.move_act(edit self, step: Int) {
-  claim is_permutation(@acts, old @acts) and @current() == (old self).current()
-
-  to = @caret.line + step
-  if not (0 <= to < @acts.size) { return }
-  @acts.swap(@caret.line, to)
-  @caret.line = to
 }
 
 // The acts that have a name. If none has, one empty act is kept in their place.
@@ -213,21 +167,10 @@ pub fn Lineup.acts_to_keep(self) -> List<Act> {
   if named.is_empty() { [Act { billing: @acts[0].billing }] } else { named }
 }
 
-// If the caret's act goes, the caret moves to the end of the name above, or else to the start of
-// the first.
 pub fn Lineup.drop_blank_acts(edit self) {
   claim @acts == (old self).acts_to_keep() and @acts_to_keep() == @acts
 
-  kept = @acts_to_keep()
-  above = @acts[..@caret.line].count(act => not act.is_blank())
-  caret = if not @current().is_blank() {
-    Caret { line: above, at: @caret.at }
-  } else if above > 0 {
-    Caret { line: above - 1, at: kept[above - 1].name.size }
-  } else {
-    Caret { line: 0, at: 0 }
-  }
-
-  self = Lineup { acts: kept, caret: Caret { line: 0, at: 0 } }
+  caret = editing.without_blanks(@caret, @acts, act => act.is_blank())
+  self = Lineup { acts: @acts_to_keep(), caret: Caret { line: 0, at: 0 } }
   @go_to(caret)
 }

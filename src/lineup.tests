@@ -16,7 +16,7 @@ fn Lineup.billings(self) -> List<Billing> { @acts.map(act => act.billing) }
 fn typed(names: [Str]) -> Lineup {
   var lineup = Lineup.new()
   for index, name in names {
-    if index > 0 { lineup.split_act() }
+    if index > 0 { lineup.apply(:split) }
     lineup.insert(spell(name).letters)
   }
 
@@ -30,7 +30,7 @@ test "the first act is the headliner, and those after it are support" {
 test "an equal is followed by another" {
   var lineup = typed(["a"])
   lineup.cycle_billing(1)
-  lineup.split_act()
+  lineup.apply(:split)
   expect lineup.billings() == [:equal, :equal]
 }
 
@@ -44,30 +44,30 @@ test "billings go round in both directions" {
 
 test "a headliner that's pushed down is still the headliner, and so is one that's pulled back" {
   var lineup = typed(["a"])
-  lineup.go_home()
-  lineup.split_act()
+  lineup.apply(:home)
+  lineup.apply(:split)
   expect lineup.shown() == "\n|A" and lineup.current().billing is :headliner
-  lineup.go_left()
+  lineup.apply(:left)
   lineup.cycle_billing(1)
-  lineup.delete()
+  lineup.apply(:delete)
   expect lineup.shown() == "|A" and lineup.billings() == [:headliner]
 }
 
 test "a stray space above or before the headliner doesn't take its billing" {
   var lineup = typed([" a"])
   lineup.go_to(Caret { line: 0, at: 1 })
-  lineup.split_act()
+  lineup.apply(:split)
   expect lineup.shown() == " \n|A" and lineup.current().billing is :headliner
-  lineup.go_left()
+  lineup.apply(:left)
   lineup.cycle_billing(1)
-  lineup.delete()
+  lineup.apply(:delete)
   expect lineup.shown() == " |A" and lineup.billings() == [:headliner]
 }
 
 test "an act moves with its billing and the caret, and stops at the top" {
   var lineup = typed(["a", "b"])
-  lineup.move_act(-1)
-  lineup.move_act(-1)
+  lineup.apply(:move_up)
+  lineup.apply(:move_up)
   expect lineup.shown() == "B|\nA" and lineup.billings() == [:support, :headliner]
 }
 
@@ -98,21 +98,21 @@ test "editing agrees with a plain text" (steps: List<Step>) {
         before.add("B C")
       }
       :enter => {
-        lineup.split_act()
+        lineup.apply(:split)
         before.add("\n")
       }
       :backspace => {
-        lineup.backspace()
+        lineup.apply(:backspace)
         _ = before.pop()
       }
       :delete => {
-        lineup.delete()
+        lineup.apply(:delete)
         after = after[min(after.size, 1)..]
       }
-      :left => lineup.go_left()
-      :right => lineup.go_right()
-      :home => lineup.go_home()
-      :end => lineup.go_to_end()
+      :left => lineup.apply(:left)
+      :right => lineup.apply(:right)
+      :home => lineup.apply(:home)
+      :end => lineup.apply(:end)
     }
 
     whole = before + after

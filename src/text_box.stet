@@ -1,6 +1,6 @@
 // A head or a foot as it's being typed, and the caret's place in it.
 import ./characters
-import ./editing { Caret }
+import ./editing { Caret, Command }
 import ./small_print { Line, is_blank }
 
 pub type TextBox { pub readonly lines: List<Line>, pub readonly caret: Caret }
@@ -41,7 +41,7 @@ pub fn TextBox.type_lines(edit self, lines: [Str]) -> Text {
 }
 
 fn TextBox.start_line(edit self) {
-  if not is_blank(@current()[..@caret.at]) { @split_line() }
+  if not is_blank(@current()[..@caret.at]) { @apply(:split) }
 }
 
 fn TextBox.insert(edit self, chars: [Char]) {
@@ -58,25 +58,8 @@ pub fn TextBox.add_accent(edit self, mark: Char) -> Bool {
   true
 }
 
-pub fn TextBox.split_line(edit self) {
-  rest = @lines[@caret.line].split_off(@caret.at)
-  @lines.insert(@caret.line + 1, rest)
-  @caret = Caret { line: @caret.line + 1, at: 0 }
-}
-
-pub fn TextBox.delete(edit self) {
-  if @caret.at < @current().size {
-    @lines[@caret.line].remove(@caret.at)
-  } else if @caret.line + 1 < @lines.size {
-    next = @lines.remove(@caret.line + 1)
-    @lines[@caret.line].extend(next)
-  }
-}
-
-pub fn TextBox.backspace(edit self) {
-  if @caret == (Caret { line: 0, at: 0 }) { return }
-  @go_left()
-  @delete()
+pub fn TextBox.apply(edit self, command: Command) {
+  editing.apply(command, edit @lines, edit @caret)
 }
 
 pub fn TextBox.go_to(edit self, caret: Caret) {
@@ -85,50 +68,15 @@ pub fn TextBox.go_to(edit self, caret: Caret) {
   @caret = caret
 }
 
-fn TextBox.end_of(self, line: Size) -> Caret { Caret { line, at: @lines[line].size } }
+pub fn TextBox.go_to_end_of_text(edit self) { @caret = editing.end_of(@lines.size - 1, @lines) }
 
-pub fn TextBox.go_left(edit self) {
-  if @caret.at > 0 { @caret.at -= 1 } else if @caret.line > 0 { @caret = @end_of(@caret.line - 1) }
-}
-
-pub fn TextBox.go_right(edit self) {
-  if @caret.at < @current().size {
-    @caret.at += 1
-  } else if @caret.line + 1 < @lines.size {
-    @caret = Caret { line: @caret.line + 1, at: 0 }
-  }
-}
-
-pub fn TextBox.go_home(edit self) { @caret.at = 0 }
-
-pub fn TextBox.go_to_end(edit self) { @caret = @end_of(@caret.line) }
-
-pub fn TextBox.go_to_end_of_text(edit self) { @caret = @end_of(@lines.size - 1) }
-
-// Swaps the caret's line with the one below it for a step of 1, or above it for -1, if there's one.
-pub fn TextBox.move_line(edit self, step: Int) {
-  to = @caret.line + step
-  if not (0 <= to < @lines.size) { return }
-  @lines.swap(@caret.line, to)
-  @caret.line = to
-}
-
-// If the caret's line goes, the caret moves to the end of the line above, or else to the start of
-// the first. A box with no text is left with one empty line.
+// A box with no text is left with one empty line.
 pub fn TextBox.drop_blank_lines(edit self) {
   claim @lines_with_text() == (old self).lines_with_text()
   claim not @has_text() or @lines == @lines_with_text()
 
   kept = @lines_with_text()
-  above = @lines[..@caret.line].count(line => not is_blank(line))
-  caret = if not is_blank(@current()) {
-    Caret { line: above, at: @caret.at }
-  } else if above > 0 {
-    Caret { line: above - 1, at: kept[above - 1].size }
-  } else {
-    Caret { line: 0, at: 0 }
-  }
-
+  caret = editing.without_blanks(@caret, @lines, line => is_blank(line))
   self = TextBox.new()
   if not kept.is_empty() { @lines = kept }
   @go_to(caret)

@@ -45,10 +45,10 @@ test "blank lines are dropped, and the caret stays near" {
 }
 
 test "a line moves with the caret, and stops at the ends" {
-  (step, after) = each((-1, "a|b\nc"), (1, "c\na|b"))
+  (command, after) = each((Command.move_up, "a|b\nc"), (Command.move_down, "c\na|b"))
   var box = box_showing("a|b\nc")
   for _ in 0..2 {
-    box.move_line(step)
+    box.apply(command)
     expect box.shown() == after
   }
 }
@@ -61,13 +61,13 @@ test "editing agrees with a plain text" (steps: List<Step>) {
     match step {
       :type_a => _ = box.type_lines(["a"])
       :accent => _ = box.add_accent('\u{300}')
-      :enter => box.split_line()
-      :backspace => box.backspace()
-      :delete => box.delete()
-      :left => box.go_left()
-      :right => box.go_right()
-      :home => box.go_home()
-      :end => box.go_to_end()
+      :enter => box.apply(:split)
+      :backspace => box.apply(:backspace)
+      :delete => box.apply(:delete)
+      :left => box.apply(:left)
+      :right => box.apply(:right)
+      :home => box.apply(:home)
+      :end => box.apply(:end)
     }
 
     match step {

@@ -1,15 +1,12 @@
 // The state of the editor. This module knows nothing about the screen.
-import unicode
-import ./alphabet { Letter, Spelling }
 import ./bill { Act }
 import ./caret { Bar }
-import ./characters
 import ./editing { Caret, Command }
 import ./layout_cache { LayoutCache }
 import ./lineup { Lineup }
 import ./poster { Poster, Sheet, head_top, lay_out, min_columns, min_rows }
 import ./printout { Border, Ink }
-import ./small_print { SmallPrint, is_blank }
+import ./small_print { SmallPrint }
 import ./text_box { TextBox }
 
 // The sheets to choose from, in columns and rows. The two pages suit A4 or Letter paper in 10-point
@@ -52,7 +49,7 @@ pub data App {
   border: Border = :on,
   // This is shown until the next key.
   message: Message? = none,
-  // Whether the last paste ended in a line break that's being kept for the next one.
+  // Whether the last paste left a line break for the next one. Only pasting.stet uses this.
   has_spare_break: Bool = false,
   question: Question? = none,
   saved: Saved? = none,
@@ -156,106 +153,10 @@ pub fn App.apply(edit self, command: Command) {
   if edit @text_box() is some(box) { box.apply(command) } else { @lineup.apply(command) }
 }
 
-pub fn App.type_char(edit self, char: Char) {
-  if edit @text_box() is some(box) {
-    if not box.add_accent(char) { @type_small_print("{char}") }
-  } else if not @lineup.add_accent(char) {
-    @type_text("{char}")
-  }
+// Puts a combining mark on the letter before the caret, and returns whether it could.
+pub fn App.add_accent(edit self, mark: Char) -> Bool {
+  if edit @text_box() is some(box) { box.add_accent(mark) } else { @lineup.add_accent(mark) }
 }
-
-// Takes a paste, for the part that has the caret.
-pub fn App.paste(edit self, pasted: Str) {
-  text = if @has_spare_break { "\n{pasted}" } else { pasted }
-  @has_spare_break = @leaves_spare_break(text)
-  if @focus is :names { @type_text(text) } else { @type_small_print(text) }
-}
-
-// A line break at the end of a paste has nothing to do yet if there's no text after the caret.
-fn App.leaves_spare_break(self, text: Str) -> Bool {
-  [_, .., last] = split_lines(text) else return false
-  if @text_box() is some(box) {
-    box.is_at_end() and is_blank(characters.spell(last).chars)
-  } else {
-    @lineup.is_at_end() and alphabet.spell(last).is_blank()
-  }
-}
-
-// Takes a typed character or a paste. Each line of a paste that isn't empty is an act.
-pub fn App.type_text(edit self, text: Str) {
-  // All that can be spelled goes in at the caret, in order, and every other letter stays.
-  spec was = old @lineup
-  claim @lineup.letters_up_to_caret()
-    == was.letters_up_to_caret() + joined(letters_to_add(spell_lines(text)))
-  claim @lineup.after_caret() == was.after_caret()
-
-  // The other acts are left alone, and the caret's act keeps its billing.
-  claim @lineup.acts[..was.caret.line] == was.above() and @lineup.below() == was.below()
-  claim @lineup.acts[was.caret.line].billing == was.billing()
-
-  // The acts are made from the letters alone, so what's left out has no say in them.
-  spellings = spell_lines(text)
-  lines = letters_to_add(spellings)
-  @report_left_out(spellings.map(spelling => spelling.missing[..]).join(""))
-
-  // A line break at the end parts the paste from what's after the caret. That's pushed down first,
-  // so that a whole name keeps its billing.
-  pushes_down = lines.size > 1 and lines[lines.size - 1].is_empty() and not @lineup.is_at_end()
-  if pushes_down {
-    @lineup.apply(:split)
-    @lineup.apply(:left)
-  }
-
-  @type_lines(lines)
-  if pushes_down { @lineup.apply(:right) }
-}
-
-// Word processors end a line with more than CR and LF.
-fn split_lines(text: Str) -> List<Str> {
-  unicode.split_where(text, char => char is '\n'..='\r' | '\u{85}' | '\u{2028}' | '\u{2029}')
-}
-
-fn spell_lines(text: Str) -> List<Spelling> { split_lines(text).map(line => alphabet.spell(line)) }
-
-// Among several lines, one that has nothing but spaces to keep counts as empty.
-fn letters_to_add(lines: [Spelling]) -> List<List<Letter>> {
-  lines.map(line => if lines.size > 1 and line.is_blank() { [] } else { line.letters })
-}
-
-fn App.type_lines(edit self, lines: [List<Letter>]) {
-  spec was = old @lineup
-  claim @lineup.letters_up_to_caret() == was.letters_up_to_caret() + joined(lines)
-  claim @lineup.after_caret() == was.after_caret() and @lineup.caret.line >= was.caret.line
-  claim @lineup.acts[..was.caret.line] == was.above() and @lineup.below() == was.below()
-  claim @lineup.acts[was.caret.line].billing == was.billing()
-
-  for index, line in lines {
-    invariant @lineup.letters_up_to_caret() == was.letters_up_to_caret() + joined(lines[..index])
-    invariant @lineup.after_caret() == was.after_caret() and @lineup.caret.line >= was.caret.line
-    invariant @lineup.acts[..was.caret.line] == was.above() and @lineup.below() == was.below()
-    invariant @lineup.acts[was.caret.line].billing == was.billing()
-
-    if line.is_empty() { continue }
-    if index > 0 and not @lineup.is_at_start() { @lineup.apply(:split) }
-    @lineup.insert(line)
-  }
-}
-
-// Takes a typed character or a paste, for the head or the foot that has the caret.
-pub fn App.type_small_print(edit self, text: Str) {
-  edit box = @text_box() else panic("the caret is in the names")
-  missing = box.type_lines(split_lines(text))
-  @report_left_out(missing)
-}
-
-// Tells the typist which characters were refused, if any were.
-fn App.report_left_out(edit self, missing: Str) {
-  if not missing.is_empty() {
-    @message = :problem("Left out {missing} (not in the alphabet)")
-  }
-}
-
-spec fn joined(lines: [List<Letter>]) -> [Letter] { lines.flat_map(line => line) }
 
 pub fn App.sheet(self) -> Sheet {
   (columns, rows) = @paper.size else @window

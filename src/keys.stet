@@ -4,6 +4,7 @@ import extra/term_ui as ui
 import extra/tui { Event }
 import ./app { App, Question }
 import ./editing { Command }
+import ./pasting
 import ./saving
 
 // Returns false for an event that means nothing to the editor. The poster is saved to `path`.
@@ -58,12 +59,10 @@ pub fn handle(edit app: App, event: Event, path: Path) -> Bool {
 
   if app.question is some(question) { return answer(edit app, question, event, path) }
   if event is :key(_, _) | :paste(_) { app.message = none }
-  if event is :key(_, _) and event is not :key(:tab, :plain | :shift) {
-    app.has_spare_break = false
-  }
+  pasting.note_key(edit app, event)
 
   match event {
-    :paste(text) => app.paste(text)
+    :paste(text) => pasting.paste(edit app, text)
     :key(:up, _) => app.change_line(-1)
     :key(:down, _) => app.change_line(1)
     :key(:char('f'), :ctrl) => app.next_focus()
@@ -78,7 +77,7 @@ pub fn handle(edit app: App, event: Event, path: Path) -> Bool {
         ui.quit()
       }
     }
-    :key(:char(char), :plain) => app.type_char(char)
+    :key(:char(char), :plain) => pasting.type_char(edit app, char)
     :key(:tab, _) if app.focus is not :names => {}  // Small print has no billing.
     :key(:tab, :plain) => app.lineup.cycle_billing(1)
     :key(:tab, :shift) => app.lineup.cycle_billing(-1)

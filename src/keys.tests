@@ -225,7 +225,7 @@ test "a paste leaves the names that it would in a plain text, one to a line" (
   billing: Billing,
 ) {
   var app = App {}, whole = "", plain: Text = "LOW"[..at]
-  app.type_text("Low")
+  pasting.paste(edit app, "Low")
   while app.lineup.current().billing != billing { app.lineup.cycle_billing(1) }
   for piece in pieces {
     whole.add(if piece is :line_break(kind) { line_breaks[kind] } else { "x" })
@@ -273,7 +273,7 @@ test "a text gives the same acts or small print, whichever of its lines each pas
 // Pastes the lines at one end of a name, with these spaces on each side of it and of every line.
 fn acts_after_paste(name: Str, is_at_start: Bool, lines: [Str], spaces: Str) -> List<Act> {
   var app = App {}
-  app.type_text("{spaces}{name}{spaces}")
+  pasting.paste(edit app, "{spaces}{name}{spaces}")
   to_start = if is_at_start { name.size } else { 0 }
   whole = lines.map(line => "{spaces}{line}{spaces}").join("\n")
   handle_keys(edit app, "{left.repeat(spaces.size + to_start)}{pasted(whole)}")

@@ -2,12 +2,13 @@ import sim
 import system { FakeDisk }
 import tasks
 import ./fixtures { lay_out_names }
+import ./pasting
 
 with Fs, Disk, FileInfo, FileControl = FakeDisk.new()
 
 fn app_with_name(name: Str) -> App {
   var app = App { window: (30, 8) }
-  app.type_text(name)
+  pasting.paste(edit app, name)
   app
 }
 
@@ -48,7 +49,7 @@ test "when three editors save to a new file at once, one does and the others ask
 test "whatever fails, the file has one whole poster, and it's the new one if that's reported" {
   var app = app_with_name("Low")
   expect save(edit app, "poster.txt", may_replace: false) is :saved
-  app.type_text("er")
+  pasting.paste(edit app, "er")
   outcome = simulate(() => save(edit app, "poster.txt", may_replace: false))
   Disk.restart(Sim.below(9))
   if outcome is :saved {

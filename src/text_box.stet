@@ -10,7 +10,9 @@ pub fn TextBox.new() -> TextBox { TextBox { lines: [[]], caret: Caret { line: 0,
 
 pub fn TextBox.current(self) -> read Line { @lines[@caret.line] }
 
-// Whether the caret is at the end of its line, if spaces aren't counted.
+// Whether the caret is at the start of its line, or at the end, if spaces aren't counted.
+pub fn TextBox.is_at_start(self) -> Bool { is_blank(@current()[..@caret.at]) }
+
 pub fn TextBox.is_at_end(self) -> Bool { is_blank(@current()[@caret.at..]) }
 
 pub fn TextBox.has_text(self) -> Bool { @lines.any(line => not is_blank(line)) }
@@ -21,30 +23,7 @@ pub fn TextBox.lines_with_text(self) -> List<Line> {
   @lines.filter(line => not is_blank(line))
 }
 
-// Takes a typed character, or the lines of a paste, and returns the names of the characters that
-// were left out. Among several lines, the blank ones are skipped.
-pub fn TextBox.type_lines(edit self, lines: [Str]) -> Text {
-  var missing = ""
-  for index, line in lines {
-    spelling = characters.spell(line)
-    missing.add(spelling.missing)
-    if lines.size == 1 or not is_blank(spelling.chars) {
-      if index > 0 { @start_line() }
-      @insert(spelling.chars)
-    } else if index == lines.size - 1 and not @is_at_end() {
-      // A line break at the end parts the paste from what's after the caret.
-      @start_line()
-    }
-  }
-
-  missing
-}
-
-fn TextBox.start_line(edit self) {
-  if not is_blank(@current()[..@caret.at]) { @apply(:split) }
-}
-
-fn TextBox.insert(edit self, chars: [Char]) {
+pub fn TextBox.insert(edit self, chars: [Char]) {
   edit line = @lines[@caret.line]
   line = line[..@caret.at] + chars + line[@caret.at..]
   @caret.at += chars.size

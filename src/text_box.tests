@@ -1,38 +1,15 @@
 // The text, with | for the caret.
-fn TextBox.shown(self) -> Text {
-  var lines = copy @lines
-  lines[@caret.line].insert(@caret.at, '|')
+pub fn shown(box: TextBox) -> Text {
+  var lines = copy box.lines
+  lines[box.caret.line].insert(box.caret.at, '|')
   lines.map(line => Text.from_chars(line)).join("\n")
 }
 
-fn box_showing(text: Str) -> TextBox {
+pub fn box_showing(text: Str) -> TextBox {
   lines = text.split('\n').map(line => line.char_list())
   line = lines.find_where(each => each.has('|')) else panic("it has no caret")
   at = lines[line].find('|') else panic("it was just found")
   TextBox { lines: lines.map(each => each.filter(char => char != '|')), caret: Caret { line, at } }
-}
-
-fn after_paste(text: Str, pasted: Str) -> Text {
-  var box = box_showing(text)
-  _ = box.type_lines(pasted.split('\n').list())
-  box.shown()
-}
-
-test "a paste carries on from what's before the caret, and runs into what's after it" {
-  expect after_paste("a|b", "x\ny") == "ax\ny|b"
-  expect after_paste("a|", "\nx") == "a\nx|"
-  expect after_paste("a|b", " ") == "a |b"
-}
-
-test "a line break at the end of a paste pushes down what's after the caret" {
-  expect after_paste("|b", "x\n") == "x\n|b"
-  expect after_paste("a|", "x\n") == "ax|"
-}
-
-test "the blank lines of a paste are skipped" {
-  blank = each("", " \t\u{a0}", "\u{200b}", " 🎸")
-  expect after_paste("|", "{blank}\nx\n{blank}\ny\n{blank}") == "x\ny|"
-  expect after_paste("|b", "{blank}\n{blank}") == "|b"
 }
 
 test "blank lines are dropped, and the caret stays near" {
@@ -41,7 +18,7 @@ test "blank lines are dropped, and the caret stays near" {
 
   var box = box_showing(before)
   box.drop_blank_lines()
-  expect box.shown() == after
+  expect shown(box) == after
 }
 
 test "a line moves with the caret, and stops at the ends" {
@@ -49,7 +26,7 @@ test "a line moves with the caret, and stops at the ends" {
   var box = box_showing("a|b\nc")
   for _ in 0..2 {
     box.apply(command)
-    expect box.shown() == after
+    expect shown(box) == after
   }
 }
 
@@ -59,7 +36,7 @@ test "editing agrees with a plain text" (steps: List<Step>) {
   var box = box_showing("x\ny|z\n"), text = "x\nyz\n".char_list(), at = 3
   for step in steps {
     match step {
-      :type_a => _ = box.type_lines(["a"])
+      :type_a => box.insert(['a'])
       :accent => _ = box.add_accent('\u{300}')
       :enter => box.apply(:split)
       :backspace => box.apply(:backspace)
@@ -88,6 +65,6 @@ test "editing agrees with a plain text" (steps: List<Step>) {
       :end => while at < text.size and text[at] != '\n' { at += 1 }
     }
 
-    expect box.shown() == Text.from_chars(text[..at] + ['|'] + text[at..])
+    expect shown(box) == Text.from_chars(text[..at] + ['|'] + text[at..])
   }
 }

@@ -4,6 +4,7 @@ import ../app { App }
 import ../editor { editor_after, file_after, rows_after, saved_poster, saved_rows, screen_after }
 import ../fixtures { ink }
 import ../keyboard { ctrl_f, ctrl_n, ctrl_p, ctrl_s, ctrl_t, ctrl_y, enter, pasted }
+import ../pasting
 import ../saving
 
 with Fs, Disk, FileInfo, FileControl = FakeDisk.new()
@@ -43,7 +44,7 @@ test "blank small print is nothing to save" {
 
 test "a file that was changed since the last save isn't replaced without asking" {
   var app = App { window: (80, 22) }
-  app.type_text("Low")
+  pasting.paste(edit app, "Low")
   expect saving.save(edit app, "poster.txt", may_replace: false) is :saved
   Fs.files["poster.txt"].extend("Doors at 8")
   expect saving.save(edit app, "poster.txt", may_replace: false) is :needs_permission

@@ -3,6 +3,7 @@ import system { FakeDisk }
 import ../editor { WindowColumns, app_with_acts, file_after, rows_after, screen_after }
 import ../fixtures { AnyBill, AnyLines, acts_of, spelled_lines }
 import ../keyboard { ctrl_f, down, end, enter, home, page_up, tab, up }
+import ../pasting
 
 with Fs, Disk, FileInfo, FileControl = FakeDisk.new()
 
@@ -39,8 +40,9 @@ test "Up and Down stop at every row of small print and every line of the names, 
   app.window = (columns, 30)
   for lines in [foot, head] {
     app.next_focus()
-    app.type_small_print(
-      (spelled_lines(lines).map(line => Text.from_chars(line)) + ["x".repeat(130)]).join("\n")
+    pasting.paste(
+      edit app,
+      (spelled_lines(lines).map(line => Text.from_chars(line)) + ["x".repeat(130)]).join("\n"),
     )
   }
 

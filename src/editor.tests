@@ -6,6 +6,7 @@ import extra/tui { Frame }
 import ./app { App, Paper }
 import ./bill { Act }
 import ./keyboard { ctrl_s }
+import ./keys
 import ./printout { Ink }
 import ./view
 
@@ -96,4 +97,15 @@ pub fn app_with_acts(acts: [Act], paper: Paper = :window, ink: Ink = :blocks) ->
   }
 
   app
+}
+
+// Gives keys to the editor's state alone. Nothing is drawn, so that a key costs no layout unless
+// it needs one.
+pub fn handle_keys(edit app: App, pressed: Str) {
+  app.window = (60, 22)
+  var session = ui.Session.new((60, 24))
+  session.send_keys(pressed)
+  _ = session.render((edit provider) => with ui.View = edit provider {
+    ui.intercept_keys(event => keys.handle(edit app, event, "poster.txt"))
+  })
 }

@@ -1,6 +1,7 @@
 // The state of the editor. This module knows nothing about the screen.
 import ./bill { Act }
 import ./caret { Bar }
+import ./design { Design, Paper, Saved }
 import ./editing { Caret, Command }
 import ./layout_cache { LayoutCache }
 import ./lineup { Lineup }
@@ -9,31 +10,10 @@ import ./printout { Border, Ink }
 import ./small_print { SmallPrint }
 import ./text_box { TextBox }
 
-// The sheets to choose from, in columns and rows. The two pages suit A4 or Letter paper in 10-point
-// type, and the note is for pasting into a message.
-pub table Paper | size: (Int, Int)? {
-  window        | none
-  page          | (80, 60)
-  landscape     | (110, 42)
-  note          | (60, 24)
-}
-
 // The part of the poster that has the caret.
 pub type Focus = names | foot | head
 
 pub type Question = replace_file(then_quit: Bool) | save_before_quitting
-
-// What the last save wrote, and what it was made from.
-pub type Saved {
-  acts: List<Act>,
-  print: SmallPrint,
-  paper: Paper,
-  sheet: Sheet,
-  ink: Ink,
-  border: Border,
-  pub readonly text: Text,
-}
-  claim @text == printout.text(lay_out(bill.trimmed(@acts), @sheet, @print), @ink, @border)
 
 pub type Message = saved | problem(Text)
 
@@ -112,40 +92,16 @@ pub fn App.drop_blanks(edit self) {
   if @text_box() is some(box) and not box.has_text() { @focus = :names }
 }
 
-// Whether this is what a save would write now.
-pub spec fn App.would_save(self, text: Str) -> Bool {
-  poster = lay_out(bill.trimmed(@lineup.acts_to_keep()), @sheet(), @small_print())
-  text == printout.text(poster, @ink, @border)
-}
-
-pub fn App.mark_saved(edit self, text: Str) {
-  proved require @would_save(text)
-
-  @saved = Saved {
+// What a save would make its poster from.
+pub fn App.design(self) -> Design {
+  Design {
     acts: @lineup.acts_to_keep(),
     print: @small_print(),
     paper: @paper,
     sheet: @sheet(),
     ink: @ink,
     border: @border,
-    text,
   }
-}
-
-pub fn App.has_written(self, contents: [u8]) -> Bool {
-  @saved is some(saved) and saved.text.bytes == contents
-}
-
-// This goes by the last save, whatever has become of its file since.
-pub fn App.has_unsaved_changes(self) -> Bool {
-  not @is_blank()
-    and not (@saved is some(saved)
-      and saved.acts == @lineup.acts_to_keep()
-      and saved.print == @small_print()
-      and saved.paper == @paper
-      and saved.sheet == @sheet()
-      and saved.ink == @ink
-      and saved.border == @border)
 }
 
 // Edits the part that has the caret.

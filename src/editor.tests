@@ -3,7 +3,8 @@
 import system { FakeDisk }
 import extra/term_ui as ui
 import extra/tui { Frame }
-import ./app { App, Paper }
+import ./app { App }
+import ./design { Paper }
 import ./bill { Act }
 import ./keyboard { ctrl_s }
 import ./keys

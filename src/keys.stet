@@ -49,7 +49,7 @@ pub fn handle(edit app: App, event: Event, path: Path) -> Bool {
         and was.small_print().head.is_empty()
         and was.small_print().foot.is_empty())
       or (was.saved is some(saved)
-        and was.would_save(saved.text)
+        and saving.would_save(was, saved.text)
         and any io.read(from, _) returned contents {
           from == path and contents == saved.text.bytes
         })
@@ -71,7 +71,7 @@ pub fn handle(edit app: App, event: Event, path: Path) -> Bool {
     :key(:char('e'), :ctrl) => app.toggle_border()
     :key(:char('s'), :ctrl) => save(edit app, path, may_replace: false, then_quit: false)
     :key(:escape, _) | :key(:char('q'), :ctrl) => {
-      if saving.has_unsaved_work(app, path) {
+      if saving.file_lacks_work(app, path) {
         app.question = :save_before_quitting
       } else {
         ui.quit()

@@ -13,7 +13,7 @@ import ./saving
 import ./view
 
 // Nothing but a key can save, and nothing but a save can change a file.
-claim never uses files except [saving.save, saving.has_unsaved_work]
+claim never uses files except [saving.save, saving.file_lacks_work]
 claim never uses saving.save except [keys.handle]
 
 // Makes a gig poster in giant letters, and saves it as plain text in FILE, or else in poster.txt.
@@ -51,7 +51,7 @@ fn main() -> u8 {
   if ending is :quit { return 0 }
 
   // There was no chance to ask about saving, so the text is left where it can be pasted back.
-  if saving.has_unsaved_work(app, path) {
+  if saving.file_lacks_work(app, path) {
     print = app.small_print()
     for line in print.head { Console.print(Text.from_chars(line)) }
     for act in app.named_acts() { Console.print(alphabet.plain_text(act.name)) }

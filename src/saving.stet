@@ -1,7 +1,8 @@
-// Saves the poster as plain text.
+// Saves the poster as plain text, and says whether there's work that isn't saved.
 import io
 import ./app { App }
 import ./bill
+import ./design { Saved }
 import ./poster { lay_out }
 import ./printout
 
@@ -54,7 +55,7 @@ pub fn save(edit app: App, path: Path, may_replace: Bool) -> Outcome {
     return :not_saved
   }
 
-  app.mark_saved(text)
+  app.saved = Saved.new(app.design(), text)
   app.message = :saved
   :saved
 }
@@ -71,7 +72,7 @@ fn write(app: App, path: Path, text: Str, may_replace: Bool) {
       == (may_replace or had is none or (app.saved is some(saved) and had == saved.text.bytes))
     claim if succeeds { result == text.bytes }
 
-    if had is some(contents) and not may_replace and not app.has_written(contents) {
+    if had is some(contents) and not may_replace and not was_last_written(contents, app) {
       fail Occupied {}
     }
 
@@ -79,14 +80,31 @@ fn write(app: App, path: Path, text: Str, may_replace: Bool) {
   })
 }
 
+fn was_last_written(contents: [u8], app: App) -> Bool {
+  app.saved is some(saved) and saved.text.bytes == contents
+}
+
+// Whether this is what a save would write now. It doesn't use `App.design`, so that a claim notices
+// if that leaves something out.
+pub spec fn would_save(app: App, text: Str) -> Bool {
+  poster = lay_out(bill.trimmed(app.lineup.acts_to_keep()), app.sheet(), app.small_print())
+  text == printout.text(poster, app.ink, app.border)
+}
+
+// Whether there are names or small print, and the last save wasn't of this poster. That's whatever
+// has become of its file since.
+pub fn has_changed_since_save(app: App) -> Bool {
+  not app.is_blank() and not (app.saved is some(saved) and saved.design == app.design())
+}
+
 // Whether quitting now would lose any names or small print. Another program may have changed or
 // deleted the file since the last save, so this looks at it.
-pub fn has_unsaved_work(app: App, path: Path) -> Bool {
+pub fn file_lacks_work(app: App, path: Path) -> Bool {
   claim never uses files except [files.read]
 
   if app.is_blank() { return false }
   saved = app.saved else return true
-  app.has_unsaved_changes() or not is_in_file(saved.text, path)
+  has_changed_since_save(app) or not is_in_file(saved.text, path)
 }
 
 // A file that can't be read is no safe copy, whatever the reason. Only a regular file is read,

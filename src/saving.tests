@@ -24,7 +24,7 @@ test "a file that this run didn't write isn't replaced, even if it's empty or is
   Fs.files["poster.txt"] = copy other.bytes
   var app = app_with_name("Low")
   expect save(edit app, "poster.txt", may_replace: false) is :needs_permission
-  expect on_disk() == other and app.has_unsaved_changes()
+  expect on_disk() == other and has_changed_since_save(app)
 }
 
 test "permission to replace a file lasts for one save" {
@@ -53,10 +53,10 @@ test "whatever fails, the file has one whole poster, and it's the new one if tha
   outcome = simulate(() => save(edit app, "poster.txt", may_replace: false))
   Disk.restart(Sim.below(9))
   if outcome is :saved {
-    expect on_disk() == poster_of("Lower") and not app.has_unsaved_changes()
+    expect on_disk() == poster_of("Lower") and not has_changed_since_save(app)
   } else {
     expect on_disk() == poster_of("Low") or on_disk() == poster_of("Lower")
-    expect app.has_unsaved_changes()
+    expect has_changed_since_save(app)
     expect app.message is some(:problem(text)) and text.starts_with("Not saved")
   }
 }

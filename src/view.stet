@@ -6,6 +6,7 @@ import ./bill { Billing }
 import ./keys
 import ./poster { Poster }
 import ./printout
+import ./saving
 
 const rows_below_poster = 2
 
@@ -139,7 +140,7 @@ fn draw_caret(edit pane: Frame, column: Int, row: Int, cell: Char, is_on_text: B
 // A message lasts until the next key, but a resize can undo a save before then.
 fn message_to_show(app: App, path: Path) -> Text? {
   match try app.message {
-    :saved => if app.has_unsaved_changes() { none } else { "Saved as {path.display()}." }
+    :saved => if saving.has_changed_since_save(app) { none } else { "Saved as {path.display()}." }
     :problem(text) => text
   }
 }

@@ -1,7 +1,7 @@
 // The caret, the prompts, the warnings, the status line and the help. What the keys do to the
 // screen is tested in screens/.
 import system { FakeDisk }
-import ./app { Paper }
+import ./design { Paper }
 import ./editor {
   Editor, WindowColumns, WindowRows, app_with_acts, editor_after, rows_after, screen_after,
   short_window,

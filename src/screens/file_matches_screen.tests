@@ -1,7 +1,8 @@
 // The file that's saved is compared with the screen, cell by cell.
 import system { FakeDisk }
 import ../alphabet
-import ../app { App, Paper }
+import ../app { App }
+import ../design { Paper }
 import ../bill { Act }
 import ../characters
 import ../editor {
@@ -11,6 +12,7 @@ import ../editor {
 import ../fixtures { AnyBill, AnyLines, act, acts_of, ink, spelled_lines }
 import ../keyboard { ctrl_e, ctrl_f, ctrl_s, ctrl_y, enter, pasted, up }
 import ../printout { Ink }
+import ../saving
 
 with Fs, Disk, FileInfo, FileControl = FakeDisk.new()
 
@@ -77,7 +79,7 @@ fn expect_save_to_match_screen(acts: [Act], setup: Setup, keys: Str) {
   }
 
   expect_file_on_screen(screen, setup.size)
-  expect not editor.app.has_unsaved_changes()
+  expect not saving.has_changed_since_save(editor.app)
 }
 
 // The keys that go on to the next part of the small print, and put these lines in it.

@@ -1,7 +1,7 @@
 // Typing names: the keys, refused characters, accents and stray spaces.
 import system { FakeDisk }
 import ../alphabet
-import ../app { Paper }
+import ../design { Paper }
 import ../bill { Act, Billing }
 import ../editor {
   Editor, WindowColumns, WindowRows, app_with_acts, editor_after, editor_after_saving, file_after,

@@ -2,7 +2,7 @@
 import ./bill { Act }
 import ./caret { Bar }
 import ./design { Design, Paper, Saved }
-import ./editing { Caret, Command }
+import ./editing { Command }
 import ./layout_cache { LayoutCache }
 import ./lineup { Lineup }
 import ./poster { Poster, Sheet, head_top, lay_out, min_columns, min_rows }
@@ -70,7 +70,8 @@ pub fn App.shown_small_print(self) -> SmallPrint {
   }
 }
 
-fn App.move_focus(edit self, focus: Focus) {
+// A head or a foot with no text is emptied when the caret leaves it.
+pub fn App.move_focus(edit self, focus: Focus) {
   if edit @text_box() is some(box) and not box.has_text() { box.drop_blank_lines() }
   @focus = focus
 }
@@ -132,32 +133,6 @@ pub fn App.bar(self, poster: Poster) -> Bar {
     :head => caret.bar_in_rows(poster, poster.head, head_top, @head.caret)
     :foot => caret.bar_in_rows(poster, poster.foot, poster.foot_top(), @foot.caret)
   }
-}
-
-// Goes down a line for a step of 1, or up for -1, through the names and any small print that shows.
-pub fn App.change_line(edit self, step: Int) {
-  poster = @poster()
-  column = @bar(poster).column
-  if @text_box() is some(box) {
-    rows = if @focus is :head { poster.head } else { poster.foot }
-    if rows.get(caret.row_with(box.caret, rows) + step) is some(row) {
-      @go_to_small_print(@focus, caret.on_row(poster, row, column))
-    } else if (@focus is :head) == (step > 0) {
-      @move_focus(:names)
-      @lineup.go_to(caret.into_names(poster, @lineup.acts, column, step))
-    }
-  } else if caret.on_next_line(poster, @lineup.acts, @lineup.caret, step) is some(place) {
-    @lineup.go_to(place)
-  } else if step < 0 and poster.head.last() is some(row) {
-    @go_to_small_print(:head, caret.on_row(poster, row, column))
-  } else if step > 0 and poster.foot.first() is some(row) {
-    @go_to_small_print(:foot, caret.on_row(poster, row, column))
-  }
-}
-
-fn App.go_to_small_print(edit self, focus: Focus, place: Caret) {
-  @focus = focus
-  if edit @text_box() is some(box) { box.go_to(place) }
 }
 
 pub fn App.next_paper(edit self) { @paper = Paper.all[(Int(@paper) + 1) % Paper.all.size] }

@@ -6,6 +6,7 @@ import ./app { App, Question }
 import ./editing { Command }
 import ./pasting
 import ./saving
+import ./up_down
 
 // Returns false for an event that means nothing to the editor. The poster is saved to `path`.
 pub fn handle(edit app: App, event: Event, path: Path) -> Bool {
@@ -63,8 +64,8 @@ pub fn handle(edit app: App, event: Event, path: Path) -> Bool {
 
   match event {
     :paste(text) => pasting.paste(edit app, text)
-    :key(:up, _) => app.change_line(-1)
-    :key(:down, _) => app.change_line(1)
+    :key(:up, _) => up_down.change_line(edit app, -1)
+    :key(:down, _) => up_down.change_line(edit app, 1)
     :key(:char('f'), :ctrl) => app.next_focus()
     :key(:char('p'), :ctrl) => app.next_paper()
     :key(:char('t'), :ctrl) => app.next_ink()

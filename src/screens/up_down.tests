@@ -4,6 +4,7 @@ import ../editor { WindowColumns, app_with_acts, file_after, rows_after, screen_
 import ../fixtures { AnyBill, AnyLines, acts_of, spelled_lines }
 import ../keyboard { ctrl_f, down, end, enter, home, page_up, tab, up }
 import ../pasting
+import ../up_down
 
 with Fs, Disk, FileInfo, FileControl = FakeDisk.new()
 
@@ -56,7 +57,7 @@ test "Up and Down stop at every row of small print and every line of the names, 
   var at = poster.head.size - 1
   for step in [-1, 1, -1] {
     for _ in 0..tops.size {
-      app.change_line(step)
+      up_down.change_line(edit app, step)
       at = (at + step).clamp(0, tops.size - 1)
       expect app.bar(poster).top == tops[at]
     }

@@ -3,6 +3,7 @@ import extra/term_ui as ui
 import extra/tui { Color, Frame, Style }
 import ./app { App, Question }
 import ./bill { Billing }
+import ./caret { Bar }
 import ./keys
 import ./poster { Poster }
 import ./printout
@@ -25,6 +26,9 @@ const help = [
 const border_help = ("^E", "border")
 
 const answers = [("^Y", "yes"), ("^N", "no"), ("Esc", "back")]
+
+// The column and row of the window at which the poster's top left corner is.
+data Corner { left: Int, top: Int }
 
 table color_of(billing: Billing) -> Color {
   :headliner => :red
@@ -76,65 +80,82 @@ fn origin(length: Int, window: Int, focus: Int) -> Int {
 fn draw_poster(edit pane: Frame, app: App, poster: Poster) {
   grid = printout.cells(poster, app.ink, app.border)
   bar = app.bar(poster)
-  left = origin(poster.sheet.columns, pane.columns, bar.column)
-  top = origin(grid.size, pane.rows, bar.top + bar.height / 2)
-  border = if poster.misfit() is none {
+  corner = Corner {
+    left: origin(poster.sheet.columns, pane.columns, bar.column),
+    top: origin(grid.size, pane.rows, bar.top + bar.height / 2),
+  }
+
+  draw_cells(edit pane, corner, poster, grid)
+  draw_caret(edit pane, corner, poster, grid, bar)
+  draw_initials(edit pane, corner, poster)
+  draw_prompt(edit pane, corner, poster, bar, prompts(app))
+}
+
+// Only the rows that are in sight are drawn, since a poster may have very many.
+fn draw_cells(edit pane: Frame, corner: Corner, poster: Poster, grid: [List<Char>]) {
+  border_style = if poster.misfit() is none {
     Style { dim: true }
   } else {
     Style { color: :red, bold: true }
   }
 
-  for row in max(-top, 0)..min(grid.size, pane.rows - top) {
+  for row in max(-corner.top, 0)..min(grid.size, pane.rows - corner.top) {
     cells = grid[row]
-    act = poster.blocks.find_where(each => each.top <= row < each.bottom())
-    print = poster.small_print_on(row)
-    ink = if act is some(at) {
-      Style { color: color_of(poster.blocks[at].billing) }
-    } else if print is not none {
-      Style {}
-    } else {
-      border
-    }
-
+    inner_style = text_style(poster, row) else border_style
     for column, cell in cells {
-      is_edge = column == 0 or column == cells.size - 1
-      pane.put(left + column, top + row, "{cell}", if is_edge { border } else { ink })
+      style = if column == 0 or column == cells.size - 1 { border_style } else { inner_style }
+      pane.put(corner.left + column, corner.top + row, "{cell}", style)
     }
-
-    if bar.top <= row < bar.top + bar.height {
-      is_on_text = print is some(text) and bar.column < poster.row_left(text) + text.chars.size
-      draw_caret(edit pane, left + bar.column, top + row, cells[bar.column], is_on_text)
-    }
-  }
-
-  // Each act has its billing's initial in the border, which doesn't depend on seeing colors.
-  for block in poster.blocks {
-    initial = block.billing.name[..1].upper_ascii()
-    style = Style { color: color_of(block.billing), reverse: true }
-    pane.put(left, top + block.top + block.paragraph.height / 2, initial, style)
-  }
-
-  column = left + bar.column + 2
-  room = min(left + poster.sheet.columns - 1, pane.columns) - column
-  if prompts(app).first_where(each => each.size <= room) is some(prompt) {
-    pane.put(column, top + bar.top + bar.height / 2, prompt, Style { dim: true })
   }
 }
 
-// An empty act or line shows the first of these that has room beside the caret.
+// The style of the name or the small print that's on this row, if either is.
+fn text_style(poster: Poster, row: Size) -> Style? {
+  if poster.blocks.first_where(each => each.top <= row < each.bottom()) is some(block) {
+    return Style { color: color_of(block.billing) }
+  }
+
+  if poster.small_print_on(row) is none { none } else { Style {} }
+}
+
+// Where the caret crosses a letter that's tucked in, it lights the stroke up and doesn't hide it.
+// On the text of small print, it shows the character in reverse.
+fn draw_caret(edit pane: Frame, corner: Corner, poster: Poster, grid: [List<Char>], bar: Bar) {
+  for row in bar.top..bar.top + bar.height {
+    is_on_text = poster.small_print_on(row) is some(print)
+      and bar.column < poster.row_left(print) + print.chars.size
+    cell = grid[row][bar.column]
+    shown = if cell == ' ' and not is_on_text { '┃' } else { cell }
+    style = Style { bold: true, reverse: is_on_text }
+    pane.put(corner.left + bar.column, corner.top + row, "{shown}", style)
+  }
+}
+
+// Each act has its billing's initial in the border, which doesn't depend on seeing colors.
+fn draw_initials(edit pane: Frame, corner: Corner, poster: Poster) {
+  for block in poster.blocks {
+    initial = block.billing.name[..1].upper_ascii()
+    style = Style { color: color_of(block.billing), reverse: true }
+    pane.put(corner.left, corner.top + block.top + block.paragraph.height / 2, initial, style)
+  }
+}
+
+// Draws the first of the choices that has room between the caret and the border.
+fn draw_prompt(edit pane: Frame, corner: Corner, poster: Poster, bar: Bar, choices: [Text]) {
+  column = corner.left + bar.column + 2
+  room = min(corner.left + poster.sheet.columns - 1, pane.columns) - column
+  if choices.first_where(each => each.size <= room) is some(prompt) {
+    pane.put(column, corner.top + bar.top + bar.height / 2, prompt, Style { dim: true })
+  }
+}
+
+// What an empty act or line may say beside the caret, from the longest.
 fn prompts(app: App) -> List<Text> {
   if app.text_box() is some(box) {
     return if box.current().is_empty() { ["small print"] } else { [] }
   }
 
   if app.lineup.current().name.is_empty() { ["type a name", "name"] } else { [] }
-}
-
-// Where the caret crosses a letter that's tucked in, it lights the stroke up and doesn't hide it.
-// On the text of small print, it shows the character in reverse.
-fn draw_caret(edit pane: Frame, column: Int, row: Int, cell: Char, is_on_text: Bool) {
-  shown = if cell == ' ' and not is_on_text { '┃' } else { cell }
-  pane.put(column, row, "{shown}", Style { bold: true, reverse: is_on_text })
 }
 
 // A message lasts until the next key, but a resize can undo a save before then.

@@ -75,36 +75,51 @@ pub fn cells(poster: Poster, ink: Ink, border: Border) -> List<List<Char>> {
       and every char in result[rows - 1] { char == ' ' }
   }
 
-  drawn = in_blocks(poster, border)
-  var grid = match ink {
-    :blocks => drawn
-    :ascii => drawn.map(row => row.map(char => in_ascii(char)))
-  }
-
   // The small print goes on last, since it's kept as typed in either ink.
-  spec lettering = grid
-  prove every y in 1..rows - 1 {
+  with_small_print(without_small_print(poster, ink, border), poster)
+}
+
+fn without_small_print(poster: Poster, ink: Ink, border: Border) -> List<List<Char>> {
+  // Inside the border there's nothing but the strokes, so the small print's rows are blank.
+  spec columns = poster.sheet.columns
+  claim every y in 1..poster.rows() - 1 {
     every x in 1..columns - 1 {
-      lettering[y][x] == mark(ink, poster.inks(x, 2 * y), poster.inks(x, 2 * y + 1))
+      result[y][x] == mark(ink, poster.inks(x, 2 * y), poster.inks(x, 2 * y + 1))
     }
   }
 
-  prove every y in 1..rows - 1 {
+  claim every y in 1..poster.rows() - 1 {
     every x in 1..columns - 1 {
-      if poster.small_print_on(y) is not none { lettering[y][x] == ' ' }
+      if poster.small_print_on(y) is not none { result[y][x] == ' ' }
     }
   } by {
     prove not poster.inks(x, 2 * y) and not poster.inks(x, 2 * y + 1)
   }
 
+  claim if border is :off {
+    every row in result { row[0] == ' ' and row[columns - 1] == ' ' }
+  }
+
+  in_ink(lettering_and_border(poster, border), ink)
+}
+
+fn in_ink(take grid: List<List<Char>>, ink: Ink) -> List<List<Char>> {
+  match ink {
+    :blocks => grid
+    :ascii => grid.map(row => row.map(char => in_ascii(char)))
+  }
+}
+
+// Writes each row of small print in the middle of its row of the lettering.
+fn with_small_print(take lettering: List<List<Char>>, poster: Poster) -> List<List<Char>> {
+  spec before = old lettering
+  proved require every row in lettering { row.size == poster.sheet.columns }
+  claim has_small_print(result, before, poster, before.size - 1)
+  claim every y, row in result { row[0] == before[y][0] and row.last() == before[y].last() }
+
+  var grid = lettering
   for row in 1..grid.size - 1 {
-    invariant every y in 0..rows {
-      if 1 <= y < row and poster.small_print_on(y) is some(done) {
-        is_written_on(lettering[y], done.chars, grid[y])
-      } else {
-        grid[y] == lettering[y]
-      }
-    }
+    invariant has_small_print(grid, before, poster, row)
 
     print = poster.small_print_on(row) else continue
     left = poster.row_left(print)
@@ -129,6 +144,22 @@ pub proof fn taking_the_border_off_moves_nothing(poster: Poster, ink: Ink) {
 spec fn mark(ink: Ink, upper: Bool, lower: Bool) -> Char {
   (both, top, bottom) = if ink is :blocks { ('█', '▀', '▄') } else { ('#', '"', 'm') }
   if upper and lower { both } else if upper { top } else if lower { bottom } else { ' ' }
+}
+
+// Whether `grid` is `lettering` with the small print that's above row `end` written on it.
+spec fn has_small_print(
+  grid: [List<Char>],
+  lettering: [List<Char>],
+  poster: Poster,
+  end: Int,
+) -> Bool {
+  grid.size == lettering.size and every y in 0..grid.size {
+    if 1 <= y < end and poster.small_print_on(y) is some(print) {
+      is_written_on(lettering[y], print.chars, grid[y])
+    } else {
+      grid[y] == lettering[y]
+    }
+  }
 }
 
 // Whether `after` is the row `before` with these characters in its middle.
@@ -170,8 +201,8 @@ pub fn text(poster: Poster, ink: Ink, border: Border) -> Text {
   whole
 }
 
-// The part of a poster that runs past the end of its sheet has a dotted border.
-fn in_blocks(poster: Poster, border: Border) -> List<List<Char>> {
+// The whole poster but its small print, in block characters.
+fn lettering_and_border(poster: Poster, border: Border) -> List<List<Char>> {
   columns = poster.sheet.columns
   picture = poster.picture()
   List.filled_by(picture.rows, row => {
@@ -180,6 +211,7 @@ fn in_blocks(poster: Poster, border: Border) -> List<List<Char>> {
       return [border.draw('╚')] + List.filled(columns - 2, border.draw('═')) + [border.draw('╝')]
     }
 
+    // The sides are dotted where the poster runs past the end of its sheet.
     edge = border.draw(if row < poster.sheet.rows - 1 { '║' } else { '┊' })
     List.filled_by(columns, column => if column == 0 or column == columns - 1 {
       edge

@@ -70,8 +70,8 @@
 ### Empty acts and lines
 - An act or a line of small print that has nothing but spaces keeps its place, and counts against
   the fit, until saving removes it, from the screen too. With no names, one empty act stays.
-- With the caret in it, an empty act says "type a name", or "name" if there's less room, and an empty
-  line says "small print". If there's no room inside the border, or its place, they say nothing.
+- With the caret in it, an empty act says "type a name", or "name" if there's less room, and an
+  empty line says "small print". With no room inside the border or its place, they say nothing.
 - A head or a foot with no text is emptied when the caret leaves it, and takes no room. If saving
   removes the caret's whole head or foot, the caret returns to the names.
 

@@ -29,7 +29,7 @@ pub data App {
   border: Border = :on,
   // This is shown until the next key.
   message: Message? = none,
-  // Whether the last paste left a line break for the next one. Only pasting.stet uses this.
+  // Whether the last paste left a line break for the next one. pasting.stet has its rules.
   has_spare_break: Bool = false,
   question: Question? = none,
   saved: Saved? = none,

@@ -114,13 +114,11 @@ fn in_ink(take grid: List<List<Char>>, ink: Ink) -> List<List<Char>> {
 fn with_small_print(take lettering: List<List<Char>>, poster: Poster) -> List<List<Char>> {
   spec before = old lettering
   proved require every row in lettering { row.size == poster.sheet.columns }
-  claim has_small_print(result, before, poster, before.size - 1)
+  claim has_small_print(result, before, poster)
   claim every y, row in result { row[0] == before[y][0] and row.last() == before[y].last() }
 
   var grid = lettering
   for row in 1..grid.size - 1 {
-    invariant has_small_print(grid, before, poster, row)
-
     print = poster.small_print_on(row) else continue
     left = poster.row_left(print)
     grid[row] = grid[row][..left] + print.chars + grid[row][left + print.chars.size..]
@@ -146,15 +144,10 @@ spec fn mark(ink: Ink, upper: Bool, lower: Bool) -> Char {
   if upper and lower { both } else if upper { top } else if lower { bottom } else { ' ' }
 }
 
-// Whether `grid` is `lettering` with the small print that's above row `end` written on it.
-spec fn has_small_print(
-  grid: [List<Char>],
-  lettering: [List<Char>],
-  poster: Poster,
-  end: Int,
-) -> Bool {
+// Whether `grid` is `lettering` with the small print written on its inner rows.
+spec fn has_small_print(grid: [List<Char>], lettering: [List<Char>], poster: Poster) -> Bool {
   grid.size == lettering.size and every y in 0..grid.size {
-    if 1 <= y < end and poster.small_print_on(y) is some(print) {
+    if 1 <= y < grid.size - 1 and poster.small_print_on(y) is some(print) {
       is_written_on(lettering[y], print.chars, grid[y])
     } else {
       grid[y] == lettering[y]

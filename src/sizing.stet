@@ -65,7 +65,10 @@ pub fn choose(acts: [Act], columns: Int, rows: Int) -> Heights {
       invariant best.is_best_of([top], equals[..j], supports, present, budget)
 
       for k, bottom in supports {
+        // It's still the best of the earlier equals under this headliner.
         invariant best.is_best_of([top], equals[..j], supports, present, budget)
+
+        // It's also the best of the supports that have been tried under this equal.
         invariant best.is_best_of([top], [middle], supports[..k], present, budget)
 
         // Only heights that fit ever replace the shortest.
